@@ -1,0 +1,111 @@
+// These tests run the real main on a simulated network, disk and clock.
+import tasks
+import server/scenarios {
+  checkpoint, close, move_clock, power_loss, send_sigterm, start, write_bytes,
+}
+import ./minutes
+
+with scenarios
+
+// The tests' readings are from the morning of 1 March 2027, and the server starts at noon.
+fn at(clock: Str) -> Text { "2027-03-01T{clock}:00Z" }
+
+fn with_server(scenario: fn()) {
+  scenarios.run(main, settings: ["--listen", "127.0.0.1:8090"], () => {
+    noon = minutes.parse(at("12:00")) else panic("that's a time")
+    move_clock(Duration.from_ms(noon * 60_000 - checkpoint().at))
+    scenario()
+  })
+}
+
+// Sends a request on the named connection, which stays open. Returns the reply, which is empty if
+// there wasn't one.
+fn send(connection: Str, request: Str) -> Text {
+  write_bytes(connection, "{request}\n", 10s).bytes().utf8_lossy().trim_end()
+}
+
+const cold = "4.0 4.0 20.0 shut running"
+const warm = "9.0 4.0 20.0 open idle"
+
+fn batch(clock: Str, lines: [Str]) -> Text {
+  "BATCH t1 1 {at(clock)} {lines.size}\n{lines.join("\n")}"
+}
+
+// ## Uploads
+
+test "a batch can be resent, and only its new readings count" {
+  with_server(() => {
+    expect send("truck", batch("08:59", [cold, "-", warm])) == "OK 2"
+    expect send("truck", batch("08:59", [cold, "-", warm])) == "OK 0"
+    expect send("truck", batch("08:59", ["-", cold, warm, cold])) == "OK 2"
+  })
+}
+
+test "a batch that contradicts a stored reading is rejected whole" {
+  with_server(() => {
+    expect send("truck", batch("09:00", [warm])) == "OK 1"
+    expect send("truck", batch("08:59", [cold, cold])) == "ERR conflict {at("09:00")}"
+    expect send("truck", batch("08:59", [warm])) == "OK 1"
+  })
+}
+
+test "a truck's clock may be five minutes fast" {
+  with_server(() => {
+    expect send("truck", batch("12:05", [cold, cold])) == "ERR future"
+    expect send("truck", batch("12:05", [cold])) == "OK 1"
+  })
+}
+
+test "a batch that's cut off by a loss of coverage stores nothing" {
+  with_server(() => {
+    expect send("truck", "BATCH t1 1 {at("09:00")} 2\n{warm}") == ""
+    close("truck")
+    expect send("truck", batch("09:00", [cold, cold])) == "OK 2"
+  })
+}
+
+test "a line that can't be parsed closes the connection, and the lines after it aren't run" {
+  (request, expected) = each(
+    ("HELLO", "ERR unknown\n"),
+    (batch("09:00", [cold, "4.0 4.0 20.0 ajar idle"]), "ERR bad door\n"),
+    ("x".repeat(2_000), "ERR bad line\n"),
+  )
+  with_server(() => {
+    reply = write_bytes("first", "{request}\n{batch("09:00", [cold])}\n", 1s)
+    expect reply.bytes() == expected
+    expect reply.is_closed()
+    expect send("second", batch("09:00", [warm])) == "OK 1"
+  })
+}
+
+test "of two batches that race for one minute, only one is stored" {
+  with_server(() => {
+    replies = simulate(only: [], () => {
+      tasks.map_index(2, i => send("truck-{i}", batch("09:00", [[cold, warm][i]])))
+    })
+
+    expect replies.sorted() == ["ERR conflict {at("09:00")}", "OK 1"]
+  })
+}
+
+// This runs many times, each with a different crash or disk fault inside `simulate`.
+test "whatever fails, a batch is stored whole or not at all, and a confirmed one is kept" {
+  with_server(() => {
+    request = batch("08:59", [cold, warm])
+    reply = simulate(() => send("first", request))
+    power_loss()
+    start([])
+    retry = send("second", request)
+    expect retry == "OK 0" or (retry == "OK 2" and reply != "OK 2")
+  })
+}
+
+test "a shutdown doesn't wait for an idle client" {
+  with_server(() => {
+    expect send("truck", batch("09:00", [cold])) == "OK 1"
+    since = checkpoint()
+    send_sigterm()
+    expect since.exit_codes() == [0]
+    expect checkpoint().at - since.at < 1000
+  })
+}

@@ -1,0 +1,26 @@
+// All times are whole minutes in UTC, because a unit logs one reading a minute.
+import time
+
+pub type Minute = Int  // Counted from the start of 1970.
+
+pub const hour = 60
+pub const day = 24 * hour
+
+// The minutes from `from` up to, but not including, `to`.
+pub data Span { from: Minute, to: Minute } where from <= to
+
+pub fn Span.size(self) -> Int { @to - @from }
+
+pub fn of(moment: Moment) -> Minute { moment.seconds().floor_div(60) }
+
+// Reads an RFC 3339 time, which has to be at the start of a minute.
+pub fn parse(text: Str) -> Minute? {
+  moment = try time.parse(text)
+  if moment.micros() % 60_000_000 == 0 { of(moment) } else { none }
+}
+
+pub fn format(minute: Minute) -> Text { time.Timestamp.of(Moment.from_seconds(minute * 60)).text() }
+
+expect parse("1970-01-01T02:01:00+01:00") == 61
+expect parse("1970-01-01T01:01:30Z") is none
+expect format(61) == "1970-01-01T01:01:00Z"

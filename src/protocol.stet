@@ -1,0 +1,67 @@
+// Parses the lines that clients send. README.md describes them.
+import ./minutes { Minute }
+import ./readings {
+  Celsius, Compartment, CompartmentNumber, Compressor, Door, Name, Reading, Temperature,
+}
+import ./rejection { Rejection }
+
+// An earlier time comes from a clock that has been reset.
+const earliest_minute = minutes.parse("2020-01-01T00:00:00Z") else panic("that's a time")
+
+pub type BatchSize = Int where 1 <= it <= minutes.day
+
+// The first line of a batch. A line follows for each of its minutes.
+pub data BatchHeader { compartment: Compartment, start: Minute, size: BatchSize }
+
+pub type Request = batch(BatchHeader)
+
+pub fn parse_request(line: [u8]) -> Request {
+  text = line.utf8() else fail Rejection.unknown
+  match text.words().list() {
+    ["BATCH", trailer, number, start, size] => :batch(BatchHeader {
+      compartment: parse_compartment(trailer, number),
+      start: parse_time(start),
+      size: BatchSize.of(parse_number(size, "count")) else fail Rejection.bad("count"),
+    })
+    else => fail Rejection.unknown
+  }
+}
+
+// Returns none for "-", which stands for a minute that has no reading.
+pub fn parse_reading(line: [u8]) -> Reading? {
+  text = line.utf8() else fail Rejection.bad("reading")
+  match text.words().list() {
+    ["-"] => none
+    [air, setpoint, outdoor, door, compressor] => Reading {
+      air: parse_temperature(air),
+      setpoint: parse_temperature(setpoint),
+      outdoor: if outdoor == "-" { none } else { parse_temperature(outdoor) },
+      door: Door.from_name(door) else fail Rejection.bad("door"),
+      compressor: Compressor.from_name(compressor) else fail Rejection.bad("compressor"),
+    }
+    else => fail Rejection.bad("reading")
+  }
+}
+
+fn parse_compartment(trailer: Str, number: Str) -> Compartment {
+  Compartment { trailer: parse_name(trailer), number: parse_compartment_number(number) }
+}
+
+fn parse_compartment_number(word: Str) -> CompartmentNumber {
+  CompartmentNumber.of(parse_number(word, "compartment")) else fail Rejection.bad("compartment")
+}
+
+fn parse_name(word: Str) -> Name { Name.of(word) else fail Rejection.bad("name") }
+
+fn parse_number(word: Str, part: Str) -> Int { word.to_int() else fail Rejection.bad(part) }
+
+fn parse_temperature(word: Str) -> Temperature {
+  degrees = Celsius.read(word) else fail Rejection.bad("temperature")
+  Temperature.of(degrees) else fail Rejection.bad("temperature")
+}
+
+fn parse_time(word: Str) -> Minute {
+  minute = minutes.parse(word) else fail Rejection.bad("time")
+  if minute < earliest_minute { fail Rejection.bad("time") }
+  minute
+}

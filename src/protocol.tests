@@ -1,0 +1,29 @@
+test "a reading has three temperatures, a door and a compressor" {
+  expect parse_reading("-18.5 -20 31.2 open idle")
+    == Reading { air: -18.5, setpoint: -20, outdoor: 31.2, door: :open, compressor: :idle }
+  expect parse_reading("4 4 - shut running") is some(Reading { outdoor: none, .. })
+  expect parse_reading("-") is none
+}
+
+test "a temperature is never rounded or clamped to fit" {
+  word = each("100.1", "-100.1", "8.04", "NaN", "-", "99999999999999999999")
+  expect parse_reading("{word} 4 20 shut idle") fails Rejection.bad("temperature")
+}
+
+test "a batch's header is checked" {
+  (line, part) = each(
+    ("BATCH t/1 1 2026-01-01T00:00:00Z 1", "name"),
+    ("BATCH t1 0 2026-01-01T00:00:00Z 1", "compartment"),
+    ("BATCH t1 9 2026-01-01T00:00:00Z 1", "compartment"),
+    ("BATCH t1 1 2026-01-01T00:00:30Z 1", "time"),
+    ("BATCH t1 1 2019-12-31T23:59:00Z 1", "time"),
+    ("BATCH t1 1 2026-01-01T00:00:00Z 0", "count"),
+    ("BATCH t1 1 2026-01-01T00:00:00Z 1441", "count"),
+  )
+  expect parse_request(line) fails Rejection.bad(part)
+}
+
+test "no line makes a parser panic" (line: List<u8>) {
+  _ = parse_request(line) catch _ {}
+  _ = parse_reading(line) catch _ {}
+}

@@ -1,0 +1,38 @@
+// What the trucks measure.
+import ./minutes { Minute, Span }
+
+pub type Name = Text where is_name(it)
+
+fn is_name(text: Str) -> Bool {
+  1 <= text.size <= 64 and text.bytes.all(c => c.is_letter() or c.is_digit() or c is '-' | '_')
+}
+
+pub const max_compartments = 8
+
+pub type CompartmentNumber = Int where 1 <= it <= max_compartments
+pub data Compartment { trailer: Name, number: CompartmentNumber }
+
+pub type Celsius = Decimal(1)
+pub type Temperature = Celsius where -100 <= it <= 100
+
+// A door that was open at any time in a minute is `open`.
+pub type Door = shut | open
+
+// `idle` is a unit that's on but isn't cooling, and `off` is one that has been switched off.
+pub type Compressor = running | idle | off
+
+// One minute in one compartment.
+pub data Reading {
+  air: Temperature,
+  setpoint: Temperature,
+  outdoor: Temperature?,
+  door: Door,
+  compressor: Compressor,
+}
+
+// A compartment's consecutive minutes, with none for each one that has no reading.
+pub data History { start: Minute, readings: List<Reading?> }
+
+pub fn History.span(self) -> Span { Span { from: @start, to: @start + @readings.size } }
+
+pub fn History.at(self, minute: Minute) -> Reading? { try @readings.get(minute - @start) }

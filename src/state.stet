@@ -1,0 +1,77 @@
+// The stored data, and the rules that every change to it has to follow.
+import server/saved_state
+import server/store
+import ./minutes { Minute }
+import ./readings { Compartment, CompartmentNumber, History, Name, Reading }
+import ./rejection { Rejection }
+
+// How many minutes a client's clock may be ahead of ours. Beyond that, a reading would fill a
+// minute that hasn't happened, and keep the real one out.
+const max_clock_lead = 5
+
+// Readings are stored an hour to a row, under the hour's number since 1970.
+data Hour { readings: [Reading?; 60] = [none; 60] }
+
+pub type State {
+  hours: store.Table<(Name, CompartmentNumber, Int), Hour, store.OnDisk> = store.Table(),
+}
+
+pub State is store.Tables
+
+pub const database = saved_state.Database<State>.new()
+
+pub fn State.new() -> State { State {} }
+
+pub State is saved_state.Stored {
+  // This runs after every change, and nothing is saved if a rule is broken.
+  fn rules(before: State, after: State, edit tx: saved_state.Tx) {
+    readings_are_kept = after.hours.all_changes(before.hours, (_, old_hour, new_hour) => {
+      earlier = old_hour else return true
+      later = new_hour else return false
+      every slot in 0..60 {
+        earlier.readings[slot] is none or later.readings[slot] == earlier.readings[slot]
+      }
+    })
+
+    tx.guard_rule("a reading is never changed or removed", readings_are_kept)
+  }
+}
+
+fn check_not_future(minute: Minute, now: Minute) {
+  if minute > now + max_clock_lead { fail Rejection.future }
+}
+
+// ## Readings
+
+// Returns how many of the readings are new. If this fails, the State has to be discarded.
+pub fn State.add_batch(edit self, compartment: Compartment, batch: History, now: Minute) -> Int {
+  span = batch.span()
+  check_not_future(span.to - 1, now)
+
+  var added = 0
+  for number in span.from.floor_div(minutes.hour)..span.to.ceil_div(minutes.hour) {
+    key = (compartment.trailer, compartment.number, number)
+    var hour = @hours.get(key) else Hour {}
+    filled = hour.fill(number * minutes.hour, batch)
+    if filled > 0 { @hours.put(key, hour) }
+    added += filled
+  }
+
+  added
+}
+
+// Copies in the batch's readings for the hour that begins at `start`, and counts the new ones.
+fn Hour.fill(edit self, start: Minute, batch: History) -> Int {
+  var filled = 0
+  for slot in 0..minutes.hour {
+    reading = batch.at(start + slot) else continue
+    if @readings[slot] is some(stored) {
+      if stored != reading { fail Rejection.conflict(start + slot) }
+    } else {
+      @readings[slot] = reading
+      filled += 1
+    }
+  }
+
+  filled
+}

@@ -1,0 +1,74 @@
+// Handles one connection. A write gets its reply only once it's safely on disk.
+import error
+import net
+import server/listener
+import server/marks
+import server/rules
+import ./minutes { Minute }
+import ./protocol { BatchHeader }
+import ./readings { History, Reading }
+import ./rejection { Rejection }
+import ./state { database, State }
+
+const max_line_size = 1_024
+
+pub const options: listener.Options = listener.Options {
+  files_per_connection: 0,
+  memory_per_connection: 128 << 10,  // The largest batch, while it arrives.
+  shutdown_timeout: 4s,
+}
+
+pub fn handle_connection(edit connection: listener.Connection) {
+  loop {
+    connection.mark_idle()  // A shutdown doesn't wait for a connection that is between requests.
+    reply = respond(edit connection) catch e {
+      match e {
+        listener.EndReason(reason) => fail reason
+        // After a line that can't be parsed, there's no telling where the next request begins.
+        Rejection(reason) if reason is :unknown | :bad(_) => {
+          return connection.send("{reason.reply()}\n")
+        }
+        Rejection(reason) => reason.reply()
+        error.Error(failure) => {
+          Log.line("the store failed: {failure}")
+          return connection.send("ERR down\n")
+        }
+      }
+    }
+
+    connection.send("{reply}\n")
+  }
+}
+
+pub fn send_goodbye(socket: net.Conn, reason: listener.EndReason) {
+  match reason {
+    :full => _ = Net.write(socket, "ERR busy\n")
+    :too_long => _ = Net.write(socket, "ERR bad line\n")
+    :draining | :idle | :stopped(_) | :closed | :aborted => {}
+  }
+}
+
+// Reads one request, and returns its reply.
+fn respond(edit connection: listener.Connection) -> Text {
+  match protocol.parse_request(connection.read_line(max_line_size)) {
+    :batch(header) => {
+      batch = read_batch(edit connection, header)
+      change((state, now) => "OK {state.add_batch(header.compartment, batch, now)}")
+    }
+  }
+}
+
+fn read_batch(edit connection: listener.Connection, header: BatchHeader) -> History {
+  var lines = List<Reading?>()
+  for _ in 0..header.size {
+    lines.push(protocol.parse_reading(connection.read_line(max_line_size)))
+  }
+
+  History { start: header.start, readings: lines }
+}
+
+// Runs `apply` on a draft of the State, and waits until its edits are on disk. If it fails, they're
+// discarded.
+fn change(apply: pure fn(edit State, Minute) -> Text fails Rejection allowing marks.Rows) -> Text {
+  database.change(rules.no_caller(), (state, tx) => apply(edit state, minutes.of(tx.now)))
+}
