@@ -41,6 +41,18 @@ test "a batch can be resent, and only its new readings count" {
   })
 }
 
+test "staff read back the stored readings of one compartment" {
+  with_server(() => {
+    expect send("truck", batch("08:58", [cold, "-0.5 -20 - open off", "-", warm, cold])) == "OK 4"
+    expect send("staff", "READINGS t1 1 {at("08:59")} {at("09:02")}") == """
+      OK 2
+      {at("08:59")} -0.5 -20.0 - open off
+      {at("09:01")} {warm}
+      """
+    expect send("staff", "READINGS t1 2 {at("08:59")} {at("09:02")}") == "OK 0"
+  })
+}
+
 test "a batch that contradicts a stored reading is rejected whole" {
   with_server(() => {
     expect send("truck", batch("09:00", [warm])) == "OK 1"

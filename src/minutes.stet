@@ -9,6 +9,9 @@ pub const day = 24 * hour
 // The minutes from `from` up to, but not including, `to`.
 pub data Span { from: Minute, to: Minute } where from <= to
 
+// The longest period that one request can cover.
+pub const max_period = 90 * day
+
 pub fn Span.size(self) -> Int { @to - @from }
 
 pub fn of(moment: Moment) -> Minute { moment.seconds().floor_div(60) }

@@ -1,5 +1,5 @@
 // Parses the lines that clients send. README.md describes them.
-import ./minutes { Minute }
+import ./minutes { Minute, Span }
 import ./readings {
   Celsius, Compartment, CompartmentNumber, Compressor, Door, Name, Reading, Temperature,
 }
@@ -13,7 +13,9 @@ pub type BatchSize = Int where 1 <= it <= minutes.day
 // The first line of a batch. A line follows for each of its minutes.
 pub data BatchHeader { compartment: Compartment, start: Minute, size: BatchSize }
 
-pub type Request = batch(BatchHeader)
+pub type Query = readings(Compartment, Span)
+
+pub type Request = batch(BatchHeader) | query(Query)
 
 pub fn parse_request(line: [u8]) -> Request {
   text = line.utf8() else fail Rejection.unknown
@@ -23,6 +25,8 @@ pub fn parse_request(line: [u8]) -> Request {
       start: parse_time(start),
       size: BatchSize.of(parse_number(size, "count")) else fail Rejection.bad("count"),
     })
+    ["READINGS", trailer, number, from, to] =>
+      :query(:readings(parse_compartment(trailer, number), parse_period(from, to)))
     else => fail Rejection.unknown
   }
 }
@@ -64,4 +68,11 @@ fn parse_time(word: Str) -> Minute {
   minute = minutes.parse(word) else fail Rejection.bad("time")
   if minute < earliest_minute { fail Rejection.bad("time") }
   minute
+}
+
+fn parse_period(from_word: Str, to_word: Str) -> Span {
+  from = parse_time(from_word)
+  to = parse_time(to_word)
+  if not (0 < to - from <= minutes.max_period) { fail Rejection.bad("period") }
+  Span { from, to }
 }

@@ -27,3 +27,9 @@ test "no line makes a parser panic" (line: List<u8>) {
   _ = parse_request(line) catch _ {}
   _ = parse_reading(line) catch _ {}
 }
+
+test "a period runs forward, for at most 90 days" {
+  expect parse_period("2026-01-01T00:00:00Z", "2026-04-01T00:00:00Z").size() == 90 * 1440
+  to = each("2025-12-31T00:00:00Z", "2026-01-01T00:00:00Z", "2026-04-01T00:01:00Z")
+  expect parse_period("2026-01-01T00:00:00Z", to) fails Rejection.bad("period")
+}

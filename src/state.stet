@@ -1,7 +1,7 @@
 // The stored data, and the rules that every change to it has to follow.
 import server/saved_state
 import server/store
-import ./minutes { Minute }
+import ./minutes { Minute, Span }
 import ./readings { Compartment, CompartmentNumber, History, Name, Reading }
 import ./rejection { Rejection }
 
@@ -42,6 +42,17 @@ fn check_not_future(minute: Minute, now: Minute) {
 }
 
 // ## Readings
+
+pub fn State.history(self, compartment: Compartment, span: Span) -> History {
+  var found = List<Reading?>()
+  for number in span.from.floor_div(minutes.hour)..span.to.ceil_div(minutes.hour) {
+    start = number * minutes.hour
+    hour = @hours.get((compartment.trailer, compartment.number, number)) else Hour {}
+    found.extend(hour.readings[max(span.from - start, 0)..min(span.to - start, minutes.hour)])
+  }
+
+  History { start: span.from, readings: found }
+}
 
 // Returns how many of the readings are new. If this fails, the State has to be discarded.
 pub fn State.add_batch(edit self, compartment: Compartment, batch: History, now: Minute) -> Int {

@@ -4,8 +4,10 @@ import net
 import server/listener
 import server/marks
 import server/rules
+import server/store
 import ./minutes { Minute }
 import ./protocol { BatchHeader }
+import ./queries
 import ./readings { History, Reading }
 import ./rejection { Rejection }
 import ./state { database, State }
@@ -54,6 +56,10 @@ fn respond(edit connection: listener.Connection) -> Text {
     :batch(header) => {
       batch = read_batch(edit connection, header)
       change((state, now) => "OK {state.add_batch(header.compartment, batch, now)}")
+    }
+    :query(query) => {
+      lines = store.read_state(database.state(), state => queries.run(state, query))
+      (["OK {lines.size}"] + lines).join("\n")
     }
   }
 }

@@ -1,0 +1,36 @@
+const fridge = Compartment { trailer: "t1", number: 1 }
+
+fn reading(air: readings.Temperature) -> Reading {
+  Reading { air, setpoint: 4, outdoor: 20, door: :shut, compressor: :running }
+}
+
+// Returns whether the rules allow this edit, starting from a State that has one reading.
+fn is_allowed(make_edit: fn(edit State) fails Rejection) -> Bool {
+  var before = State.new()
+  _ = before.add_batch(fridge, History { start: 0, readings: [reading(9)] }, now: 0)
+
+  var after = copy before, tx = saved_state.fake_tx("", Moment.epoch())
+  make_edit(edit after)
+  saved_state.run_rules(before, after, edit tx)
+  tx.broken_rule is none
+}
+
+fn overwrite(edit state: State, slot: Int, value: Reading?) {
+  _ = state.hours.update(("t1", 1, 0), hour => { hour.readings[slot] = value })
+}
+
+test "the store refuses to change or remove a reading" {
+  expect is_allowed(state => overwrite(edit state, 1, reading(4)))
+  expect not is_allowed(state => overwrite(edit state, 0, reading(4)))
+  expect not is_allowed(state => overwrite(edit state, 0, none))
+  expect not is_allowed(state => state.hours.remove(("t1", 1, 0)))
+}
+
+test "any span reads back what was stored in it" (start: u8, count: u8, from: u8, size: u8) {
+  lines = List.filled_by(count, i => some(reading(readings.Celsius.units(i))))
+  var state = State.new()
+  expect state.add_batch(fridge, History { start, readings: lines }, now: 1_000) == count
+
+  expected = List.filled_by(size, i => try lines.get(from + i - start))
+  expect state.history(fridge, Span { from, to: Int(from) + size }).readings == expected
+}
