@@ -1,4 +1,4 @@
-// trailers --listen HOST:PORT [--data DIR]
+// TRUCK_TOKENS=trailer:token,… STAFF_TOKENS=name:token,… trailers --listen HOST:PORT [--data DIR]
 //
 // Collects readings from refrigerated trailers, and explains why they warmed. README.md has the
 // protocol.
@@ -9,6 +9,7 @@ import tasks
 import server/listener
 import server/saved_state
 import server/saved_state_disk
+import ./access
 import ./state { database }
 import ./talk
 
@@ -17,13 +18,13 @@ data Options is cli.Cli {
   data: cli.File?,      // the folder that holds the readings (data by default)
 }
 
-fn run_listener(address: net.Address) {
+fn run_listener(address: net.Address, tokens: access.Tokens) {
   has_listened = listener.serve(
     address.host,
     address.port,
     talk.options,
     port => Console.line("listening on {address.line_with_port(port)}"),
-    connection => talk.handle_connection(edit connection),
+    connection => talk.handle_connection(edit connection, tokens),
     talk.send_goodbye,
   )
   if not has_listened { tasks.quit(1) }
@@ -34,8 +35,9 @@ fn run_listener(address: net.Address) {
 fn main() {
   system.private_file_modes()  // so that this machine's other users can't read what it saves
   options = cli.read<Options>("trailers")
+  tokens = access.read_tokens()
   data: Path = options.data?.path() else "data"
   with saved_state.Store = saved_state_disk.open_in(database, data) {
-    database.upkeep().run(() => run_listener(options.listen))
+    database.upkeep().run(() => run_listener(options.listen, tokens))
   }
 }

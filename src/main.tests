@@ -10,8 +10,17 @@ with scenarios
 // The tests' readings are from the morning of 1 March 2027, and the server starts at noon.
 fn at(clock: Str) -> Text { "2027-03-01T{clock}:00Z" }
 
+const truck_token = "t1-0123456789abcdef"
+const staff_token = "ann-0123456789abcdef"
+
 fn with_server(scenario: fn()) {
-  scenarios.run(main, settings: ["--listen", "127.0.0.1:8090"], () => {
+  settings: List<Text> = [
+    "TRUCK_TOKENS=t1:{truck_token},t2:t2-0123456789abcdef",
+    "STAFF_TOKENS=ann:{staff_token}",
+    "--listen",
+    "127.0.0.1:8090",
+  ]
+  scenarios.run(main, settings: settings.map(setting => setting[..]), () => {
     noon = minutes.parse(at("12:00")) else panic("that's a time")
     move_clock(Duration.from_ms(noon * 60_000 - checkpoint().at))
     scenario()
@@ -24,6 +33,21 @@ fn send(connection: Str, request: Str) -> Text {
   write_bytes(connection, "{request}\n", 10s).bytes().utf8_lossy().trim_end()
 }
 
+// Signs in, makes one request and hangs up.
+fn visit(connection: Str, greeting: Str, request: Str) -> Text {
+  reply = if send(connection, greeting) == "OK" { send(connection, request) } else { "" }
+  close(connection)
+  reply
+}
+
+fn as_truck(request: Str, connection: Str = "truck") -> Text {
+  visit(connection, "TRUCK {truck_token}", request)
+}
+
+fn as_staff(request: Str, connection: Str = "staff") -> Text {
+  visit(connection, "STAFF {staff_token}", request)
+}
+
 const cold = "4.0 4.0 20.0 shut running"
 const warm = "9.0 4.0 20.0 open idle"
 
@@ -31,48 +55,75 @@ fn batch(clock: Str, lines: [Str]) -> Text {
   "BATCH t1 1 {at(clock)} {lines.size}\n{lines.join("\n")}"
 }
 
+// ## Access
+
+test "nothing is run before a valid token" {
+  greeting = each("TRUCK wrong", "STAFF {truck_token}", "TRUCK {staff_token}", "TRUCK", "")
+  with_server(() => {
+    reply = write_bytes("stranger", "{greeting}\n{batch("09:00", [cold])}\n", 1s)
+    expect reply.bytes() == "ERR denied\n"
+    expect reply.is_closed()
+    expect as_truck(batch("09:00", [warm])) == "OK 1"
+  })
+}
+
+test "only a trailer's own truck can add its readings" {
+  with_server(() => {
+    expect as_truck("BATCH t2 1 {at("09:00")} 1\n{cold}") == "ERR denied"
+    expect as_staff("BATCH t2 1 {at("09:00")} 1\n{cold}") == "ERR denied"
+    expect as_staff("READINGS t2 1 {at("09:00")} {at("10:00")}") == "OK 0"
+  })
+}
+
+test "a truck can't make a staff request" {
+  with_server(() => {
+    for request in staff_requests() { expect as_truck(request) == "ERR denied" }
+  })
+}
+
+fn staff_requests() -> List<Text> { ["READINGS t1 1 {at("09:00")} {at("10:00")}"] }
+
 // ## Uploads
 
 test "a batch can be resent, and only its new readings count" {
   with_server(() => {
-    expect send("truck", batch("08:59", [cold, "-", warm])) == "OK 2"
-    expect send("truck", batch("08:59", [cold, "-", warm])) == "OK 0"
-    expect send("truck", batch("08:59", ["-", cold, warm, cold])) == "OK 2"
+    expect as_truck(batch("08:59", [cold, "-", warm])) == "OK 2"
+    expect as_truck(batch("08:59", [cold, "-", warm])) == "OK 0"
+    expect as_truck(batch("08:59", ["-", cold, warm, cold])) == "OK 2"
   })
 }
 
 test "staff read back the stored readings of one compartment" {
   with_server(() => {
-    expect send("truck", batch("08:58", [cold, "-0.5 -20 - open off", "-", warm, cold])) == "OK 4"
-    expect send("staff", "READINGS t1 1 {at("08:59")} {at("09:02")}") == """
+    expect as_truck(batch("08:58", [cold, "-0.5 -20 - open off", "-", warm, cold])) == "OK 4"
+    expect as_staff("READINGS t1 1 {at("08:59")} {at("09:02")}") == """
       OK 2
       {at("08:59")} -0.5 -20.0 - open off
       {at("09:01")} {warm}
       """
-    expect send("staff", "READINGS t1 2 {at("08:59")} {at("09:02")}") == "OK 0"
+    expect as_staff("READINGS t1 2 {at("08:59")} {at("09:02")}") == "OK 0"
   })
 }
 
 test "a batch that contradicts a stored reading is rejected whole" {
   with_server(() => {
-    expect send("truck", batch("09:00", [warm])) == "OK 1"
-    expect send("truck", batch("08:59", [cold, cold])) == "ERR conflict {at("09:00")}"
-    expect send("truck", batch("08:59", [warm])) == "OK 1"
+    expect as_truck(batch("09:00", [warm])) == "OK 1"
+    expect as_truck(batch("08:59", [cold, cold])) == "ERR conflict {at("09:00")}"
+    expect as_truck(batch("08:59", [warm])) == "OK 1"
   })
 }
 
 test "a truck's clock may be five minutes fast" {
   with_server(() => {
-    expect send("truck", batch("12:05", [cold, cold])) == "ERR future"
-    expect send("truck", batch("12:05", [cold])) == "OK 1"
+    expect as_truck(batch("12:05", [cold, cold])) == "ERR future"
+    expect as_truck(batch("12:05", [cold])) == "OK 1"
   })
 }
 
 test "a batch that's cut off by a loss of coverage stores nothing" {
   with_server(() => {
-    expect send("truck", "BATCH t1 1 {at("09:00")} 2\n{warm}") == ""
-    close("truck")
-    expect send("truck", batch("09:00", [cold, cold])) == "OK 2"
+    expect as_truck("BATCH t1 1 {at("09:00")} 2\n{warm}") == ""
+    expect as_truck(batch("09:00", [cold, cold])) == "OK 2"
   })
 }
 
@@ -83,17 +134,18 @@ test "a line that can't be parsed closes the connection, and the lines after it 
     ("x".repeat(2_000), "ERR bad line\n"),
   )
   with_server(() => {
+    expect send("first", "TRUCK {truck_token}") == "OK"
     reply = write_bytes("first", "{request}\n{batch("09:00", [cold])}\n", 1s)
     expect reply.bytes() == expected
     expect reply.is_closed()
-    expect send("second", batch("09:00", [warm])) == "OK 1"
+    expect as_truck(batch("09:00", [warm])) == "OK 1"
   })
 }
 
 test "of two batches that race for one minute, only one is stored" {
   with_server(() => {
     replies = simulate(only: [], () => {
-      tasks.map_index(2, i => send("truck-{i}", batch("09:00", [[cold, warm][i]])))
+      tasks.map_index(2, i => as_truck(batch("09:00", [[cold, warm][i]]), "truck-{i}"))
     })
 
     expect replies.sorted() == ["ERR conflict {at("09:00")}", "OK 1"]
@@ -104,17 +156,17 @@ test "of two batches that race for one minute, only one is stored" {
 test "whatever fails, a batch is stored whole or not at all, and a confirmed one is kept" {
   with_server(() => {
     request = batch("08:59", [cold, warm])
-    reply = simulate(() => send("first", request))
+    reply = simulate(() => as_truck(request))
     power_loss()
     start([])
-    retry = send("second", request)
+    retry = as_truck(request)
     expect retry == "OK 0" or (retry == "OK 2" and reply != "OK 2")
   })
 }
 
 test "a shutdown doesn't wait for an idle client" {
   with_server(() => {
-    expect send("truck", batch("09:00", [cold])) == "OK 1"
+    expect send("truck", "TRUCK {truck_token}") == "OK"
     since = checkpoint()
     send_sigterm()
     expect since.exit_codes() == [0]

@@ -2,6 +2,8 @@ import ./minutes { Minute }
 
 // Why a request was rejected. A rejected request changes nothing.
 pub type Rejection =
+  | denied            // The token is wrong, or its owner may not do that.
+  | busy              // The client should try again later.
   | unknown           // There's no such command.
   | bad(Text)         // This part of the request is malformed or out of range.
   | future            // A time is ahead of the server's clock.
@@ -9,9 +11,14 @@ pub type Rejection =
 
 pub fn Rejection.reply(self) -> Text {
   match self {
+    :denied => "ERR denied"
+    :busy => "ERR busy"
     :unknown => "ERR unknown"
     :bad(part) => "ERR bad {part}"
     :future => "ERR future"
     :conflict(minute) => "ERR conflict {minutes.format(minute)}"
   }
 }
+
+// These can leave part of a request unread, so there's no telling where the next one begins.
+pub fn Rejection.closes_connection(self) -> Bool { self is :denied | :busy | :unknown | :bad(_) }

@@ -5,6 +5,7 @@ import server/listener
 import server/marks
 import server/rules
 import server/store
+import ./access { Caller, Tokens }
 import ./minutes { Minute }
 import ./protocol { BatchHeader }
 import ./queries
@@ -20,16 +21,21 @@ pub const options: listener.Options = listener.Options {
   shutdown_timeout: 4s,
 }
 
-pub fn handle_connection(edit connection: listener.Connection) {
+pub fn handle_connection(edit connection: listener.Connection, tokens: Tokens) {
+  connection.mark_idle()
+  greeting = connection.read_line(max_line_size)
+  caller = tokens.sign_in(connection.socket, greeting) catch reason {
+    return connection.send("{reason.reply()}\n")
+  }
+
+  connection.send("OK\n")
   loop {
     connection.mark_idle()  // A shutdown doesn't wait for a connection that is between requests.
-    reply = respond(edit connection) catch e {
+    reply = respond(edit connection, caller) catch e {
       match e {
         listener.EndReason(reason) => fail reason
-        // After a line that can't be parsed, there's no telling where the next request begins.
-        Rejection(reason) if reason is :unknown | :bad(_) => {
+        Rejection(reason) if reason.closes_connection() =>
           return connection.send("{reason.reply()}\n")
-        }
         Rejection(reason) => reason.reply()
         error.Error(failure) => {
           Log.line("the store failed: {failure}")
@@ -51,8 +57,11 @@ pub fn send_goodbye(socket: net.Conn, reason: listener.EndReason) {
 }
 
 // Reads one request, and returns its reply.
-fn respond(edit connection: listener.Connection) -> Text {
-  match protocol.parse_request(connection.read_line(max_line_size)) {
+fn respond(edit connection: listener.Connection, caller: Caller) -> Text {
+  request = protocol.parse_request(connection.read_line(max_line_size))
+  if not caller.may_make(request) { fail Rejection.denied }
+
+  match request {
     :batch(header) => {
       batch = read_batch(edit connection, header)
       change((state, now) => "OK {state.add_batch(header.compartment, batch, now)}")

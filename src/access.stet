@@ -1,0 +1,51 @@
+// Who is calling, and what they may do.
+import net
+import server/auth_throttle
+import server/config
+import ./protocol { Request }
+import ./readings { Name }
+import ./rejection { Rejection }
+
+// A truck's token is listed under its trailer's name.
+pub type Tokens { trucks: config.Tokens, staff: config.Tokens }
+
+pub type Caller = truck(trailer: Text) | staff(name: Text)
+
+pub fn read_tokens() -> Tokens {
+  trucks = config.tokens_from_env("TRUCK_TOKENS")
+  staff = config.tokens_from_env("STAFF_TOKENS")
+  if trucks.overlaps(staff) {
+    fail config.exit_error(2, "a truck has a staff member's token")
+  }
+
+  if trucks.names().any(name => Name.of(name) is none) {
+    fail config.exit_error(2, "a name in TRUCK_TOKENS isn't a valid trailer name")
+  }
+
+  Tokens { trucks, staff }
+}
+
+// Checks the first line of a connection.
+pub fn Tokens.sign_in(self, socket: net.Conn, line: [u8]) -> Caller {
+  text = line.utf8() else fail Rejection.denied
+  match text.words().list() {
+    ["TRUCK", token] => :truck(owner_of(socket, token, @trucks))
+    ["STAFF", token] => :staff(owner_of(socket, token, @staff))
+    else => fail Rejection.denied
+  }
+}
+
+fn owner_of(socket: net.Conn, token: Str, tokens: config.Tokens) -> Text {
+  match auth_throttle.verify_token_text(socket, token, tokens) {
+    :valid(name) => name
+    :invalid => fail Rejection.denied
+    :try_later => fail Rejection.busy
+  }
+}
+
+pub fn Caller.may_make(self, request: Request) -> Bool {
+  match request {
+    :batch(header) => self is :truck(trailer) and trailer == header.compartment.trailer
+    :query(_) => self is :staff(_)
+  }
+}
