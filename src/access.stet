@@ -25,6 +25,8 @@ pub fn read_tokens() -> Tokens {
   Tokens { trucks, staff }
 }
 
+pub fn Tokens.has_trailer(self, trailer: Str) -> Bool { @trucks.has(trailer) }
+
 // Checks the first line of a connection.
 pub fn Tokens.sign_in(self, socket: net.Conn, line: [u8]) -> Caller {
   text = line.utf8() else fail Rejection.denied
@@ -46,6 +48,6 @@ fn owner_of(socket: net.Conn, token: Str, tokens: config.Tokens) -> Text {
 pub fn Caller.may_make(self, request: Request) -> Bool {
   match request {
     :batch(header) => self is :truck(trailer) and trailer == header.compartment.trailer
-    :query(_) => self is :staff(_)
+    :begin_trip(_, _, _) | :end_trip(_, _, _) | :query(_) => self is :staff(_)
   }
 }

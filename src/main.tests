@@ -81,7 +81,13 @@ test "a truck can't make a staff request" {
   })
 }
 
-fn staff_requests() -> List<Text> { ["READINGS t1 1 {at("09:00")} {at("10:00")}"] }
+fn staff_requests() -> List<Text> {
+  [
+    "BEGIN t1 run {at("09:00")} 1:2:8",
+    "END t1 run {at("10:00")}",
+    "READINGS t1 1 {at("09:00")} {at("10:00")}",
+  ]
+}
 
 // ## Uploads
 
@@ -171,5 +177,34 @@ test "a shutdown doesn't wait for an idle client" {
     send_sigterm()
     expect since.exit_codes() == [0]
     expect checkpoint().at - since.at < 1000
+  })
+}
+
+// ## Trips
+
+test "a trip begins and ends once, and either request can be retried" {
+  with_server(() => {
+    expect as_staff("END t1 run {at("10:00")}") == "ERR missing"
+    expect as_staff("BEGIN t9 run {at("09:00")} 1:2:8") == "ERR missing"
+    expect as_staff("BEGIN t1 run {at("13:00")} 1:2:8") == "ERR future"
+    for _ in 0..2 { expect as_staff("BEGIN t1 run {at("09:00")} 1:2:8") == "OK" }
+    expect as_staff("BEGIN t1 run {at("09:00")} 1:2:9") == "ERR exists"
+
+    expect as_staff("END t1 run {at("09:00")}") == "ERR bad period"
+    expect as_staff("END t1 run {at("13:00")}") == "ERR future"
+    for _ in 0..2 { expect as_staff("END t1 run {at("10:00")}") == "OK" }
+    expect as_staff("BEGIN t1 run {at("09:00")} 1:2:8") == "OK"
+    expect as_staff("END t1 run {at("09:30")}") == "ERR ended"
+  })
+}
+
+test "when two people end a trip at once, only one time is taken" {
+  with_server(() => {
+    expect as_staff("BEGIN t1 run {at("09:00")} 1:2:8") == "OK"
+    replies = simulate(only: [], () => {
+      tasks.map(["10:00", "11:00"], end => as_staff("END t1 run {at(end)}", end))
+    })
+
+    expect replies.sorted() == ["ERR ended", "OK"]
   })
 }

@@ -4,6 +4,7 @@ import ./readings {
   Celsius, Compartment, CompartmentNumber, Compressor, Door, Name, Reading, Temperature,
 }
 import ./rejection { Rejection }
+import ./trips { Load, Trip }
 
 // An earlier time comes from a clock that has been reset.
 const earliest_minute = minutes.parse("2020-01-01T00:00:00Z") else panic("that's a time")
@@ -15,16 +16,24 @@ pub data BatchHeader { compartment: Compartment, start: Minute, size: BatchSize 
 
 pub type Query = readings(Compartment, Span)
 
-pub type Request = batch(BatchHeader) | query(Query)
+pub type Request =
+  | batch(BatchHeader)
+  | begin_trip(trailer: Name, name: Name, trip: Trip)
+  | end_trip(trailer: Name, name: Name, end: Minute)
+  | query(Query)
 
 pub fn parse_request(line: [u8]) -> Request {
   text = line.utf8() else fail Rejection.unknown
-  match text.words().list() {
+  words = text.words().list()
+  match words {
     ["BATCH", trailer, number, start, size] => :batch(BatchHeader {
       compartment: parse_compartment(trailer, number),
       start: parse_time(start),
       size: BatchSize.of(parse_number(size, "count")) else fail Rejection.bad("count"),
     })
+    ["BEGIN", trailer, name, start, _, ..] =>
+      :begin_trip(parse_name(trailer), parse_name(name), parse_trip(start, words[4..]))
+    ["END", trailer, name, end] => :end_trip(parse_name(trailer), parse_name(name), parse_time(end))
     ["READINGS", trailer, number, from, to] =>
       :query(:readings(parse_compartment(trailer, number), parse_period(from, to)))
     else => fail Rejection.unknown
@@ -45,6 +54,26 @@ pub fn parse_reading(line: [u8]) -> Reading? {
     }
     else => fail Rejection.bad("reading")
   }
+}
+
+fn parse_trip(start: Str, load_words: [Str]) -> Trip {
+  var loads = List<Load>()
+  for word in load_words {
+    load = parse_load(word)
+    if loads.any(other => other.compartment == load.compartment) { fail Rejection.bad("load") }
+    loads.push(load)
+  }
+
+  Trip { start: parse_time(start), loads: loads.sorted_by(load => load.compartment) }
+}
+
+// Reads a compartment and its range, as in "1:2.0:8.0".
+fn parse_load(word: Str) -> Load {
+  [number, low_word, high_word] = word.split(':').list() else fail Rejection.bad("load")
+  low = parse_temperature(low_word)
+  high = parse_temperature(high_word)
+  if low > high { fail Rejection.bad("load") }
+  Load { compartment: parse_compartment_number(number), low, high }
 }
 
 fn parse_compartment(trailer: Str, number: Str) -> Compartment {

@@ -33,3 +33,12 @@ test "a period runs forward, for at most 90 days" {
   to = each("2025-12-31T00:00:00Z", "2026-01-01T00:00:00Z", "2026-04-01T00:01:00Z")
   expect parse_period("2026-01-01T00:00:00Z", to) fails Rejection.bad("period")
 }
+
+test "a trip has one range for each loaded compartment" {
+  begin = "BEGIN t1 run 2026-01-01T00:00:00Z"
+  expect parse_request("{begin} 2:-25:-18 1:2:8") is :begin_trip(_, _, trip)
+    and trip.loads
+      == [Load { compartment: 1, low: 2, high: 8 }, Load { compartment: 2, low: -25, high: -18 }]
+  expect parse_request(begin) fails Rejection.unknown
+  expect parse_request("{begin} {each("1:8:2", "1:2", "1:2:8 1:0:9")}") fails Rejection.bad("load")
+}

@@ -8,6 +8,9 @@ pub type Rejection =
   | bad(Text)         // This part of the request is malformed or out of range.
   | future            // A time is ahead of the server's clock.
   | conflict(Minute)  // That minute already has a different reading.
+  | missing           // There's no such trailer or trip.
+  | exists            // The trailer has a different trip by that name.
+  | ended             // The trip has already ended, at another time.
 
 pub fn Rejection.reply(self) -> Text {
   match self {
@@ -17,6 +20,9 @@ pub fn Rejection.reply(self) -> Text {
     :bad(part) => "ERR bad {part}"
     :future => "ERR future"
     :conflict(minute) => "ERR conflict {minutes.format(minute)}"
+    :missing => "ERR missing"
+    :exists => "ERR exists"
+    :ended => "ERR ended"
   }
 }
 

@@ -4,6 +4,7 @@ import server/store
 import ./minutes { Minute, Span }
 import ./readings { Compartment, CompartmentNumber, History, Name, Reading }
 import ./rejection { Rejection }
+import ./trips { Trip }
 
 // How many minutes a client's clock may be ahead of ours. Beyond that, a reading would fill a
 // minute that hasn't happened, and keep the real one out.
@@ -14,6 +15,7 @@ data Hour { readings: [Reading?; 60] = [none; 60] }
 
 pub type State {
   hours: store.Table<(Name, CompartmentNumber, Int), Hour, store.OnDisk> = store.Table(),
+  trips: store.Table<(Name, Name), Trip, store.OnDisk> = store.Table(),  // by trailer and name
 }
 
 pub State is store.Tables
@@ -34,6 +36,16 @@ pub State is saved_state.Stored {
     })
 
     tx.guard_rule("a reading is never changed or removed", readings_are_kept)
+
+    trips_are_kept = after.trips.all_changes(before.trips, (_, old_trip, new_trip) => {
+      earlier = old_trip else return true
+      later = new_trip else return false
+      later.start == earlier.start
+        and later.loads == earlier.loads
+        and (earlier.end is none or later.end == earlier.end)
+    })
+
+    tx.guard_rule("a trip's times and ranges are never rewritten", trips_are_kept)
   }
 }
 
@@ -85,4 +97,27 @@ fn Hour.fill(edit self, start: Minute, batch: History) -> Int {
   }
 
   filled
+}
+
+// ## Trips
+
+pub fn State.trip(self, trailer: Name, name: Name) -> Trip {
+  @trips.get((trailer, name)) else fail Rejection.missing
+}
+
+// Beginning the same trip again changes nothing, so that a request can be retried.
+pub fn State.begin_trip(edit self, trailer: Name, name: Name, trip: Trip, now: Minute) {
+  check_not_future(trip.start, now)
+  if @trips.get((trailer, name)) is some(stored) {
+    if stored.start != trip.start or stored.loads != trip.loads { fail Rejection.exists }
+  } else {
+    @trips.insert((trailer, name), trip)
+  }
+}
+
+pub fn State.end_trip(edit self, trailer: Name, name: Name, end: Minute, now: Minute) {
+  check_not_future(end, now)
+  var trip = @trip(trailer, name)
+  trip.finish(end)
+  @trips.put((trailer, name), trip)
 }

@@ -4,10 +4,14 @@ fn reading(air: readings.Temperature) -> Reading {
   Reading { air, setpoint: 4, outdoor: 20, door: :shut, compressor: :running }
 }
 
-// Returns whether the rules allow this edit, starting from a State that has one reading.
+// Returns whether the rules allow this edit, starting from a State that has one reading and one
+// finished trip.
 fn is_allowed(make_edit: fn(edit State) fails Rejection) -> Bool {
   var before = State.new()
   _ = before.add_batch(fridge, History { start: 0, readings: [reading(9)] }, now: 0)
+  loads: List<trips.Load> = [trips.Load { compartment: 1, low: 2, high: 8 }]
+  before.begin_trip("t1", "run", Trip { start: 0, loads }, now: 0)
+  before.end_trip("t1", "run", 2, now: 2)
 
   var after = copy before, tx = saved_state.fake_tx("", Moment.epoch())
   make_edit(edit after)
@@ -24,6 +28,23 @@ test "the store refuses to change or remove a reading" {
   expect not is_allowed(state => overwrite(edit state, 0, reading(4)))
   expect not is_allowed(state => overwrite(edit state, 0, none))
   expect not is_allowed(state => state.hours.remove(("t1", 1, 0)))
+}
+
+test "the store refuses to rewrite a trip" {
+  key: (Name, Name) = ("t1", "run")
+  expect not is_allowed(state => {
+    _ = state.trips.update(key, trip => { trip.start = 1 })
+  })
+
+  expect not is_allowed(state => {
+    _ = state.trips.update(key, trip => { trip.end = 1 })
+  })
+
+  expect not is_allowed(state => {
+    _ = state.trips.update(key, trip => { trip.loads[0].high = 9 })
+  })
+
+  expect not is_allowed(state => state.trips.remove(key))
 }
 
 test "any span reads back what was stored in it" (start: u8, count: u8, from: u8, size: u8) {

@@ -31,7 +31,7 @@ pub fn handle_connection(edit connection: listener.Connection, tokens: Tokens) {
   connection.send("OK\n")
   loop {
     connection.mark_idle()  // A shutdown doesn't wait for a connection that is between requests.
-    reply = respond(edit connection, caller) catch e {
+    reply = respond(edit connection, caller, tokens) catch e {
       match e {
         listener.EndReason(reason) => fail reason
         Rejection(reason) if reason.closes_connection() =>
@@ -57,14 +57,24 @@ pub fn send_goodbye(socket: net.Conn, reason: listener.EndReason) {
 }
 
 // Reads one request, and returns its reply.
-fn respond(edit connection: listener.Connection, caller: Caller) -> Text {
+fn respond(edit connection: listener.Connection, caller: Caller, tokens: Tokens) -> Text {
   request = protocol.parse_request(connection.read_line(max_line_size))
   if not caller.may_make(request) { fail Rejection.denied }
 
   match request {
     :batch(header) => {
       batch = read_batch(edit connection, header)
-      change((state, now) => "OK {state.add_batch(header.compartment, batch, now)}")
+      added = change((state, now) => state.add_batch(header.compartment, batch, now))
+      "OK {added}"
+    }
+    :begin_trip(trailer, name, trip) => {
+      if not tokens.has_trailer(trailer) { fail Rejection.missing }
+      change((state, now) => state.begin_trip(trailer, name, trip, now))
+      "OK"
+    }
+    :end_trip(trailer, name, end) => {
+      change((state, now) => state.end_trip(trailer, name, end, now))
+      "OK"
     }
     :query(query) => {
       lines = store.read_state(database.state(), state => queries.run(state, query))
@@ -84,6 +94,8 @@ fn read_batch(edit connection: listener.Connection, header: BatchHeader) -> Hist
 
 // Runs `apply` on a draft of the State, and waits until its edits are on disk. If it fails, they're
 // discarded.
-fn change(apply: pure fn(edit State, Minute) -> Text fails Rejection allowing marks.Rows) -> Text {
+fn change<T: Copy + Owned>(
+  apply: pure fn(edit State, Minute) -> T fails Rejection allowing marks.Rows,
+) -> T {
   database.change(rules.no_caller(), (state, tx) => apply(edit state, minutes.of(tx.now)))
 }

@@ -1,0 +1,19 @@
+// A trip, and the temperatures that its loads have to be kept at.
+import ./minutes { Minute, Span }
+import ./readings { CompartmentNumber, Temperature }
+import ./rejection { Rejection }
+
+// One loaded compartment. Both `low` and `high` are in range.
+pub data Load { compartment: CompartmentNumber, low: Temperature, high: Temperature }
+  where low <= high
+
+// `end` is the first minute after the trip.
+pub data Trip { start: Minute, end: Minute? = none, loads: List<Load> }
+  where not loads.is_empty() and (if end is some(last) { start < last })
+
+// Ending it again at the same time is allowed, so that a request can be retried.
+pub fn Trip.finish(edit self, end: Minute) {
+  if @end is some(recorded) and recorded != end { fail Rejection.ended }
+  if not (0 < end - @start <= minutes.max_period) { fail Rejection.bad("period") }
+  @end = end
+}
