@@ -85,6 +85,7 @@ fn staff_requests() -> List<Text> {
   [
     "BEGIN t1 run {at("09:00")} 1:2:8",
     "END t1 run {at("10:00")}",
+    "TRIPS t1",
     "READINGS t1 1 {at("09:00")} {at("10:00")}",
   ]
 }
@@ -206,5 +207,22 @@ test "when two people end a trip at once, only one time is taken" {
     })
 
     expect replies.sorted() == ["ERR ended", "OK"]
+  })
+}
+
+test "a trip has stayed cold only once its gap is filled" {
+  with_server(() => {
+    expect as_truck(batch("09:00", [cold, "-", cold, warm])) == "OK 3"
+    expect as_staff("BEGIN t1 run {at("09:00")} 1:2:8") == "OK"
+    expect as_staff("TRIPS t1")
+      == "OK 1\ntrip run out_of_range out_of_range=1 missing=177 from={at("09:00")} to={at("12:00")} ended=no"
+
+    expect as_staff("END t1 run {at("09:03")}") == "OK"
+    times = "from={at("09:00")} to={at("09:03")} ended=yes"
+    expect as_staff("TRIPS t1") == "OK 1\ntrip run incomplete out_of_range=0 missing=1 {times}"
+
+    expect as_truck(batch("09:01", [cold])) == "OK 1"
+    expect as_staff("TRIPS t1") == "OK 1\ntrip run stayed_cold out_of_range=0 missing=0 {times}"
+    expect as_staff("TRIPS t1 run") == "OK 0"
   })
 }

@@ -1,15 +1,28 @@
 // Answers the staff's questions. Nothing here changes the State.
-import ./minutes { Span }
+import ./minutes { Minute, Span }
 import ./protocol { Query }
-import ./readings { Compartment, Reading }
+import ./readings { Compartment, Name, Reading }
 import ./state { State }
+import ./trips { Trip }
+
+const trips_per_page = 50
 
 // Returns the lines of the answer.
-pub fn run(state: State, query: Query) -> List<Text> {
+pub fn run(state: State, query: Query, now: Minute) -> List<Text> {
   match query {
     :readings(compartment, span) => list_readings(state, compartment, span)
+    :trips(trailer, after) => {
+      page = state.trips_of(trailer, after, trips_per_page)
+      page.map(((name, trip)) => trip_line(state, trailer, name, trip, now))
+    }
   }
 }
+
+fn span_text(span: Span) -> Text {
+  "from={minutes.format(span.from)} to={minutes.format(span.to)}"
+}
+
+// ## Readings
 
 fn list_readings(state: State, compartment: Compartment, span: Span) -> List<Text> {
   var lines = List<Text>()
@@ -25,4 +38,13 @@ fn list_readings(state: State, compartment: Compartment, span: Span) -> List<Tex
 fn reading_text(reading: Reading) -> Text {
   outdoor = reading.outdoor?.text() else "-"
   "{reading.air} {reading.setpoint} {outdoor} {reading.door.name} {reading.compressor.name}"
+}
+
+// ## Trips
+
+fn trip_line(state: State, trailer: Name, name: Name, trip: Trip, now: Minute) -> Text {
+  totals = state.trip_totals(trailer, trip, now)
+  counts = "out_of_range={totals.out_of_range} missing={totals.missing}"
+  ended = if trip.end is none { "no" } else { "yes" }
+  "trip {name} {totals.verdict.name} {counts} {span_text(trip.span(now))} ended={ended}"
 }

@@ -4,6 +4,7 @@ import server/store
 import ./minutes { Minute, Span }
 import ./readings { Compartment, CompartmentNumber, History, Name, Reading }
 import ./rejection { Rejection }
+import ./totals { Totals, Track }
 import ./trips { Trip }
 
 // How many minutes a client's clock may be ahead of ours. Beyond that, a reading would fill a
@@ -103,6 +104,23 @@ fn Hour.fill(edit self, start: Minute, batch: History) -> Int {
 
 pub fn State.trip(self, trailer: Name, name: Name) -> Trip {
   @trips.get((trailer, name)) else fail Rejection.missing
+}
+
+// Lists a trailer's trips in the order of their names.
+pub fn State.trips_of(self, trailer: Name, after: Name?, limit: Int) -> List<(Name, Trip)> {
+  var rows = @trips.all().under(trailer)
+  if after is some(name) { rows = rows.after((trailer, name)) }
+  rows.limit(limit).map(row => (row.key().1, row.value()))
+}
+
+pub fn State.trip_totals(self, trailer: Name, trip: Trip, now: Minute) -> Totals {
+  var tracks = List<Track>()
+  for load in trip.loads {
+    history = @history(Compartment { trailer, number: load.compartment }, trip.span(now))
+    tracks.push(Track { load, history })
+  }
+
+  totals.count(trip, tracks, now)
 }
 
 // Beginning the same trip again changes nothing, so that a request can be retried.

@@ -55,3 +55,13 @@ test "any span reads back what was stored in it" (start: u8, count: u8, from: u8
   expected = List.filled_by(size, i => try lines.get(from + i - start))
   expect state.history(fridge, Span { from, to: Int(from) + size }).readings == expected
 }
+
+test "a trailer's trips are listed in pages" {
+  var state = State.new()
+  trip = Trip { start: 0, loads: [trips.Load { compartment: 1, low: 2, high: 8 }] }
+  for name in ["c", "a", "b"] { state.begin_trip("t1", name, trip, now: 0) }
+  state.begin_trip("t10", "d", trip, now: 0)
+
+  expect state.trips_of("t1", none, 2).map(row => row.0) == ["a", "b"]
+  expect state.trips_of("t1", "b", 2).map(row => row.0) == ["c"]
+}

@@ -77,7 +77,8 @@ fn respond(edit connection: listener.Connection, caller: Caller, tokens: Tokens)
       "OK"
     }
     :query(query) => {
-      lines = store.read_state(database.state(), state => queries.run(state, query))
+      now = minutes.of(Clock.now())
+      lines = store.read_state(database.state(), state => queries.run(state, query, now))
       (["OK {lines.size}"] + lines).join("\n")
     }
   }

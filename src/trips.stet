@@ -11,6 +11,12 @@ pub data Load { compartment: CompartmentNumber, low: Temperature, high: Temperat
 pub data Trip { start: Minute, end: Minute? = none, loads: List<Load> }
   where not loads.is_empty() and (if end is some(last) { start < last })
 
+// The minutes that a report covers. A trip that hasn't ended runs until now, but no further than it
+// could be ended.
+pub fn Trip.span(self, now: Minute) -> Span {
+  Span { from: @start, to: @end else now.clamp(@start, @start + minutes.max_period) }
+}
+
 // Ending it again at the same time is allowed, so that a request can be retried.
 pub fn Trip.finish(edit self, end: Minute) {
   if @end is some(recorded) and recorded != end { fail Rejection.ended }
