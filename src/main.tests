@@ -86,6 +86,7 @@ fn staff_requests() -> List<Text> {
     "BEGIN t1 run {at("09:00")} 1:2:8",
     "END t1 run {at("10:00")}",
     "TRIPS t1",
+    "EPISODES t1 1 {at("09:00")} {at("10:00")}",
     "READINGS t1 1 {at("09:00")} {at("10:00")}",
   ]
 }
@@ -178,6 +179,24 @@ test "a shutdown doesn't wait for an idle client" {
     send_sigterm()
     expect since.exit_codes() == [0]
     expect checkpoint().at - since.at < 1000
+  })
+}
+
+// ## Episodes
+
+test "an episode that spans two uploads is one episode, whichever arrives first" {
+  var uploads = [batch("08:57", [cold, warm, warm]), batch("09:00", [warm, cold])]
+  if each(false, true) { uploads.reverse() }
+  with_server(() => {
+    query = "EPISODES t1 1 {at("08:00")} {at("10:00")}"
+    expect as_truck(uploads[0]).starts_with("OK")
+    expect as_staff(query).ends_with("whole=no")
+
+    power_loss()
+    start([])
+    expect as_truck(uploads[1]).starts_with("OK")
+    expect as_staff(query)
+      == "OK 1\nepisode minutes=3 peak=9.0 from={at("08:58")} to={at("09:01")} whole=yes"
   })
 }
 

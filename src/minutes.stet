@@ -14,6 +14,8 @@ pub const max_period = 90 * day
 
 pub fn Span.size(self) -> Int { @to - @from }
 
+pub fn Span.overlaps(self, other: Span) -> Bool { max(@from, other.from) < min(@to, other.to) }
+
 pub fn of(moment: Moment) -> Minute { moment.seconds().floor_div(60) }
 
 // Reads an RFC 3339 time, which has to be at the start of a minute.

@@ -14,7 +14,10 @@ pub type BatchSize = Int where 1 <= it <= minutes.day
 // The first line of a batch. A line follows for each of its minutes.
 pub data BatchHeader { compartment: Compartment, start: Minute, size: BatchSize }
 
-pub type Query = readings(Compartment, Span) | trips(trailer: Name, after: Name?)
+pub type Query =
+  | readings(Compartment, Span)
+  | episodes(Compartment, Span)
+  | trips(trailer: Name, after: Name?)
 
 pub type Request =
   | batch(BatchHeader)
@@ -36,6 +39,8 @@ pub fn parse_request(line: [u8]) -> Request {
     ["END", trailer, name, end] => :end_trip(parse_name(trailer), parse_name(name), parse_time(end))
     ["READINGS", trailer, number, from, to] =>
       :query(:readings(parse_compartment(trailer, number), parse_period(from, to)))
+    ["EPISODES", trailer, number, from, to] =>
+      :query(:episodes(parse_compartment(trailer, number), parse_period(from, to)))
     ["TRIPS", trailer] => :query(:trips(parse_name(trailer), none))
     ["TRIPS", trailer, after] => :query(:trips(parse_name(trailer), parse_name(after)))
     else => fail Rejection.unknown

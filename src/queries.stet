@@ -1,7 +1,8 @@
 // Answers the staff's questions. Nothing here changes the State.
+import ./episodes { Episode }
 import ./minutes { Minute, Span }
 import ./protocol { Query }
-import ./readings { Compartment, Name, Reading }
+import ./readings { Compartment, History, Name, Reading }
 import ./state { State }
 import ./trips { Trip }
 
@@ -11,6 +12,7 @@ const trips_per_page = 50
 pub fn run(state: State, query: Query, now: Minute) -> List<Text> {
   match query {
     :readings(compartment, span) => list_readings(state, compartment, span)
+    :episodes(compartment, span) => list_episodes(state, compartment, span)
     :trips(trailer, after) => {
       page = state.trips_of(trailer, after, trips_per_page)
       page.map(((name, trip)) => trip_line(state, trailer, name, trip, now))
@@ -20,6 +22,10 @@ pub fn run(state: State, query: Query, now: Minute) -> List<Text> {
 
 fn span_text(span: Span) -> Text {
   "from={minutes.format(span.from)} to={minutes.format(span.to)}"
+}
+
+fn yes_or_no(is_so: Bool) -> Str {
+  if is_so { "yes" } else { "no" }
 }
 
 // ## Readings
@@ -40,11 +46,25 @@ fn reading_text(reading: Reading) -> Text {
   "{reading.air} {reading.setpoint} {outdoor} {reading.door.name} {reading.compressor.name}"
 }
 
+// ## Episodes
+
+fn list_episodes(state: State, compartment: Compartment, span: Span) -> List<Text> {
+  history = state.history_around(compartment, span)
+  found = episodes.cut(history).filter(episode => episode.span.overlaps(span))
+  found.map(episode => episode_line(history, episode))
+}
+
+fn episode_line(history: History, episode: Episode) -> Text {
+  size = "minutes={episode.span.size()} peak={history.known(episode.peak).air}"
+  whole = yes_or_no(episode.is_start_seen and episode.is_end_seen)
+  "episode {size} {span_text(episode.span)} whole={whole}"
+}
+
 // ## Trips
 
 fn trip_line(state: State, trailer: Name, name: Name, trip: Trip, now: Minute) -> Text {
   totals = state.trip_totals(trailer, trip, now)
   counts = "out_of_range={totals.out_of_range} missing={totals.missing}"
-  ended = if trip.end is none { "no" } else { "yes" }
+  ended = yes_or_no(trip.end is not none)
   "trip {name} {totals.verdict.name} {counts} {span_text(trip.span(now))} ended={ended}"
 }

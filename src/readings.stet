@@ -30,9 +30,17 @@ pub data Reading {
   compressor: Compressor,
 }
 
+// How far the air is above the setpoint.
+pub fn Reading.rise(self) -> Celsius { @air - @setpoint }
+
 // A compartment's consecutive minutes, with none for each one that has no reading.
 pub data History { start: Minute, readings: List<Reading?> }
 
 pub fn History.span(self) -> Span { Span { from: @start, to: @start + @readings.size } }
 
 pub fn History.at(self, minute: Minute) -> Reading? { try @readings.get(minute - @start) }
+
+// For a minute inside an episode.
+pub fn History.known(self, minute: Minute) -> Reading {
+  @at(minute) else panic("an episode has no gaps")
+}

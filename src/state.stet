@@ -1,6 +1,7 @@
 // The stored data, and the rules that every change to it has to follow.
 import server/saved_state
 import server/store
+import ./episodes
 import ./minutes { Minute, Span }
 import ./readings { Compartment, CompartmentNumber, History, Name, Reading }
 import ./rejection { Rejection }
@@ -65,6 +66,27 @@ pub fn State.history(self, compartment: Compartment, span: Span) -> History {
   }
 
   History { start: span.from, readings: found }
+}
+
+// Returns a history that holds the whole of each episode that overlaps the span, with at least an
+// hour before it. An episode is followed for no more than `max_period` beyond either end.
+pub fn State.history_around(self, compartment: Compartment, span: Span) -> History {
+  var before = 0, after = 0
+  while before < minutes.max_period
+      and @is_warm_for_an_hour(compartment, span.from - before - minutes.hour) {
+    before += minutes.hour
+  }
+
+  while after < minutes.max_period and @is_warm_for_an_hour(compartment, span.to + after) {
+    after += minutes.hour
+  }
+
+  from = span.from - before - 2 * minutes.hour
+  @history(compartment, Span { from, to: span.to + after + minutes.hour })
+}
+
+fn State.is_warm_for_an_hour(self, compartment: Compartment, from: Minute) -> Bool {
+  @history(compartment, Span { from, to: from + minutes.hour }).readings.all(episodes.is_warm)
 }
 
 // Returns how many of the readings are new. If this fails, the State has to be discarded.

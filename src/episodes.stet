@@ -1,0 +1,53 @@
+// Cuts a compartment's history into warming episodes. They're always cut from the stored readings,
+// which don't record where one upload ended and the next began.
+import ./minutes { Minute, Span }
+import ./readings { Celsius, History, Reading }
+
+// The air is warm while it's more than `warm_margin` above the setpoint. A warm spell is an episode
+// only if it goes past `episode_margin`, so that a thermostat's ordinary cycling isn't one.
+const warm_margin: Celsius = 1
+pub const episode_margin: Celsius = 2
+
+pub data Episode {
+  span: Span,
+  peak: Minute,  // The first minute at which the air was furthest above the setpoint.
+  // These are false if the minute before or after has no reading, so the episode may be longer.
+  is_start_seen: Bool,
+  is_end_seen: Bool,
+}
+
+pub fn is_warm(reading: Reading?) -> Bool { reading is some(it) and it.rise() > warm_margin }
+
+// Returns the episodes in order of time.
+pub fn cut(history: History) -> List<Episode> {
+  warm_spells(history).filter_map(span => episode_in(history, span))
+}
+
+// Returns each unbroken run of warm minutes.
+fn warm_spells(history: History) -> List<Span> {
+  var spells = List<Span>()
+  whole = history.span()
+  var from = whole.from
+  for minute in whole.from..=whole.to {
+    if is_warm(history.at(minute)) { continue }
+    if from < minute { spells.push(Span { from, to: minute }) }
+    from = minute + 1
+  }
+
+  spells
+}
+
+fn episode_in(history: History, spell: Span) -> Episode? {
+  var peak = spell.from
+  for minute in spell.from..spell.to {
+    if history.known(minute).rise() > history.known(peak).rise() { peak = minute }
+  }
+
+  if history.known(peak).rise() <= episode_margin { return none }
+  Episode {
+    span: spell,
+    peak,
+    is_start_seen: history.at(spell.from - 1) is not none,
+    is_end_seen: history.at(spell.to) is not none,
+  }
+}

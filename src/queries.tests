@@ -1,0 +1,55 @@
+import ./samples { reading }
+
+const fridge = Compartment { trailer: "t1", number: 1 }
+const now = 1_000_000
+
+fn upload(edit state: State, start: Minute, lines: [Reading?]) {
+  _ = state.add_batch(fridge, History { start, readings: copy lines }, now)
+}
+
+test "an episode is shown whole, however little of it is asked for" {
+  size = each(1, 59, 60, 61, 120, 3_000)
+  var state = State.new()
+  upload(edit state, 6, [reading(4)])
+  upload(edit state, 7, List.filled(size, some(reading(9, :open))))
+  upload(edit state, 7 + size, [reading(4)])
+
+  all = run(state, :episodes(fridge, Span { from: 0, to: 5_000 }), now)
+  expect all is [line] and line.contains(" minutes={size} ") and line.contains(" whole=yes")
+  minute = each(7, 7 + size / 2, 6 + size)
+  expect run(state, :episodes(fridge, Span { from: minute, to: minute + 1 }), now) == all
+  expect run(state, :episodes(fridge, Span { from: 0, to: 7 }), now) == []
+}
+
+type Air = absent | cold | mild | hot
+
+fn reading_of(air: Air) -> Reading? {
+  match air {
+    :absent => none
+    :cold => reading(4)
+    :mild => reading(5.5)
+    :hot => reading(9, :open)
+  }
+}
+
+// Each part is a first minute and a size, so the parts overlap, repeat and come in any order.
+test "no answer depends on how the readings were uploaded" (
+  runs: List<(Air, u8)>,
+  parts: List<(u16, u8)>,
+) {
+  lines = runs.flat_map(((air, size)) => List.filled(size % 50 + 1, reading_of(air)))
+  var at_once = State.new(), in_parts = State.new()
+  upload(edit at_once, 1_400, lines)
+
+  for (first, size) in parts {
+    from = first % (lines.size + 1)
+    upload(edit in_parts, 1_400 + from, lines[from..].first_items(size))
+  }
+
+  for from in reverse 0..lines.size.ceil_div(37) {
+    upload(edit in_parts, 1_400 + from * 37, lines[from * 37..].first_items(37))
+  }
+
+  query = Query.episodes(fridge, Span { from: 0, to: 1_400 + lines.size })
+  expect run(in_parts, query, now) == run(at_once, query, now)
+}
