@@ -16,6 +16,8 @@ pub data Episode {
   is_end_seen: Bool,
 }
 
+pub fn Episode.is_whole(self) -> Bool { @is_start_seen and @is_end_seen }
+
 pub fn is_warm(reading: Reading?) -> Bool { reading is some(it) and it.rise() > warm_margin }
 
 // Returns the episodes in order of time.

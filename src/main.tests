@@ -196,7 +196,7 @@ test "an episode that spans two uploads is one episode, whichever arrives first"
     start([])
     expect as_truck(uploads[1]).starts_with("OK")
     expect as_staff(query)
-      == "OK 1\nepisode minutes=3 peak=9.0 from={at("08:58")} to={at("09:01")} whole=yes"
+      == "OK 1\nepisode door minutes=3 peak=9.0 from={at("08:58")} to={at("09:01")} whole=yes"
   })
 }
 

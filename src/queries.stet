@@ -1,4 +1,5 @@
 // Answers the staff's questions. Nothing here changes the State.
+import ./causes
 import ./episodes { Episode }
 import ./minutes { Minute, Span }
 import ./protocol { Query }
@@ -56,8 +57,8 @@ fn list_episodes(state: State, compartment: Compartment, span: Span) -> List<Tex
 
 fn episode_line(history: History, episode: Episode) -> Text {
   size = "minutes={episode.span.size()} peak={history.known(episode.peak).air}"
-  whole = yes_or_no(episode.is_start_seen and episode.is_end_seen)
-  "episode {size} {span_text(episode.span)} whole={whole}"
+  cause = causes.cause_of(history, episode)
+  "episode {cause.name} {size} {span_text(episode.span)} whole={yes_or_no(episode.is_whole())}"
 }
 
 // ## Trips

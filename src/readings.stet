@@ -40,7 +40,7 @@ pub fn History.span(self) -> Span { Span { from: @start, to: @start + @readings.
 
 pub fn History.at(self, minute: Minute) -> Reading? { try @readings.get(minute - @start) }
 
-// For a minute inside an episode.
+// For a minute that has to have a reading, such as one inside an episode.
 pub fn History.known(self, minute: Minute) -> Reading {
-  @at(minute) else panic("an episode has no gaps")
+  @at(minute) else panic("that minute has a reading")
 }

@@ -1,0 +1,81 @@
+// Gives each episode its likely cause.
+import ./episodes { Episode }
+import ./minutes { Minute, Span }
+import ./readings { Celsius, Compressor, History, Reading }
+
+pub type Cause = defrost | door | failing_cooling | switched_off | setpoint_lowered | unclear
+
+// The air takes a few minutes to respond, so a cause may come this long before its episode.
+pub const lead = 5
+
+// A defrost stops the compressor for at least this many minutes.
+const min_defrost = 10
+
+// The least that a setpoint has to drop to explain an episode.
+const min_setpoint_drop: Celsius = 1
+
+// The least that the air has to fall for the cooling to count as working.
+const min_progress: Celsius = 0.5
+
+// How many minutes the cooling may go without progress, by what the compressor did in them. The
+// second is longer than any defrost, and the third catches a compressor that keeps cutting out.
+table Stall       | patience: Int | compressor: Compressor? {
+  running_in_vain | 30            | :running
+  not_starting    | 45            | :idle
+  cutting_out     | 120           | none
+}
+
+// Failing cooling comes first, so that a door or a defrost can't hide it.
+pub fn cause_of(history: History, episode: Episode) -> Cause {
+  if stalled_minutes(history, episode.span) > 0 { return :failing_cooling }
+  trigger_of(history, episode)
+}
+
+// What made the air warm up, however well it was cooled afterward.
+pub fn trigger_of(history: History, episode: Episode) -> Cause {
+  // The lead is cut short by a gap, so that these are consecutive.
+  var from = episode.span.from
+  while from > episode.span.from - lead and history.at(from - 1) is not none { from -= 1 }
+  rising = List.filled_by(episode.peak + 1 - from, offset => history.known(from + offset))
+
+  setpoint = history.known(episode.peak).setpoint
+  if rising.any(reading => reading.compressor is :off) { return :switched_off }
+  if rising.any(reading => reading.setpoint - setpoint >= min_setpoint_drop) {
+    return :setpoint_lowered
+  }
+
+  if rising.any(reading => reading.door is :open) { return :door }
+
+  // Until the air has been seen to recover, a stopped compressor may as well be a broken one.
+  has_paused = rising
+    .split_where(reading => reading.compressor is not :idle)
+    .any(pause => pause.size >= min_defrost)
+  if has_paused and episode.is_whole() { :defrost } else { :unclear }
+}
+
+// Counts the minutes by which the unit had had its time to cool the air, and hadn't.
+pub fn stalled_minutes(history: History, span: Span) -> Int {
+  var count = 0
+  for minute in span.from..span.to {
+    if Stall.all.any(stall => stall.holds_at(history, minute)) { count += 1 }
+  }
+
+  count
+}
+
+fn Stall.holds_at(self, history: History, minute: Minute) -> Bool {
+  latest = history.at(minute) else return false
+  if latest.rise() <= episodes.episode_margin { return false }
+  earliest = history.at(minute - @patience) else return false
+  if earliest.air - latest.air >= min_progress { return false }
+
+  every earlier in minute - @patience..=minute {
+    history.at(earlier) is some(reading)
+      and should_be_cooling(reading)
+      and (@compressor is none or @compressor == reading.compressor)
+  }
+}
+
+fn should_be_cooling(reading: Reading) -> Bool {
+  episodes.is_warm(reading) and reading.door is :shut and reading.compressor is not :off
+}

@@ -1,0 +1,84 @@
+import ./samples { ramp, settled }
+
+// The causes in a history that begins at the setpoint of 4 degrees, and goes on as `story` says.
+fn causes_in(story: fn(edit History)) -> List<Cause> {
+  var history = settled()
+  story(edit history)
+  episodes.cut(history).map(episode => cause_of(history, episode))
+}
+
+test "a pause behind a shut door is a defrost, once the air has recovered" {
+  expect causes_in(history => ramp(edit history, 25, 10, compressor: :idle)) == [:unclear]
+  expect causes_in(history => {
+    ramp(edit history, each(10, 25, 45), 10, compressor: :idle)
+    ramp(edit history, each(5, 60), 4)
+  }) == [:defrost]
+}
+
+test "an open door explains the warming for as long as it's open" {
+  expect causes_in(history => ramp(edit history, each(3, 300), 15, :open, each(:running, :idle)))
+    == [:door]
+}
+
+test "the air may warm just after the door has shut" {
+  expect causes_in(history => {
+    ramp(edit history, 1, 4, :open)
+    ramp(edit history, 4, 8)
+    ramp(edit history, 10, 4)
+  }) == [:door]
+}
+
+test "a compressor that runs for half an hour in vain is failing" {
+  for (count, expected) in [(30, Cause.unclear), (31, Cause.failing_cooling)] {
+    expect causes_in(history => {
+      ramp(edit history, 1, 7)
+      ramp(edit history, count - 1, 6.6)
+    }) == [expected]
+  }
+}
+
+test "a pause that's too long for a defrost is failing cooling, even if the air recovers" {
+  expect causes_in(history => {
+    ramp(edit history, 70, 14, compressor: :idle)
+    ramp(edit history, 20, 4)
+  }) == [:failing_cooling]
+}
+
+test "a compressor that keeps cutting out is failing" {
+  expect causes_in(history => {
+    for cycle in 0..20 {
+      ramp(edit history, 5, Celsius.units(60 + 2 * cycle), compressor: :idle)
+      ramp(edit history, 5, Celsius.units(58 + 2 * cycle))
+    }
+  }) == [:failing_cooling]
+}
+
+test "a door or a defrost doesn't hide cooling that fails after it" {
+  expect causes_in(history => {
+    ramp(edit history, 15, 12, each(:open, :shut), :idle)
+    ramp(edit history, 40, 12)
+  }) == [:failing_cooling]
+}
+
+test "a parked trailer isn't failing" {
+  expect causes_in(history => {
+    ramp(edit history, 600, 20, compressor: :off)
+    ramp(edit history, 150, 4)
+  }) == [:switched_off]
+}
+
+test "cooling down to a new setpoint isn't failing" {
+  expect causes_in(history => {
+    ramp(edit history, 200, -20)
+    for edit line in history.readings[10..] {
+      if edit line is some(reading) { reading.setpoint = -20 }
+    }
+  }) == [:setpoint_lowered]
+}
+
+test "warming that nothing explains is unclear" {
+  expect causes_in(history => {
+    ramp(edit history, 10, 8)
+    ramp(edit history, 10, 4)
+  }) == [:unclear]
+}
