@@ -36,7 +36,11 @@ pub fn trigger_of(history: History, episode: Episode) -> Cause {
   // The lead is cut short by a gap, so that these are consecutive.
   var from = episode.span.from
   while from > episode.span.from - lead and history.at(from - 1) is not none { from -= 1 }
-  rising = List.filled_by(episode.peak + 1 - from, offset => history.known(from + offset))
+
+  // The air may level off before a pause is over, as it does while ice melts.
+  var to = episode.peak + 1
+  while to < episode.span.to and history.known(to).compressor is :idle { to += 1 }
+  rising = List.filled_by(to - from, offset => history.known(from + offset))
 
   setpoint = history.known(episode.peak).setpoint
   if rising.any(reading => reading.compressor is :off) { return :switched_off }
@@ -55,12 +59,7 @@ pub fn trigger_of(history: History, episode: Episode) -> Cause {
 
 // Counts the minutes by which the unit had had its time to cool the air, and hadn't.
 pub fn stalled_minutes(history: History, span: Span) -> Int {
-  var count = 0
-  for minute in span.from..span.to {
-    if Stall.all.any(stall => stall.holds_at(history, minute)) { count += 1 }
-  }
-
-  count
+  span.count_where(minute => Stall.all.any(stall => stall.holds_at(history, minute)))
 }
 
 fn Stall.holds_at(self, history: History, minute: Minute) -> Bool {

@@ -15,6 +15,14 @@ test "a pause behind a shut door is a defrost, once the air has recovered" {
   }) == [:defrost]
 }
 
+test "the air may level off early in a defrost" {
+  expect causes_in(history => {
+    ramp(edit history, 3, 9, compressor: :idle)
+    ramp(edit history, 15, 8.8, compressor: :idle)
+    ramp(edit history, 10, 4)
+  }) == [:defrost]
+}
+
 test "an open door explains the warming for as long as it's open" {
   expect causes_in(history => ramp(edit history, each(3, 300), 15, :open, each(:running, :idle)))
     == [:door]

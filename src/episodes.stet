@@ -22,21 +22,8 @@ pub fn is_warm(reading: Reading?) -> Bool { reading is some(it) and it.rise() > 
 
 // Returns the episodes in order of time.
 pub fn cut(history: History) -> List<Episode> {
-  warm_spells(history).filter_map(span => episode_in(history, span))
-}
-
-// Returns each unbroken run of warm minutes.
-fn warm_spells(history: History) -> List<Span> {
-  var spells = List<Span>()
-  whole = history.span()
-  var from = whole.from
-  for minute in whole.from..=whole.to {
-    if is_warm(history.at(minute)) { continue }
-    if from < minute { spells.push(Span { from, to: minute }) }
-    from = minute + 1
-  }
-
-  spells
+  spells = history.span().runs_where(minute => is_warm(history.at(minute)))
+  spells.filter_map(spell => episode_in(history, spell))
 }
 
 fn episode_in(history: History, spell: Span) -> Episode? {

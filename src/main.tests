@@ -86,6 +86,7 @@ fn staff_requests() -> List<Text> {
     "BEGIN t1 run {at("09:00")} 1:2:8",
     "END t1 run {at("10:00")}",
     "TRIPS t1",
+    "REPORT t1 run",
     "EPISODES t1 1 {at("09:00")} {at("10:00")}",
     "READINGS t1 1 {at("09:00")} {at("10:00")}",
   ]
@@ -243,5 +244,30 @@ test "a trip has stayed cold only once its gap is filled" {
     expect as_truck(batch("09:01", [cold])) == "OK 1"
     expect as_staff("TRIPS t1") == "OK 1\ntrip run stayed_cold out_of_range=0 missing=0 {times}"
     expect as_staff("TRIPS t1 run") == "OK 0"
+  })
+}
+
+test "a report counts harmless warming, explains it and lists the gaps" {
+  with_server(() => {
+    defrost = List.filled(12, "8.5 4.0 20.0 shut idle").map(line => line[..])
+    expect as_truck(batch("08:58", [cold, warm, warm, warm, cold, "-", "-"])) == "OK 5"
+    expect as_truck(
+      batch("09:05", [cold] + defrost + [cold, "9 9 20 shut idle", "1 4 20 shut idle"])
+    ) == "OK 16"
+    expect as_staff("REPORT t1 run") == "ERR missing"
+
+    expect as_staff("BEGIN t1 run {at("09:00")} 1:2:8 2:-25:-18") == "OK"
+    expect as_staff("END t1 run {at("09:21")}") == "OK"
+    expect as_staff("REPORT t1 run") == """
+      OK 8
+      trip run out_of_range out_of_range=16 missing=21 from={at("09:00")} to={at("09:21")} ended=yes
+      compartment 1 low=2.0 high=8.0 in_range=3 too_warm=15 too_cold=1 missing=2
+      cause 1 defrost minutes=12
+      cause 1 door minutes=2
+      cause 1 no_episode minutes=1
+      gap 1 from={at("09:03")} to={at("09:05")}
+      compartment 2 low=-25.0 high=-18.0 in_range=0 too_warm=0 too_cold=0 missing=21
+      gap 2 from={at("09:00")} to={at("09:21")}
+      """
   })
 }

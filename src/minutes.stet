@@ -14,7 +14,33 @@ pub const max_period = 90 * day
 
 pub fn Span.size(self) -> Int { @to - @from }
 
-pub fn Span.overlaps(self, other: Span) -> Bool { max(@from, other.from) < min(@to, other.to) }
+// The minutes that are in both, which may be none.
+pub fn Span.overlap(self, other: Span) -> Span {
+  from = max(@from, other.from)
+  Span { from, to: max(from, min(@to, other.to)) }
+}
+
+// Returns each unbroken run of minutes that pass the test, in order.
+pub fn Span.runs_where(self, passes: pure fn(Minute) -> Bool) -> List<Span> {
+  var runs = List<Span>(), from = @from
+  for minute in @from..@to {
+    if passes(minute) { continue }
+    if from < minute { runs.push(Span { from, to: minute }) }
+    from = minute + 1
+  }
+
+  if from < @to { runs.push(Span { from, to: @to }) }
+  runs
+}
+
+pub fn Span.count_where(self, passes: pure fn(Minute) -> Bool) -> Int {
+  var count = 0
+  for minute in @from..@to {
+    if passes(minute) { count += 1 }
+  }
+
+  count
+}
 
 pub fn of(moment: Moment) -> Minute { moment.seconds().floor_div(60) }
 

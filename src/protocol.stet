@@ -17,6 +17,7 @@ pub data BatchHeader { compartment: Compartment, start: Minute, size: BatchSize 
 pub type Query =
   | readings(Compartment, Span)
   | episodes(Compartment, Span)
+  | report(trailer: Name, name: Name)
   | trips(trailer: Name, after: Name?)
 
 pub type Request =
@@ -41,6 +42,7 @@ pub fn parse_request(line: [u8]) -> Request {
       :query(:readings(parse_compartment(trailer, number), parse_period(from, to)))
     ["EPISODES", trailer, number, from, to] =>
       :query(:episodes(parse_compartment(trailer, number), parse_period(from, to)))
+    ["REPORT", trailer, name] => :query(:report(parse_name(trailer), parse_name(name)))
     ["TRIPS", trailer] => :query(:trips(parse_name(trailer), none))
     ["TRIPS", trailer, after] => :query(:trips(parse_name(trailer), parse_name(after)))
     else => fail Rejection.unknown

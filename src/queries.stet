@@ -1,10 +1,11 @@
 // Answers the staff's questions. Nothing here changes the State.
-import ./causes
+import ./causes { Cause }
 import ./episodes { Episode }
 import ./minutes { Minute, Span }
 import ./protocol { Query }
 import ./readings { Compartment, History, Name, Reading }
 import ./state { State }
+import ./totals { Track }
 import ./trips { Trip }
 
 const trips_per_page = 50
@@ -14,6 +15,7 @@ pub fn run(state: State, query: Query, now: Minute) -> List<Text> {
   match query {
     :readings(compartment, span) => list_readings(state, compartment, span)
     :episodes(compartment, span) => list_episodes(state, compartment, span)
+    :report(trailer, name) => report(state, trailer, name, now)
     :trips(trailer, after) => {
       page = state.trips_of(trailer, after, trips_per_page)
       page.map(((name, trip)) => trip_line(state, trailer, name, trip, now))
@@ -51,7 +53,7 @@ fn reading_text(reading: Reading) -> Text {
 
 fn list_episodes(state: State, compartment: Compartment, span: Span) -> List<Text> {
   history = state.history_around(compartment, span)
-  found = episodes.cut(history).filter(episode => episode.span.overlaps(span))
+  found = episodes.cut(history).filter(episode => episode.span.overlap(span).size() > 0)
   found.map(episode => episode_line(history, episode))
 }
 
@@ -68,4 +70,47 @@ fn trip_line(state: State, trailer: Name, name: Name, trip: Trip, now: Minute) -
   counts = "out_of_range={totals.out_of_range} missing={totals.missing}"
   ended = yes_or_no(trip.end is not none)
   "trip {name} {totals.verdict.name} {counts} {span_text(trip.span(now))} ended={ended}"
+}
+
+fn report(state: State, trailer: Name, name: Name, now: Minute) -> List<Text> {
+  trip = state.trip(trailer, name)
+  span = trip.span(now)
+  var lines: List<Text> = [trip_line(state, trailer, name, trip, now)]
+  for load in trip.loads {
+    history = state.history_around(Compartment { trailer, number: load.compartment }, span)
+    track = Track { load, history }
+    lines.push(compartment_line(track, span))
+    lines.append(cause_lines(track, span))
+    for gap in track.gaps(span) { lines.push("gap {load.compartment} {span_text(gap)}") }
+  }
+
+  lines
+}
+
+fn compartment_line(track: Track, span: Span) -> Text {
+  var line = "compartment {track.load.compartment} low={track.load.low} high={track.load.high}"
+  for status in totals.Status.all {
+    line.add(" {status.name}={track.minutes_with(status, span)}")
+  }
+
+  line
+}
+
+// Shares out the minutes that were too warm. Some may be outside any episode, as when the setpoint
+// itself is too high for the load.
+fn cause_lines(track: Track, span: Span) -> List<Text> {
+  var shares = Map.of(Cause.all, cause => (cause.name, 0))
+  for episode in episodes.cut(track.history) {
+    cause = causes.cause_of(track.history, episode)
+    shares.get_or_insert(cause.name, 0) += track.minutes_with(:too_warm, episode.span.overlap(span))
+  }
+
+  shares["no_episode"] = track.minutes_with(:too_warm, span) - shares.values().sum()
+  shares.filter_map((cause, count) => {
+    if count > 0 {
+      some("cause {track.load.compartment} {cause} minutes={count}")
+    } else {
+      none
+    }
+  })
 }

@@ -15,6 +15,14 @@ pub fn Track.status(self, minute: Minute) -> Status {
   if reading.air < @load.low { :too_cold } else { :in_range }
 }
 
+pub fn Track.minutes_with(self, status: Status, span: Span) -> Int {
+  span.count_where(minute => @status(minute) == status)
+}
+
+pub fn Track.gaps(self, span: Span) -> List<Span> {
+  span.runs_where(minute => @status(minute) is :missing)
+}
+
 pub type Verdict = out_of_range | incomplete | in_progress | stayed_cold
 
 // A minute counts once, however many compartments were out of range or had no reading in it.
@@ -22,12 +30,9 @@ pub data Totals { verdict: Verdict, out_of_range: Int, missing: Int }
 
 pub fn count(trip: Trip, tracks: [Track], now: Minute) -> Totals {
   span = trip.span(now)
-  var out_of_range = 0, missing = 0
-  for minute in span.from..span.to {
-    if tracks.any(track => track.status(minute) is :too_warm | :too_cold) { out_of_range += 1 }
-    if tracks.any(track => track.status(minute) is :missing) { missing += 1 }
-  }
-
+  out_of_range =
+    span.count_where(minute => tracks.any(track => track.status(minute) is :too_warm | :too_cold))
+  missing = span.count_where(minute => tracks.any(track => track.status(minute) is :missing))
   Totals { verdict: verdict(out_of_range, missing, trip.end is not none), out_of_range, missing }
 }
 
