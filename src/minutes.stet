@@ -3,6 +3,8 @@ import time
 
 pub type Minute = Int  // Counted from the start of 1970.
 
+pub type Day = Int  // Also counted from the start of 1970.
+
 pub const hour = 60
 pub const day = 24 * hour
 
@@ -41,6 +43,10 @@ pub fn Span.count_where(self, passes: pure fn(Minute) -> Bool) -> Int {
 
   count
 }
+
+pub fn day_of(minute: Minute) -> Day { minute.floor_div(day) }
+
+pub fn whole_day(number: Day) -> Span { Span { from: number * day, to: (number + 1) * day } }
 
 pub fn of(moment: Moment) -> Minute { moment.seconds().floor_div(60) }
 

@@ -1,3 +1,4 @@
+import ./recoveries { DaySummary }
 import ./samples { reading }
 
 const fridge = Compartment { trailer: "t1", number: 1 }
@@ -21,7 +22,7 @@ test "an episode is shown whole, however little of it is asked for" {
   expect run(state, :episodes(fridge, Span { from: 0, to: 7 }), now) == []
 }
 
-type Air = absent | cold | mild | hot
+type Air = absent | cold | mild | hot | stuck
 
 fn reading_of(air: Air) -> Reading? {
   match air {
@@ -29,6 +30,7 @@ fn reading_of(air: Air) -> Reading? {
     :cold => reading(4)
     :mild => reading(5.5)
     :hot => reading(9, :open)
+    :stuck => reading(8, :shut, :idle)
   }
 }
 
@@ -52,4 +54,27 @@ test "no answer depends on how the readings were uploaded" (
 
   query = Query.episodes(fridge, Span { from: 0, to: 1_400 + lines.size })
   expect run(in_parts, query, now) == run(at_once, query, now)
+  expect_fresh_summaries(in_parts)
+}
+
+// The stored summaries have to be what the whole history would give.
+fn expect_fresh_summaries(state: State) {
+  history = state.history(fridge, Span { from: 0, to: 5 * minutes.day })
+  for day in 0..5 {
+    stored = state.summaries(fridge, day, day).first()?.1 else DaySummary {}
+    expect stored == recoveries.summarize(history, minutes.whole_day(day))
+  }
+}
+
+test "a late reading from one day completes a recovery on the next" {
+  size = each(359, 360, 361)
+  start = minutes.day - size - 5
+  var state = State.new()
+  upload(edit state, start + 1, List.filled(4, some(reading(4))))
+  upload(edit state, minutes.day, [reading(4)])
+  upload(edit state, start + 5, List.filled(size, some(reading(9))))
+  upload(edit state, start, [reading(4, :open)])
+
+  expect state.summaries(fridge, 1, 1).size == if size <= 360 { 1 } else { 0 }
+  expect_fresh_summaries(state)
 }

@@ -2,8 +2,9 @@
 import server/saved_state
 import server/store
 import ./episodes
-import ./minutes { Minute, Span }
+import ./minutes { Day, Minute, Span }
 import ./readings { Compartment, CompartmentNumber, History, Name, Reading }
+import ./recoveries { DaySummary }
 import ./rejection { Rejection }
 import ./totals { Totals, Track }
 import ./trips { Trip }
@@ -17,6 +18,9 @@ data Hour { readings: [Reading?; 60] = [none; 60] }
 
 pub type State {
   hours: store.Table<(Name, CompartmentNumber, Int), Hour, store.OnDisk> = store.Table(),
+  // These are worked out from `hours` at each upload, so that the whole fleet's trends can be
+  // listed without reading weeks of minutes. A day that has nothing to say may have no row.
+  days: store.Table<(Name, CompartmentNumber, Day), DaySummary, store.OnDisk> = store.Table(),
   trips: store.Table<(Name, Name), Trip, store.OnDisk> = store.Table(),  // by trailer and name
 }
 
@@ -103,6 +107,7 @@ pub fn State.add_batch(edit self, compartment: Compartment, batch: History, now:
     added += filled
   }
 
+  if added > 0 { @summarize_days(compartment, span) }
   added
 }
 
@@ -120,6 +125,31 @@ fn Hour.fill(edit self, start: Minute, batch: History) -> Int {
   }
 
   filled
+}
+
+// ## Days
+
+// Returns the summaries from `first` through `last`.
+pub fn State.summaries(
+  self,
+  compartment: Compartment,
+  first: Day,
+  last: Day,
+) -> List<(Day, DaySummary)> {
+  Compartment { trailer, number } = compartment
+  rows = @days.all().from((trailer, number, first)).through((trailer, number, last))
+  rows.map(row => (row.key().2, row.value()))
+}
+
+// Summarizes each day that depends on the minutes in `changed`.
+fn State.summarize_days(edit self, compartment: Compartment, changed: Span) {
+  for number in minutes.day_of(changed.from)..=minutes.day_of(changed.to + recoveries.look_back) {
+    day = minutes.whole_day(number)
+    history = @history(compartment, Span { from: day.from - recoveries.look_back, to: day.to })
+    summary = recoveries.summarize(history, day)
+    key = (compartment.trailer, compartment.number, number)
+    if summary != (@days.get(key) else DaySummary {}) { @days.put(key, summary) }
+  }
 }
 
 // ## Trips
