@@ -5,7 +5,7 @@ import ./readings { Celsius, History, Reading }
 
 // The air is warm while it's more than `warm_margin` above the setpoint. A warm spell is an episode
 // only if it goes past `episode_margin`, so that a thermostat's ordinary cycling isn't one.
-const warm_margin: Celsius = 1
+pub const warm_margin: Celsius = 1
 pub const episode_margin: Celsius = 2
 
 pub data Episode {

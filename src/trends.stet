@@ -1,0 +1,156 @@
+// Compares a compartment's recoveries from week to week, like with like.
+import ./causes { Cause }
+import ./episodes
+import ./minutes { Day }
+import ./readings { Celsius }
+import ./recoveries { DaySummary, Recovery }
+
+// A week is seven days, and the latest ends on the day that's asked about.
+const weeks_compared = 8
+pub const days_compared = 7 * weeks_compared
+
+// Recoveries are alike if each of their temperatures is in the same band of this many degrees.
+const band_width: Celsius = 2
+
+// Two weeks are compared only if this many of their recoveries can be paired with one that's alike.
+const min_pairs = 10
+
+// Fewer comparable weeks than this show no trend.
+const min_weeks = 3
+
+// A unit is getting slower if its latest week took `slow_now` times as long as its best, and the
+// week before already took `slow_before` times as long. So one bad week isn't a trend.
+const slow_now = 1.15
+const slow_before = 1.05
+
+// A week that takes less than this share of the worst one's time is taken to follow a repair.
+const repaired = 0.9
+
+// A unit is failing if it stalled for this many minutes in the latest week.
+const min_stalled_minutes = 60
+
+pub type Status = failing | slower | steady | unknown
+
+// `pace` is how long its recoveries took, where the first week in the list is 1.
+pub data Week { last_day: Day, recoveries: Int, pace: F64 }
+
+pub data Trend {
+  status: Status,
+  slowdown: F64?,        // The latest week's pace over the best since any repair.
+  stalled_minutes: Int,  // In the last seven days.
+  weeks: List<Week>,     // Those that could be compared, oldest first.
+}
+
+// The summaries are those of the `days_compared` days that end with `today`.
+pub fn assess(summaries: [(Day, DaySummary)], today: Day) -> Trend {
+  stalled_minutes =
+    summaries.sum(((day, summary)) => if day > today - 7 { summary.stalled_minutes } else { 0 })
+  weeks =
+    comparable_weeks(List.filled_by(weeks_compared, age => sample(summaries, today - 7 * age)))
+  paces = since_repair(weeks.map(week => week.pace))
+
+  // A unit that no longer recovers at all has no times to compare, and mustn't drop off the list.
+  status: Status = if stalled_minutes >= min_stalled_minutes {
+    :failing
+  } else {
+    status_by_pace(weeks.size, paces)
+  }
+
+  Trend { status, slowdown: paces.last(), stalled_minutes, weeks }
+}
+
+fn status_by_pace(week_count: Int, paces: [F64]) -> Status {
+  if week_count < min_weeks { return :unknown }
+  if paces is [.., before, latest] and before >= slow_before and latest >= slow_now {
+    :slower
+  } else {
+    :steady
+  }
+}
+
+// Returns the paces from the best week since any repair onward, with that week's as 1.
+fn since_repair(paces: [F64]) -> List<F64> {
+  var best = 0, worst = 0
+  for week, pace in paces {
+    if pace < paces[best] or pace < repaired * paces[worst] { best = week }
+    if best == week or pace > paces[worst] { worst = week }
+  }
+
+  paces[best..].map(pace => pace / paces[best])
+}
+
+// ## Comparing weeks
+
+data Conditions { trigger: Cause, outdoor: Int, setpoint: Int, rise: Int }
+
+fn conditions_of(recovery: Recovery) -> Conditions {
+  Conditions {
+    trigger: recovery.trigger,
+    outdoor: band(recovery.outdoor),
+    setpoint: band(recovery.setpoint),
+    rise: band(recovery.rise),
+  }
+}
+
+fn band(degrees: Celsius) -> Int { degrees.units.floor_div(band_width.units) }
+
+// One week's recoveries, each as the logarithm of its minutes per degree. A mean of those is
+// swayed little by one long recovery, and unlike a median it sees changes of under a minute.
+data Sample { last_day: Day, groups: Map<Conditions, List<F64>> }
+
+fn sample(summaries: [(Day, DaySummary)], last_day: Day) -> Sample {
+  var groups = Map<Conditions, List<F64>>()
+  for (day, summary) in summaries {
+    if not (last_day - 7 < day <= last_day) { continue }
+    for recovery in summary.recoveries {
+      degrees = F64((recovery.rise - episodes.warm_margin).units) / 10.0
+      groups.get_or_insert(conditions_of(recovery), []).push((F64(recovery.minutes) / degrees).ln())
+    }
+  }
+
+  Sample { last_day, groups }
+}
+
+fn Sample.week(self, pace: F64) -> Week {
+  Week { last_day: @last_day, recoveries: @groups.values().sum(group => group.size), pace }
+}
+
+// How many times as long the later week's recoveries took, or none if too few are alike.
+fn compare(earlier: Sample, later: Sample) -> F64? {
+  var pairs = 0, total = 0.0
+  for conditions, after in later.groups {
+    before = earlier.groups.get(conditions) else continue
+    weight = min(before.size, after.size)
+    pairs += weight
+    total += F64(weight) * (mean(after) - mean(before))
+  }
+
+  if pairs >= min_pairs { (total / F64(pairs)).exp() } else { none }
+}
+
+fn mean(values: [F64]) -> F64 { values.sum() / F64(values.size) }
+
+// Links each week to the nearest earlier one that it can be compared with, so that a trend can be
+// followed through a change of season. The samples are newest first. Recent weeks whose weather was
+// like no other's are passed over, so that a heat wave doesn't hide a trend.
+fn comparable_weeks(samples: [Sample]) -> List<Week> {
+  var longest = List<Week>()
+  for newest in 0..samples.size {
+    chain = chain_from(samples[newest..])
+    if chain.size >= min_weeks { return chain }
+    if chain.size > max(longest.size, 1) { longest = chain }
+  }
+
+  longest
+}
+
+fn chain_from(samples: [Sample]) -> List<Week> {
+  var weeks: List<Week> = [samples[0].week(1.0)], latest = 0, pace = 1.0
+  for age in 1..samples.size {
+    pace /= compare(samples[age], samples[latest]) else continue
+    weeks.push(samples[age].week(pace))
+    latest = age
+  }
+
+  weeks.reversed().map(week => Week { ..week, pace: week.pace / pace })
+}

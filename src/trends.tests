@@ -1,0 +1,90 @@
+const today = 1_000
+
+// Ten defrosts, at this outdoor temperature, that each took this many minutes.
+fn defrosts(minutes: Int, outdoor: Celsius = 20) -> List<Recovery> {
+  List.filled(10, Recovery { trigger: :defrost, outdoor, setpoint: 4, rise: 6, minutes })
+}
+
+// The weeks are oldest first, and the last ends today.
+fn trend_of(weeks: [List<Recovery>]) -> Trend {
+  summaries = List.filled_by(weeks.size, week => {
+    (today - 7 * (weeks.size - 1 - week), DaySummary { recoveries: weeks[week] })
+  })
+
+  assess(summaries, today)
+}
+
+fn status_of(times: [Int]) -> Status { trend_of(times.map(minutes => defrosts(minutes))).status }
+
+test "a unit that recovers more slowly each week is noticed" {
+  trend = trend_of([defrosts(20), defrosts(22), defrosts(25)])
+  expect trend.status == :slower
+  expect trend.slowdown?.to_fixed(2) == "1.25"
+  expect trend.weeks.map(week => (week.last_day, week.pace.to_fixed(2)))
+    == [(986, "1.00"), (993, "1.10"), (1_000, "1.25")]
+
+  expect status_of([100, 103, 106, 109, 112, 116]) == :slower
+  expect status_of([100, 110, 108, 125, 122]) == :slower
+  expect status_of([100, 100, 140, 140]) == :slower
+}
+
+test "noise, one bad week and a repaired unit are steady" {
+  expect status_of([100, 104, 98, 107, 103, 109]) == :steady
+  expect status_of([100, 100, 100, 150]) == :steady
+  expect status_of([100, 130, 160, 120]) == :steady
+  expect status_of([130, 120, 110, 100]) == :steady
+}
+
+test "too little data is unknown, and not steady" {
+  expect status_of([]) == :unknown
+  expect status_of([100, 200]) == :unknown
+  expect trend_of([20, 30, 40].map(minutes => copy defrosts(minutes)[1..])).status == :unknown
+}
+
+// Whatever the weather does, this unit's time depends on nothing else.
+test "a trailer isn't blamed for the weather" (weeks: List<List<u8>>) {
+  trend = trend_of(weeks.first_items(8).map(outdoors => {
+    outdoors.flat_map(it => defrosts(10 + 5 * (it % 8), Celsius.units(20 * (it % 8))))
+  }))
+
+  expect trend.status is :steady | :unknown
+}
+
+test "nor for a growing share of deeper warming, colder setpoints or deliveries" {
+  slow = defrosts(60)[0]
+  harder = each(
+    Recovery { ..slow, rise: 8 },
+    Recovery { ..slow, setpoint: 2 },
+    Recovery { ..slow, trigger: :door },
+  )
+  weeks = List.filled_by(3, week => defrosts(20) + List.filled(10 * week, harder))
+  expect trend_of(weeks).status == :steady
+}
+
+test "cooler weather doesn't hide a unit that's getting slower" {
+  weeks = List.filled_by(4, week => {
+    [0, 1].flat_map(warmer => {
+      outdoor = 30 - 4 * week + 4 * warmer
+      defrosts(outdoor * (10 + week), Celsius.units(10 * outdoor))
+    })
+  })
+
+  expect trend_of(weeks).status == :slower
+}
+
+test "a week off the road or a heat wave doesn't hide a trend" {
+  odd_week = each([], defrosts(90, outdoor: 40))
+  var weeks = [20, 23, 26].map(minutes => defrosts(minutes))
+  weeks.insert(each(0..=3), odd_week)
+  expect trend_of(weeks).status == :slower
+}
+
+test "a unit that has stalled for an hour in the last week is failing" {
+  for (day, stalled_minutes, expected) in [
+    (994, 60, Status.failing),
+    (994, 59, Status.unknown),
+    (993, 60, Status.unknown),
+  ] {
+    expect assess([(day, DaySummary { stalled_minutes })], today).status == expected
+  }
+}
