@@ -86,6 +86,8 @@ fn staff_requests() -> List<Text> {
     "BEGIN t1 run {at("09:00")} 1:2:8",
     "END t1 run {at("10:00")}",
     "TRIPS t1",
+    "TREND t1",
+    "WORSENING",
     "REPORT t1 run",
     "EPISODES t1 1 {at("09:00")} {at("10:00")}",
     "READINGS t1 1 {at("09:00")} {at("10:00")}",
@@ -268,6 +270,37 @@ test "a report counts harmless warming, explains it and lists the gaps" {
       gap 1 from={at("09:03")} to={at("09:05")}
       compartment 2 low=-25.0 high=-18.0 in_range=0 too_warm=0 too_cold=0 missing=21
       gap 2 from={at("09:00")} to={at("09:21")}
+      """
+  })
+}
+
+// ## Trends
+
+// Ten deliveries on a day in February, each followed by this many minutes of cooling.
+fn deliveries(day: Int, cooling: Int) -> Text {
+  delivery =
+    [cold, warm] + List.filled(cooling, "8.0 4.0 20.0 shut running").map(line => line[..]) + [cold]
+  lines = List.filled(10, delivery.join("\n")).join("\n")
+  "BATCH t1 2 2027-02-{day}T06:00:00Z {10 * delivery.size}\n{lines}"
+}
+
+test "a trailer that recovers more slowly each week is listed, and still is after a restart" {
+  with_server(() => {
+    for (day, cooling) in [(28, 15), (14, 10), (21, 12)] {
+      expect as_staff("WORSENING") == "OK 0"
+      expect as_truck(deliveries(day, cooling)).starts_with("OK")
+    }
+
+    power_loss()
+    start([])
+    expect as_staff("WORSENING") == "OK 1\ncooling t1 2 slower slowdown=50% stalled_minutes=0"
+    expect as_staff("WORSENING 2027-02-27") == "OK 0"
+    expect as_staff("TREND t1") == """
+      OK 4
+      cooling t1 2 slower slowdown=50% stalled_minutes=0
+      week 2 ending=2027-02-15 recoveries=10 pace=1.00
+      week 2 ending=2027-02-22 recoveries=10 pace=1.20
+      week 2 ending=2027-03-01 recoveries=10 pace=1.50
       """
   })
 }

@@ -58,6 +58,8 @@ pub fn parse(text: Str) -> Minute? {
 
 pub fn format(minute: Minute) -> Text { time.Timestamp.of(Moment.from_seconds(minute * 60)).text() }
 
+pub fn format_day(number: Day) -> Text { "{time.Date.from_day_number(number)}" }
+
 expect parse("1970-01-01T02:01:00+01:00") == 61
 expect parse("1970-01-01T01:01:30Z") is none
 expect format(61) == "1970-01-01T01:01:00Z"

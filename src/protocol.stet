@@ -1,5 +1,6 @@
 // Parses the lines that clients send. README.md describes them.
-import ./minutes { Minute, Span }
+import time
+import ./minutes { Day, Minute, Span }
 import ./readings {
   Celsius, Compartment, CompartmentNumber, Compressor, Door, Name, Reading, Temperature,
 }
@@ -19,6 +20,8 @@ pub type Query =
   | episodes(Compartment, Span)
   | report(trailer: Name, name: Name)
   | trips(trailer: Name, after: Name?)
+  | trend(trailer: Name, last_day: Day?)
+  | worsening(last_day: Day?)
 
 pub type Request =
   | batch(BatchHeader)
@@ -45,6 +48,10 @@ pub fn parse_request(line: [u8]) -> Request {
     ["REPORT", trailer, name] => :query(:report(parse_name(trailer), parse_name(name)))
     ["TRIPS", trailer] => :query(:trips(parse_name(trailer), none))
     ["TRIPS", trailer, after] => :query(:trips(parse_name(trailer), parse_name(after)))
+    ["TREND", trailer] => :query(:trend(parse_name(trailer), none))
+    ["TREND", trailer, date] => :query(:trend(parse_name(trailer), parse_day(date)))
+    ["WORSENING"] => :query(:worsening(none))
+    ["WORSENING", date] => :query(:worsening(parse_day(date)))
     else => fail Rejection.unknown
   }
 }
@@ -106,6 +113,10 @@ fn parse_time(word: Str) -> Minute {
   minute = minutes.parse(word) else fail Rejection.bad("time")
   if minute < earliest_minute { fail Rejection.bad("time") }
   minute
+}
+
+fn parse_day(word: Str) -> Day {
+  time.Date.parse(word)?.day_number() else fail Rejection.bad("date")
 }
 
 fn parse_period(from_word: Str, to_word: Str) -> Span {

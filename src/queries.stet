@@ -1,11 +1,12 @@
 // Answers the staff's questions. Nothing here changes the State.
 import ./causes { Cause }
 import ./episodes { Episode }
-import ./minutes { Minute, Span }
+import ./minutes { Day, Minute, Span }
 import ./protocol { Query }
 import ./readings { Compartment, History, Name, Reading }
 import ./state { State }
 import ./totals { Track }
+import ./trends { Trend }
 import ./trips { Trip }
 
 const trips_per_page = 50
@@ -15,6 +16,8 @@ pub fn run(state: State, query: Query, now: Minute) -> List<Text> {
   match query {
     :readings(compartment, span) => list_readings(state, compartment, span)
     :episodes(compartment, span) => list_episodes(state, compartment, span)
+    :trend(trailer, last_day) => list_trends(state, trailer, last_day else minutes.day_of(now))
+    :worsening(last_day) => list_worsening(state, last_day else minutes.day_of(now))
     :report(trailer, name) => report(state, trailer, name, now)
     :trips(trailer, after) => {
       page = state.trips_of(trailer, after, trips_per_page)
@@ -113,4 +116,51 @@ fn cause_lines(track: Track, span: Span) -> List<Text> {
       none
     }
   })
+}
+
+// ## Trends
+
+fn trend_of(state: State, compartment: Compartment, last_day: Day) -> Trend {
+  summaries = state.summaries(compartment, last_day + 1 - trends.days_compared, last_day)
+  trends.assess(summaries, last_day)
+}
+
+fn list_trends(state: State, trailer: Name, last_day: Day) -> List<Text> {
+  var lines = List<Text>()
+  for number in 1..=readings.max_compartments {
+    compartment = Compartment { trailer, number }
+    if not state.has_summaries(compartment) { continue }
+    trend = trend_of(state, compartment, last_day)
+    lines.push(trend_line(compartment, trend))
+    for week in trend.weeks {
+      ending = minutes.format_day(week.last_day)
+      lines.push(
+        "week {number} ending={ending} recoveries={week.recoveries} pace={week.pace.to_fixed(2)}"
+      )
+    }
+  }
+
+  lines
+}
+
+// Failing units come first, and then those that have slowed the most.
+fn list_worsening(state: State, last_day: Day) -> List<Text> {
+  var found = List<(Compartment, Trend)>()
+  for compartment in state.summarized_compartments() {
+    trend = trend_of(state, compartment, last_day)
+    if trend.status is :failing | :slower { found.push((compartment, trend)) }
+  }
+
+  found.sort_by(((_, trend)) => match trend.status {
+    :failing => (0, -F64(trend.stalled_minutes))
+    else => (1, -(trend.slowdown else panic("a slower unit has a slowdown")))
+  })
+
+  found.map(((compartment, trend)) => trend_line(compartment, trend))
+}
+
+fn trend_line(compartment: Compartment, trend: Trend) -> Text {
+  slowdown = trend.slowdown.map(ratio => "{(100.0 * (ratio - 1.0)).to_fixed(0)}%") else "-"
+  measures = "slowdown={slowdown} stalled_minutes={trend.stalled_minutes}"
+  "cooling {compartment.trailer} {compartment.number} {trend.status.name} {measures}"
 }

@@ -78,3 +78,17 @@ test "a late reading from one day completes a recovery on the next" {
   expect state.summaries(fridge, 1, 1).size == if size <= 360 { 1 } else { 0 }
   expect_fresh_summaries(state)
 }
+
+test "every failing compartment in the fleet is listed, worst first" {
+  var state = State.new()
+  for (trailer, number, size) in [("a", 1, 100), ("a", 2, 300), ("a1", 8, 200), ("b", 1, 89)] {
+    stalled = History { start: 0, readings: List.filled(size, some(reading(9))) }
+    _ = state.add_batch(Compartment { trailer, number }, stalled, now)
+  }
+
+  expect run(state, :worsening(0), now) == [
+    "cooling a 2 failing slowdown=- stalled_minutes=270",
+    "cooling a1 8 failing slowdown=- stalled_minutes=170",
+    "cooling a 1 failing slowdown=- stalled_minutes=70",
+  ]
+}

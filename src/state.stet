@@ -129,6 +129,21 @@ fn Hour.fill(edit self, start: Minute, batch: History) -> Int {
 
 // ## Days
 
+// Returns each compartment that has a summary for any day.
+pub fn State.summarized_compartments(self) -> List<Compartment> {
+  var found = List<Compartment>(), next = @days.all().limit(1).keys()
+  while next is [(trailer, number, _)] {
+    found.push(Compartment { trailer, number })
+    next = @days.all().after((trailer, number)).limit(1).keys()
+  }
+
+  found
+}
+
+pub fn State.has_summaries(self, compartment: Compartment) -> Bool {
+  not @days.all().under((compartment.trailer, compartment.number)).limit(1).keys().is_empty()
+}
+
 // Returns the summaries from `first` through `last`.
 pub fn State.summaries(
   self,
