@@ -46,6 +46,13 @@ fn owner_of(socket: net.Conn, token: Str, tokens: config.Tokens) -> Text {
 }
 
 pub fn Caller.may_make(self, request: Request) -> Bool {
+  // A truck can add to its own trailer's readings, and do nothing else.
+  claim if self is :truck(own) {
+    result == (request is :batch(header) and header.compartment.trailer == own)
+  }
+
+  claim if self is :staff(_) { result == (request is not :batch(_)) }
+
   match request {
     :batch(header) => self is :truck(trailer) and trailer == header.compartment.trailer
     :begin_trip(_, _, _) | :end_trip(_, _, _) | :query(_) => self is :staff(_)

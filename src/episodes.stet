@@ -22,11 +22,35 @@ pub fn is_warm(reading: Reading?) -> Bool { reading is some(it) and it.rise() > 
 
 // Returns the episodes in order of time.
 pub fn cut(history: History) -> List<Episode> {
+  // An episode is warm throughout, and is never cut off while the air is still warm.
+  claim every episode in result {
+    episode.span.from < episode.span.to
+      and (every minute in episode.span.from..episode.span.to { is_above(history, minute, 1) })
+      and not is_above(history, episode.span.from - 1, 1)
+      and not is_above(history, episode.span.to, 1)
+  }
+
+  // No warming is overlooked.
+  claim every minute: Int {
+    if is_above(history, minute, 2) {
+      any episode in result { episode.span.from <= minute < episode.span.to }
+    }
+  }
+
   spells = history.span().runs_where(minute => is_warm(history.at(minute)))
   spells.filter_map(spell => episode_in(history, spell))
 }
 
+spec fn is_above(history: History, minute: Int, degrees: Celsius) -> Bool {
+  history.reading_at(minute) is some(reading) and reading.air > reading.setpoint + degrees
+}
+
 fn episode_in(history: History, spell: Span) -> Episode? {
+  claim if result is some(episode) { episode.span == spell }
+  claim if result is none {
+    every minute in spell.from..spell.to { not is_above(history, minute, 2) }
+  }
+
   var peak = spell.from
   for minute in spell.from..spell.to {
     if history.known(minute).rise() > history.known(peak).rise() { peak = minute }

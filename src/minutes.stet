@@ -24,8 +24,31 @@ pub fn Span.overlap(self, other: Span) -> Span {
 
 // Returns each unbroken run of minutes that pass the test, in order.
 pub fn Span.runs_where(self, passes: pure fn(Minute) -> Bool) -> List<Span> {
+  // Each run is as long as it can be.
+  claim every run in result { is_whole_run(self, run, passes) }
+
+  // Each minute that passes is in a run, and in only one.
+  claim every minute in @from..@to {
+    if passes(minute) {
+      any run in result { run.from <= minute < run.to }
+    }
+  }
+
+  claim every i in 1..result.size { result[i - 1].to < result[i].from }
+
   var runs = List<Span>(), from = @from
   for minute in @from..@to {
+    invariant @from <= from <= minute and (from == @from or not passes(from - 1))
+    invariant every earlier in from..minute { passes(earlier) }
+    invariant every run in runs { is_whole_run(self, run, passes) and run.to < from }
+    invariant every earlier in @from..from {
+      if passes(earlier) {
+        any run in runs { run.from <= earlier < run.to }
+      }
+    }
+
+    invariant every i in 1..runs.size { runs[i - 1].to < runs[i].from }
+
     if passes(minute) { continue }
     if from < minute { runs.push(Span { from, to: minute }) }
     from = minute + 1
@@ -35,9 +58,21 @@ pub fn Span.runs_where(self, passes: pure fn(Minute) -> Bool) -> List<Span> {
   runs
 }
 
+spec fn is_whole_run(outer: Span, run: Span, passes: pure fn(Minute) -> Bool) -> Bool {
+  outer.from <= run.from < run.to <= outer.to
+    and (every minute in run.from..run.to { passes(minute) })
+    and (run.from == outer.from or not passes(run.from - 1))
+    and (run.to == outer.to or not passes(run.to))
+}
+
 pub fn Span.count_where(self, passes: pure fn(Minute) -> Bool) -> Int {
+  claim result == range_list(@from, @to).count(minute => passes(minute))
+  claim (result == 0) == every minute in @from..@to { not passes(minute) }
+
   var count = 0
   for minute in @from..@to {
+    invariant count >= 0 and (count == 0) == every earlier in @from..minute { not passes(earlier) }
+
     if passes(minute) { count += 1 }
   }
 

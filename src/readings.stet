@@ -40,6 +40,11 @@ pub fn History.span(self) -> Span { Span { from: @start, to: @start + @readings.
 
 pub fn History.at(self, minute: Minute) -> Reading? { try @readings.get(minute - @start) }
 
+// `at`, for claims.
+pub spec fn History.reading_at(self, minute: Int) -> Reading? {
+  if @start <= minute < @start + @readings.size { @readings[minute - @start] } else { none }
+}
+
 // For a minute that has to have a reading, such as one inside an episode.
 pub fn History.known(self, minute: Minute) -> Reading {
   @at(minute) else panic("that minute has a reading")

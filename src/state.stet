@@ -61,9 +61,27 @@ fn check_not_future(minute: Minute, now: Minute) {
 
 // ## Readings
 
+// What the store holds for one minute. The claims in this module are written in these terms.
+spec fn State.reading_at(self, trailer: Name, number: CompartmentNumber, minute: Int) -> Reading? {
+  if not (Int.min_value() <= minute <= Int.max_value()) { return none }
+  hour = try @hours.row((trailer, number, minute.floor_div(60)))
+  hour.readings[minute.floor_mod(60)]
+}
+
 pub fn State.history(self, compartment: Compartment, span: Span) -> History {
+  claim result.start == span.from and result.readings.size == span.to - span.from
+  claim every minute in span.from..span.to {
+    result.readings[minute - span.from]
+      == @reading_at(compartment.trailer, compartment.number, minute)
+  }
+
   var found = List<Reading?>()
   for number in span.from.floor_div(minutes.hour)..span.to.ceil_div(minutes.hour) {
+    invariant found.size == min(max(number * 60, span.from), span.to) - span.from
+    invariant every minute in span.from..span.from + found.size {
+      found[minute - span.from] == @reading_at(compartment.trailer, compartment.number, minute)
+    }
+
     start = number * minutes.hour
     hour = @hours.get((compartment.trailer, compartment.number, number)) else Hour {}
     found.extend(hour.readings[max(span.from - start, 0)..min(span.to - start, minutes.hour)])
@@ -95,11 +113,30 @@ fn State.is_warm_for_an_hour(self, compartment: Compartment, from: Minute) -> Bo
 
 // Returns how many of the readings are new. If this fails, the State has to be discarded.
 pub fn State.add_batch(edit self, compartment: Compartment, batch: History, now: Minute) -> Int {
+  // **Uploads.** Each of the batch's readings is stored, and the compartment's other minutes stay
+  // as they were.
+  claim if succeeds {
+    every minute: Int {
+      @reading_at(compartment.trailer, compartment.number, minute)
+        == (batch.reading_at(minute)
+          else (old self).reading_at(compartment.trailer, compartment.number, minute))
+    }
+  }
+
   span = batch.span()
   check_not_future(span.to - 1, now)
 
   var added = 0
   for number in span.from.floor_div(minutes.hour)..span.to.ceil_div(minutes.hour) {
+    invariant every minute: Int {
+      @reading_at(compartment.trailer, compartment.number, minute)
+        == if minute < number * 60 and batch.reading_at(minute) is not none {
+          batch.reading_at(minute)
+        } else {
+          (old self).reading_at(compartment.trailer, compartment.number, minute)
+        }
+    }
+
     key = (compartment.trailer, compartment.number, number)
     var hour = @hours.get(key) else Hour {}
     filled = hour.fill(number * minutes.hour, batch)
@@ -113,8 +150,26 @@ pub fn State.add_batch(edit self, compartment: Compartment, batch: History, now:
 
 // Copies in the batch's readings for the hour that begins at `start`, and counts the new ones.
 fn Hour.fill(edit self, start: Minute, batch: History) -> Int {
+  claim if succeeds {
+    every slot in 0..60 {
+      @readings[slot] == (batch.reading_at(start + slot) else (old self).readings[slot])
+    }
+  }
+
+  claim if succeeds {
+    result > 0 or every slot in 0..60 { @readings[slot] == (old self).readings[slot] }
+  }
+
   var filled = 0
   for slot in 0..minutes.hour {
+    invariant every done in 0..slot {
+      @readings[done] == (batch.reading_at(start + done) else (old self).readings[done])
+    }
+
+    invariant every left in slot..60 { @readings[left] == (old self).readings[left] }
+    invariant filled > 0
+      or (filled == 0 and every done in 0..slot { @readings[done] == (old self).readings[done] })
+
     reading = batch.at(start + slot) else continue
     if @readings[slot] is some(stored) {
       if stored != reading { fail Rejection.conflict(start + slot) }
@@ -181,13 +236,48 @@ pub fn State.trips_of(self, trailer: Name, after: Name?, limit: Int) -> List<(Na
 }
 
 pub fn State.trip_totals(self, trailer: Name, trip: Trip, now: Minute) -> Totals {
+  // **Time out of range.** Every minute counts in which any load's stored reading is out of range.
+  claim if trip.end is some(end) { result.out_of_range == @minutes_out(trailer, trip, end) }
+  claim if trip.end is none {
+    result.out_of_range
+      == @minutes_out(trailer, trip, max(trip.start, min(now, trip.start + 90 * 1440)))
+  }
+
+  // **Gaps.** A trip stayed cold exactly when it's over, and every load has a stored reading in
+  // range for every one of its minutes.
+  claim (result.verdict is :stayed_cold)
+    == (trip.end is some(end) and every minute in trip.start..end {
+      every load in trip.loads {
+        @reading_at(trailer, load.compartment, minute) is some(reading)
+          and load.low <= reading.air <= load.high
+      }
+    })
+
   var tracks = List<Track>()
-  for load in trip.loads {
+  for done, load in trip.loads {
+    invariant tracks.size == done
+    invariant every i in 0..done {
+      tracks[i].load == trip.loads[i] and @is_stored(trailer, tracks[i], trip.span(now))
+    }
+
     history = @history(Compartment { trailer, number: load.compartment }, trip.span(now))
     tracks.push(Track { load, history })
   }
 
   totals.count(trip, tracks, now)
+}
+
+spec fn State.is_stored(self, trailer: Name, track: Track, span: Span) -> Bool {
+  every minute in span.from..span.to {
+    track.history.reading_at(minute) == @reading_at(trailer, track.load.compartment, minute)
+  }
+}
+
+spec fn State.minutes_out(self, trailer: Name, trip: Trip, until: Int) -> Int {
+  range_list(trip.start, until).count(minute => any load in trip.loads {
+    @reading_at(trailer, load.compartment, minute) is some(reading)
+      and (reading.air < load.low or reading.air > load.high)
+  })
 }
 
 // Beginning the same trip again changes nothing, so that a request can be retried.

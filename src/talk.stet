@@ -58,6 +58,10 @@ pub fn send_goodbye(socket: net.Conn, reason: listener.EndReason) {
 
 // Reads one request, and returns its reply.
 fn respond(edit connection: listener.Connection, caller: Caller, tokens: Tokens) -> Text {
+  // Nothing is read or saved for a caller who may not make the request.
+  claim before change(_) { Caller.may_make(self: caller) returned true }
+  claim before store.read_state(_, _) { Caller.may_make(self: caller) returned true }
+
   request = protocol.parse_request(connection.read_line(max_line_size))
   if not caller.may_make(request) { fail Rejection.denied }
 

@@ -10,6 +10,9 @@ pub data Track { load: Load, history: History }
 pub type Status = in_range | too_warm | too_cold | missing
 
 pub fn Track.status(self, minute: Minute) -> Status {
+  claim (result is :missing) == (@history.reading_at(minute) is none)
+  claim (result is :too_warm | :too_cold) == is_out(self, minute)
+
   reading = @history.at(minute) else return :missing
   if reading.air > @load.high { return :too_warm }
   if reading.air < @load.low { :too_cold } else { :in_range }
@@ -29,11 +32,35 @@ pub type Verdict = out_of_range | incomplete | in_progress | stayed_cold
 pub data Totals { verdict: Verdict, out_of_range: Int, missing: Int }
 
 pub fn count(trip: Trip, tracks: [Track], now: Minute) -> Totals {
+  spec covered = trip.span(now)
+  claim result.out_of_range
+    == range_list(covered.from, covered.to)
+      .count(minute => any track in tracks { is_out(track, minute) })
+  claim (result.verdict is :stayed_cold)
+    == (trip.end is not none and every minute in covered.from..covered.to {
+      every track in tracks {
+        track.history.reading_at(minute) is not none and not is_out(track, minute)
+      }
+    })
+
   span = trip.span(now)
   out_of_range =
     span.count_where(minute => tracks.any(track => track.status(minute) is :too_warm | :too_cold))
   missing = span.count_where(minute => tracks.any(track => track.status(minute) is :missing))
+  prove (out_of_range == 0) == every minute in span.from..span.to {
+    every track in tracks { not is_out(track, minute) }
+  }
+
+  prove (missing == 0) == every minute in span.from..span.to {
+    every track in tracks { track.history.reading_at(minute) is not none }
+  }
+
   Totals { verdict: verdict(out_of_range, missing, trip.end is not none), out_of_range, missing }
+}
+
+pub spec fn is_out(track: Track, minute: Int) -> Bool {
+  track.history.reading_at(minute) is some(reading)
+    and (reading.air < track.load.low or reading.air > track.load.high)
 }
 
 table verdict(out_of_range: Int, missing: Int, has_ended: Bool) -> Verdict {

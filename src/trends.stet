@@ -92,6 +92,16 @@ fn conditions_of(recovery: Recovery) -> Conditions {
   }
 }
 
+// **Weather.** Recoveries that are compared had the same trigger, and nearly the same temperatures.
+pub proof fn only_similar_recoveries_are_alike(a: Recovery, b: Recovery) {
+  require conditions_of(a) == conditions_of(b)
+
+  claim a.trigger == b.trigger
+  claim -2 < a.outdoor - b.outdoor < 2
+    and -2 < a.setpoint - b.setpoint < 2
+    and -2 < a.rise - b.rise < 2
+}
+
 fn band(degrees: Celsius) -> Int { degrees.units.floor_div(band_width.units) }
 
 // One week's recoveries, each as the logarithm of its minutes per degree. A mean of those is
