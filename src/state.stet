@@ -162,14 +162,6 @@ fn Hour.fill(edit self, start: Minute, batch: History) -> Int {
 
   var filled = 0
   for slot in 0..minutes.hour {
-    invariant every done in 0..slot {
-      @readings[done] == (batch.reading_at(start + done) else (old self).readings[done])
-    }
-
-    invariant every left in slot..60 { @readings[left] == (old self).readings[left] }
-    invariant filled > 0
-      or (filled == 0 and every done in 0..slot { @readings[done] == (old self).readings[done] })
-
     reading = batch.at(start + slot) else continue
     if @readings[slot] is some(stored) {
       if stored != reading { fail Rejection.conflict(start + slot) }

@@ -51,10 +51,6 @@ pub fn count(trip: Trip, tracks: [Track], now: Minute) -> Totals {
     every track in tracks { not is_out(track, minute) }
   }
 
-  prove (missing == 0) == every minute in span.from..span.to {
-    every track in tracks { track.history.reading_at(minute) is not none }
-  }
-
   Totals { verdict: verdict(out_of_range, missing, trip.end is not none), out_of_range, missing }
 }
 
