@@ -8,6 +8,10 @@
   logger would never get a trip reported as having stayed cold.
 - **Who says what a trip is?** Here staff do, with an allowed range for each loaded compartment.
 - **Does too cold count as out of range?** Here it does, since freezing spoils chilled loads.
+- **Are the thresholds right for this fleet?** SPEC.md gives none, so those in README.md are guesses.
+  Each day's recoveries are stored, so changed thresholds won't redo the days before the change.
+- **How long should readings be kept?** Nothing is removed now. They take about 4 MB a year for each
+  compartment.
 
 ## What must always hold
 1. Every minute out of range counts toward the trip's total, even when its cause is harmless.
@@ -18,3 +22,29 @@
 5. A trailer isn't blamed for the weather: recoveries are compared only under similar outdoor
    temperatures.
 6. A truck can only add readings for its own trailer, and only staff can read them or record trips.
+
+## Other rules
+- A batch that contradicts a stored reading is rejected whole, and the reply names the first such
+  minute. The truck has to resend it with `-` for that minute.
+- A batch with a line that can't be read is rejected whole. Temperatures are from -100 to 100, and are
+  never rounded, so a truck sends `-` for a faulty sensor's minute.
+- Times are from 2020 on. A reading, or a trip's start or end, may be at most 5 minutes in the future.
+- Names of trailers and trips have 1 to 64 ASCII letters, digits, `-` or `_`, and case matters.
+- A trip can begin only on a trailer that has a token. Listings for an unknown trailer are empty.
+- A trip can't be edited or deleted, so a mistake is put right by a trip with a new name. Trips may
+  overlap, and may be entered after the fact.
+- A trip, or a period that's asked about, lasts at most 90 days. A trip that hasn't ended is counted
+  until now, or for its first 90 days. Minutes that haven't been uploaded yet count as missing.
+- A range includes both of its ends. A minute counts once in a trip's total, however many compartments
+  were out of range in it.
+- A report gives causes only for minutes that were too warm. Those outside any episode are
+  `no_episode`.
+- A gap ends an episode, and filling it joins the two parts. An episode is followed for about 90 days
+  beyond the period that was asked for, and is `whole=no` if it goes further.
+- A recovery is timed from the peak, or from when the door last shut if that's later. It isn't timed if
+  its episode borders on a gap or lasts over six hours, if the air was no more than 2° above the
+  setpoint by then, if the unit was switched off or its setpoint changed while it cooled, or if there's
+  no outdoor temperature.
+- A week is seven UTC days, and the latest ends on the date that's asked about, or today. Two weeks are
+  compared only if they have ten pairs of alike recoveries, and a week that can't be is passed over.
+- A week that's over 10% faster than the worst before it is taken as a repair, and becomes the new best.
