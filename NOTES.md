@@ -45,6 +45,7 @@
   its episode borders on a gap or lasts over six hours, if the air was no more than 2° above the
   setpoint by then, if the unit was switched off or its setpoint changed while it cooled, or if there's
   no outdoor temperature.
+- `TREND` leaves out a compartment that has never had a timed recovery or a stall.
 - A week is seven UTC days, and the latest ends on the date that's asked about, or today. Two weeks are
   compared only if they have ten pairs of alike recoveries, and a week that can't be is passed over.
 - A week that's over 10% faster than the worst before it is taken as a repair, and becomes the new best.

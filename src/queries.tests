@@ -1,5 +1,5 @@
 import ./recoveries { DaySummary }
-import ./samples { reading }
+import ./samples { Stretch, reading }
 
 const fridge = Compartment { trailer: "t1", number: 1 }
 const now = 1_000_000
@@ -22,24 +22,27 @@ test "an episode is shown whole, however little of it is asked for" {
   expect run(state, :episodes(fridge, Span { from: 0, to: 7 }), now) == []
 }
 
-type Air = absent | cold | mild | hot | stuck
-
-fn reading_of(air: Air) -> Reading? {
-  match air {
-    :absent => none
-    :cold => reading(4)
-    :mild => reading(5.5)
-    :hot => reading(9, :open)
-    :stuck => reading(8, :shut, :idle)
-  }
+// Every answer that depends on the readings, with a trip over the span.
+fn answers(take state: State, span: Span) -> List<List<Text>> {
+  loads: List<trips.Load> = [trips.Load { compartment: 1, low: 2, high: 8 }]
+  state.begin_trip("t1", "run", Trip { start: span.from, end: span.to, loads }, now)
+  asked: List<Query> = [
+    :readings(fridge, span),
+    :episodes(fridge, span),
+    :report("t1", "run"),
+    :trips("t1", none),
+    :trend("t1", 5),
+    :worsening(5),
+  ]
+  asked.map(query => run(state, query, now))
 }
 
 // Each part is a first minute and a size, so the parts overlap, repeat and come in any order.
 test "no answer depends on how the readings were uploaded" (
-  runs: List<(Air, u8)>,
+  stretches: List<Stretch>,
   parts: List<(u16, u8)>,
 ) {
-  lines = runs.flat_map(((air, size)) => List.filled(size % 50 + 1, reading_of(air)))
+  lines = samples.lines_of(stretches)
   var at_once = State.new(), in_parts = State.new()
   upload(edit at_once, 1_400, lines)
 
@@ -48,13 +51,41 @@ test "no answer depends on how the readings were uploaded" (
     upload(edit in_parts, 1_400 + from, lines[from..].first_items(size))
   }
 
+  expect_fresh_summaries(in_parts)
   for from in reverse 0..lines.size.ceil_div(37) {
     upload(edit in_parts, 1_400 + from * 37, lines[from * 37..].first_items(37))
   }
 
-  query = Query.episodes(fridge, Span { from: 0, to: 1_400 + lines.size })
-  expect run(in_parts, query, now) == run(at_once, query, now)
   expect_fresh_summaries(in_parts)
+  span = Span { from: 1_399, to: 1_400 + lines.size }
+  expect answers(in_parts, span) == answers(at_once, span)
+}
+
+// The first minute can change the episode's trigger, and so whether its recovery is timed.
+test "no answer depends on which minute of an episode came last" {
+  story: List<samples.Activity> = [
+    each(samples.Activity.all),
+    :cold,
+    each(:loading, :cooling),
+    :cooling,
+    :cold,
+  ]
+  lines = samples.lines_of(story.map(activity => Stretch {
+    activity,
+    length: 0,
+    is_frozen: false,
+    outdoor: 20,
+  }))
+
+  late = each(0..5)
+  var at_once = State.new(), in_parts = State.new()
+  upload(edit at_once, 1_438, lines)
+  upload(edit in_parts, 1_438, lines[..late])
+  upload(edit in_parts, 1_439 + late, lines[late + 1..])
+  upload(edit in_parts, 1_438, lines)
+
+  span = Span { from: 1_438, to: 1_443 }
+  expect answers(in_parts, span) == answers(at_once, span)
 }
 
 // The stored summaries have to be what the whole history would give.

@@ -1,5 +1,5 @@
 // Helpers that write out a compartment's history for a test.
-import ./readings { Celsius, Compressor, Door, History, Reading }
+import ./readings { Celsius, Compressor, Door, History, Reading, Temperature }
 
 pub fn reading(air: Celsius, door: Door = :shut, compressor: Compressor = :running) -> Reading {
   Reading { air, setpoint: 4, outdoor: 20, door, compressor }
@@ -26,5 +26,48 @@ pub fn ramp(
     history.readings.push(
       reading(from + ((air - from) * step).div(count, :half_even), door, compressor)
     )
+  }
+}
+
+// What a compartment may be doing. Between them, these give every cause of an episode.
+pub type Activity =
+  | absent
+  | cold
+  | frosty
+  | mild
+  | cooling
+  | loading
+  | ajar
+  | paused
+  | parked
+  | reset
+
+// Some minutes of one activity, for a test to generate.
+pub data Stretch { activity: Activity, length: u8, is_frozen: Bool, outdoor: Temperature? }
+
+pub fn lines_of(stretches: [Stretch]) -> List<Reading?> {
+  stretches.flat_map(stretch => List.filled(stretch.length % 50 + 1, stretch.line()))
+}
+
+fn Stretch.line(self) -> Reading? {
+  chilled = match @activity {
+    :absent => return none
+    :cold => reading(4)
+    :frosty => reading(1)
+    :mild => reading(5.5)
+    :cooling => reading(7)
+    :loading => reading(9, :open)
+    :ajar => reading(4, :open)
+    :paused => reading(8, :shut, :idle)
+    :parked => reading(9, :shut, :off)
+    :reset => reading(4, :shut, :off)
+  }
+
+  drop: Celsius = if @is_frozen { 24 } else { 0 }
+  Reading {
+    ..chilled,
+    air: chilled.air - drop,
+    setpoint: chilled.setpoint - drop,
+    outdoor: @outdoor,
   }
 }

@@ -187,8 +187,11 @@ pub fn State.summarized_compartments(self) -> List<Compartment> {
   found
 }
 
+// Whether any day has a recovery or a stall. A late reading can leave a day's row empty, and that
+// mustn't count, since the same readings in another order would have made no row.
 pub fn State.has_summaries(self, compartment: Compartment) -> Bool {
-  not @days.all().under((compartment.trailer, compartment.number)).limit(1).keys().is_empty()
+  rows = @days.all().under((compartment.trailer, compartment.number))
+  rows.any(row => row.value() != DaySummary {})
 }
 
 // Returns the summaries from `first` through `last`.
