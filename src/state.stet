@@ -1,4 +1,6 @@
 // The stored data, and the rules that every change to it has to follow.
+part days, uploads
+
 import server/saved_state
 import server/store
 import ./episodes
@@ -109,112 +111,6 @@ pub fn State.history_around(self, compartment: Compartment, span: Span) -> Histo
 
 fn State.is_warm_for_an_hour(self, compartment: Compartment, from: Minute) -> Bool {
   @history(compartment, Span { from, to: from + minutes.hour }).readings.all(episodes.is_warm)
-}
-
-// Returns how many of the readings are new. If this fails, the State has to be discarded.
-pub fn State.add_batch(edit self, compartment: Compartment, batch: History, now: Minute) -> Int {
-  // **Uploads.** Each of the batch's readings is stored, and the compartment's other minutes stay
-  // as they were.
-  claim if succeeds {
-    every minute: Int {
-      @reading_at(compartment.trailer, compartment.number, minute)
-        == (batch.reading_at(minute)
-          else (old self).reading_at(compartment.trailer, compartment.number, minute))
-    }
-  }
-
-  span = batch.span()
-  check_not_future(span.to - 1, now)
-
-  var added = 0
-  for number in span.from.floor_div(minutes.hour)..span.to.ceil_div(minutes.hour) {
-    invariant every minute: Int {
-      @reading_at(compartment.trailer, compartment.number, minute)
-        == if minute < number * 60 and batch.reading_at(minute) is not none {
-          batch.reading_at(minute)
-        } else {
-          (old self).reading_at(compartment.trailer, compartment.number, minute)
-        }
-    }
-
-    key = (compartment.trailer, compartment.number, number)
-    var hour = @hours.get(key) else Hour {}
-    filled = hour.fill(number * minutes.hour, batch)
-    if filled > 0 { @hours.put(key, hour) }
-    added += filled
-  }
-
-  if added > 0 { @summarize_days(compartment, span) }
-  added
-}
-
-// Copies in the batch's readings for the hour that begins at `start`, and counts the new ones.
-fn Hour.fill(edit self, start: Minute, batch: History) -> Int {
-  claim if succeeds {
-    every slot in 0..60 {
-      @readings[slot] == (batch.reading_at(start + slot) else (old self).readings[slot])
-    }
-  }
-
-  claim if succeeds {
-    result > 0 or every slot in 0..60 { @readings[slot] == (old self).readings[slot] }
-  }
-
-  var filled = 0
-  for slot in 0..minutes.hour {
-    reading = batch.at(start + slot) else continue
-    if @readings[slot] is some(stored) {
-      if stored != reading { fail Rejection.conflict(start + slot) }
-    } else {
-      @readings[slot] = reading
-      filled += 1
-    }
-  }
-
-  filled
-}
-
-// ## Days
-
-// Returns each compartment that has a summary for any day.
-pub fn State.summarized_compartments(self) -> List<Compartment> {
-  var found = List<Compartment>(), next = @days.all().limit(1).keys()
-  while next is [(trailer, number, _)] {
-    found.push(Compartment { trailer, number })
-    next = @days.all().after((trailer, number)).limit(1).keys()
-  }
-
-  found
-}
-
-// Whether any day has a recovery or a stall. A late reading can leave a day's row empty, and that
-// mustn't count, since the same readings in another order would have made no row.
-pub fn State.has_summaries(self, compartment: Compartment) -> Bool {
-  rows = @days.all().under((compartment.trailer, compartment.number))
-  rows.any(row => row.value() != DaySummary {})
-}
-
-// Returns the summaries from `first` through `last`.
-pub fn State.summaries(
-  self,
-  compartment: Compartment,
-  first: Day,
-  last: Day,
-) -> List<(Day, DaySummary)> {
-  Compartment { trailer, number } = compartment
-  rows = @days.all().from((trailer, number, first)).through((trailer, number, last))
-  rows.map(row => (row.key().2, row.value()))
-}
-
-// Summarizes each day that depends on the minutes in `changed`.
-fn State.summarize_days(edit self, compartment: Compartment, changed: Span) {
-  for number in minutes.day_of(changed.from)..=minutes.day_of(changed.to + recoveries.look_back) {
-    day = minutes.whole_day(number)
-    history = @history(compartment, Span { from: day.from - recoveries.look_back, to: day.to })
-    summary = recoveries.summarize(history, day)
-    key = (compartment.trailer, compartment.number, number)
-    if summary != (@days.get(key) else DaySummary {}) { @days.put(key, summary) }
-  }
 }
 
 // ## Trips
