@@ -3,14 +3,26 @@ part of state
 
 // Returns how many of the readings are new. If this fails, the State has to be discarded.
 pub fn State.add_batch(edit self, compartment: Compartment, batch: History, now: Minute) -> Int {
-  // **Uploads.** Each of the batch's readings is stored, and the compartment's other minutes stay
-  // as they were.
+  // **Refusals.** A batch is accepted unless it runs over five minutes into the future, or it
+  // contradicts a stored reading. Then the first such minute is named.
+  spec end = batch.start + batch.readings.size
+  spec is_future = end - 1 > now + 5
+  claim succeeds == (not is_future and (old self).agrees_until(compartment, batch, end))
+  claim if is_future { fails :future }
+  claim if fails and not is_future { fails :conflict(_) }
+  claim if fails :conflict(minute) {
+    (old self).contradicts(compartment, batch, minute)
+      and (old self).agrees_until(compartment, batch, minute)
+  }
+
+  // **Uploads.** The batch fills the gaps of its own compartment. No other minute changes, there or
+  // in any other compartment or trailer, and nor does any trip.
+  claim if succeeds { @is_filled_from(old self, compartment, batch, end) }
+  claim identical(@trips, old @trips)
+
+  // **`OK n`** counts the minutes that had no reading before, and have one now.
   claim if succeeds {
-    every minute: Int {
-      @reading_at(compartment.trailer, compartment.number, minute)
-        == (batch.reading_at(minute)
-          else (old self).reading_at(compartment.trailer, compartment.number, minute))
-    }
+    result == (old self).count_new(compartment, batch, batch.start, end)
   }
 
   span = batch.span()
@@ -18,18 +30,22 @@ pub fn State.add_batch(edit self, compartment: Compartment, batch: History, now:
 
   var added = 0
   for number in span.from.floor_div(minutes.hour)..span.to.ceil_div(minutes.hour) {
-    invariant every minute: Int {
-      @reading_at(compartment.trailer, compartment.number, minute)
-        == if minute < number * 60 and batch.reading_at(minute) is not none {
-          batch.reading_at(minute)
-        } else {
-          (old self).reading_at(compartment.trailer, compartment.number, minute)
-        }
-    }
+    spec done = min(max(number * 60, span.from), span.to)
+
+    invariant @is_filled_from(old self, compartment, batch, done)
+    invariant (old self).agrees_until(compartment, batch, done)
+    invariant added == (old self).count_new(compartment, batch, batch.start, done)
 
     key = (compartment.trailer, compartment.number, number)
     var hour = @hours.get(key) else Hour {}
     filled = hour.fill(number * minutes.hour, batch)
+    spec next = min(number * 60 + 60, span.to)
+    prove filled == (old self).count_new(compartment, batch, number * 60, number * 60 + 60)
+    proof new_counts_add_up(old self, compartment, batch, number * 60, done, next)
+    proof new_counts_add_up(old self, compartment, batch, number * 60, next, number * 60 + 60)
+    proof new_counts_add_up(old self, compartment, batch, span.from, done, next)
+    prove (old self).count_new(compartment, batch, number * 60, done) == 0
+    prove (old self).count_new(compartment, batch, next, number * 60 + 60) == 0
     if filled > 0 { @hours.put(key, hour) }
     added += filled
   }
@@ -38,12 +54,90 @@ pub fn State.add_batch(edit self, compartment: Compartment, batch: History, now:
   added
 }
 
+spec fn State.reading_in(self, compartment: Compartment, minute: Int) -> Reading? {
+  @reading_at(compartment.trailer, compartment.number, minute)
+}
+
+spec fn State.is_new(self, compartment: Compartment, batch: History, minute: Int) -> Bool {
+  batch.reading_at(minute) is not none and @reading_in(compartment, minute) is none
+}
+
+spec fn State.count_new(self, compartment: Compartment, batch: History, from: Int, to: Int) -> Int {
+  range_list(from, to).count(minute => @is_new(compartment, batch, minute))
+}
+
+proof fn new_counts_add_up(
+  state: State,
+  compartment: Compartment,
+  batch: History,
+  from: Int,
+  middle: Int,
+  to: Int,
+) {
+  require from <= middle <= to
+  claim state.count_new(compartment, batch, from, to)
+    == state.count_new(compartment, batch, from, middle)
+      + state.count_new(compartment, batch, middle, to)
+}
+
+spec fn State.contradicts(self, compartment: Compartment, batch: History, minute: Int) -> Bool {
+  differ(@reading_in(compartment, minute), batch.reading_at(minute))
+}
+
+spec fn differ(stored: Reading?, sent: Reading?) -> Bool {
+  stored is not none and sent is not none and stored != sent
+}
+
+spec fn State.agrees_until(self, compartment: Compartment, batch: History, until: Int) -> Bool {
+  every minute in batch.start..until { not @contradicts(compartment, batch, minute) }
+}
+
+// The whole fleet's readings are those of `earlier`, but for the gaps of one compartment before
+// `until`, which have the batch's.
+spec fn State.is_filled_from(
+  self,
+  earlier: State,
+  filled: Compartment,
+  batch: History,
+  until: Int,
+) -> Bool {
+  every compartment: Compartment {
+    every minute: Int {
+      @reading_in(compartment, minute)
+        == if compartment == filled and minute < until and earlier.is_new(filled, batch, minute) {
+          batch.reading_at(minute)
+        } else {
+          earlier.reading_in(compartment, minute)
+        }
+    }
+  }
+}
+
 // Copies in the batch's readings for the hour that begins at `start`, and counts the new ones.
 fn Hour.fill(edit self, start: Minute, batch: History) -> Int {
+  claim succeeds == every slot in 0..60 {
+    not differ((old self).readings[slot], batch.reading_at(start + slot))
+  }
+
+  claim if fails { fails :conflict(_) }
+  claim if fails :conflict(minute) {
+    start <= minute < start + 60
+      and differ((old self).readings[minute - start], batch.reading_at(minute))
+      and every slot in 0..minute - start {
+        not differ((old self).readings[slot], batch.reading_at(start + slot))
+      }
+  }
+
   claim if succeeds {
     every slot in 0..60 {
-      @readings[slot] == (batch.reading_at(start + slot) else (old self).readings[slot])
+      @readings[slot] == ((old self).readings[slot] else batch.reading_at(start + slot))
     }
+  }
+
+  claim if succeeds {
+    result == range_list(start, start + 60).count(
+      minute => (old self).readings[minute - start] is none and batch.reading_at(minute) is not none
+    )
   }
 
   claim if succeeds {
