@@ -43,7 +43,17 @@ pub State is saved_state.Stored {
       }
     })
 
-    tx.guard_rule("a reading is never changed or removed", readings_are_kept)
+    kept_readings_are_kept =
+      tx.keeps_rule("a reading is never changed or removed", readings_are_kept)
+    proved require kept_readings_are_kept
+
+    var written = Set<(Name, CompartmentNumber)>()
+    _ = after.hours.all_changes(before.hours, ((trailer, number, _), _, _) => {
+      written.add((trailer, number))
+      true
+    })
+
+    tx.guard_rule("a write adds readings to only one compartment", written.size <= 1)
 
     trips_are_kept = after.trips.all_changes(before.trips, (_, old_trip, new_trip) => {
       earlier = old_trip else return true
@@ -53,7 +63,9 @@ pub State is saved_state.Stored {
         and (earlier.end is none or later.end == earlier.end)
     })
 
-    tx.guard_rule("a trip's times and ranges are never rewritten", trips_are_kept)
+    kept_trips_are_kept =
+      tx.keeps_rule("a trip's times and ranges are never rewritten", trips_are_kept)
+    proved require kept_trips_are_kept
   }
 }
 

@@ -30,6 +30,20 @@ test "the store refuses to change or remove a reading" {
   expect not is_allowed(state => state.hours.remove(("t1", 1, 0)))
 }
 
+fn fill_gap(edit state: State, compartment: Compartment, start: Minute) {
+  _ = state.add_batch(compartment, History { start, readings: [reading(4)] }, now: start)
+}
+
+test "the store refuses a write that also fills a gap in another compartment or trailer" {
+  second = Compartment { trailer: each("t1", "t2"), number: each(1, 2) }
+  allowed = is_allowed(state => {
+    fill_gap(edit state, fridge, 1)
+    fill_gap(edit state, second, 100)
+  })
+
+  expect allowed == (second == fridge)
+}
+
 test "the store refuses to rewrite a trip" {
   key: (Name, Name) = ("t1", "run")
   expect not is_allowed(state => {

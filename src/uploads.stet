@@ -25,6 +25,9 @@ pub fn State.add_batch(edit self, compartment: Compartment, batch: History, now:
     result == (old self).count_new(compartment, batch, batch.start, end)
   }
 
+  // This is for the proof of `State.rules`, which goes by rows.
+  claim if succeeds { @keeps_rows_of(old self) }
+
   span = batch.span()
   check_not_future(span.to - 1, now)
 
@@ -33,6 +36,7 @@ pub fn State.add_batch(edit self, compartment: Compartment, batch: History, now:
     spec done = min(max(number * 60, span.from), span.to)
 
     invariant @is_filled_from(old self, compartment, batch, done)
+    invariant @keeps_rows_of(old self)
     invariant (old self).agrees_until(compartment, batch, done)
     invariant added == (old self).count_new(compartment, batch, batch.start, done)
 
@@ -109,6 +113,16 @@ spec fn State.is_filled_from(
         } else {
           earlier.reading_in(compartment, minute)
         }
+    }
+  }
+}
+
+spec fn State.keeps_rows_of(self, earlier: State) -> Bool {
+  every key: (Name, CompartmentNumber, Int) {
+    if earlier.hours.row(key) is some(was) {
+      @hours.row(key) is some(hour) and every slot in 0..60 {
+        was.readings[slot] is none or hour.readings[slot] == was.readings[slot]
+      }
     }
   }
 }
