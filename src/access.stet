@@ -29,6 +29,17 @@ pub fn Tokens.has_trailer(self, trailer: Str) -> Bool { @trucks.has(trailer) }
 
 // Checks the first line of a connection.
 pub fn Tokens.sign_in(self, socket: net.Conn, line: [u8]) -> Caller {
+  // A caller's name and role are those under which their token is listed.
+  claim if succeeds {
+    any auth_throttle.verify_token_text(_, _, listed) returned outcome {
+      match result {
+        :truck(trailer) =>
+          identical(listed, @trucks) and outcome is :valid(name) and name == trailer
+        :staff(member) => identical(listed, @staff) and outcome is :valid(name) and name == member
+      }
+    }
+  }
+
   text = line.utf8() else fail Rejection.denied
   match text.words().list() {
     ["TRUCK", token] => :truck(owner_of(socket, token, @trucks))

@@ -13,6 +13,10 @@ import ./access
 import ./state { database }
 import ./talk
 
+// The claims on `respond` say who may do what, and there's no other way to the stored data.
+claim never uses saved_state.Database.change except [talk.respond]
+claim never uses saved_state.Database.state except [talk.respond]
+
 data Options is cli.Cli {
   listen: net.Address,  // where trucks and staff connect
   data: cli.File?,      // the folder that holds the readings (data by default)

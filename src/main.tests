@@ -11,11 +11,12 @@ with scenarios
 fn at(clock: Str) -> Text { "2027-03-01T{clock}:00Z" }
 
 const truck_token = "t1-0123456789abcdef"
+const other_truck_token = "t2-0123456789abcdef"
 const staff_token = "ann-0123456789abcdef"
 
 fn with_server(scenario: fn()) {
   settings: List<Text> = [
-    "TRUCK_TOKENS=t1:{truck_token},t2:t2-0123456789abcdef",
+    "TRUCK_TOKENS=t1:{truck_token},t2:{other_truck_token}",
     "STAFF_TOKENS=ann:{staff_token}",
     "--listen",
     "127.0.0.1:8090",
@@ -78,6 +79,26 @@ test "only a trailer's own truck can add its readings" {
 test "a truck can't make a staff request" {
   with_server(() => {
     for request in staff_requests() { expect as_truck(request) == "ERR denied" }
+  })
+}
+
+test "a truck's replies say nothing of another trailer's readings, or of any trip" {
+  has_secrets = each(false, true)
+  with_server(() => {
+    if has_secrets {
+      upload = "BATCH t2 1 {at("09:00")} 2\n{cold}\n{warm}"
+      expect visit("other", "TRUCK {other_truck_token}", upload) == "OK 2"
+      expect as_staff("BEGIN t1 run {at("09:00")} 1:2:8") == "OK"
+    }
+
+    // These would repeat the other trailer's reading, contradict it, and name no trailer at all.
+    for (trailer, line) in [("t2", cold), ("t2", warm), ("t9", cold)] {
+      expect as_truck("BATCH {trailer} 1 {at("09:00")} 1\n{line}") == "ERR denied"
+    }
+
+    for request in staff_requests() { expect as_truck(request) == "ERR denied" }
+    expect as_truck(batch("09:00", [cold, cold])) == "OK 2"
+    expect as_truck(batch("09:00", [cold, warm])) == "ERR conflict {at("09:01")}"
   })
 }
 

@@ -185,6 +185,8 @@ spec fn State.minutes_out(self, trailer: Name, trip: Trip, until: Int) -> Int {
 
 // Beginning the same trip again changes nothing, so that a request can be retried.
 pub fn State.begin_trip(edit self, trailer: Name, name: Name, trip: Trip, now: Minute) {
+  claim identical(self, State { ..old self, trips: @trips })
+
   check_not_future(trip.start, now)
   if @trips.get((trailer, name)) is some(stored) {
     if stored.start != trip.start or stored.loads != trip.loads { fail Rejection.exists }
@@ -194,6 +196,8 @@ pub fn State.begin_trip(edit self, trailer: Name, name: Name, trip: Trip, now: M
 }
 
 pub fn State.end_trip(edit self, trailer: Name, name: Name, end: Minute, now: Minute) {
+  claim identical(self, State { ..old self, trips: @trips })
+
   check_not_future(end, now)
   var trip = @trip(trailer, name)
   trip.finish(end)

@@ -4,6 +4,7 @@ import net
 import server/listener
 import server/marks
 import server/rules
+import server/saved_state
 import server/store
 import ./access { Caller, Tokens }
 import ./minutes { Minute }
@@ -22,6 +23,9 @@ pub const options: listener.Options = listener.Options {
 }
 
 pub fn handle_connection(edit connection: listener.Connection, tokens: Tokens) {
+  // Each request is made as the caller who signed in.
+  claim before respond(_, who, _) { Tokens.sign_in(self: tokens) returned who }
+
   connection.mark_idle()
   greeting = connection.read_line(max_line_size)
   caller = tokens.sign_in(connection.socket, greeting) catch reason {
@@ -62,6 +66,29 @@ fn respond(edit connection: listener.Connection, caller: Caller, tokens: Tokens)
   claim before change(_) { Caller.may_make(self: caller) returned true }
   claim before store.read_state(_, _) { Caller.may_make(self: caller) returned true }
 
+  // **Access.** These are about what's really done, whatever was checked.
+  claim before State.add_batch(_, compartment, _, _) {
+    caller is :truck(own) and compartment.trailer == own
+  }
+
+  claim before State.begin_trip(_, _, _, _, _) { caller is :staff(_) }
+  claim before State.end_trip(_, _, _, _, _) { caller is :staff(_) }
+  claim before store.read_state(_, _) { caller is :staff(_) }
+
+  // A batch is stored under the compartment and the time that its header gave.
+  claim before State.add_batch(_, compartment, batch, _) {
+    any protocol.parse_request(_) returned request {
+      request is :batch(header)
+        and compartment == header.compartment
+        and read_batch(header: header) returned batch
+    }
+  }
+
+  // A truck is told nothing but the count of its new readings, once the store has saved them.
+  claim if succeeds and caller is :truck(_) {
+    change returned _ and any State.add_batch(_, _, _, _) returned added { result == "OK {added}" }
+  }
+
   request = protocol.parse_request(connection.read_line(max_line_size))
   if not caller.may_make(request) { fail Rejection.denied }
 
@@ -89,6 +116,10 @@ fn respond(edit connection: listener.Connection, caller: Caller, tokens: Tokens)
 }
 
 fn read_batch(edit connection: listener.Connection, header: BatchHeader) -> History {
+  claim if succeeds {
+    result.start == header.start and result.readings.size == header.size
+  }
+
   var lines = List<Reading?>()
   for _ in 0..header.size {
     lines.push(protocol.parse_reading(connection.read_line(max_line_size)))
@@ -102,5 +133,7 @@ fn read_batch(edit connection: listener.Connection, header: BatchHeader) -> Hist
 fn change<T: Copy + Owned>(
   apply: pure fn(edit State, Minute) -> T fails Rejection allowing marks.Rows,
 ) -> T {
+  claim if succeeds { saved_state.Database.change returned _ }
+
   database.change(rules.no_caller(), (state, tx) => apply(edit state, minutes.of(tx.now)))
 }
