@@ -1,7 +1,7 @@
 // These tests run the real main on a simulated network, disk and clock.
 import tasks
 import server/scenarios {
-  checkpoint, close, move_clock, power_loss, send_sigterm, start, write_bytes,
+  checkpoint, close, move_clock, power_loss, send_sigterm, set_disk_fault, start, write_bytes,
 }
 import ./minutes
 
@@ -193,6 +193,84 @@ test "whatever fails, a batch is stored whole or not at all, and a confirmed one
     start([])
     retry = as_truck(request)
     expect retry == "OK 0" or (retry == "OK 2" and reply != "OK 2")
+  })
+}
+
+// The second copy changes nothing, but its reply still has to wait until the first is on disk.
+test "a batch is kept even if only its resend was confirmed" {
+  with_server(() => {
+    request = batch("08:59", [cold, warm])
+    set_disk_fault(:slow(3s))
+    expect send("first", "TRUCK {truck_token}") == "OK"
+    expect write_bytes("first", "{request}\n", 200ms).bytes() == ""
+    expect as_truck(request) == "OK 0"
+
+    power_loss()
+    set_disk_fault(:ok)
+    start([])
+    expect as_truck(request) == "OK 0"
+  })
+}
+
+type Line = absent | cold | warm
+type Lines = List<Line> where 1 <= it.size <= 4
+type OneOrTwo = Int where 1 <= it <= 2
+type Offset = Int where 0 <= it <= 3  // Minutes after 08:58, so that a batch can span two hours.
+
+data Upload { is_own: Bool, trailer: OneOrTwo, number: OneOrTwo, offset: Offset, lines: Lines }
+type Uploads = List<Upload> where it.size <= 16
+
+fn Line.sent(self) -> Str {
+  match self {
+    :absent => "-"
+    :cold => cold
+    :warm => warm
+  }
+}
+
+fn time_of(offset: Int) -> Text {
+  minutes.format(offset + (minutes.parse(at("08:58")) else panic("that's a time")))
+}
+
+fn Upload.make(self) -> Text {
+  token = if (@trailer == 1) == @is_own { truck_token } else { other_truck_token }
+  header = "BATCH t{@trailer} {@number} {time_of(@offset)} {@lines.size}"
+  visit("truck", "TRUCK {token}", "{header}\n{@lines.map(line => line.sent()).join("\n")}")
+}
+
+// Returns the reply that's due. The model's keys are a trailer, a compartment and an offset.
+fn Upload.apply_to(self, edit model: Map<(Int, Int, Int), Line>) -> Text {
+  if not @is_own { return "ERR denied" }
+  var next = copy model
+  for i, line in @lines {
+    if line is not :absent and next.get_or_insert((@trailer, @number, @offset + i), line) != line {
+      return "ERR conflict {time_of(@offset + i)}"
+    }
+  }
+
+  added = next.size - model.size
+  model = next
+  "OK {added}"
+}
+
+test "two trucks' uploads agree with a plain map of readings" (uploads: Uploads) {
+  with_server(() => {
+    var model = Map<(Int, Int, Int), Line>()
+    for upload in uploads { expect upload.make() == upload.apply_to(edit model) }
+
+    power_loss()
+    start([])
+    for (trailer, number) in [(1, 1), (1, 2), (2, 1), (2, 2)] {
+      var lines = List<Text>()
+      for offset in 0..7 {
+        if model.get((trailer, number, offset)) is some(line) {
+          lines.push("{time_of(offset)} {line.sent()}")
+        }
+      }
+
+      expect as_staff("READINGS t{trailer} {number} {time_of(-60)} {time_of(60)}")
+        == (["OK {lines.size}"] + lines).join("\n")
+    }
   })
 }
 
