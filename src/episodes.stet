@@ -20,19 +20,13 @@ pub fn Episode.is_whole(self) -> Bool { @is_start_seen and @is_end_seen }
 
 pub fn is_warm(reading: Reading?) -> Bool { reading is some(it) and it.rise() > warm_margin }
 
-// Returns the episodes in order of time.
 pub fn cut(history: History) -> List<Episode> {
-  // An episode is warm throughout, and is never cut off while the air is still warm.
-  claim every episode in result {
-    episode.span.from < episode.span.to
-      and (every minute in episode.span.from..episode.span.to { is_above(history, minute, 1) })
-      and not is_above(history, episode.span.from - 1, 1)
-      and not is_above(history, episode.span.to, 1)
-  }
+  claim every episode in result { episode.is_true_to(minute => history.reading_at(minute)) }
+  claim are_in_order(result)
 
   // No warming is overlooked.
   claim every minute: Int {
-    if is_above(history, minute, 2) {
+    if is_above(history.reading_at(minute), 2) {
       any episode in result { episode.span.from <= minute < episode.span.to }
     }
   }
@@ -41,14 +35,40 @@ pub fn cut(history: History) -> List<Episode> {
   spells.filter_map(spell => episode_in(history, spell))
 }
 
-spec fn is_above(history: History, minute: Int, degrees: Celsius) -> Bool {
-  history.reading_at(minute) is some(reading) and reading.air > reading.setpoint + degrees
+pub spec fn is_above(line: Reading?, degrees: Celsius) -> Bool {
+  line is some(reading) and reading.air > reading.setpoint + degrees
+}
+
+// An episode is warm throughout, goes past two degrees, and is never cut off while the air is still
+// warm. It's whole only if it has a reading on each side.
+pub spec fn Episode.is_true_to(self, reading_at: fn(Int) -> Reading?) -> Bool {
+  @span.from <= @peak < @span.to
+    and is_above(reading_at(@peak), 2)
+    and (every minute in @span.from..@span.to { is_above(reading_at(minute), 1) })
+    and not is_above(reading_at(@span.from - 1), 1)
+    and not is_above(reading_at(@span.to), 1)
+    and @is_start_seen == (reading_at(@span.from - 1) is not none)
+    and @is_end_seen == (reading_at(@span.to) is not none)
+}
+
+// Each ends before any later one begins, so none is listed twice.
+pub spec fn are_in_order(found: [Episode]) -> Bool {
+  every later in 0..found.size {
+    every earlier in 0..later { found[earlier].span.to < found[later].span.from }
+  }
 }
 
 fn episode_in(history: History, spell: Span) -> Episode? {
   claim if result is some(episode) { episode.span == spell }
+  claim if result is some(episode) and spell.from < spell.to {
+    spell.from <= episode.peak < spell.to
+      and is_above(history.reading_at(episode.peak), 2)
+      and episode.is_start_seen == (history.reading_at(spell.from - 1) is not none)
+      and episode.is_end_seen == (history.reading_at(spell.to) is not none)
+  }
+
   claim if result is none {
-    every minute in spell.from..spell.to { not is_above(history, minute, 2) }
+    every minute in spell.from..spell.to { not is_above(history.reading_at(minute), 2) }
   }
 
   var peak = spell.from

@@ -34,7 +34,7 @@ pub fn Span.runs_where(self, passes: pure fn(Minute) -> Bool) -> List<Span> {
     }
   }
 
-  claim every i in 1..result.size { result[i - 1].to < result[i].from }
+  claim are_apart(result)
 
   var runs = List<Span>(), from = @from
   for minute in @from..@to {
@@ -47,7 +47,7 @@ pub fn Span.runs_where(self, passes: pure fn(Minute) -> Bool) -> List<Span> {
       }
     }
 
-    invariant every i in 1..runs.size { runs[i - 1].to < runs[i].from }
+    invariant are_apart(runs)
 
     if passes(minute) { continue }
     if from < minute { runs.push(Span { from, to: minute }) }
@@ -56,6 +56,13 @@ pub fn Span.runs_where(self, passes: pure fn(Minute) -> Bool) -> List<Span> {
 
   if from < @to { runs.push(Span { from, to: @to }) }
   runs
+}
+
+// Each span ends before any later one begins.
+pub spec fn are_apart(spans: [Span]) -> Bool {
+  every later in 0..spans.size {
+    every earlier in 0..later { spans[earlier].to < spans[later].from }
+  }
 }
 
 spec fn is_whole_run(outer: Span, run: Span, passes: pure fn(Minute) -> Bool) -> Bool {

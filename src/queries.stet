@@ -55,9 +55,40 @@ fn reading_text(reading: Reading) -> Text {
 // ## Episodes
 
 fn list_episodes(state: State, compartment: Compartment, span: Span) -> List<Text> {
+  (history, found) = find_episodes(state, compartment, span)
+  found.map(episode => episode_line(history, episode))
+}
+
+// Returns the episodes that overlap the span, after the history that they were cut from. The claims
+// are about all the stored readings, and not just those that were fetched.
+fn find_episodes(state: State, compartment: Compartment, span: Span) -> (History, List<Episode>) {
+  spec listed = result.1
+  claim episodes.are_in_order(listed)
+  claim every episode in listed { episode.span.from < span.to and span.from < episode.span.to }
+
+  // **Episodes** are listed in full, unless the air stays warm for 90 days beyond the span.
+  spec is_endless = state.is_warm_throughout(compartment, span.from - 90 * 1440, span.from)
+    or state.is_warm_throughout(compartment, span.to, span.to + 90 * 1440)
+  claim if not is_endless {
+    every episode in listed {
+      episode.is_true_to(minute => state.reading_in(compartment, minute))
+    }
+  }
+
+  // None is left out, even if it only goes past two degrees outside the span.
+  claim every minute in span.from..span.to {
+    every peak: Int {
+      if (peak == minute or not is_endless)
+          and episodes.is_above(state.reading_in(compartment, peak), 2)
+          and state.is_warm_throughout(compartment, min(minute, peak), max(minute, peak) + 1) {
+        any episode in listed { episode.span.from <= minute < episode.span.to }
+      }
+    }
+  }
+
   history = state.history_around(compartment, span)
   found = episodes.cut(history).filter(episode => episode.span.overlap(span).size() > 0)
-  found.map(episode => episode_line(history, episode))
+  (history, found)
 }
 
 fn episode_line(history: History, episode: Episode) -> Text {

@@ -22,6 +22,34 @@ test "an episode is shown whole, however little of it is asked for" {
   expect run(state, :episodes(fridge, Span { from: 0, to: 7 }), now) == []
 }
 
+test "an episode that goes on for over 90 days beyond the period isn't called whole" {
+  size = 91 * minutes.day
+  var state = State.new()
+  upload(edit state, 0, [reading(4)])
+  upload(edit state, 1, List.filled(size, some(reading(5.5))))
+  upload(edit state, 1 + size, [reading(9), reading(4)])
+
+  found = run(state, :episodes(fridge, Span { from: size, to: size + 2 }), now)
+  expect found is [line] and line.ends_with(" to={minutes.format(size + 2)} whole=no")
+}
+
+test "a short period gives each of its episodes the same line as a long one" (
+  stretches: List<Stretch>,
+  size: u8,
+) {
+  lines = samples.lines_of(stretches)
+  var state = State.new()
+  upload(edit state, 0, lines)
+  history = History { start: 0, readings: lines }
+  all = episodes.cut(history).map(episode => (episode.span, episode_line(history, episode)))
+
+  for from in 0..lines.size by 13 {
+    to = from + size % 20 + 1
+    expected = all.filter(((span, _)) => span.from < to and from < span.to).map(row => row.1)
+    expect run(state, :episodes(fridge, Span { from, to }), now) == expected
+  }
+}
+
 // Every answer that depends on the readings, with a trip over the span.
 fn answers(take state: State, span: Span) -> List<List<Text>> {
   loads: List<trips.Load> = [trips.Load { compartment: 1, low: 2, high: 8 }]

@@ -58,10 +58,6 @@ pub fn State.add_batch(edit self, compartment: Compartment, batch: History, now:
   added
 }
 
-spec fn State.reading_in(self, compartment: Compartment, minute: Int) -> Reading? {
-  @reading_at(compartment.trailer, compartment.number, minute)
-}
-
 spec fn State.is_new(self, compartment: Compartment, batch: History, minute: Int) -> Bool {
   batch.reading_at(minute) is not none and @reading_in(compartment, minute) is none
 }
