@@ -1,4 +1,5 @@
 // Answers the staff's questions. Nothing here changes the State.
+import ./breakdowns { Breakdown }
 import ./causes { Cause }
 import ./episodes { Episode }
 import ./minutes { Day, Minute, Span }
@@ -7,7 +8,7 @@ import ./readings { Compartment, History, Name, Reading }
 import ./state { State }
 import ./totals { Track }
 import ./trends { Trend }
-import ./trips { Trip }
+import ./trips { Load, Trip }
 
 const trips_per_page = 50
 
@@ -112,41 +113,25 @@ fn report(state: State, trailer: Name, name: Name, now: Minute) -> List<Text> {
   var lines: List<Text> = [trip_line(state, trailer, name, trip, now)]
   for load in trip.loads {
     history = state.history_around(Compartment { trailer, number: load.compartment }, span)
-    track = Track { load, history }
-    lines.push(compartment_line(track, span))
-    lines.append(cause_lines(track, span))
-    for gap in track.gaps(span) { lines.push("gap {load.compartment} {span_text(gap)}") }
+    lines.append(load_lines(load, breakdowns.of(Track { load, history }, span)))
   }
 
   lines
 }
 
-fn compartment_line(track: Track, span: Span) -> Text {
-  var line = "compartment {track.load.compartment} low={track.load.low} high={track.load.high}"
-  for status in totals.Status.all {
-    line.add(" {status.name}={track.minutes_with(status, span)}")
+fn load_lines(load: Load, breakdown: Breakdown) -> List<Text> {
+  Breakdown { in_range, too_warm, too_cold, missing, by_cause, no_episode, gaps } = breakdown
+  number = load.compartment
+  counts = "in_range={in_range} too_warm={too_warm} too_cold={too_cold} missing={missing}"
+  var lines: List<Text> = ["compartment {number} low={load.low} high={load.high} {counts}"]
+  for cause in Cause.all {
+    share = by_cause[Int(cause)]
+    if share > 0 { lines.push("cause {number} {cause.name} minutes={share}") }
   }
 
-  line
-}
-
-// Shares out the minutes that were too warm. Some may be outside any episode, as when the setpoint
-// itself is too high for the load.
-fn cause_lines(track: Track, span: Span) -> List<Text> {
-  var shares = Map.of(Cause.all, cause => (cause.name, 0))
-  for episode in episodes.cut(track.history) {
-    cause = causes.cause_of(track.history, episode)
-    shares.get_or_insert(cause.name, 0) += track.minutes_with(:too_warm, episode.span.overlap(span))
-  }
-
-  shares["no_episode"] = track.minutes_with(:too_warm, span) - shares.values().sum()
-  shares.filter_map((cause, count) => {
-    if count > 0 {
-      some("cause {track.load.compartment} {cause} minutes={count}")
-    } else {
-      none
-    }
-  })
+  if no_episode > 0 { lines.push("cause {number} no_episode minutes={no_episode}") }
+  for gap in gaps { lines.push("gap {number} {span_text(gap)}") }
+  lines
 }
 
 // ## Trends

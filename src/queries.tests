@@ -8,6 +8,8 @@ fn upload(edit state: State, start: Minute, lines: [Reading?]) {
   _ = state.add_batch(fridge, History { start, readings: copy lines }, now)
 }
 
+// ## Episodes
+
 test "an episode is shown whole, however little of it is asked for" {
   size = each(1, 59, 60, 61, 120, 3_000)
   var state = State.new()
@@ -49,6 +51,8 @@ test "a short period gives each of its episodes the same line as a long one" (
     expect run(state, :episodes(fridge, Span { from, to }), now) == expected
   }
 }
+
+// ## The order of uploads
 
 // Every answer that depends on the readings, with a trip over the span.
 fn answers(take state: State, span: Span) -> List<List<Text>> {
@@ -137,6 +141,98 @@ test "a late reading from one day completes a recovery on the next" {
   expect state.summaries(fridge, 1, 1).size == if size <= 360 { 1 } else { 0 }
   expect_fresh_summaries(state)
 }
+
+// ## Reports
+
+// Works out a load's lines a minute at a time. Only an episode's cause comes from the real code.
+fn plain_lines(load: Load, history: History, span: Span) -> List<Text> {
+  number = load.compartment
+  found = episodes.cut(history).map(episode => (episode.span, causes.cause_of(history, episode)))
+  var statuses = List<Text>(), reasons = List<Text>(), gaps = List<Span>()
+  for minute in span.from..span.to {
+    status = plain_status(load, history, minute)
+    statuses.push(status)
+    if status == "too_warm" {
+      episode = found.first_where(((during, _)) => during.from <= minute < during.to)
+      reasons.push(episode?.1.name else "no_episode")
+    } else if status == "missing" {
+      if gaps.last()?.to != minute { gaps.push(Span { from: minute, to: minute }) }
+      gaps[gaps.size - 1].to += 1
+    }
+  }
+
+  counts = ["in_range", "too_warm", "too_cold", "missing"].map(
+    name => "{name}={statuses.count(status => status == name)}"
+  )
+  var lines: List<Text> = [
+    "compartment {number} low={load.low} high={load.high} {counts.join(" ")}",
+  ]
+  for name in Cause.all.map(cause => cause.name) + ["no_episode"] {
+    count = reasons.count(reason => reason == name)
+    if count > 0 { lines.push("cause {number} {name} minutes={count}") }
+  }
+
+  lines + gaps.map(gap => "gap {number} {span_text(gap)}")
+}
+
+fn plain_status(load: Load, history: History, minute: Minute) -> Text {
+  air = history.at(minute)?.air else return "missing"
+  if air < load.low { "too_cold" } else if air <= load.high { "in_range" } else { "too_warm" }
+}
+
+fn plain_first_line(tracks: [Track], span: Span, has_ended: Bool) -> Text {
+  var out = 0, missing = 0
+  for minute in span.from..span.to {
+    statuses = tracks.map(track => plain_status(track.load, track.history, minute))
+    if statuses.has("too_warm") or statuses.has("too_cold") { out += 1 }
+    if statuses.has("missing") { missing += 1 }
+  }
+
+  var verdict = if has_ended { "stayed_cold" } else { "in_progress" }
+  if missing > 0 { verdict = "incomplete" }
+  if out > 0 { verdict = "out_of_range" }
+  ended = if has_ended { "yes" } else { "no" }
+  "trip run {verdict} out_of_range={out} missing={missing} {span_text(span)} ended={ended}"
+}
+
+test "every line of a report agrees with a count of its minutes" (
+  front: List<Stretch>,
+  back: List<Stretch>,
+  start: u8,
+  size: u8,
+  has_ended: Bool,
+) {
+  // The second load is too warm even at the chilled setpoint.
+  tracks = [
+    Track {
+      load: Load { compartment: 1, low: 2, high: 7 },
+      history: History { start: 0, readings: samples.lines_of(front) },
+    },
+    Track {
+      load: Load { compartment: 3, low: -20, high: 3 },
+      history: History { start: 0, readings: samples.lines_of(back) },
+    },
+  ]
+  var state = State.new()
+  for track in tracks {
+    _ = state.add_batch(
+      Compartment { ..fridge, number: track.load.compartment },
+      track.history,
+      now,
+    )
+  }
+
+  span = Span { from: start, to: Int(start) + size + 1 }
+  state.begin_trip("t1", "run", Trip { start, loads: tracks.map(track => track.load) }, now)
+  if has_ended { state.end_trip("t1", "run", span.to, now) }
+
+  first_line = plain_first_line(tracks, span, has_ended)
+  expect run(state, :trips("t1", none), now: span.to) == [first_line]
+  expect run(state, :report("t1", "run"), now: span.to)
+    == [first_line] + tracks.flat_map(track => plain_lines(track.load, track.history, span))
+}
+
+// ## Trends
 
 test "every failing compartment in the fleet is listed, worst first" {
   var state = State.new()

@@ -38,7 +38,9 @@ pub data History { start: Minute, readings: List<Reading?> }
 
 pub fn History.span(self) -> Span { Span { from: @start, to: @start + @readings.size } }
 
-pub fn History.at(self, minute: Minute) -> Reading? { try @readings.get(minute - @start) }
+pub fn History.at(self, minute: Minute) -> Reading? {
+  try @readings.get(try minute.checked_sub(@start))
+}
 
 // `at`, for claims.
 pub spec fn History.reading_at(self, minute: Int) -> Reading? {

@@ -1,7 +1,7 @@
 // Counts a trip's minutes out of range. This module knows nothing about causes, so a harmless one
 // can't excuse a minute.
 import ./minutes { Minute, Span }
-import ./readings { History }
+import ./readings { History, Reading }
 import ./trips { Load, Trip }
 
 // A load, and the readings of its compartment.
@@ -9,7 +9,22 @@ pub data Track { load: Load, history: History }
 
 pub type Status = in_range | too_warm | too_cold | missing
 
+pub spec fn status_of(load: Load, line: Reading?) -> Status {
+  reading = line else return :missing
+  if load.low <= reading.air <= load.high { return :in_range }
+  if reading.air < load.low { :too_cold } else { :too_warm }
+}
+
+pub spec fn Track.status_at(self, minute: Int) -> Status {
+  status_of(@load, @history.reading_at(minute))
+}
+
+pub spec fn Track.count(self, status: Status, from: Int, to: Int) -> Int {
+  range_list(from, to).count(minute => @status_at(minute) == status)
+}
+
 pub fn Track.status(self, minute: Minute) -> Status {
+  claim result == @status_at(minute)
   claim (result is :missing) == (@history.reading_at(minute) is none)
   claim (result is :too_warm | :too_cold) == is_out(self, minute)
 
@@ -19,6 +34,8 @@ pub fn Track.status(self, minute: Minute) -> Status {
 }
 
 pub fn Track.minutes_with(self, status: Status, span: Span) -> Int {
+  claim result == @count(status, span.from, span.to)
+
   span.count_where(minute => @status(minute) == status)
 }
 

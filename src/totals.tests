@@ -1,4 +1,4 @@
-import ./readings { Reading, Temperature }
+import ./readings { Temperature }
 
 // A load that has to stay from 2 to 8 degrees.
 fn track(airs: [Temperature?]) -> Track {
