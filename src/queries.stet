@@ -5,8 +5,9 @@ import ./episodes { Episode }
 import ./minutes { Day, Minute, Span }
 import ./protocol { Query }
 import ./readings { Compartment, History, Name, Reading }
+import ./reports { Report }
 import ./state { State }
-import ./totals { Track }
+import ./totals { Totals }
 import ./trends { Trend }
 import ./trips { Load, Trip }
 
@@ -22,7 +23,7 @@ pub fn run(state: State, query: Query, now: Minute) -> List<Text> {
     :report(trailer, name) => report(state, trailer, name, now)
     :trips(trailer, after) => {
       page = state.trips_of(trailer, after, trips_per_page)
-      page.map(((name, trip)) => trip_line(state, trailer, name, trip, now))
+      page.map(((name, trip)) => trip_line(name, trip, state.trip_totals(trailer, trip, now), now))
     }
   }
 }
@@ -100,8 +101,7 @@ fn episode_line(history: History, episode: Episode) -> Text {
 
 // ## Trips
 
-fn trip_line(state: State, trailer: Name, name: Name, trip: Trip, now: Minute) -> Text {
-  totals = state.trip_totals(trailer, trip, now)
+fn trip_line(name: Name, trip: Trip, totals: Totals, now: Minute) -> Text {
   counts = "out_of_range={totals.out_of_range} missing={totals.missing}"
   ended = yes_or_no(trip.end is not none)
   "trip {name} {totals.verdict.name} {counts} {span_text(trip.span(now))} ended={ended}"
@@ -109,13 +109,9 @@ fn trip_line(state: State, trailer: Name, name: Name, trip: Trip, now: Minute) -
 
 fn report(state: State, trailer: Name, name: Name, now: Minute) -> List<Text> {
   trip = state.trip(trailer, name)
-  span = trip.span(now)
-  var lines: List<Text> = [trip_line(state, trailer, name, trip, now)]
-  for load in trip.loads {
-    history = state.history_around(Compartment { trailer, number: load.compartment }, span)
-    lines.append(load_lines(load, breakdowns.of(Track { load, history }, span)))
-  }
-
+  Report { totals, parts } = reports.of(state, trailer, trip, now)
+  var lines: List<Text> = [trip_line(name, trip, totals, now)]
+  for i, part in parts { lines.append(load_lines(trip.loads[i], part)) }
   lines
 }
 

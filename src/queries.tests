@@ -1,5 +1,6 @@
 import ./recoveries { DaySummary }
 import ./samples { Stretch, reading }
+import ./totals { Track }
 
 const fridge = Compartment { trailer: "t1", number: 1 }
 const now = 1_000_000

@@ -9,7 +9,7 @@ import ./readings { Compartment, CompartmentNumber, History, Name, Reading }
 import ./recoveries { DaySummary }
 import ./rejection { Rejection }
 import ./totals { Totals, Track }
-import ./trips { Trip }
+import ./trips { Load, Trip }
 
 // How many minutes a client's clock may be ahead of ours. Beyond that, a reading would fill a
 // minute that hasn't happened, and keep the real one out.
@@ -172,6 +172,10 @@ pub fn State.trip_totals(self, trailer: Name, trip: Trip, now: Minute) -> Totals
       == @minutes_out(trailer, trip, max(trip.start, min(now, trip.start + 90 * 1440)))
   }
 
+  claim result.missing == @minutes_missing(trailer, trip, trip.span(now).to)
+  claim (result.verdict is :out_of_range) == (result.out_of_range > 0)
+  claim (result.verdict is :incomplete) == (result.out_of_range == 0 and result.missing > 0)
+
   // **Gaps.** A trip stayed cold exactly when it's over, and every load has a stored reading in
   // range for every one of its minutes.
   claim (result.verdict is :stayed_cold)
@@ -202,7 +206,17 @@ spec fn State.is_stored(self, trailer: Name, track: Track, span: Span) -> Bool {
   }
 }
 
-spec fn State.minutes_out(self, trailer: Name, trip: Trip, until: Int) -> Int {
+pub spec fn State.status_at(self, trailer: Name, load: Load, minute: Int) -> totals.Status {
+  totals.status_of(load, @reading_at(trailer, load.compartment, minute))
+}
+
+pub spec fn State.minutes_missing(self, trailer: Name, trip: Trip, until: Int) -> Int {
+  range_list(trip.start, until).count(minute => any load in trip.loads {
+    @reading_at(trailer, load.compartment, minute) is none
+  })
+}
+
+pub spec fn State.minutes_out(self, trailer: Name, trip: Trip, until: Int) -> Int {
   range_list(trip.start, until).count(minute => any load in trip.loads {
     @reading_at(trailer, load.compartment, minute) is some(reading)
       and (reading.air < load.low or reading.air > load.high)

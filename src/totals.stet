@@ -53,6 +53,10 @@ pub fn count(trip: Trip, tracks: [Track], now: Minute) -> Totals {
   claim result.out_of_range
     == range_list(covered.from, covered.to)
       .count(minute => any track in tracks { is_out(track, minute) })
+  claim result.missing == range_list(covered.from, covered.to)
+    .count(minute => any track in tracks { track.history.reading_at(minute) is none })
+  claim (result.verdict is :out_of_range) == (result.out_of_range > 0)
+  claim (result.verdict is :incomplete) == (result.out_of_range == 0 and result.missing > 0)
   claim (result.verdict is :stayed_cold)
     == (trip.end is not none and every minute in covered.from..covered.to {
       every track in tracks {

@@ -1,0 +1,132 @@
+// The numbers in a trip's report. Its totals and its breakdowns are worked out separately, and the
+// claims here tie both to the stored readings, and to each other.
+import ./breakdowns { Breakdown }
+import ./minutes { Minute, Span }
+import ./readings { Compartment, Name }
+import ./state { State }
+import ./totals { Status, Totals, Track }
+import ./trips { Load, Trip }
+
+// There's a breakdown for each of the trip's loads, in their order.
+pub data Report { totals: Totals, parts: List<Breakdown> }
+
+pub fn of(state: State, trailer: Name, trip: Trip, now: Minute) -> Report {
+  spec covered = trip.span(now)
+  claim result.parts.size == trip.loads.size
+  claim every i, part in result.parts { is_right(part, state, trailer, trip.loads[i], covered) }
+
+  // The first line never shows less than a compartment's does, whatever the causes.
+  claim every part in result.parts {
+    part.too_warm + part.too_cold <= result.totals.out_of_range
+      and part.missing <= result.totals.missing
+  }
+
+  // A report that lists a gap never says that the trip stayed cold.
+  claim if result.totals.verdict is :stayed_cold {
+    every part in result.parts { part.gaps.is_empty() }
+  }
+
+  var parts = List<Breakdown>()
+  for done, load in trip.loads {
+    invariant parts.size == done
+    invariant every i, part in parts { is_right(part, state, trailer, trip.loads[i], covered) }
+
+    parts.push(break_down(state, trailer, load, trip.span(now)))
+  }
+
+  prove every i, part in parts { agrees_with_totals(part, state, trailer, trip, covered) } by {
+    a_right_part_agrees(part, state, trailer, trip, trip.loads[i], covered)
+  }
+
+  Report { totals: state.trip_totals(trailer, trip, now), parts }
+}
+
+spec fn is_right(part: Breakdown, state: State, trailer: Name, load: Load, span: Span) -> Bool {
+  opaque
+  part.is_true_to(span, minute => state.status_at(trailer, load, minute)) and part.adds_up(span)
+}
+
+fn break_down(state: State, trailer: Name, load: Load, span: Span) -> Breakdown {
+  claim is_right(result, state, trailer, load, span)
+
+  history = state.history_around(Compartment { trailer, number: load.compartment }, span)
+  track = Track { load, history }
+  prove every minute in span.from..span.to {
+    track.status_at(minute) == state.status_at(trailer, load, minute)
+  }
+
+  part = breakdowns.of(track, span)
+  proof same_statuses(
+    part,
+    span,
+    minute => track.status_at(minute),
+    minute => state.status_at(trailer, load, minute),
+  )
+  part
+}
+
+proof fn same_statuses(
+  part: Breakdown,
+  span: Span,
+  fetched: fn(Int) -> Status,
+  stored: fn(Int) -> Status,
+) {
+  require every minute in span.from..span.to { fetched(minute) == stored(minute) }
+  require part.is_true_to(span, fetched)
+  claim part.is_true_to(span, stored)
+
+  all = range_list(span.from, span.to)
+  count_same(all, minute => fetched(minute) == :in_range, minute => stored(minute) == :in_range)
+  count_same(all, minute => fetched(minute) == :too_warm, minute => stored(minute) == :too_warm)
+  count_same(all, minute => fetched(minute) == :too_cold, minute => stored(minute) == :too_cold)
+  count_same(all, minute => fetched(minute) == :missing, minute => stored(minute) == :missing)
+}
+
+spec fn agrees_with_totals(
+  part: Breakdown,
+  state: State,
+  trailer: Name,
+  trip: Trip,
+  span: Span,
+) -> Bool {
+  part.too_warm + part.too_cold <= state.minutes_out(trailer, trip, span.to)
+    and part.missing <= state.minutes_missing(trailer, trip, span.to)
+    and (part.gaps.is_empty() or part.missing > 0)
+}
+
+proof fn a_right_part_agrees(
+  part: Breakdown,
+  state: State,
+  trailer: Name,
+  trip: Trip,
+  load: Load,
+  span: Span,
+) {
+  require is_right(part, state, trailer, load, span), trip.loads.has(load), span.from == trip.start
+  claim agrees_with_totals(part, state, trailer, trip, span)
+
+  load_is_within_totals(state, trailer, trip, load, span.to)
+  if part.gaps.first() is some(gap) {
+    all = range_list(span.from, span.to)
+    prove all[gap.from - span.from] == gap.from
+    prove state.status_at(trailer, load, gap.from) == :missing
+    count_range(all, minute => state.status_at(trailer, load, minute) == :missing)
+  }
+}
+
+spec fn is_within_totals(state: State, trailer: Name, trip: Trip, load: Load, until: Int) -> Bool {
+  all = range_list(trip.start, until)
+  too_warm = all.count(minute => state.status_at(trailer, load, minute) == :too_warm)
+  too_cold = all.count(minute => state.status_at(trailer, load, minute) == :too_cold)
+  missing = all.count(minute => state.status_at(trailer, load, minute) == :missing)
+  too_warm + too_cold <= state.minutes_out(trailer, trip, until)
+    and missing <= state.minutes_missing(trailer, trip, until)
+}
+
+proof fn load_is_within_totals(state: State, trailer: Name, trip: Trip, load: Load, until: Int) {
+  require trip.loads.has(load), trip.start <= until
+  decreases until - trip.start
+  claim is_within_totals(state, trailer, trip, load, until)
+
+  if trip.start < until { load_is_within_totals(state, trailer, trip, load, until - 1) }
+}
