@@ -48,4 +48,6 @@
 - `TREND` leaves out a compartment that has never had a timed recovery or a stall.
 - A week is seven UTC days, and the latest ends on the date that's asked about, or today. Two weeks are
   compared only if they have ten pairs of alike recoveries, and a week that can't be is passed over.
+- Alike recoveries still differ a little outdoors. A week is also passed over if those differences,
+  added up along the weeks between it and any later one in the trend, come to 2° or more.
 - A week that's over 10% faster than the worst before it is taken as a repair, and becomes the new best.

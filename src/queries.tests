@@ -248,3 +248,32 @@ test "every failing compartment in the fleet is listed, worst first" {
     "cooling a 1 failing slowdown=- stalled_minutes=70",
   ]
 }
+
+// Ten deliveries at one outdoor temperature, each followed by this many minutes of cooling.
+fn deliveries(tenths: Int, cooling: Int) -> List<Reading?> {
+  var delivery: List<Reading> = [reading(4), reading(9, :open)]
+  delivery.append(List.filled(cooling, reading(8)) + [reading(4)])
+  outdoor = readings.Celsius.units(tenths)
+  List.filled(10, delivery).flat_map(lines => lines.map(line => some(Reading { ..line, outdoor })))
+}
+
+// The weather warms by two degrees a week, from below freezing, and each degree adds a minute to
+// a recovery. Wear adds `wear` minutes a week.
+fn spring(offsets: [Int], wear: Int) -> List<Text> {
+  var state = State.new()
+  for week in 0..8 {
+    for day, offset in offsets {
+      tenths = 20 * week - 60 + offset
+      cooling = 12 + (tenths + 5).floor_div(10) + wear * week
+      upload(edit state, (7 * week + day) * minutes.day, deliveries(tenths, cooling))
+    }
+  }
+
+  run(state, :worsening(55), now)
+}
+
+test "a warming spring doesn't put a sound unit on the list, or keep a worn one off it" {
+  expect spring([-1, 0], wear: 0) == []
+  expect spring([-13, 7, 27], wear: 0) == []
+  expect spring([-13, 7, 27], wear: 1) is [line] and line.starts_with("cooling t1 1 slower ")
+}

@@ -15,6 +15,13 @@ const band_width: Celsius = 2
 // Two weeks are compared only if this many of their recoveries can be paired with one that's alike.
 const min_pairs = 10
 
+// A difference in outdoor temperature, fine enough that several can be added up.
+pub type Drift = Decimal(3)
+
+// Alike recoveries can still differ by most of a band, and that adds up from one week to the next.
+// It has to stay under this between any two weeks of a trend.
+const max_drift: Drift = 2
+
 // Fewer comparable weeks than this show no trend.
 const min_weeks = 3
 
@@ -31,8 +38,12 @@ const min_stalled_minutes = 60
 
 pub type Status = failing | slower | steady | unknown
 
-// `pace` is how long its recoveries took, where the first week in the list is 1.
-pub data Week { last_day: Day, recoveries: Int, pace: F64 }
+pub data Week {
+  last_day: Day,
+  recoveries: Int,
+  pace: F64,     // How long its recoveries took, where the first week in the list is 1.
+  drift: Drift,  // How much warmer it got outdoors, over the links from this week to the latest.
+}
 
 pub data Trend {
   status: Status,
@@ -104,41 +115,57 @@ pub proof fn only_similar_recoveries_are_alike(a: Recovery, b: Recovery) {
 
 fn band(degrees: Celsius) -> Int { degrees.units.floor_div(band_width.units) }
 
-// One week's recoveries, each as the logarithm of its minutes per degree. A mean of those is
-// swayed little by one long recovery, and unlike a median it sees changes of under a minute.
-data Sample { last_day: Day, groups: Map<Conditions, List<F64>> }
+// One week's recoveries.
+data Sample { last_day: Day, groups: Map<Conditions, List<Recovery>> }
 
 fn sample(summaries: [(Day, DaySummary)], last_day: Day) -> Sample {
-  var groups = Map<Conditions, List<F64>>()
+  var groups = Map<Conditions, List<Recovery>>()
   for (day, summary) in summaries {
     if not (last_day - 7 < day <= last_day) { continue }
     for recovery in summary.recoveries {
-      degrees = F64((recovery.rise - episodes.warm_margin).units) / 10.0
-      groups.get_or_insert(conditions_of(recovery), []).push((F64(recovery.minutes) / degrees).ln())
+      groups.get_or_insert(conditions_of(recovery), []).push(recovery)
     }
   }
 
   Sample { last_day, groups }
 }
 
-fn Sample.week(self, pace: F64) -> Week {
-  Week { last_day: @last_day, recoveries: @groups.values().sum(group => group.size), pace }
+fn Sample.week(self, pace: F64, drift: Drift) -> Week {
+  Week { last_day: @last_day, recoveries: @groups.values().sum(group => group.size), pace, drift }
 }
 
-// How many times as long the later week's recoveries took, or none if too few are alike.
-fn compare(earlier: Sample, later: Sample) -> F64? {
-  var pairs = 0, total = 0.0
+// How many times as long a later week's recoveries took, and how much warmer it was for them.
+data Link { ratio: F64, warming: Drift }
+
+// Returns none if too few recoveries are alike.
+fn compare(earlier: Sample, later: Sample) -> Link? {
+  var pairs = 0, slowing = 0.0, warming: Drift = 0
   for conditions, after in later.groups {
     before = earlier.groups.get(conditions) else continue
     weight = min(before.size, after.size)
     pairs += weight
-    total += F64(weight) * (mean(after) - mean(before))
+    slowing += F64(weight) * (mean_log_time(after) - mean_log_time(before))
+    warming += (mean_outdoor(after) - mean_outdoor(before)) * weight
   }
 
-  if pairs >= min_pairs { (total / F64(pairs)).exp() } else { none }
+  if pairs < min_pairs { return none }
+  Link { ratio: (slowing / F64(pairs)).exp(), warming: warming.div(pairs, :half_even) }
 }
 
-fn mean(values: [F64]) -> F64 { values.sum() / F64(values.size) }
+// The mean logarithm of the minutes per degree. That is swayed little by one long recovery, and
+// unlike a median it sees changes of under a minute.
+fn mean_log_time(group: [Recovery]) -> F64 {
+  total = group.sum(recovery => {
+    degrees = F64((recovery.rise - episodes.warm_margin).units) / 10.0
+    (F64(recovery.minutes) / degrees).ln()
+  })
+
+  total / F64(group.size)
+}
+
+fn mean_outdoor(group: [Recovery]) -> Drift {
+  Drift.units(100 * group.sum(recovery => recovery.outdoor.units)).div(group.size, :half_even)
+}
 
 // Links each week to the nearest earlier one that it can be compared with, so that a trend can be
 // followed through a change of season. The samples are newest first. Recent weeks whose weather was
@@ -155,10 +182,13 @@ fn comparable_weeks(samples: [Sample]) -> List<Week> {
 }
 
 fn chain_from(samples: [Sample]) -> List<Week> {
-  var weeks: List<Week> = [samples[0].week(1.0)], latest = 0, pace = 1.0
+  var weeks: List<Week> = [samples[0].week(1.0, 0)], latest = 0, pace = 1.0, drift: Drift = 0
   for age in 1..samples.size {
-    pace /= compare(samples[age], samples[latest]) else continue
-    weeks.push(samples[age].week(pace))
+    link = compare(samples[age], samples[latest]) else continue
+    if weeks.any(week => (drift + link.warming - week.drift).abs() >= max_drift) { continue }
+    pace /= link.ratio
+    drift += link.warming
+    weeks.push(samples[age].week(pace, drift))
     latest = age
   }
 

@@ -50,6 +50,45 @@ test "a trailer isn't blamed for the weather" (weeks: List<List<u8>>) {
   expect trend.status is :steady | :unknown
 }
 
+// A sound unit that takes 6% longer for each degree outdoors. Its times are long enough that
+// rounding them doesn't matter.
+fn sound_unit(tenths: Int) -> List<Recovery> {
+  time = (10_000.0 * F64(1.06).pow(F64(tenths) / 10.0)).round().to_int() else panic("it's in range")
+  defrosts(time, Celsius.units(tenths))
+}
+
+// Each week's cooler recoveries are at the top of a band that last week's were at the bottom of.
+test "nor for small differences in weather that add up from week to week" {
+  weeks = List.filled_by(8, week => sound_unit(20 * week - 1) + sound_unit(20 * week))
+  expect trend_of(weeks).status == :unknown
+}
+
+test "nor for any steady change of season, above or below freezing" {
+  spread = each(1, 5, 12)
+  for first in -70..-50 {
+    for step in -25..=25 {
+      weeks = List.filled_by(
+        8,
+        week => [-spread, 0, spread].flat_map(offset => sound_unit(first + step * week + offset)),
+      )
+      expect trend_of(weeks).status is :steady | :unknown
+    }
+  }
+}
+
+test "nor for weather that wanders" (changes: [[u8; 3]; 8]) {
+  var weeks = List<List<Recovery>>(), tenths = -40
+  for week in changes {
+    weeks.push([])
+    for change in week {
+      tenths += Int(change % 25) - 5
+      weeks[weeks.size - 1].append(sound_unit(tenths))
+    }
+  }
+
+  expect trend_of(weeks).status is :steady | :unknown
+}
+
 test "nor for a growing share of deeper warming, colder setpoints or deliveries" {
   slow = defrosts(60)[0]
   harder = each(
