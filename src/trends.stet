@@ -54,6 +54,12 @@ pub data Trend {
 
 // The summaries are those of the `days_compared` days that end with `today`.
 pub fn assess(summaries: [(Day, DaySummary)], today: Day) -> Trend {
+  claim never uses mean_log_time except [compare]
+
+  // **Weather.** It never drifts by two degrees between any two of the weeks that are compared.
+  claim stay_in_like_weather(result.weeks)
+  claim if result.status is :slower { result.weeks.size >= 3 }
+
   stalled_minutes =
     summaries.sum(((day, summary)) => if day > today - 7 { summary.stalled_minutes } else { 0 })
   weeks =
@@ -68,6 +74,12 @@ pub fn assess(summaries: [(Day, DaySummary)], today: Day) -> Trend {
   }
 
   Trend { status, slowdown: paces.last(), stalled_minutes, weeks }
+}
+
+spec fn stay_in_like_weather(weeks: [Week]) -> Bool {
+  every a in weeks {
+    every b in weeks { a.drift - b.drift < 2 }
+  }
 }
 
 fn status_by_pace(week_count: Int, paces: [F64]) -> Status {
@@ -103,20 +115,30 @@ fn conditions_of(recovery: Recovery) -> Conditions {
   }
 }
 
-// **Weather.** Recoveries that are compared had the same trigger, and nearly the same temperatures.
+spec fn are_similar(a: Recovery, b: Recovery) -> Bool {
+  a.trigger == b.trigger
+    and -2 < a.outdoor - b.outdoor < 2
+    and -2 < a.setpoint - b.setpoint < 2
+    and -2 < a.rise - b.rise < 2
+}
+
 pub proof fn only_similar_recoveries_are_alike(a: Recovery, b: Recovery) {
   require conditions_of(a) == conditions_of(b)
 
-  claim a.trigger == b.trigger
-  claim -2 < a.outdoor - b.outdoor < 2
-    and -2 < a.setpoint - b.setpoint < 2
-    and -2 < a.rise - b.rise < 2
+  claim are_similar(a, b)
 }
 
 fn band(degrees: Celsius) -> Int { degrees.units.floor_div(band_width.units) }
 
 // One week's recoveries.
-data Sample { last_day: Day, groups: Map<Conditions, List<Recovery>> }
+type Sample { last_day: Day, groups: Map<Conditions, List<Recovery>> }
+  claim are_grouped(@groups)
+
+spec fn are_grouped(groups: Map<Conditions, List<Recovery>>) -> Bool {
+  every conditions, group in groups {
+    every recovery in group { conditions_of(recovery) == conditions }
+  }
+}
 
 fn sample(summaries: [(Day, DaySummary)], last_day: Day) -> Sample {
   var groups = Map<Conditions, List<Recovery>>()
@@ -137,11 +159,30 @@ fn Sample.week(self, pace: F64, drift: Drift) -> Week {
 // How many times as long a later week's recoveries took, and how much warmer it was for them.
 data Link { ratio: F64, warming: Drift }
 
-// Returns none if too few recoveries are alike.
-fn compare(earlier: Sample, later: Sample) -> Link? {
-  var pairs = 0, slowing = 0.0, warming: Drift = 0
+// Recoveries from an earlier and a later week, whose times may be compared.
+type Match { before: [Recovery], after: [Recovery] }
+  // **Weather.** They had the same trigger, and nearly the same temperatures.
+  claim every a in @before {
+    every b in @after { are_similar(a, b) }
+  }
+
+fn matches(earlier: Sample, later: Sample) -> List<Match> {
+  var found = List<Match>()
   for conditions, after in later.groups {
     before = earlier.groups.get(conditions) else continue
+    found.push(Match { before, after })
+  }
+
+  found
+}
+
+// Returns none if too few recoveries are alike. This is given nothing but matches, so no other
+// recovery can affect the link.
+fn compare(alike: [Match]) -> Link? {
+  claim (result is not none) == (alike.sum(it => min(it.before.size, it.after.size)) >= 10)
+
+  var pairs = 0, slowing = 0.0, warming: Drift = 0
+  for Match { before, after } in alike {
     weight = min(before.size, after.size)
     pairs += weight
     slowing += F64(weight) * (mean_log_time(after) - mean_log_time(before))
@@ -171,6 +212,8 @@ fn mean_outdoor(group: [Recovery]) -> Drift {
 // followed through a change of season. The samples are newest first. Recent weeks whose weather was
 // like no other's are passed over, so that a heat wave doesn't hide a trend.
 fn comparable_weeks(samples: [Sample]) -> List<Week> {
+  claim stay_in_like_weather(result)
+
   var longest = List<Week>()
   for newest in 0..samples.size {
     chain = chain_from(samples[newest..])
@@ -182,9 +225,13 @@ fn comparable_weeks(samples: [Sample]) -> List<Week> {
 }
 
 fn chain_from(samples: [Sample]) -> List<Week> {
+  claim stay_in_like_weather(result)
+
   var weeks: List<Week> = [samples[0].week(1.0, 0)], latest = 0, pace = 1.0, drift: Drift = 0
   for age in 1..samples.size {
-    link = compare(samples[age], samples[latest]) else continue
+    invariant stay_in_like_weather(weeks)
+
+    link = compare(matches(samples[age], samples[latest])) else continue
     if weeks.any(week => (drift + link.warming - week.drift).abs() >= max_drift) { continue }
     pace /= link.ratio
     drift += link.warming
