@@ -27,6 +27,11 @@ pub data DaySummary { recoveries: List<Recovery> = [], stalled_minutes: Int = 0 
 // The history has to begin `look_back` minutes before the day, and end with it. A recovery belongs
 // to the day on which the air was cold again.
 pub fn summarize(history: History, day: Span) -> DaySummary {
+  // **Weather.** A recovery's temperatures are those of the minutes that were timed.
+  claim every recovery in result.recoveries {
+    any end in day.from..day.to { recovery.is_true_to(history, end) }
+  }
+
   ended = episodes.cut(history).filter(episode => day.from <= episode.span.to < day.to)
   DaySummary {
     recoveries: ended.filter_map(episode => measure(history, episode)),
@@ -34,8 +39,37 @@ pub fn summarize(history: History, day: Span) -> DaySummary {
   }
 }
 
+// The recovery ran until `end`, which was the first cold minute.
+spec fn Recovery.is_true_to(self, history: History, end: Int) -> Bool {
+  start = end - @minutes
+  history.reading_at(start) is some(first)
+    and @setpoint == first.setpoint
+    and @rise == first.air - first.setpoint
+    and (every minute in start..end { episodes.is_above(history.reading_at(minute), 1) })
+    and history.reading_at(end) is some(last)
+    and last.air <= last.setpoint + 1
+    and is_mean_outdoor(@outdoor, history, start, end + 1)
+}
+
+// It's the mean, to the nearest tenth, over those of the minutes that have an outdoor temperature.
+spec fn is_mean_outdoor(mean: Temperature, history: History, from: Int, to: Int) -> Bool {
+  count = outdoor_count(history, from, to)
+  count > 0 and -count <= 2 * (mean.units * count - outdoor_tenths(history, from, to)) <= count
+}
+
+spec fn outdoor_count(history: History, from: Int, to: Int) -> Int {
+  range_list(from, to).count(minute => history.reading_at(minute)?.outdoor is not none)
+}
+
+spec fn outdoor_tenths(history: History, from: Int, to: Int) -> Int {
+  range_list(from, to).sum(minute => history.reading_at(minute)?.outdoor?.units else 0)
+}
+
 // Returns none unless the episode was a fair test of the cooling.
 fn measure(history: History, episode: Episode) -> Recovery? {
+  proved require episode.is_true_to(minute => history.reading_at(minute))
+  claim if result is some(recovery) { recovery.is_true_to(history, episode.span.to) }
+
   if not episode.is_whole() or episode.span.size() > max_timed_episode { return none }
   trigger = causes.trigger_of(history, episode)
   if trigger is not :defrost | :door { return none }
@@ -52,13 +86,27 @@ fn measure(history: History, episode: Episode) -> Recovery? {
   if first.rise() <= episodes.episode_margin { return none }
   if cooling.any(it => it.compressor is :off or it.setpoint != first.setpoint) { return none }
 
-  outdoors = cooling.filter_map(reading => reading.outdoor)
-  if outdoors.is_empty() { return none }
   Recovery {
     trigger,
-    outdoor: outdoors.sum(outdoor => Celsius(outdoor)).div(outdoors.size, :half_even),
+    outdoor: try mean_outdoor(history, Span { from, to: episode.span.to + 1 }),
     setpoint: first.setpoint,
     rise: first.rise(),
     minutes: episode.span.to - from,
   }
+}
+
+fn mean_outdoor(history: History, span: Span) -> Temperature? {
+  claim (result is none) == (outdoor_count(history, span.from, span.to) == 0)
+  claim if result is some(mean) { is_mean_outdoor(mean, history, span.from, span.to) }
+
+  var total: Celsius = 0, count = 0
+  for minute in span.from..span.to {
+    invariant count == outdoor_count(history, span.from, minute)
+    invariant total.units == outdoor_tenths(history, span.from, minute)
+
+    total += history.known(minute).outdoor else continue
+    count += 1
+  }
+
+  if count == 0 { none } else { total.div(count, :half_even) }
 }

@@ -16,6 +16,23 @@ test "a recovery is timed from when the door shuts until the air is cold" {
     == [Recovery { trigger: :door, outdoor: 20, setpoint: 4, rise: 5.5, minutes: 9 }]
 }
 
+test "a recovery's outdoor temperature is the mean of those that were logged while it cooled" {
+  var history = delivery()
+  for minute in 0..history.readings.size {
+    outdoor: Temperature? = match minute {
+      15 => -0.4
+      20 => -3
+      24 => -7.3
+      16..=23 => none
+      else => 30
+    }
+
+    history.readings[minute] = Reading { ..history.known(minute), outdoor }
+  }
+
+  expect summary_of(history).recoveries.map(recovery => recovery.outdoor) == [-3.6]
+}
+
 test "time with the door open again isn't held against the unit" {
   var history = settled()
   ramp(edit history, 5, 15, :open)
