@@ -25,6 +25,10 @@ pub fn State.add_batch(edit self, compartment: Compartment, batch: History, now:
     result == (old self).count_new(compartment, batch, batch.start, end)
   }
 
+  // **Summaries.** No day's summary is left out of date, however late a reading comes.
+  claim if succeeds and result > 0 { @is_refreshed(old self, compartment, batch.start, end) }
+  claim if succeeds and result == 0 { identical(@days, old @days) }
+
   // This is for the proof of `State.rules`, which goes by rows.
   claim if succeeds { @keeps_rows_of(old self) }
 
