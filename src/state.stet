@@ -226,6 +226,11 @@ pub spec fn State.minutes_out(self, trailer: Name, trip: Trip, until: Int) -> In
 // Beginning the same trip again changes nothing, so that a request can be retried.
 pub fn State.begin_trip(edit self, trailer: Name, name: Name, trip: Trip, now: Minute) {
   claim identical(self, State { ..old self, trips: @trips })
+  claim if succeeds {
+    @trips.row((trailer, name)) is some(saved)
+      and saved.start == trip.start
+      and saved.loads == trip.loads
+  }
 
   check_not_future(trip.start, now)
   if @trips.get((trailer, name)) is some(stored) {
@@ -237,6 +242,9 @@ pub fn State.begin_trip(edit self, trailer: Name, name: Name, trip: Trip, now: M
 
 pub fn State.end_trip(edit self, trailer: Name, name: Name, end: Minute, now: Minute) {
   claim identical(self, State { ..old self, trips: @trips })
+  claim if succeeds {
+    @trips.row((trailer, name)) is some(saved) and saved.end == end
+  }
 
   check_not_future(end, now)
   var trip = @trip(trailer, name)

@@ -171,3 +171,69 @@ fn Hour.fill(edit self, start: Minute, batch: History) -> Int {
 
   filled
 }
+
+// ## Any number of uploads
+
+// **Order.** Suppose that two servers began with the same readings, and have accepted batches for
+// a compartment that hold the same readings between them. Then they store the same readings,
+// however those were split, ordered or repeated.
+pub proof fn only_the_readings_matter(
+  compartment: Compartment,
+  states: [State],
+  batches: [History],
+  other_states: [State],
+  other_batches: [History],
+) {
+  require are_uploads(compartment, states, batches),
+    are_uploads(compartment, other_states, other_batches)
+  require every minute: Int {
+    states[0].reading_in(compartment, minute) == other_states[0].reading_in(compartment, minute)
+      and every reading: Reading {
+        was_sent(batches, minute, reading) == was_sent(other_batches, minute, reading)
+      }
+  }
+
+  claim every minute: Int {
+    states[batches.size].reading_in(compartment, minute)
+      == other_states[other_batches.size].reading_in(compartment, minute)
+  } by {
+    stores_what_was_sent(compartment, states, batches, minute)
+    stores_what_was_sent(compartment, other_states, other_batches, minute)
+  }
+}
+
+// Each state follows from the one before, as `add_batch` claims for a batch that it accepts.
+spec fn are_uploads(compartment: Compartment, states: [State], batches: [History]) -> Bool {
+  states.size == batches.size + 1 and every i, batch in batches {
+    states[i].agrees_until(compartment, batch, batch.start + batch.readings.size)
+      and states[i + 1].is_filled_from(
+        states[i],
+        compartment,
+        batch,
+        batch.start + batch.readings.size,
+      )
+  }
+}
+
+spec fn was_sent(batches: [History], minute: Int, reading: Reading) -> Bool {
+  any batch in batches { batch.reading_at(minute) == reading }
+}
+
+proof fn stores_what_was_sent(
+  compartment: Compartment,
+  states: [State],
+  batches: [History],
+  minute: Minute,
+) {
+  require are_uploads(compartment, states, batches), Int.min_value() <= minute <= Int.max_value()
+  decreases batches.size
+  claim every reading: Reading {
+    (states[batches.size].reading_in(compartment, minute) == reading)
+      == (states[0].reading_in(compartment, minute) == reading
+        or was_sent(batches, minute, reading))
+  }
+
+  if batches.size > 0 {
+    stores_what_was_sent(compartment, states[..batches.size], batches[..batches.size - 1], minute)
+  }
+}
