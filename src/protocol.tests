@@ -42,3 +42,9 @@ test "a trip has one range for each loaded compartment" {
   expect parse_request(begin) fails Rejection.unknown
   expect parse_request("{begin} {each("1:8:2", "1:2", "1:2:8 1:0:9")}") fails Rejection.bad("load")
 }
+
+test "a trip may have a load in all eight compartments" {
+  ranges = List.filled_by(8, i => "{i + 1}:2:8").join(" ")
+  expect parse_request("BEGIN t1 run 2026-01-01T00:00:00Z {ranges}") is :begin_trip(_, _, trip)
+    and trip.loads.size == 8
+}

@@ -25,6 +25,17 @@ test "an episode is shown whole, however little of it is asked for" {
   expect run(state, :episodes(fridge, Span { from: 0, to: 7 }), now) == []
 }
 
+test "a door that shut just before a long episode is its cause, whichever minute is asked for" {
+  var state = State.new()
+  upload(edit state, 0, [reading(4, :open), reading(4), reading(4), reading(4), reading(4)])
+  upload(edit state, 5, [reading(9)])
+  upload(edit state, 6, List.filled(130, some(reading(5.5))))
+  for minute in 5..136 {
+    found = run(state, :episodes(fridge, Span { from: minute, to: minute + 1 }), now)
+    expect found is [line] and line.starts_with("episode door ")
+  }
+}
+
 test "an episode that goes on for over 90 days beyond the period isn't called whole" {
   size = 91 * minutes.day
   var state = State.new()
@@ -255,6 +266,15 @@ fn deliveries(tenths: Int, cooling: Int) -> List<Reading?> {
   delivery.append(List.filled(cooling, reading(8)) + [reading(4)])
   outdoor = readings.Celsius.units(tenths)
   List.filled(10, delivery).flat_map(lines => lines.map(line => some(Reading { ..line, outdoor })))
+}
+
+test "each of the last 56 days is in one week of a trend" {
+  var state = State.new()
+  for day in 0..=57 { upload(edit state, day * minutes.day, deliveries(200, 10)) }
+
+  weeks = trend_of(state, fridge, 56).weeks
+  expect weeks.map(week => (week.last_day, week.recoveries))
+    == List.filled_by(8, week => (7 * week + 7, 70))
 }
 
 // The weather warms by two degrees a week, from below freezing, and each degree adds a minute to

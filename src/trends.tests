@@ -89,7 +89,27 @@ test "nor for weather that wanders" (changes: [[u8; 3]; 8]) {
   expect trend_of(weeks).status is :steady | :unknown
 }
 
-test "nor for a growing share of deeper warming, colder setpoints or deliveries" {
+test "a week is passed over once the weather has drifted by two degrees, either way" {
+  is_autumn = each(false, true)
+  for (last, count) in [(Celsius(21.4), 3), (21.5, 2)] {
+    var weeks = [defrosts(20, 18.4), defrosts(20, 19.4) + defrosts(20, 20.5), defrosts(20, last)]
+    if is_autumn { weeks.reverse() }
+    expect trend_of(weeks).weeks.size == count
+  }
+}
+
+test "weather that goes up and down doesn't add up" {
+  weeks = List.filled_by(8, week => defrosts(100 + 3 * week, if week % 2 == 0 { 20 } else { 21.9 }))
+  expect trend_of(weeks).status == :slower
+}
+
+test "a recovery's time is taken per degree that it had to cool" {
+  deeper = defrosts(26).map(recovery => Recovery { ..recovery, rise: 7.5 })
+  expect trend_of([defrosts(20), deeper]).weeks.map(week => week.pace.to_fixed(2))
+    == ["1.00", "1.00"]
+}
+
+test "a trailer isn't blamed for a growing share of deeper warming, colder setpoints or deliveries" {
   slow = defrosts(60)[0]
   harder = each(
     Recovery { ..slow, rise: 8 },
