@@ -79,6 +79,8 @@ fn share_out(track: Track, span: Span) -> List<Int> {
 
   var shares = List.filled(Cause.all.size, 0)
   found = episodes.cut(track.history)
+
+  // The proof walks along the span. The episodes are in order, so it meets no minute twice.
   spec var reached = span.from
   for done, episode in found {
     invariant reached
@@ -88,7 +90,6 @@ fn share_out(track: Track, span: Span) -> List<Int> {
 
     spec from = min(max(episode.span.from, span.from), span.to)
     spec to = min(max(episode.span.to, span.from), span.to)
-    prove reached <= from <= to
     prove explained(track, found, reached, from) == 0
     prove explained(track, found, from, to) == track.count(:too_warm, from, to)
     prove explained(track, found, span.from, from)

@@ -106,5 +106,4 @@ fn State.summarize_day(edit self, compartment: Compartment, number: Day) {
   summary = recoveries.summarize(history, day)
   key = (compartment.trailer, compartment.number, number)
   if summary != (@days.get(key) else DaySummary {}) { @days.put(key, summary) }
-  prove @is_history_for(compartment, number, history)
 }

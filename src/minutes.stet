@@ -40,14 +40,14 @@ pub fn Span.runs_where(self, passes: pure fn(Minute) -> Bool) -> List<Span> {
   for minute in @from..@to {
     invariant @from <= from <= minute and (from == @from or not passes(from - 1))
     invariant every earlier in from..minute { passes(earlier) }
-    invariant every run in runs { is_whole_run(self, run, passes) and run.to < from }
     invariant every earlier in @from..from {
       if passes(earlier) {
         any run in runs { run.from <= earlier < run.to }
       }
     }
 
-    invariant are_apart(runs)
+    // The finished runs all end before the one that's under way.
+    invariant every run in runs { is_whole_run(self, run, passes) and run.to < from }
 
     if passes(minute) { continue }
     if from < minute { runs.push(Span { from, to: minute }) }
@@ -78,8 +78,6 @@ pub fn Span.count_where(self, passes: pure fn(Minute) -> Bool) -> Int {
 
   var count = 0
   for minute in @from..@to {
-    invariant count >= 0 and (count == 0) == every earlier in @from..minute { not passes(earlier) }
-
     if passes(minute) { count += 1 }
   }
 

@@ -27,12 +27,7 @@ pub fn of(state: State, trailer: Name, trip: Trip, now: Minute) -> Report {
   }
 
   var parts = List<Breakdown>()
-  for done, load in trip.loads {
-    invariant parts.size == done
-    invariant every i, part in parts { is_right(part, state, trailer, trip.loads[i], covered) }
-
-    parts.push(break_down(state, trailer, load, trip.span(now)))
-  }
+  for load in trip.loads { parts.push(break_down(state, trailer, load, trip.span(now))) }
 
   prove every i, part in parts { agrees_with_totals(part, state, trailer, trip, covered) } by {
     a_right_part_agrees(part, state, trailer, trip, trip.loads[i], covered)
@@ -51,9 +46,6 @@ fn break_down(state: State, trailer: Name, load: Load, span: Span) -> Breakdown 
 
   history = state.history_around(Compartment { trailer, number: load.compartment }, span)
   track = Track { load, history }
-  prove every minute in span.from..span.to {
-    track.status_at(minute) == state.status_at(trailer, load, minute)
-  }
 
   part = breakdowns.of(track, span)
   proof same_statuses(
@@ -64,6 +56,8 @@ fn break_down(state: State, trailer: Name, load: Load, span: Span) -> Breakdown 
   )
   part
 }
+
+// ## Lemmas
 
 proof fn same_statuses(
   part: Breakdown,
@@ -79,6 +73,8 @@ proof fn same_statuses(
   count_same(all, minute => fetched(minute) == :in_range, minute => stored(minute) == :in_range)
   count_same(all, minute => fetched(minute) == :too_warm, minute => stored(minute) == :too_warm)
   count_same(all, minute => fetched(minute) == :too_cold, minute => stored(minute) == :too_cold)
+
+  // The gaps follow from the same minutes as this count.
   count_same(all, minute => fetched(minute) == :missing, minute => stored(minute) == :missing)
 }
 

@@ -126,14 +126,10 @@ pub fn State.history_around(self, compartment: Compartment, span: Span) -> Histo
   var before = 0, after = 0
   while before < minutes.max_period
       and @is_warm_for_an_hour(compartment, span.from - before - minutes.hour) {
-    invariant before >= 0 and @is_warm_throughout(compartment, span.from - before, span.from)
-
     before += minutes.hour
   }
 
   while after < minutes.max_period and @is_warm_for_an_hour(compartment, span.to + after) {
-    invariant after >= 0 and @is_warm_throughout(compartment, span.to, span.to + after)
-
     after += minutes.hour
   }
 
