@@ -100,6 +100,7 @@ test "a week is passed over once the weather has drifted by two degrees, either 
 
 test "weather that goes up and down doesn't add up" {
   weeks = List.filled_by(8, week => defrosts(100 + 3 * week, if week % 2 == 0 { 20 } else { 21.9 }))
+  expect trend_of(weeks).weeks.size == 8
   expect trend_of(weeks).status == :slower
 }
 
