@@ -16,6 +16,7 @@ import ./talk
 // The claims on `respond` say who may do what, and there's no other way to the stored data.
 claim never uses saved_state.Database.change except [talk.respond]
 claim never uses saved_state.Database.state except [talk.respond]
+claim never uses talk.respond except [talk.handle_connection]
 
 data Options is cli.Cli {
   listen: net.Address,  // where trucks and staff connect

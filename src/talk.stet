@@ -84,7 +84,7 @@ fn respond(edit connection: listener.Connection, caller: Caller, tokens: Tokens)
     }
   }
 
-  // A truck is told nothing but the count of its new readings, once the store has saved them.
+  // A truck's `OK` has the count of its new readings, and comes once the store has saved them.
   claim if succeeds and caller is :truck(_) {
     change returned _ and any State.add_batch(_, _, _, _) returned added { result == "OK {added}" }
   }
