@@ -10,6 +10,11 @@
 - **Does too cold count as out of range?** Here it does, since freezing spoils chilled loads.
 - **Are the thresholds right for this fleet?** SPEC.md gives none, so those in README.md are guesses.
   Each day's recoveries are stored, so changed thresholds won't redo the days before the change.
+- **Is 2° "similar" enough?** The weather may drift by up to 2° across a trend, so a sound unit that
+  slows by over 7% for each degree outdoors could still be listed. And where the weather drifts too
+  fast for three weeks to be compared, a worn unit is `unknown`, and isn't listed unless it stalls.
+- **May a truck learn about its own trailer's readings?** It can't list them, but `OK 0` and
+  `ERR conflict` tell it whether a reading that it sends is the one that's stored.
 - **How long should readings be kept?** Nothing is removed now. They take about 4 MB a year for each
   compartment.
 
@@ -20,7 +25,7 @@
    they came in and how often they were resent never change an answer.
 4. A reading that the server has confirmed is never lost or changed.
 5. A trailer isn't blamed for the weather: recoveries are compared only under similar outdoor
-   temperatures.
+   temperatures, and small differences aren't allowed to add up over the weeks.
 6. A truck can only add readings for its own trailer, and only staff can read them or record trips.
 
 ## Other rules
@@ -45,7 +50,7 @@
   its episode borders on a gap or lasts over six hours, if the air was no more than 2° above the
   setpoint by then, if the unit was switched off or its setpoint changed while it cooled, or if there's
   no outdoor temperature.
-- `TREND` leaves out a compartment that has never had a timed recovery or a stall.
+- `TREND` leaves out a compartment that has no timed recovery and no stall on any day.
 - A week is seven UTC days, and the latest ends on the date that's asked about, or today. Two weeks are
   compared only if they have ten pairs of alike recoveries, and a week that can't be is passed over.
 - Alike recoveries still differ a little outdoors. A week is also passed over if those differences,

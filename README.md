@@ -100,31 +100,73 @@ more than 2° above. Its cause is the first of these that fits:
 
 **A recovery** is the time that the air takes to get cold again after a door or a defrost, per degree.
 Each of the last eight weeks is compared with an earlier one, using only recoveries with the same
-trigger, and with the outdoor temperature, the setpoint and the rise each in the same 2° band. A
+trigger, and with the outdoor temperature, the setpoint and the rise each in the same 2° band. A week
+is passed over if the small differences outdoors add up to 2° between it and a later one. A
 compartment is `slower` if its latest week took 15% longer than its best, and the week before already
 took 5% longer. It's `failing` if it has been stalled for 60 minutes of the last seven days. Otherwise
 it's `steady`, or `unknown` if fewer than three weeks can be compared.
 
 ## What's proved, and what isn't
 
-Proved, taking the store's word for what it holds:
-- A trip's total is exactly the number of its minutes in which some load's stored reading is out of
-  range, whatever the cause.
-- A trip's verdict is `stayed_cold` exactly when it has ended, and every load has a stored reading in
-  range for every one of its minutes.
-- An accepted batch stores each of its readings, and leaves the compartment's other minutes alone.
-- In the history that it's cut from, an episode is warm throughout and is never cut off while the air
-  is still warm, and every minute more than 2° above the setpoint is in one. Fetching enough history
-  around the period that was asked for is only tested.
-- Recoveries that count as alike had the same trigger, and outdoor temperatures less than 2° apart.
-  The comparison of weeks that uses this is only tested.
-- The permission check lets a truck add readings for its own trailer and nothing else, and lets staff
-  do anything but add readings. No request reaches the store until that check has passed.
+The proofs take the store's word for what it holds, and don't rule out a panic, which would end that
+request and save nothing of a change that it interrupts. They start from a request that has been
+parsed, and end at the numbers in a reply. So parsing and the text of replies are only tested. The
+rule numbers are those in NOTES.md.
 
-Checked on every write, which is refused if it breaks them: a stored reading is never changed or
-removed, and a trip's times and ranges are never rewritten.
+**Trips (rules 1 and 2).** Proved, against the stored readings:
+- A trip's total is exactly the number of its minutes in which some load is out of range, whatever the
+  cause. Its `missing` is exactly the number in which some load has no reading.
+- Its verdict is the one described above. So it's `stayed_cold` exactly when it has ended, and every
+  load has a reading in range for every one of its minutes.
+- A compartment's four counts are exact, and its gaps hold each missing minute once, and no other.
+- Its causes and `no_episode` add up to its `too_warm`, and none of them is below zero.
+- The first line never shows fewer minutes out of range or missing than a compartment does, and a
+  report with a gap never says `stayed_cold`.
 
-The rest is only tested. That includes parsing, tokens, the text of replies, a report's breakdown,
-causes, trends, that the order of uploads doesn't matter, and that confirmed batches survive a crash.
+Which cause a minute gets is only tested. Whole reports are tested against a plain count of minutes.
+
+**Episodes and the order of uploads (rule 3).** Proved:
+- `EPISODES` finds every episode that overlaps the period, once each and in order. Each is warm
+  throughout, goes past 2°, isn't cut off while the air is warm, and is whole exactly when it has a
+  reading on each side. If the air is warm for all 90 days before or after the period, it's only
+  proved that they overlap it, are in order, and hold each of its minutes that's over 2°.
+- Accepted batches that hold the same readings for a compartment leave the same readings stored,
+  however they were split, ordered or repeated.
+- An upload redoes, from the stored readings, each day's summary that's made from one of its new minutes.
+
+It's only tested that the same readings then give the same replies, that a cause or a summary is worked
+out from enough history, and that the peak shown is the highest.
+
+**Uploads (rule 4).** Proved:
+- A batch that reaches the store is accepted unless it runs over 5 minutes into the future or
+  contradicts a stored reading, and a conflict names the first such minute. So a resend is no conflict.
+- It fills the gaps of its own compartment. It changes no other minute of any trailer, and no trip.
+- `OK n` counts the readings that were new, and is sent only once the store has confirmed the write.
+- No write changes or removes a reading, or rewrites a trip's times and ranges.
+
+It's only tested that a refused batch leaves nothing behind, and that a confirmed one survives a crash.
+
+**Weather (rule 5).** Proved:
+- A recovery's outdoor temperature is the mean, to a tenth, of those logged while it was timed.
+- Recoveries that are matched between two weeks had the same trigger, and outdoor temperatures,
+  setpoints and rises less than 2° apart. Two weeks are linked only by ten or more such pairs.
+- The drift in weather that's recorded between any two weeks of a trend is under 2°.
+
+Working out that drift, the paces and the status is only tested, and so is putting days into weeks. In
+those tests, a sound unit that takes 6% longer for each degree outdoors is never listed.
+
+**Access (rule 6).** Proved:
+- Each request is made under the name and role that the token check gave its connection. That check is
+  Stet's own, and is only tested here.
+- A batch is stored only for a truck, and only under its own trailer. Only staff begin or end a trip
+  or run a query, and none of those changes a reading. A new kind of write needs a claim of its own.
+- Nothing but the handling of a signed-in request changes the data or takes a view of it to query.
+
+It's only tested that staff's valid requests are accepted, and that a truck's refusals say nothing of
+other trailers or of trips.
+
+**Checked on every write,** which is refused if it breaks them: it adds readings to only one
+compartment, it changes or removes no reading, and it rewrites no trip.
+
 The thresholds for causes and trends have been tried on a simulated fleet (test/fleet.py), and not on
 real trailers. test/limits.py makes the largest request of each kind.
