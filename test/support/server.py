@@ -2,6 +2,7 @@
 import contextlib
 import datetime
 import os
+import resource
 import socket
 import subprocess
 
@@ -20,14 +21,19 @@ def token(name):
 
 
 @contextlib.contextmanager
-def running(trailers):
+def running(trailers, max_files=None):
+    def limit_files():
+        resource.setrlimit(resource.RLIMIT_NOFILE, (max_files, max_files))
+
     environment = dict(
         os.environ,
         TRUCK_TOKENS=",".join(f"{name}:{token(name)}" for name in trailers),
         STAFF_TOKENS=f"ann:{token('ann')}",
     )
     command = [os.environ["PROGRAM"], "--listen", f"127.0.0.1:{PORT}"]
-    server = subprocess.Popen(command, env=environment, stdout=subprocess.PIPE)
+    server = subprocess.Popen(
+        command, env=environment, stdout=subprocess.PIPE, preexec_fn=limit_files if max_files else None
+    )
     try:
         assert server.stdout.readline().startswith(b"listening"), "the server didn't start"
         yield server
