@@ -115,6 +115,43 @@ fn staff_requests() -> List<Text> {
   ]
 }
 
+// Signs in on the named connection, and leaves it open if that's allowed.
+fn join_as_truck(connection: Str) -> Text {
+  reply = send(connection, "TRUCK {truck_token}")
+  if reply != "OK" { close(connection) }
+  reply
+}
+
+test "a truck has 32 connections, whatever it does with them, and gets back each one that ends" {
+  unfinished = "BATCH t1 1 {at("09:00")} 2\n{cold}"
+  activity = each(batch("09:00", [cold]), batch("13:00", [cold]), unfinished)
+  last_words = each(batch("09:00", [cold]), unfinished, "HELLO", "WORSENING", "x".repeat(2_000))
+  with_server(() => {
+    for i in 0..31 {
+      expect join_as_truck("held-{i}") == "OK"
+      _ = write_bytes("held-{i}", "{activity}\n", 100ms)
+    }
+
+    for _ in 0..3 {
+      expect join_as_truck("last") == "OK"
+      expect join_as_truck("extra") == "ERR busy"
+      expect visit("other", "TRUCK {other_truck_token}", "BATCH t2 1 {at("09:00")} 1\n-") == "OK 0"
+      expect as_staff("WORSENING") == "OK 0"
+
+      _ = write_bytes("last", "{last_words}\n", 100ms)
+      close("last")
+    }
+  })
+}
+
+test "nor does it get more by opening them all at once" {
+  with_server(() => {
+    replies = tasks.map_index(40, i => join_as_truck("truck-{i}"))
+    expect replies.count(reply => reply == "OK") == 32
+    expect replies.count(reply => reply == "ERR busy") == 8
+  })
+}
+
 // ## Uploads
 
 test "a batch can be resent, and only its new readings count" {
