@@ -33,6 +33,8 @@
   minute. The truck has to resend it with `-` for that minute.
 - A batch with a line that can't be read is rejected whole. Temperatures are from -100 to 100, and are
   never rounded, so a truck sends `-` for a faulty sensor's minute.
+- A truck may have 32 connections, and a further sign-in gets `ERR busy`. One that has lost coverage
+  counts until it has been silent for a minute. Staff have no such limit.
 - Times are from 2020 on. A reading, or a trip's start or end, may be at most 5 minutes in the future.
 - Names of trailers and trips have 1 to 64 ASCII letters, digits, `-` or `_`, and case matters.
 - A trip can begin only on a trailer that has a token. Listings for an unknown trailer are empty.

@@ -5,6 +5,7 @@ import server/listener
 import server/marks
 import server/rules
 import server/saved_state
+import server/slots
 import server/store
 import ./access { Caller, Tokens }
 import ./minutes { Minute }
@@ -15,6 +16,10 @@ import ./rejection { Rejection }
 import ./state { database, State }
 
 const max_line_size = 1_024
+
+// So that one truck can't take every place. This allows four for each compartment, since one that
+// was cut off by a loss of coverage counts until it times out.
+const truck_connections = slots.Limit { name: "truck connections", max_per_key: 32 }
 
 pub const options: listener.Options = listener.Options {
   files_per_connection: 0,
@@ -32,6 +37,15 @@ pub fn handle_connection(edit connection: listener.Connection, tokens: Tokens) {
     return connection.send("{reason.reply()}\n")
   }
 
+  :truck(trailer) = caller else return serve(edit connection, caller, tokens)
+  if slots.try_run(truck_connections, trailer, () => serve(edit connection, caller, tokens))
+      is none {
+    connection.send("{Rejection.busy.reply()}\n")
+  }
+}
+
+// Confirms the sign-in, and answers requests until the connection has to close.
+fn serve(edit connection: listener.Connection, caller: Caller, tokens: Tokens) {
   connection.send("OK\n")
   loop {
     connection.mark_idle()  // A shutdown doesn't wait for a connection that is between requests.
