@@ -47,6 +47,13 @@ test "an episode that goes on for over 90 days beyond the period isn't called wh
   expect found is [line] and line.ends_with(" to={minutes.format(size + 2)} whole=no")
 }
 
+test "an episode's peak is its warmest air, even if the setpoint is lowered afterward" {
+  var state = State.new()
+  upload(edit state, 0, [reading(4), reading(15, :open), Reading { ..reading(7), setpoint: -20 }])
+  found = run(state, :episodes(fridge, Span { from: 0, to: 3 }), now)
+  expect found is [line] and line.contains(" peak=15.0 ")
+}
+
 test "a short period gives each of its episodes the same line as a long one" (
   stretches: List<Stretch>,
   size: u8,
