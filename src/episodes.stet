@@ -18,6 +18,19 @@ pub data Episode {
 
 pub fn Episode.is_whole(self) -> Bool { @is_start_seen and @is_end_seen }
 
+pub fn Episode.warmest_air(self, history: History) -> Celsius {
+  require @span.from <= @peak < @span.to
+  claim any minute in @span.from..@span.to {
+    history.reading_at(minute) is some(reading) and reading.air == result
+  }
+
+  claim every minute in @span.from..@span.to {
+    if history.reading_at(minute) is some(reading) { reading.air <= result }
+  }
+
+  history.known(@peak).air
+}
+
 pub fn is_warm(reading: Reading?) -> Bool { reading is some(it) and it.rise() > warm_margin }
 
 pub fn cut(history: History) -> List<Episode> {

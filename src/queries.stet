@@ -94,7 +94,7 @@ fn find_episodes(state: State, compartment: Compartment, span: Span) -> (History
 }
 
 fn episode_line(history: History, episode: Episode) -> Text {
-  size = "minutes={episode.span.size()} peak={history.known(episode.peak).air}"
+  size = "minutes={episode.span.size()} peak={episode.warmest_air(history)}"
   cause = causes.cause_of(history, episode)
   "episode {cause.name} {size} {span_text(episode.span)} whole={yes_or_no(episode.is_whole())}"
 }
