@@ -18,8 +18,9 @@ pub data Episode {
 
 pub fn Episode.is_whole(self) -> Bool { @is_start_seen and @is_end_seen }
 
+// If the setpoint changed, this needn't be the air at `peak`.
 pub fn Episode.warmest_air(self, history: History) -> Celsius {
-  require @span.from <= @peak < @span.to
+  require @span.from < @span.to
   claim any minute in @span.from..@span.to {
     history.reading_at(minute) is some(reading) and reading.air == result
   }
@@ -28,7 +29,9 @@ pub fn Episode.warmest_air(self, history: History) -> Celsius {
     if history.reading_at(minute) is some(reading) { reading.air <= result }
   }
 
-  history.known(@peak).air
+  var warmest = history.known(@span.from).air
+  for minute in @span.from..@span.to { warmest = max(warmest, history.known(minute).air) }
+  warmest
 }
 
 pub fn is_warm(reading: Reading?) -> Bool { reading is some(it) and it.rise() > warm_margin }
