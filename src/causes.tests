@@ -23,6 +23,24 @@ test "the air may level off early in a defrost" {
   }) == [:defrost]
 }
 
+test "the air may not warm until late in a defrost" {
+  for (early, expected) in [(16, Cause.defrost), (6, Cause.defrost), (5, Cause.unclear)] {
+    expect causes_in(history => {
+      ramp(edit history, early, 5, compressor: :idle)
+      ramp(edit history, 4, 9, compressor: :idle)
+      ramp(edit history, 10, 4)
+    }) == [expected]
+  }
+}
+
+test "a pause that's over before the air is warm may be the thermostat's, and explains nothing" {
+  expect causes_in(history => {
+    ramp(edit history, 20, 5, compressor: :idle)
+    ramp(edit history, 4, 9)
+    ramp(edit history, 10, 4)
+  }) == [:unclear]
+}
+
 test "an open door explains the warming for as long as it's open" {
   expect causes_in(history => ramp(edit history, each(3, 300), 15, :open, each(:running, :idle)))
     == [:door]
@@ -33,6 +51,16 @@ test "the air may warm just after the door has shut" {
     ramp(edit history, 1, 4, :open)
     ramp(edit history, 4, 8)
     ramp(edit history, 10, 4)
+  }) == [:door]
+}
+
+test "a missing minute doesn't hide a door that was open just before it" {
+  expect causes_in(history => {
+    ramp(edit history, 1, 4, :open)
+    ramp(edit history, 2, 5)
+    ramp(edit history, 12, 9, compressor: each(:idle, :running))
+    ramp(edit history, 10, 4)
+    history.readings[11] = none
   }) == [:door]
 }
 
