@@ -33,6 +33,31 @@ pub fn cause_of(history: History, episode: Episode) -> Cause {
 
 // What made the air warm up, however well it was cooled afterward.
 pub fn trigger_of(history: History, episode: Episode) -> Cause {
+  require episode.span.from <= episode.peak < episode.span.to
+
+  // An open door, a unit that was off and a long pause are never overlooked.
+  claim every minute in episode.span.from - 5..=episode.peak {
+    if history.reading_at(minute) is some(it) and (it.door is :open or it.compressor is :off) {
+      result is not :defrost | :unclear
+    }
+  }
+
+  claim every minute in episode.span.from..=episode.peak {
+    if episode.is_whole() and is_tenth_idle(history, minute) { result is not :unclear }
+  }
+
+  // Nor is a door or a defrost made up.
+  claim if result is :door {
+    any minute in episode.span.from - 5..episode.span.to {
+      history.reading_at(minute) is some(it) and it.door is :open
+    }
+  }
+
+  claim if result is :defrost {
+    episode.is_whole()
+      and any minute in episode.span.from..episode.span.to { is_tenth_idle(history, minute) }
+  }
+
   // The lead is cut short by a gap, so that these are consecutive.
   var from = episode.span.from
   while from > episode.span.from - lead and history.at(from - 1) is not none { from -= 1 }
@@ -55,6 +80,13 @@ pub fn trigger_of(history: History, episode: Episode) -> Cause {
     .split_where(reading => reading.compressor is not :idle)
     .any(pause => pause.size >= min_defrost)
   if has_paused and episode.is_whole() { :defrost } else { :unclear }
+}
+
+// The compressor was idle in this minute, and in the nine before it.
+pub spec fn is_tenth_idle(history: History, minute: Int) -> Bool {
+  every earlier in minute - 9..=minute {
+    history.reading_at(earlier) is some(it) and it.compressor is :idle
+  }
 }
 
 // Counts the minutes by which the unit had had its time to cool the air, and hadn't.
