@@ -6,10 +6,13 @@ import ./readings { Celsius, Compressor, History, Reading }
 pub type Cause = defrost | door | failing_cooling | switched_off | setpoint_lowered | unclear
 
 // The air takes a few minutes to respond, so a cause may come this long before its episode.
-pub const lead = 5
+const lead = 5
 
 // A defrost stops the compressor for at least this many minutes.
 const min_defrost = 10
+
+// An episode's cause depends on the episode itself, and on this many minutes before it.
+pub const look_back = max(lead, min_defrost - 1)
 
 // The least that a setpoint has to drop to explain an episode.
 const min_setpoint_drop: Celsius = 1
@@ -58,28 +61,37 @@ pub fn trigger_of(history: History, episode: Episode) -> Cause {
       and any minute in episode.span.from..episode.span.to { is_tenth_idle(history, minute) }
   }
 
-  // The lead is cut short by a gap, so that these are consecutive.
-  var from = episode.span.from
-  while from > episode.span.from - lead and history.at(from - 1) is not none { from -= 1 }
-
   // The air may level off before a pause is over, as it does while ice melts.
   var to = episode.peak + 1
   while to < episode.span.to and history.known(to).compressor is :idle { to += 1 }
-  rising = List.filled_by(to - from, offset => history.known(from + offset))
+  rising = Span { from: episode.span.from - lead, to }
 
   setpoint = history.known(episode.peak).setpoint
-  if rising.any(reading => reading.compressor is :off) { return :switched_off }
-  if rising.any(reading => reading.setpoint - setpoint >= min_setpoint_drop) {
+  if any_reading(history, rising, it => it.compressor is :off) { return :switched_off }
+  if any_reading(history, rising, it => it.setpoint - setpoint >= min_setpoint_drop) {
     return :setpoint_lowered
   }
 
-  if rising.any(reading => reading.door is :open) { return :door }
+  if any_reading(history, rising, it => it.door is :open) { return :door }
+
+  // A pause that's over before the air is warm may be the thermostat's.
+  has_paused = any minute in episode.span.from..to { is_in_long_pause(history, minute) }
 
   // Until the air has been seen to recover, a stopped compressor may as well be a broken one.
-  has_paused = rising
-    .split_where(reading => reading.compressor is not :idle)
-    .any(pause => pause.size >= min_defrost)
   if has_paused and episode.is_whole() { :defrost } else { :unclear }
+}
+
+fn any_reading(history: History, span: Span, passes: pure fn(Reading) -> Bool) -> Bool {
+  any minute in span.from..span.to { history.at(minute) is some(reading) and passes(reading) }
+}
+
+// Whether the compressor has been idle for long enough, by this minute, to be defrosting.
+fn is_in_long_pause(history: History, minute: Minute) -> Bool {
+  claim result == is_tenth_idle(history, minute)
+
+  every earlier in minute - min_defrost + 1..=minute {
+    history.at(earlier) is some(reading) and reading.compressor is :idle
+  }
 }
 
 // The compressor was idle in this minute, and in the nine before it.

@@ -388,7 +388,8 @@ test "a trip has stayed cold only once its gap is filled" {
 test "a report counts harmless warming, explains it and lists the gaps" {
   with_server(() => {
     defrost = List.filled(12, "8.5 4.0 20.0 shut idle").map(line => line[..])
-    expect as_truck(batch("08:58", [cold, warm, warm, warm, cold, "-", "-"])) == "OK 5"
+    shut = "9.0 4.0 20.0 shut running"
+    expect as_truck(batch("08:58", [cold, warm, warm, shut, cold, "-", "-"])) == "OK 5"
     expect as_truck(
       batch("09:05", [cold] + defrost + [cold, "9 9 20 shut idle", "1 4 20 shut idle"])
     ) == "OK 16"

@@ -161,6 +161,21 @@ test "a late reading from one day completes a recovery on the next" {
   expect_fresh_summaries(state)
 }
 
+test "so does the first minute of a defrost, long before the air warms" {
+  start = 2 * minutes.day - 360 - 9
+  idle = reading(4, :shut, :idle)
+  var state = State.new()
+  upload(edit state, start + 1, List.filled(8, some(idle)))
+  upload(edit state, start + 9, [reading(9, :shut, :idle)])
+  upload(edit state, start + 10, List.filled(359, some(reading(8))))
+  upload(edit state, 2 * minutes.day, [reading(4)])
+  expect state.summaries(fridge, 2, 2) == []
+
+  upload(edit state, start, [idle])
+  expect state.summaries(fridge, 2, 2).size == 1
+  expect_fresh_summaries(state)
+}
+
 // ## Reports
 
 // Works out a load's lines a minute at a time. Only an episode's cause comes from the real code.

@@ -11,7 +11,7 @@ import ./readings { Celsius, History, Temperature }
 const max_timed_episode = 6 * minutes.hour
 
 // A day's summary depends on the day itself, and on this many minutes before it.
-pub const look_back = max_timed_episode + causes.lead + 1
+pub const look_back = max_timed_episode + causes.look_back + 1
 
 // The cooling that ended one episode.
 pub data Recovery {
