@@ -1,5 +1,5 @@
 import ./recoveries { DaySummary }
-import ./samples { Stretch, reading }
+import ./samples { Stretch, ramp, reading }
 import ./totals { Track }
 
 const fridge = Compartment { trailer: "t1", number: 1 }
@@ -318,4 +318,35 @@ test "a warming spring doesn't put a sound unit on the list, or keep a worn one 
   expect spring([-1, 0], wear: 0) == []
   expect spring([-13, 7, 27], wear: 0) == []
   expect spring([-13, 7, 27], wear: 1) is [line] and line.starts_with("cooling t1 1 slower ")
+}
+
+// The trend's first line, if each week has ten of the episode that `story` gives it.
+fn trend_for(week_count: Int, story: fn(edit History, Int)) -> Text {
+  var state = State.new()
+  for week in 0..week_count {
+    var history = samples.settled()
+    story(edit history, week)
+    for i in 0..10 {
+      upload(edit state, 7 * week * minutes.day + i * history.readings.size, history.readings)
+    }
+  }
+
+  trend_line(fridge, trend_of(state, fridge, 7 * week_count - 1))
+}
+
+test "a unit isn't listed because its defrosts get longer" {
+  expect trend_for(3, (history, week) => {
+    ramp(edit history, 3, 9, compressor: :idle)
+    ramp(edit history, 12 + 4 * week, 9, compressor: :idle)
+    ramp(edit history, 10, 4)
+  }) == "cooling t1 1 steady slowdown=0% stalled_minutes=0"
+}
+
+test "nor because its defrosts begin to fall in its recoveries" {
+  expect trend_for(5, (history, week) => {
+    ramp(edit history, 5, 14, :open)
+    ramp(edit history, 8, 10)
+    if week >= 2 { ramp(edit history, 20, 10, compressor: :idle) }
+    ramp(edit history, 12, 4)
+  }) == "cooling t1 1 steady slowdown=0% stalled_minutes=0"
 }
