@@ -27,7 +27,8 @@ pub data DaySummary { recoveries: List<Recovery> = [], stalled_minutes: Int = 0 
 // The history has to begin `look_back` minutes before the day, and end with it. A recovery belongs
 // to the day on which the air was cold again.
 pub fn summarize(history: History, day: Span) -> DaySummary {
-  // **Weather.** A recovery's temperatures are those of the minutes that were timed.
+  // **Weather.** A recovery's temperatures are those of the minutes that were timed, and the
+  // unit was free to cool in those minutes.
   claim every recovery in result.recoveries {
     any end in day.from..day.to { recovery.is_true_to(history, end) }
   }
@@ -49,6 +50,17 @@ spec fn Recovery.is_true_to(self, history: History, end: Int) -> Bool {
     and history.reading_at(end) is some(last)
     and last.air <= last.setpoint + 1
     and is_mean_outdoor(@outdoor, history, start, end + 1)
+    and is_free_to_cool(history, start, end)
+}
+
+// The door was shut and the unit was on, and any defrost ended with the first of these minutes.
+spec fn is_free_to_cool(history: History, start: Int, end: Int) -> Bool {
+  every minute in start..end {
+    history.reading_at(minute) is some(reading)
+      and reading.door is :shut
+      and reading.compressor is not :off
+      and (minute == start or not causes.is_tenth_idle(history, minute))
+  }
 }
 
 // It's the mean, to the nearest tenth, over those of the minutes that have an outdoor temperature.
