@@ -48,10 +48,11 @@
   `no_episode`.
 - A gap ends an episode, and filling it joins the two parts. An episode is followed for about 90 days
   beyond the period that was asked for, and is `whole=no` if it goes further.
-- A recovery is timed from the peak, or from when the door last shut if that's later. It isn't timed if
-  its episode borders on a gap or lasts over six hours, if the air was no more than 2° above the
-  setpoint by then, if the unit was switched off or its setpoint changed while it cooled, or if there's
-  no outdoor temperature.
+- A recovery is timed from the latest of these: when the air was furthest above the setpoint, when the
+  door last shut, and the end of the last pause of 10 minutes or more.
+- It isn't timed if its episode borders on a gap or lasts over six hours, if the air was no more than 2°
+  above the setpoint by then, if the unit was switched off or its setpoint changed while it cooled, or
+  if there's no outdoor temperature.
 - `TREND` leaves out a compartment that has no timed recovery and no stall on any day.
 - A week is seven UTC days, and the latest ends on the date that's asked about, or today. Two weeks are
   compared only if they have ten pairs of alike recoveries, and a week that can't be is passed over.

@@ -86,7 +86,7 @@ fn any_reading(history: History, span: Span, passes: pure fn(Reading) -> Bool) -
 }
 
 // Whether the compressor has been idle for long enough, by this minute, to be defrosting.
-fn is_in_long_pause(history: History, minute: Minute) -> Bool {
+pub fn is_in_long_pause(history: History, minute: Minute) -> Bool {
   claim result == is_tenth_idle(history, minute)
 
   every earlier in minute - min_defrost + 1..=minute {

@@ -3,7 +3,7 @@
 // it.
 import ./causes { Cause }
 import ./episodes { Episode }
-import ./minutes { Span }
+import ./minutes { Minute, Span }
 import ./readings { Celsius, History, Temperature }
 
 // A longer episode isn't timed, so that an upload has a bounded history to read. A unit that takes
@@ -86,13 +86,8 @@ fn measure(history: History, episode: Episode) -> Recovery? {
   trigger = causes.trigger_of(history, episode)
   if trigger is not :defrost | :door { return none }
 
-  // The clock starts at the peak, or when the door has shut for good if that's later.
-  var from = episode.peak
-  for minute in episode.peak..episode.span.to {
-    if history.known(minute).door is :open { from = minute + 1 }
-  }
-
-  // It stops at the first cold minute.
+  // The clock stops at the first cold minute.
+  from = start_of_cooling(history, Span { from: episode.peak, to: episode.span.to })
   cooling = List.filled_by(episode.span.to + 1 - from, offset => history.known(from + offset))
   first = cooling[0]
   if first.rise() <= episodes.episode_margin { return none }
@@ -105,6 +100,25 @@ fn measure(history: History, episode: Episode) -> Recovery? {
     rise: first.rise(),
     minutes: episode.span.to - from,
   }
+}
+
+// The clock starts at the peak, and starts again after each open door and at the end of each
+// defrost.
+fn start_of_cooling(history: History, from_peak: Span) -> Minute {
+  claim from_peak.from <= result <= from_peak.to
+  claim every minute in result..from_peak.to {
+    history.reading_at(minute) is some(reading) and reading.door is :shut
+  }
+
+  claim every minute in result + 1..from_peak.to { not causes.is_tenth_idle(history, minute) }
+
+  var start = from_peak.from
+  for minute in from_peak.from..from_peak.to {
+    if causes.is_in_long_pause(history, minute) { start = minute }
+    if history.known(minute).door is :open { start = minute + 1 }
+  }
+
+  start
 }
 
 fn mean_outdoor(history: History, span: Span) -> Temperature? {

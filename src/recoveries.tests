@@ -42,6 +42,17 @@ test "time with the door open again isn't held against the unit" {
   expect summary_of(history).recoveries == summary_of(delivery()).recoveries
 }
 
+test "a pause that's too short for a defrost is held against the unit" {
+  for (pause, expected) in [(9, 19), (10, 5)] {
+    var history = settled()
+    ramp(edit history, 5, 16, :open)
+    ramp(edit history, 6, 10)
+    ramp(edit history, pause, 10, compressor: :idle)
+    ramp(edit history, 6, 4)
+    expect summary_of(history).recoveries.map(recovery => recovery.minutes) == [expected]
+  }
+}
+
 test "a recovery that was interrupted or only partly seen isn't timed" {
   var history = delivery()
   reading = history.known(18)
