@@ -350,3 +350,17 @@ test "nor because its defrosts begin to fall in its recoveries" {
     ramp(edit history, 12, 4)
   }) == "cooling t1 1 steady slowdown=0% stalled_minutes=0"
 }
+
+// A delivery, after which the air falls steadily, and is cold again in this many minutes.
+fn cool_slowly(edit history: History, time: Int) {
+  ramp(edit history, 5, 34, :open)
+  ramp(edit history, 1, 34)
+  ramp(edit history, time - 1, 5.1)
+  ramp(edit history, 1, 5)
+}
+
+test "a unit isn't lost from sight once its recoveries take over six hours" {
+  times = [300, 300, 300, 340, 380, 420, 450, 480]
+  expect trend_for(8, (history, week) => cool_slowly(edit history, times[week]))
+    == "cooling t1 1 slower slowdown=60% stalled_minutes=0"
+}
