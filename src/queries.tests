@@ -364,3 +364,10 @@ test "a unit isn't lost from sight once its recoveries take over six hours" {
   expect trend_for(8, (history, week) => cool_slowly(edit history, times[week]))
     == "cooling t1 1 slower slowdown=60% stalled_minutes=0"
 }
+
+// Ten of the longest all but fill a week.
+test "a slowing unit is noticed, however long it takes, while it recovers ten times a week" {
+  step = 3 * each(1..=55)
+  expect trend_for(3, (history, week) => cool_slowly(edit history, (4 + week) * step))
+    == "cooling t1 1 slower slowdown=50% stalled_minutes=0"
+}
