@@ -50,7 +50,7 @@
   beyond the period that was asked for, and is `whole=no` if it goes further.
 - A recovery is timed from the latest of these: when the air was furthest above the setpoint, when the
   door last shut, and the end of the last pause of 10 minutes or more.
-- It isn't timed if its episode borders on a gap or lasts over six hours, if the air was no more than 2°
+- It isn't timed if its episode borders on a gap or lasts over 24 hours, if the air was no more than 2°
   above the setpoint by then, if the unit was switched off or its setpoint changed while it cooled, or
   if there's no outdoor temperature.
 - `TREND` leaves out a compartment that has no timed recovery and no stall on any day.

@@ -148,26 +148,27 @@ fn expect_fresh_summaries(state: State) {
   }
 }
 
-test "a late reading from one day completes a recovery on the next" {
-  size = each(359, 360, 361)
-  start = minutes.day - size - 5
+test "a late reading from one day completes a recovery on a later one" {
+  size = each(359, 360, 361, 1_439, 1_440, 1_441)
+  start = 2 * minutes.day - size - 5
   var state = State.new()
   upload(edit state, start + 1, List.filled(4, some(reading(4))))
-  upload(edit state, minutes.day, [reading(4)])
+  upload(edit state, 2 * minutes.day, [reading(4)])
   upload(edit state, start + 5, List.filled(size, some(reading(9))))
   upload(edit state, start, [reading(4, :open)])
 
-  expect state.summaries(fridge, 1, 1).size == if size <= 360 { 1 } else { 0 }
+  expect state.summaries(fridge, 2, 2).size == if size <= 1_440 { 1 } else { 0 }
   expect_fresh_summaries(state)
 }
 
 test "so does the first minute of a defrost, long before the air warms" {
-  start = 2 * minutes.day - 360 - 9
+  size = each(360, 1_440)
+  start = 2 * minutes.day - size - 9
   idle = reading(4, :shut, :idle)
   var state = State.new()
   upload(edit state, start + 1, List.filled(8, some(idle)))
   upload(edit state, start + 9, [reading(9, :shut, :idle)])
-  upload(edit state, start + 10, List.filled(359, some(reading(8))))
+  upload(edit state, start + 10, List.filled(size - 1, some(reading(8))))
   upload(edit state, 2 * minutes.day, [reading(4)])
   expect state.summaries(fridge, 2, 2) == []
 

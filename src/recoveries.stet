@@ -7,8 +7,8 @@ import ./minutes { Minute, Span }
 import ./readings { Celsius, History, Temperature }
 
 // A longer episode isn't timed, so that an upload has a bounded history to read. A unit that takes
-// this long shows up by its stalled minutes.
-const max_timed_episode = 6 * minutes.hour
+// this long couldn't recover often enough in a week to have a trend.
+const max_timed_episode = minutes.day
 
 // A day's summary depends on the day itself, and on this many minutes before it.
 pub const look_back = max_timed_episode + causes.look_back + 1
