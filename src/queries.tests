@@ -372,3 +372,17 @@ test "a slowing unit is noticed, however long it takes, while it recovers ten ti
   expect trend_for(3, (history, week) => cool_slowly(edit history, (4 + week) * step))
     == "cooling t1 1 slower slowdown=50% stalled_minutes=0"
 }
+
+// The unit never changes. Its recoveries take 27, 21 and then 15 minutes.
+test "a unit isn't listed because the air warms less than it did" {
+  line = trend_for(3, (history, week) => {
+    for minute in 0..40 {
+      rise = [39.0, 30.0, 22.0][week] * (-F64(minute) / 20.0).exp()
+      tenths = rise.round().to_int() else panic("it's in range")
+      door: readings.Door = if minute == 0 { :open } else { :shut }
+      history.readings.push(reading(readings.Celsius.units(40 + tenths), door))
+    }
+  })
+
+  expect line.starts_with("cooling t1 1 steady ")
+}

@@ -50,11 +50,13 @@ test "a trailer isn't blamed for the weather" (weeks: List<List<u8>>) {
   expect trend.status is :steady | :unknown
 }
 
-// A sound unit that takes 6% longer for each degree outdoors. Its times are long enough that
-// rounding them doesn't matter.
-fn sound_unit(tenths: Int) -> List<Recovery> {
-  time = (10_000.0 * F64(1.06).pow(F64(tenths) / 10.0)).round().to_int() else panic("it's in range")
-  defrosts(time, Celsius.units(tenths))
+// A sound unit that takes 6% longer for each degree between its setpoint and the outdoors. Its
+// times are long enough that rounding them doesn't matter.
+fn sound_unit(tenths: Int, setpoint_tenths: Int = 40) -> List<Recovery> {
+  degrees = F64(tenths + 40 - setpoint_tenths) / 10.0
+  time = (10_000.0 * F64(1.06).pow(degrees)).round().to_int() else panic("it's in range")
+  setpoint = Celsius.units(setpoint_tenths)
+  defrosts(time, Celsius.units(tenths)).map(recovery => Recovery { ..recovery, setpoint })
 }
 
 // Each week's cooler recoveries are at the top of a band that last week's were at the bottom of.
@@ -119,6 +121,12 @@ test "a trailer isn't blamed for a growing share of deeper warming, colder setpo
   )
   weeks = List.filled_by(3, week => defrosts(20) + List.filled(10 * week, harder))
   expect trend_of(weeks).status == :steady
+}
+
+// Each week's colder setpoint is in the band of next week's warmer one.
+test "nor for small differences in setpoint that add up from week to week" {
+  weeks = List.filled_by(8, week => [100, 90].flat_map(first => sound_unit(200, first - 20 * week)))
+  expect trend_of(weeks).status == :unknown
 }
 
 test "cooler weather doesn't hide a unit that's getting slower" {
