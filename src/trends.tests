@@ -129,6 +129,49 @@ test "nor for small differences in setpoint that add up from week to week" {
   expect trend_of(weeks).status == :unknown
 }
 
+// A sound unit's time may not depend on the rise at all, or be in proportion to it, or lie between.
+fn with_rise(recovery: Recovery, tenths: Int, power: F64) -> Recovery {
+  time = F64(recovery.minutes) * F64(tenths - 10).pow(power)
+  minutes = time.round().to_int() else panic("it's in range")
+  Recovery { ..recovery, rise: Celsius.units(tenths), minutes }
+}
+
+test "nor for any steady change in its weather, setpoints and rises together" {
+  power = each(0.0, 0.5, 1.0)
+  steps = [-20, -6, 0, 6, 20]
+  (warmer, raised, deeper) = (each(steps), each(steps), each(steps))
+  for spread in [1, 5, 12] {
+    weeks = List.filled_by(8, week => [-spread, 0, spread].flat_map(offset => {
+      alike = sound_unit(200 + warmer * week + offset, raised * week + offset)
+      alike.map(recovery => with_rise(recovery, 180 + deeper * week + offset, power))
+    }))
+
+    expect trend_of(weeks).status is :steady | :unknown
+  }
+}
+
+test "nor if they wander" (changes: [(u8, u8, u8); 8]) {
+  for power in [0.0, 0.5, 1.0] {
+    weeks = changes.map(((outdoor, setpoint, rise)) => {
+      alike = sound_unit(200 + outdoor % 20, setpoint % 20)
+      alike.map(recovery => with_rise(recovery, 21 + rise % 19, power))
+    })
+
+    expect trend_of(weeks).status is :steady | :unknown
+  }
+}
+
+test "wear is still noticed if the setpoint and the rise go up and down" {
+  power = each(0.0, 0.5, 1.0)
+  weeks = List.filled_by(8, week => sound_unit(200, 40 + 10 * (week % 2)).map(recovery => {
+    worn = Recovery { ..recovery, minutes: recovery.minutes * (20 + week) / 20 }
+    with_rise(worn, 60 + 5 * (week % 3), power)
+  }))
+
+  expect trend_of(weeks).weeks.size == 8
+  expect trend_of(weeks).status == :slower
+}
+
 test "cooler weather doesn't hide a unit that's getting slower" {
   weeks = List.filled_by(4, week => {
     [0, 1].flat_map(warmer => {
