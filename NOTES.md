@@ -57,5 +57,8 @@
 - A week is seven UTC days, and the latest ends on the date that's asked about, or today. Two weeks are
   compared only if they have ten pairs of alike recoveries, and a week that can't be is passed over.
 - Alike recoveries still differ a little outdoors. A week is also passed over if those differences,
-  added up along the weeks between it and any later one in the trend, come to 2° or more.
+  added up along the weeks between it and any later one in the trend, come to 2° or more. The same
+  goes for how far the outdoors is above the setpoint.
+- A week counts as slower or faster than another only as far as its minutes and its minutes per degree
+  both say so. `pace` shows just the second, so `slowdown` may be less than the paces suggest.
 - A week that's over 10% faster than the worst before it is taken as a repair, and becomes the new best.

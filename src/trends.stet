@@ -15,11 +15,12 @@ const band_width: Celsius = 2
 // Two weeks are compared only if this many of their recoveries can be paired with one that's alike.
 const min_pairs = 10
 
-// A difference in outdoor temperature, fine enough that several can be added up.
+// A difference in temperature, fine enough that several can be added up.
 pub type Drift = Decimal(3)
 
 // Alike recoveries can still differ by most of a band, and that adds up from one week to the next.
-// It has to stay under this between any two weeks of a trend.
+// Between any two weeks of a trend, it has to stay under this, both for the outdoor temperature and
+// for the lift, which is how far that is above the setpoint.
 const max_drift: Drift = 2
 
 // Fewer comparable weeks than this show no trend.
@@ -41,22 +42,24 @@ pub type Status = failing | slower | steady | unknown
 pub data Week {
   last_day: Day,
   recoveries: Int,
-  pace: F64,     // How long its recoveries took, where the first week in the list is 1.
+  pace: F64,  // How long its recoveries took per degree, where the first week in the list is 1.
+  time: F64,  // How long they took in all, on the same scale.
   drift: Drift,  // How much warmer it got outdoors, over the links from this week to the latest.
+  lift_drift: Drift,  // How much the lift grew over those links.
 }
 
 pub data Trend {
   status: Status,
-  slowdown: F64?,        // The latest week's pace over the best since any repair.
+  slowdown: F64?,        // How the latest week compares with the best since any repair.
   stalled_minutes: Int,  // In the last seven days.
   weeks: List<Week>,     // Those that could be compared, oldest first.
 }
 
 // The summaries are those of the `days_compared` days that end with `today`.
 pub fn assess(summaries: [(Day, DaySummary)], today: Day) -> Trend {
-  claim never uses mean_log_time except [compare]
+  claim never uses means_of except [compare]
 
-  // **Weather.** It never drifts by two degrees between any two of the weeks that are compared.
+  // **Weather.** Neither it nor the lift drifts by two degrees between any two of the weeks.
   claim stay_in_like_weather(result.weeks)
   claim if result.status is :slower { result.weeks.size >= 3 }
 
@@ -64,42 +67,50 @@ pub fn assess(summaries: [(Day, DaySummary)], today: Day) -> Trend {
     summaries.sum(((day, summary)) => if day > today - 7 { summary.stalled_minutes } else { 0 })
   weeks =
     comparable_weeks(List.filled_by(weeks_compared, age => sample(summaries, today - 7 * age)))
-  paces = since_repair(weeks.map(week => week.pace))
+  slowdowns = since_repair(weeks)
 
   // A unit that no longer recovers at all has no times to compare, and mustn't drop off the list.
   status: Status = if stalled_minutes >= min_stalled_minutes {
     :failing
   } else {
-    status_by_pace(weeks.size, paces)
+    status_by_slowdown(weeks.size, slowdowns)
   }
 
-  Trend { status, slowdown: paces.last(), stalled_minutes, weeks }
+  Trend { status, slowdown: slowdowns.last(), stalled_minutes, weeks }
 }
 
 spec fn stay_in_like_weather(weeks: [Week]) -> Bool {
   every a in weeks {
-    every b in weeks { a.drift - b.drift < 2 }
+    every b in weeks { a.drift - b.drift < 2 and a.lift_drift - b.lift_drift < 2 }
   }
 }
 
-fn status_by_pace(week_count: Int, paces: [F64]) -> Status {
+fn status_by_slowdown(week_count: Int, slowdowns: [F64]) -> Status {
   if week_count < min_weeks { return :unknown }
-  if paces is [.., before, latest] and before >= slow_before and latest >= slow_now {
+  if slowdowns is [.., before, latest] and before >= slow_before and latest >= slow_now {
     :slower
   } else {
     :steady
   }
 }
 
-// Returns the paces from the best week since any repair onward, with that week's as 1.
-fn since_repair(paces: [F64]) -> List<F64> {
+// Compares the best week since any repair with each week from there on.
+fn since_repair(weeks: [Week]) -> List<F64> {
   var best = 0, worst = 0
-  for week, pace in paces {
-    if pace < paces[best] or pace < repaired * paces[worst] { best = week }
-    if best == week or pace > paces[worst] { worst = week }
+  for i, week in weeks {
+    if week.slowdown(weeks[best]) < 1.0 or week.slowdown(weeks[worst]) < repaired { best = i }
+    if best == i or week.slowdown(weeks[worst]) > 1.0 { worst = i }
   }
 
-  paces[best..].map(pace => pace / paces[best])
+  weeks[best..].map(week => week.slowdown(weeks[best]))
+}
+
+// How many times as long this week took. After a smaller rise, the same unit takes less time in all
+// but more for each degree, so a change counts only as far as both measures show it.
+fn Week.slowdown(self, earlier: Week) -> F64 {
+  per_degree = @pace / earlier.pace
+  in_all = @time / earlier.time
+  F64(1.0).clamp(min(per_degree, in_all), max(per_degree, in_all))
 }
 
 // ## Comparing weeks
@@ -152,12 +163,14 @@ fn sample(summaries: [(Day, DaySummary)], last_day: Day) -> Sample {
   Sample { last_day, groups }
 }
 
-fn Sample.week(self, pace: F64, drift: Drift) -> Week {
-  Week { last_day: @last_day, recoveries: @groups.values().sum(group => group.size), pace, drift }
+// The week, for when it's the latest in a trend.
+fn Sample.week(self) -> Week {
+  recoveries = @groups.values().sum(group => group.size)
+  Week { last_day: @last_day, recoveries, pace: 1.0, time: 1.0, drift: 0, lift_drift: 0 }
 }
 
-// How many times as long a later week's recoveries took, and how much warmer it was for them.
-data Link { ratio: F64, warming: Drift }
+// How many times as long a later week's recoveries took, and how much harder their work was.
+data Link { pace_ratio: F64, time_ratio: F64, warming: Drift, added_lift: Drift }
 
 // Recoveries from an earlier and a later week, whose times may be compared.
 type Match { before: [Recovery], after: [Recovery] }
@@ -181,31 +194,45 @@ fn matches(earlier: Sample, later: Sample) -> List<Match> {
 fn compare(alike: [Match]) -> Link? {
   claim (result is not none) == (alike.sum(it => min(it.before.size, it.after.size)) >= 10)
 
-  var pairs = 0, slowing = 0.0, warming: Drift = 0
+  var pairs = 0, longer = 0.0, deeper = 0.0, warming: Drift = 0, raised: Drift = 0
   for Match { before, after } in alike {
     weight = min(before.size, after.size)
+    (earlier, later) = (means_of(before), means_of(after))
     pairs += weight
-    slowing += F64(weight) * (mean_log_time(after) - mean_log_time(before))
-    warming += (mean_outdoor(after) - mean_outdoor(before)) * weight
+    longer += F64(weight) * (later.log_minutes - earlier.log_minutes)
+    deeper += F64(weight) * (later.log_degrees - earlier.log_degrees)
+    warming += (later.outdoor - earlier.outdoor) * weight
+    raised += (later.setpoint - earlier.setpoint) * weight
   }
 
   if pairs < min_pairs { return none }
-  Link { ratio: (slowing / F64(pairs)).exp(), warming: warming.div(pairs, :half_even) }
+  Link {
+    pace_ratio: ((longer - deeper) / F64(pairs)).exp(),
+    time_ratio: (longer / F64(pairs)).exp(),
+    warming: warming.div(pairs, :half_even),
+    added_lift: (warming - raised).div(pairs, :half_even),
+  }
 }
 
-// The mean logarithm of the minutes per degree. That is swayed little by one long recovery, and
-// unlike a median it sees changes of under a minute.
-fn mean_log_time(group: [Recovery]) -> F64 {
-  total = group.sum(recovery => {
-    degrees = F64((recovery.rise - episodes.warm_margin).units) / 10.0
-    (F64(recovery.minutes) / degrees).ln()
-  })
+// A mean of logarithms is swayed little by one long recovery, and unlike a median it sees changes
+// of under a minute.
+data Means { log_minutes: F64, log_degrees: F64, outdoor: Drift, setpoint: Drift }
 
-  total / F64(group.size)
+fn means_of(group: [Recovery]) -> Means {
+  Means {
+    log_minutes: mean_log(group, it => F64(it.minutes)),
+    log_degrees: mean_log(group, it => F64((it.rise - episodes.warm_margin).units) / 10.0),
+    outdoor: mean_degrees(group, it => it.outdoor),
+    setpoint: mean_degrees(group, it => it.setpoint),
+  }
 }
 
-fn mean_outdoor(group: [Recovery]) -> Drift {
-  Drift.units(100 * group.sum(recovery => recovery.outdoor.units)).div(group.size, :half_even)
+fn mean_log(group: [Recovery], value: pure fn(Recovery) -> F64) -> F64 {
+  group.sum(recovery => value(recovery).ln()) / F64(group.size)
+}
+
+fn mean_degrees(group: [Recovery], value: pure fn(Recovery) -> Celsius) -> Drift {
+  Drift.units(100 * group.sum(recovery => value(recovery).units)).div(group.size, :half_even)
 }
 
 // Links each week to the nearest earlier one that it can be compared with, so that a trend can be
@@ -227,17 +254,29 @@ fn comparable_weeks(samples: [Sample]) -> List<Week> {
 fn chain_from(samples: [Sample]) -> List<Week> {
   claim stay_in_like_weather(result)
 
-  var weeks: List<Week> = [samples[0].week(1.0, 0)], latest = 0, pace = 1.0, drift: Drift = 0
+  var weeks: List<Week> = [samples[0].week()], linked = 0
   for age in 1..samples.size {
     invariant stay_in_like_weather(weeks)
 
-    link = compare(matches(samples[age], samples[latest])) else continue
-    if weeks.any(week => (drift + link.warming - week.drift).abs() >= max_drift) { continue }
-    pace /= link.ratio
-    drift += link.warming
-    weeks.push(samples[age].week(pace, drift))
-    latest = age
+    link = compare(matches(samples[age], samples[linked])) else continue
+    later = weeks[weeks.size - 1]
+    week = Week {
+      ..samples[age].week(),
+      pace: later.pace / link.pace_ratio,
+      time: later.time / link.time_ratio,
+      drift: later.drift + link.warming,
+      lift_drift: later.lift_drift + link.added_lift,
+    }
+
+    if weeks.any(other => week.has_drifted_from(other)) { continue }
+    weeks.push(week)
+    linked = age
   }
 
-  weeks.reversed().map(week => Week { ..week, pace: week.pace / pace })
+  first = weeks[weeks.size - 1]
+  weeks.reversed().map(it => Week { ..it, pace: it.pace / first.pace, time: it.time / first.time })
+}
+
+fn Week.has_drifted_from(self, other: Week) -> Bool {
+  (@drift - other.drift).abs() >= max_drift or (@lift_drift - other.lift_drift).abs() >= max_drift
 }
