@@ -49,10 +49,16 @@ pub fn trigger_of(history: History, episode: Episode) -> Cause {
     if episode.is_whole() and is_tenth_idle(history, minute) { result is not :unclear }
   }
 
-  // Nor is a door or a defrost made up.
-  claim if result is :door {
+  // Nor is a trigger made up.
+  claim if result is not :defrost | :unclear {
     any minute in episode.span.from - 5..episode.span.to {
-      history.reading_at(minute) is some(it) and it.door is :open
+      history.reading_at(minute) is some(it) and match result {
+        :door => it.door is :open
+        :switched_off => it.compressor is :off
+        :setpoint_lowered =>
+          history.reading_at(episode.peak) is some(peak) and it.setpoint >= peak.setpoint + 1
+        else => false
+      }
     }
   }
 

@@ -150,6 +150,9 @@ fn State.is_warm_for_an_hour(self, compartment: Compartment, from: Minute) -> Bo
 // ## Trips
 
 pub fn State.trip(self, trailer: Name, name: Name) -> Trip {
+  claim succeeds == (@trips.row((trailer, name)) is not none)
+  claim if succeeds { @trips.row((trailer, name)) == result }
+
   @trips.get((trailer, name)) else fail Rejection.missing
 }
 
@@ -162,12 +165,7 @@ pub fn State.trips_of(self, trailer: Name, after: Name?, limit: Int) -> List<(Na
 
 pub fn State.trip_totals(self, trailer: Name, trip: Trip, now: Minute) -> Totals {
   // **Time out of range.** Every minute counts in which any load's stored reading is out of range.
-  claim if trip.end is some(end) { result.out_of_range == @minutes_out(trailer, trip, end) }
-  claim if trip.end is none {
-    result.out_of_range
-      == @minutes_out(trailer, trip, max(trip.start, min(now, trip.start + 90 * 1440)))
-  }
-
+  claim result.out_of_range == @minutes_out(trailer, trip, trip.span(now).to)
   claim result.missing == @minutes_missing(trailer, trip, trip.span(now).to)
   claim (result.verdict is :out_of_range) == (result.out_of_range > 0)
   claim (result.verdict is :incomplete) == (result.out_of_range == 0 and result.missing > 0)
@@ -192,6 +190,22 @@ pub fn State.trip_totals(self, trailer: Name, trip: Trip, now: Minute) -> Totals
     history = @history(Compartment { trailer, number: load.compartment }, trip.span(now))
     tracks.push(Track { load, history })
   }
+
+  // The tracks and the store agree about each minute, and so about each count.
+  spec all = range_list(trip.start, trip.span(now).to)
+  proof count_same(
+    all,
+    minute => any track in tracks { totals.is_out(track, minute) },
+    minute => any load in trip.loads {
+      @reading_at(trailer, load.compartment, minute) is some(reading)
+        and (reading.air < load.low or reading.air > load.high)
+    },
+  )
+  proof count_same(
+    all,
+    minute => any track in tracks { track.history.reading_at(minute) is none },
+    minute => any load in trip.loads { @reading_at(trailer, load.compartment, minute) is none },
+  )
 
   totals.count(trip, tracks, now)
 }

@@ -98,6 +98,15 @@ fn respond(edit connection: listener.Connection, caller: Caller, tokens: Tokens)
     }
   }
 
+  // A trip is begun or ended just as the request said.
+  claim before State.begin_trip(_, trailer, name, trip, _) {
+    any protocol.parse_request(_) returned request { request == :begin_trip(trailer, name, trip) }
+  }
+
+  claim before State.end_trip(_, trailer, name, end, _) {
+    any protocol.parse_request(_) returned request { request == :end_trip(trailer, name, end) }
+  }
+
   // A truck's `OK` has the count of its new readings, and comes once the store has saved them.
   claim if succeeds and caller is :truck(_) {
     change returned _ and any State.add_batch(_, _, _, _) returned added { result == "OK {added}" }

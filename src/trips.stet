@@ -14,6 +14,11 @@ pub data Trip { start: Minute, end: Minute? = none, loads: List<Load> }
 // The minutes that a report covers. A trip that hasn't ended runs until now, but no further than it
 // could be ended.
 pub fn Trip.span(self, now: Minute) -> Span {
+  // The claims on gaps and reports go by this span, so it mustn't leave out any of the trip.
+  claim result.from == @start
+  claim if @end is some(end) { result.to == end }
+  claim if @end is none { result.to == max(@start, min(now, @start + 90 * 1440)) }
+
   Span { from: @start, to: @end else now.clamp(@start, @start + minutes.max_period) }
 }
 
