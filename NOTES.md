@@ -1,6 +1,19 @@
 # Notes
 
 ## Open questions
+- **Should one odd week change a trend?** A single week can be the best or the worst. So after one very
+  slow week, the next is taken for a repair: paces of 1.0, …, 1.4, 2.0, 1.6, 1.7 are `steady`. And one
+  week that's 17% faster leaves a sound unit `slower`. Asking for two weeks would avoid both, but keep a
+  repaired unit listed a week longer. Or staff could record repairs.
+- **How old may a trend be?** If recent weeks can't be compared, the status comes from earlier ones, and
+  may be five weeks old. So a unit that now settles 1.5° above its setpoint, and neither recovers nor
+  stalls, is still `steady`. It could be `unknown` instead, or listed.
+- **May an episode have several causes?** It has one, which may come from outside the trip. If a trailer
+  is unloaded and then switched off while still warm, the trip's last minutes are `switched_off` and not
+  `door`. A report could instead go by the trip's own minutes.
+- **Is a defrost that undoes two hours of cooling a stall?** It is now, so a sound unit that defrosts
+  late in a long pull-down can get `failing_cooling`. Excusing it would miss a weak unit that never
+  gets cold between its defrosts.
 - **Do the units report a setpoint?** SPEC.md doesn't list one, but a compartment can be frozen one
   day and chilled the next, so "warm" needs a reference. Each reading carries the setpoint, and the
   outdoor temperature is taken to be one of the "air temperatures".
@@ -14,7 +27,10 @@
   slows by over 7% for each degree outdoors could still be listed. And where the weather drifts too
   fast for three weeks to be compared, a worn unit is `unknown`, and isn't listed unless it stalls.
 - **May a truck learn about its own trailer's readings?** It can't list them, but `OK 0` and
-  `ERR conflict` tell it whether a reading that it sends is the one that's stored.
+  `ERR conflict` tell it whether a reading that it sends is the one that's stored, at thousands of
+  guesses a second. A plain `OK` for both would hide that, but a truck would never hear of a conflict.
+- **Can a trip last over 90 days?** Here it can't be ended any later, and its later minutes aren't
+  counted, so a trailer that's used as a store needs a new trip every 90 days.
 - **How long should readings be kept?** Nothing is removed now. They take about 4 MB a year for each
   compartment.
 

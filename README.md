@@ -70,7 +70,7 @@ Staff send these. The first two reply `OK`, and the others `OK n` followed by n 
 | `END trailer trip time` | Ends it |
 | `TRIPS trailer [after-trip]` | Lists up to 50 trips by name, each with its verdict and minutes out of range |
 | `REPORT trailer trip` | Shows one trip by compartment, with its causes and gaps |
-| `EPISODES trailer compartment from to` | Lists the episodes that overlap a period, each in full. `whole=no` means that one borders on a missing reading |
+| `EPISODES trailer compartment from to` | Lists the episodes that overlap a period, each in full. `peak` is its warmest air, and `whole=no` means that one borders on a missing reading |
 | `READINGS trailer compartment from to` | Lists the stored readings |
 | `WORSENING [date]` | Lists the compartments that are `failing` or `slower`, worst first |
 | `TREND trailer [date]` | Shows each compartment's status, and its weeks |
@@ -95,23 +95,24 @@ more than 2° above. Its cause is the first of these that fits:
 | `switched_off` | The unit was off as the air warmed, or in the 5 minutes before |
 | `setpoint_lowered` | The setpoint dropped by 1° or more in that time |
 | `door` | The door was open in that time |
-| `defrost` | The compressor paused for 10 minutes or more, and the air was seen to recover |
+| `defrost` | The air warmed during a compressor pause of 10 minutes or more, and the episode is whole |
 | `unclear` | None of those |
 
-**A recovery** is the time that the air takes to get cold again after a door or a defrost, per degree.
-Each of the last eight weeks is compared with an earlier one, using only recoveries with the same
-trigger, and with the outdoor temperature, the setpoint and the rise each in the same 2° band. A week
-is passed over if the small differences outdoors add up to 2° between it and a later one. A
-compartment is `slower` if its latest week took 15% longer than its best, and the week before already
-took 5% longer. It's `failing` if it has been stalled for 60 minutes of the last seven days. Otherwise
-it's `steady`, or `unknown` if fewer than three weeks can be compared.
+**A recovery** is the time that the air takes to get cold again after a door or a defrost. Each of the
+last eight weeks is compared with an earlier one, using only recoveries with the same trigger, and with
+the outdoor temperature, the setpoint and the rise each in the same 2° band. A week is passed over if
+the small differences outdoors, or in how far that is above the setpoint, add up to 2° between it and a
+later one. A compartment is `slower` if the latest week that could be compared took 15% longer than its
+best, and the week before already took 5% longer, both in minutes and in minutes per degree. It's
+`failing` if it has been stalled for 60 minutes of the last seven days. Otherwise it's `steady`, or
+`unknown` if fewer than three weeks can be compared.
 
 ## What's proved, and what isn't
 
 The proofs take the store's word for what it holds, and don't rule out a panic, which would end that
-request and save nothing of a change that it interrupts. They start from a request that has been
-parsed, and end at the numbers in a reply. So parsing and the text of replies are only tested. The
-rule numbers are those in NOTES.md.
+request and save nothing of a change that it interrupts. Parsing, passing a query and the time to
+the code that answers it, picking a page of trips, and the text of replies are only tested. The rule
+numbers are those in NOTES.md.
 
 **Trips (rules 1 and 2).** Proved, against the stored readings:
 - A trip's total is exactly the number of its minutes in which some load is out of range, whatever the
@@ -130,12 +131,21 @@ Which cause a minute gets is only tested. Whole reports are tested against a pla
   throughout, goes past 2°, isn't cut off while the air is warm, and is whole exactly when it has a
   reading on each side. If the air is warm for all 90 days before or after the period, it's only
   proved that they overlap it, are in order, and hold each of its minutes that's over 2°.
+- An episode's peak is the warmest air in it.
 - Accepted batches that hold the same readings for a compartment leave the same readings stored,
   however they were split, ordered or repeated.
 - An upload redoes, from the stored readings, each day's summary that's made from one of its new minutes.
 
-It's only tested that the same readings then give the same replies, that a cause or a summary is worked
-out from enough history, and that the peak shown is the highest.
+It's only tested that the same readings then give the same replies, and that a cause or a summary is
+worked out from enough history.
+
+**Causes.** Proved of an episode's trigger, which is its cause unless the cooling stalled:
+- It's never `defrost` or `unclear` if the door was open or the unit off, from 5 minutes before the
+  episode until the air was furthest above the setpoint.
+- A whole episode is never `unclear` if the air warmed while a pause had lasted 10 minutes.
+- Any trigger but `unclear` has its evidence in the readings of the episode, or of just before it.
+
+Finding stalls, and choosing between a door, a setpoint and a unit that was off, are only tested.
 
 **Uploads (rule 4).** Proved:
 - A batch that reaches the store is accepted unless it runs over 5 minutes into the future or
@@ -148,12 +158,16 @@ It's only tested that a refused batch leaves nothing behind, and that a confirme
 
 **Weather (rule 5).** Proved:
 - A recovery's outdoor temperature is the mean, to a tenth, of those logged while it was timed.
+- While it was timed, the door was shut, the unit was on, and no pause of 10 minutes or more went on
+  past its first minute.
 - Recoveries that are matched between two weeks had the same trigger, and outdoor temperatures,
   setpoints and rises less than 2° apart. Two weeks are linked only by ten or more such pairs.
-- The drift in weather that's recorded between any two weeks of a trend is under 2°.
+- The drift that's recorded between any two weeks of a trend is under 2°, both outdoors and in how far
+  that is above the setpoint.
 
-Working out that drift, the paces and the status is only tested, and so is putting days into weeks. In
-those tests, a sound unit that takes 6% longer for each degree outdoors is never listed.
+Those would hold if nothing were ever timed or listed, so it's only tested that a worn unit is noticed.
+So are the drift, the paces and the status, and putting days into weeks. In those tests, a sound unit
+that takes 6% longer for each degree between its setpoint and the outdoors is never listed.
 
 **Access (rule 6).** Proved:
 - Each request is made under the name and role that the token check gave its connection. That check is
@@ -162,8 +176,8 @@ those tests, a sound unit that takes 6% longer for each degree outdoors is never
   or run a query, and none of those changes a reading. A new kind of write needs a claim of its own.
 - Nothing but the handling of a signed-in request changes the data or takes a view of it to query.
 
-It's only tested that staff's valid requests are accepted, and that a truck's refusals say nothing of
-other trailers or of trips.
+It's only tested that staff's valid requests are accepted, that a truck's refusals say nothing of other
+trailers or of trips, and that one truck can't take every connection.
 
 **Checked on every write,** which is refused if it breaks them: it adds readings to only one
 compartment, it changes or removes no reading, and it rewrites no trip.
