@@ -69,6 +69,7 @@ proof fn same_statuses(
   require part.is_true_to(span, fetched)
   claim part.is_true_to(span, stored)
 
+  // Each of the four counts is the same by either.
   all = range_list(span.from, span.to)
   count_same(all, minute => fetched(minute) == :in_range, minute => stored(minute) == :in_range)
   count_same(all, minute => fetched(minute) == :too_warm, minute => stored(minute) == :too_warm)

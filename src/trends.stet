@@ -57,7 +57,7 @@ pub data Trend {
 
 // The summaries are those of the `days_compared` days that end with `today`.
 pub fn assess(summaries: [(Day, DaySummary)], today: Day) -> Trend {
-  claim never uses means_of except [compare]
+  claim never uses mean_log except [compare]
 
   // **Weather.** Neither it nor the lift drifts by two degrees between any two of the weeks.
   claim stay_in_like_weather(result.weeks)
