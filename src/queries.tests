@@ -386,3 +386,39 @@ test "a unit isn't listed because the air warms less than it did" {
 
   expect line.starts_with("cooling t1 1 steady ")
 }
+
+// ## Whole weeks of deliveries
+
+const first_day = minutes.day_of(minutes.parse("2026-03-02T00:00:00Z") else panic("that's a time"))
+
+// Two deliveries a day, each followed by this many minutes of cooling.
+fn week_of(time: Int) -> List<Reading?> {
+  var half_day = samples.settled()
+  ramp(edit half_day, 1, 10, :open)
+  ramp(edit half_day, 1, 10)
+  ramp(edit half_day, time - 1, 5.1)
+  half_day.readings.grow_to(12 * minutes.hour, reading(4))
+  List.filled(14, half_day.readings).flat_map(lines => copy lines)
+}
+
+fn upload_from(edit state: State, trailer: Name, day: Day, lines: [Reading?]) {
+  batch = History { start: day * minutes.day, readings: copy lines }
+  _ = state.add_batch(Compartment { trailer, number: 1 }, batch, now: batch.span().to)
+}
+
+// The first line of TREND, on the last day of these weeks.
+fn cooling_after(times: [Int]) -> Text {
+  var state = State.new()
+  upload_from(edit state, "t1", first_day, times.flat_map(week_of))
+  run(state, :trend("t1", first_day + 7 * times.size - 1), now)[0]
+}
+
+test "one very slow week doesn't hide a worn unit" {
+  expect cooling_after([50, 55, 60, 65, 70, 100, 80, 85])
+    == "cooling t1 1 slower slowdown=55% stalled_minutes=0"
+}
+
+test "one fast week doesn't list a sound unit" {
+  expect cooling_after([60, 60, 60, 50, 60, 60])
+    == "cooling t1 1 steady slowdown=0% stalled_minutes=0"
+}
