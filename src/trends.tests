@@ -35,6 +35,62 @@ test "noise, one bad week and a repaired unit are steady" {
   expect status_of([130, 120, 110, 100]) == :steady
 }
 
+// The odd week may be faster or slower by any amount, and in other weather or after other rises.
+test "among five or more equal weeks, one odd week never lists a unit" (
+  usual: u8,
+  odd: u16,
+  warmer: u8,
+  deeper: u8,
+) {
+  odd_week = defrosts(Int(odd) + 1, Celsius.units(200 + warmer % 20))
+    .map(recovery => Recovery { ..recovery, rise: Celsius.units(60 + deeper % 20) })
+  for count in 5..=8 {
+    for at in 0..count {
+      var weeks = List.filled(count, defrosts(Int(usual) + 1))
+      weeks[at] = odd_week
+      expect trend_of(weeks).status == :steady
+    }
+  }
+}
+
+test "nor does one slow week ever hide a unit that slows by a tenth each week" (extra: u16) {
+  for count in 5..=8 {
+    for at in 0..count {
+      var times = List.filled_by(count, week => 100 + 10 * week)
+      times[at] += extra
+      expect status_of(times) == :slower
+    }
+  }
+}
+
+type Time = Int where 100 <= it <= 125
+type Times = List<Time> where 3 <= it.size <= 8
+
+// The rule in whole numbers, for weeks that differ only in how long their recoveries took.
+fn expect_plain_trend(times: [Int]) {
+  (before, latest) = (times[times.size - 2], times[times.size - 1])
+  (needed, percent) = if times.size >= 5 { (2, 112) } else { (1, 115) }
+  earlier = times[..times.size - 1].sorted()
+  exceeded = earlier.count(time => 100 * latest >= percent * time and 100 * before >= 105 * time)
+
+  trend = trend_of(times.map(minutes => defrosts(minutes)))
+  expect trend.status == if exceeded >= needed { :slower } else { :steady }
+  slowdown = max(F64(latest) / F64(earlier[needed - 1]), 1.0)
+  expect trend.slowdown is some(ratio) and (ratio - slowdown).abs() < 1e-9
+}
+
+test "a status and a slowdown agree with a plain count of weeks" (times: Times) {
+  expect_plain_trend(times.map(time => Int(time)))
+}
+
+test "so do those of a unit that's exactly at a threshold, or just under it" {
+  (count, before, latest) = (each(3..=8), each(104, 105), each(111, 112, 114, 115))
+  for scale in 1..=10 {
+    times = List.filled(count - 2, 100) + [before, latest]
+    expect_plain_trend(times.map(time => scale * time))
+  }
+}
+
 test "too little data is unknown, and not steady" {
   expect status_of([]) == :unknown
   expect status_of([100, 200]) == :unknown
