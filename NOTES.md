@@ -1,10 +1,6 @@
 # Notes
 
 ## Open questions
-- **Should one odd week change a trend?** A single week can be the best or the worst. So after one very
-  slow week, the next is taken for a repair: paces of 1.0, …, 1.4, 2.0, 1.6, 1.7 are `steady`. And one
-  week that's 17% faster leaves a sound unit `slower`. Asking for two weeks would avoid both, but keep a
-  repaired unit listed a week longer. Or staff could record repairs.
 - **How old may a trend be?** If recent weeks can't be compared, the status comes from earlier ones, and
   may be five weeks old. So a unit that now settles 1.5° above its setpoint, and neither recovers nor
   stalls, is still `steady`. It could be `unknown` instead, or listed.
@@ -24,7 +20,7 @@
 - **Are the thresholds right for this fleet?** SPEC.md gives none, so those in README.md are guesses.
   Each day's recoveries are stored, so changed thresholds won't redo the days before the change.
 - **Is 2° "similar" enough?** The weather may drift by up to 2° across a trend, so a sound unit that
-  slows by over 7% for each degree outdoors could still be listed. And where the weather drifts too
+  slows by 6% for each degree outdoors could still be listed. And where the weather drifts too
   fast for three weeks to be compared, a worn unit is `unknown`, and isn't listed unless it stalls.
 - **May a truck learn about its own trailer's readings?** It can't list them, but `OK 0` and
   `ERR conflict` tell it whether a reading that it sends is the one that's stored, at thousands of
@@ -43,6 +39,7 @@
 5. A trailer isn't blamed for the weather: recoveries are compared only under similar outdoor
    temperatures, and small differences aren't allowed to add up over the weeks.
 6. A truck can only add readings for its own trailer, and only staff can read them or record trips.
+7. Among five or more compared weeks that are otherwise equal, one odd week never makes a unit `slower`.
 
 ## Other rules
 - A batch that contradicts a stored reading is rejected whole, and the reply names the first such
@@ -77,4 +74,3 @@
   goes for how far the outdoors is above the setpoint.
 - A week counts as slower or faster than another only as far as its minutes and its minutes per degree
   both say so. `pace` shows just the second, so `slowdown` may be less than the paces suggest.
-- A week that's over 10% faster than the worst before it is taken as a repair, and becomes the new best.

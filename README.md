@@ -102,10 +102,16 @@ more than 2° above. Its cause is the first of these that fits:
 last eight weeks is compared with an earlier one, using only recoveries with the same trigger, and with
 the outdoor temperature, the setpoint and the rise each in the same 2° band. A week is passed over if
 the small differences outdoors, or in how far that is above the setpoint, add up to 2° between it and a
-later one. A compartment is `slower` if the latest week that could be compared took 15% longer than its
-best, and the week before already took 5% longer, both in minutes and in minutes per degree. It's
-`failing` if it has been stalled for 60 minutes of the last seven days. Otherwise it's `steady`, or
-`unknown` if fewer than three weeks can be compared.
+later one.
+
+**A compartment** is `slower` if there are two earlier weeks that the latest compared week exceeds by at
+least 12%, and that the week before it exceeds by at least 5%, both in minutes and in minutes per degree.
+With only three or four compared weeks, one such week is enough, at 15% and 5%. So a partly repaired unit
+may stay listed. It's `failing` if it has been stalled for 60 minutes of the last seven days. Otherwise
+it's `steady`, or `unknown` if fewer than three weeks can be compared.
+
+`slowdown` is the second largest of the latest week's slowdowns against the earlier ones, or the largest
+with under five weeks, and is never below 0%.
 
 ## What's proved, and what isn't
 
@@ -167,7 +173,8 @@ It's only tested that a refused batch leaves nothing behind, and that a confirme
 
 Those would hold if nothing were ever timed or listed, so it's only tested that a worn unit is noticed.
 So are the drift, the paces and the status, and putting days into weeks. In those tests, a sound unit
-that takes 6% longer for each degree between its setpoint and the outdoors is never listed.
+that takes 5.8% longer for each degree between its setpoint and the outdoors is never listed, and nor is
+one whose five or more weeks are equal but for one (rule 7).
 
 **Access (rule 6).** Proved:
 - Each request is made under the name and role that the token check gave its connection. That check is

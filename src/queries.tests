@@ -422,3 +422,11 @@ test "one fast week doesn't list a sound unit" {
   expect cooling_after([60, 60, 60, 50, 60, 60])
     == "cooling t1 1 steady slowdown=0% stalled_minutes=0"
 }
+
+test "a unit is measured against two of its weeks if it has five, and otherwise against one" {
+  expect cooling_after([50, 50, 50, 53, 57]).contains(" slower slowdown=14% ")
+  expect cooling_after([50, 50, 50, 53, 55]).contains(" steady slowdown=10% ")
+  expect cooling_after([50, 60, 60, 60, 60]).contains(" steady slowdown=0% ")
+  expect cooling_after([50, 65, 80, 60]).contains(" slower slowdown=20% ")
+  expect cooling_after([50, 65, 80, 50]).contains(" steady slowdown=0% ")
+}

@@ -26,13 +26,20 @@ const max_drift: Drift = 2
 // Fewer comparable weeks than this show no trend.
 const min_weeks = 3
 
-// A unit is getting slower if its latest week took `slow_now` times as long as its best, and the
-// week before already took `slow_before` times as long. So one bad week isn't a trend.
-const slow_now = 1.15
-const slow_before = 1.05
+// A unit is getting slower if there are `baselines` earlier weeks against which its latest week
+// took `slow_now` times as long, and the week before already took `slow_before` times as long. So
+// one slow week isn't a trend, and in a long trend nor is one fast week.
+table Length | baselines: Int | slow_now: F64 | slow_before: F64 {
+  short      | 1              | 1.15          | 1.05
+  long       | 2              | 1.12          | 1.05
+}
 
-// A week that takes less than this share of the worst one's time is taken to follow a repair.
-const repaired = 0.9
+fn length_of(weeks: [Week]) -> Length {
+  if weeks.size < 5 { :short } else { :long }
+}
+
+// Times are compared through logarithms, which can leave an exact 12% this far short.
+const rounding_error = 1e-9
 
 // A unit is failing if it stalled for this many minutes in the latest week.
 const min_stalled_minutes = 60
@@ -50,7 +57,7 @@ pub data Week {
 
 pub data Trend {
   status: Status,
-  slowdown: F64?,        // How the latest week compares with the best since any repair.
+  slowdown: F64?,        // How many times as long the latest week took, and at least 1.
   stalled_minutes: Int,  // In the last seven days.
   weeks: List<Week>,     // Those that could be compared, oldest first.
 }
@@ -67,16 +74,15 @@ pub fn assess(summaries: [(Day, DaySummary)], today: Day) -> Trend {
     summaries.sum(((day, summary)) => if day > today - 7 { summary.stalled_minutes } else { 0 })
   weeks =
     comparable_weeks(List.filled_by(weeks_compared, age => sample(summaries, today - 7 * age)))
-  slowdowns = since_repair(weeks)
 
   // A unit that no longer recovers at all has no times to compare, and mustn't drop off the list.
   status: Status = if stalled_minutes >= min_stalled_minutes {
     :failing
   } else {
-    status_by_slowdown(weeks.size, slowdowns)
+    status_by_slowdown(weeks)
   }
 
-  Trend { status, slowdown: slowdowns.last(), stalled_minutes, weeks }
+  Trend { status, slowdown: latest_slowdown(weeks), stalled_minutes, weeks }
 }
 
 spec fn stay_in_like_weather(weeks: [Week]) -> Bool {
@@ -85,24 +91,26 @@ spec fn stay_in_like_weather(weeks: [Week]) -> Bool {
   }
 }
 
-fn status_by_slowdown(week_count: Int, slowdowns: [F64]) -> Status {
-  if week_count < min_weeks { return :unknown }
-  if slowdowns is [.., before, latest] and before >= slow_before and latest >= slow_now {
-    :slower
-  } else {
-    :steady
-  }
+fn status_by_slowdown(weeks: [Week]) -> Status {
+  if weeks.size < min_weeks { return :unknown }
+  length = length_of(weeks)
+  (before, latest) = (weeks[weeks.size - 2], weeks[weeks.size - 1])
+  exceeded = weeks[..weeks.size - 2].count(
+    week => latest.exceeds(week, length.slow_now) and before.exceeds(week, length.slow_before)
+  )
+  if exceeded >= length.baselines { :slower } else { :steady }
 }
 
-// Compares the best week since any repair with each week from there on.
-fn since_repair(weeks: [Week]) -> List<F64> {
-  var best = 0, worst = 0
-  for i, week in weeks {
-    if week.slowdown(weeks[best]) < 1.0 or week.slowdown(weeks[worst]) < repaired { best = i }
-    if best == i or week.slowdown(weeks[worst]) > 1.0 { worst = i }
-  }
+// The greatest slowdown that the latest week shows against as many earlier ones as its status
+// needs.
+fn latest_slowdown(weeks: [Week]) -> F64? {
+  latest = try weeks.last()
+  slowdowns = weeks[..weeks.size - 1].map(week => latest.slowdown(week)).sorted_by(ratio => -ratio)
+  max(try slowdowns.get(length_of(weeks).baselines - 1), 1.0)
+}
 
-  weeks[best..].map(week => week.slowdown(weeks[best]))
+fn Week.exceeds(self, earlier: Week, ratio: F64) -> Bool {
+  @slowdown(earlier) >= ratio - rounding_error
 }
 
 // How many times as long this week took. After a smaller rise, the same unit takes less time in all

@@ -31,9 +31,11 @@ test "a unit that recovers more slowly each week is noticed" {
 test "noise, one bad week and a repaired unit are steady" {
   expect status_of([100, 104, 98, 107, 103, 109]) == :steady
   expect status_of([100, 100, 100, 150]) == :steady
-  expect status_of([100, 130, 160, 120]) == :steady
+  expect status_of([100, 130, 160, 100]) == :steady
   expect status_of([130, 120, 110, 100]) == :steady
 }
+
+test "a partly repaired unit stays listed" { expect status_of([100, 130, 160, 120]) == :slower }
 
 // The odd week may be faster or slower by any amount, and in other weather or after other rises.
 test "among five or more equal weeks, one odd week never lists a unit" (
@@ -106,11 +108,11 @@ test "a trailer isn't blamed for the weather" (weeks: List<List<u8>>) {
   expect trend.status is :steady | :unknown
 }
 
-// A sound unit that takes 6% longer for each degree between its setpoint and the outdoors. Its
-// times are long enough that rounding them doesn't matter.
-fn sound_unit(tenths: Int, setpoint_tenths: Int = 40) -> List<Recovery> {
+// A sound unit that takes `per_degree` times as long for each degree between its setpoint and the
+// outdoors. Its times are long enough that rounding them doesn't matter.
+fn sound_unit(tenths: Int, setpoint_tenths: Int = 40, per_degree: F64 = 1.06) -> List<Recovery> {
   degrees = F64(tenths + 40 - setpoint_tenths) / 10.0
-  time = (10_000.0 * F64(1.06).pow(degrees)).round().to_int() else panic("it's in range")
+  time = (10_000.0 * per_degree.pow(degrees)).round().to_int() else panic("it's in range")
   setpoint = Celsius.units(setpoint_tenths)
   defrosts(time, Celsius.units(tenths)).map(recovery => Recovery { ..recovery, setpoint })
 }
@@ -134,17 +136,44 @@ test "nor for any steady change of season, above or below freezing" {
   }
 }
 
-test "nor for weather that wanders" (changes: [[u8; 3]; 8]) {
+fn wandering(changes: [[u8; 3]; 8], per_degree: F64) -> Trend {
   var weeks = List<List<Recovery>>(), tenths = -40
   for week in changes {
     weeks.push([])
     for change in week {
       tenths += Int(change % 25) - 5
-      weeks[weeks.size - 1].append(sound_unit(tenths))
+      weeks[weeks.size - 1].append(sound_unit(tenths, per_degree: per_degree))
     }
   }
 
-  expect trend_of(weeks).status is :steady | :unknown
+  trend_of(weeks)
+}
+
+// Two degrees of drift come to 11.9% at 5.8% a degree, and to 12.4% at 6%.
+test "nor for weather that wanders" (changes: [[u8; 3]; 8]) {
+  expect wandering(changes, 1.058).status is :steady | :unknown
+
+  trend = wandering(changes, 1.06)
+  expect trend.status is :steady | :unknown
+    or (trend.weeks.size >= 5 and trend.slowdown?.to_fixed(2) == "1.12")
+}
+
+test "at 6% a degree, nearly two degrees of drift are just enough to list a sound unit" {
+  changes: [[u8; 3]; 8] = [
+    [23, 6, 21],
+    [22, 22, 22],
+    [11, 3, 0],
+    [0, 6, 21],
+    [1, 16, 0],
+    [0, 0, 5],
+    [16, 15, 16],
+    [4, 4, 4],
+  ]
+  expect wandering(changes, 1.058).status == :steady
+
+  trend = wandering(changes, 1.06)
+  expect trend.status == :slower
+  expect trend.weeks.count(week => 1.94 < week.drift < 2) == 2
 }
 
 test "a week is passed over once the weather has drifted by two degrees, either way" {
