@@ -406,11 +406,12 @@ fn upload_from(edit state: State, trailer: Name, day: Day, lines: [Reading?]) {
   _ = state.add_batch(Compartment { trailer, number: 1 }, batch, now: batch.span().to)
 }
 
-// The first line of TREND, on the last day of these weeks.
-fn cooling_after(times: [Int]) -> Text {
+// The first line of TREND, on the last day of these weeks and of some more at a constant 5.5.
+fn cooling_after(times: [Int], mild_weeks: Int = 0) -> Text {
+  mild = List.filled(7 * mild_weeks * minutes.day, some(reading(5.5)))
   var state = State.new()
-  upload_from(edit state, "t1", first_day, times.flat_map(week_of))
-  run(state, :trend("t1", first_day + 7 * times.size - 1), now)[0]
+  upload_from(edit state, "t1", first_day, times.flat_map(week_of) + mild)
+  run(state, :trend("t1", first_day + 7 * (times.size + mild_weeks) - 1), now)[0]
 }
 
 test "one very slow week doesn't hide a worn unit" {
@@ -429,4 +430,12 @@ test "a unit is measured against two of its weeks if it has five, and otherwise 
   expect cooling_after([50, 60, 60, 60, 60]).contains(" steady slowdown=0% ")
   expect cooling_after([50, 65, 80, 60]).contains(" slower slowdown=20% ")
   expect cooling_after([50, 65, 80, 50]).contains(" steady slowdown=0% ")
+}
+
+test "a unit that hasn't recovered for a fortnight isn't steady" {
+  expect cooling_after([50, 50, 50], mild_weeks: 1).starts_with("cooling t1 1 steady ")
+  expect cooling_after([50, 50, 50], mild_weeks: 2)
+    == "cooling t1 1 unknown slowdown=0% stalled_minutes=0"
+  expect cooling_after([40, 44, 50], mild_weeks: 2)
+    == "cooling t1 1 slower slowdown=25% stalled_minutes=0"
 }
