@@ -70,6 +70,11 @@ pub fn assess(summaries: [(Day, DaySummary)], today: Day) -> Trend {
   claim stay_in_like_weather(result.weeks)
   claim if result.status is :slower { result.weeks.size >= 3 }
 
+  // `steady` rests on a week that lies wholly in the last fourteen days.
+  claim if result.status is :steady {
+    result.weeks.last() is some(latest) and today - 14 < latest.last_day - 6
+  }
+
   stalled_minutes =
     summaries.sum(((day, summary)) => if day > today - 7 { summary.stalled_minutes } else { 0 })
   weeks =

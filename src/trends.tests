@@ -275,6 +275,20 @@ test "a week off the road or a heat wave doesn't hide a trend" {
   expect trend_of(weeks).status == :slower
 }
 
+// The weeks that follow are off the road, or each in weather like no other's.
+test "only a steady unit becomes unknown, once two weeks can't be compared" {
+  (count, is_worn, is_parked) = (each(3..=8), each(false, true), each(false, true))
+  for since in 0..=8 - count {
+    compared = List.filled_by(count, week => defrosts(if is_worn { 100 + 10 * week } else { 100 }))
+    passed_over = List.filled_by(since, week => {
+      if is_parked { [] } else { defrosts(100, Celsius.units(300 + 20 * week)) }
+    })
+
+    expect trend_of(compared + passed_over).status
+      == if is_worn { :slower } else if since < 2 { :steady } else { :unknown }
+  }
+}
+
 test "a unit that has stalled for an hour in the last week is failing" {
   for (day, stalled_minutes, expected) in [
     (994, 60, Status.failing),
