@@ -1,9 +1,6 @@
 # Notes
 
 ## Open questions
-- **How old may a trend be?** If recent weeks can't be compared, the status comes from earlier ones, and
-  may be five weeks old. So a unit that now settles 1.5° above its setpoint, and neither recovers nor
-  stalls, is still `steady`. It could be `unknown` instead, or listed.
 - **May an episode have several causes?** It has one, which may come from outside the trip. If a trailer
   is unloaded and then switched off while still warm, the trip's last minutes are `switched_off` and not
   `door`. A report could instead go by the trip's own minutes.
@@ -40,6 +37,7 @@
    temperatures, and small differences aren't allowed to add up over the weeks.
 6. A truck can only add readings for its own trailer, and only staff can read them or record trips.
 7. Among five or more compared weeks that are otherwise equal, one odd week never makes a unit `slower`.
+8. A unit is never called `steady` without a compared week in the last fourteen days.
 
 ## Other rules
 - A batch that contradicts a stored reading is rejected whole, and the reply names the first such

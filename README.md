@@ -108,10 +108,12 @@ later one.
 least 12%, and that the week before it exceeds by at least 5%, both in minutes and in minutes per degree.
 With only three or four compared weeks, one such week is enough, at 15% and 5%. So a partly repaired unit
 may stay listed. It's `failing` if it has been stalled for 60 minutes of the last seven days. Otherwise
-it's `steady`, or `unknown` if fewer than three weeks can be compared.
+it's `steady`, or `unknown` if fewer than three weeks can be compared or neither of the last two is
+among them.
 
 `slowdown` is the second largest of the latest week's slowdowns against the earlier ones, or the largest
-with under five weeks, and is never below 0%.
+with under five weeks, and is never below 0%. Each `cooling` line ends with `latest=`, which is that week's
+`ending`, or `-` if no week is shown.
 
 ## What's proved, and what isn't
 
@@ -162,7 +164,7 @@ Finding stalls, and choosing between a door, a setpoint and a unit that was off,
 
 It's only tested that a refused batch leaves nothing behind, and that a confirmed one survives a crash.
 
-**Weather (rule 5).** Proved:
+**Weather and trends (rules 5, 7 and 8).** Proved:
 - A recovery's outdoor temperature is the mean, to a tenth, of those logged while it was timed.
 - While it was timed, the door was shut, the unit was on, and no pause of 10 minutes or more went on
   past its first minute.
@@ -170,11 +172,13 @@ It's only tested that a refused batch leaves nothing behind, and that a confirme
   setpoints and rises less than 2° apart. Two weeks are linked only by ten or more such pairs.
 - The drift that's recorded between any two weeks of a trend is under 2°, both outdoors and in how far
   that is above the setpoint.
+- A compartment is `steady` only if the latest week of its trend lies in the fourteen days that end on
+  the date that's asked about.
 
 Those would hold if nothing were ever timed or listed, so it's only tested that a worn unit is noticed.
-So are the drift, the paces and the status, and putting days into weeks. In those tests, a sound unit
-that takes 5.8% longer for each degree between its setpoint and the outdoors is never listed, and nor is
-one whose five or more weeks are equal but for one (rule 7).
+So are the drift, the paces, the rest of the status, and putting days into weeks. In those tests, a sound
+unit that takes 5.8% longer for each degree between its setpoint and the outdoors is never listed, and
+nor is one whose five or more weeks are equal but for one.
 
 **Access (rule 6).** Proved:
 - Each request is made under the name and role that the token check gave its connection. That check is

@@ -430,11 +430,12 @@ test "a trailer that recovers more slowly each week is listed, and still is afte
 
     power_loss()
     start([])
-    expect as_staff("WORSENING") == "OK 1\ncooling t1 2 slower slowdown=50% stalled_minutes=0"
+    expect as_staff("WORSENING")
+      == "OK 1\ncooling t1 2 slower slowdown=50% stalled_minutes=0 latest=2027-03-01"
     expect as_staff("WORSENING 2027-02-27") == "OK 0"
     expect as_staff("TREND t1") == """
       OK 4
-      cooling t1 2 slower slowdown=50% stalled_minutes=0
+      cooling t1 2 slower slowdown=50% stalled_minutes=0 latest=2027-03-01
       week 2 ending=2027-02-15 recoveries=10 pace=1.00
       week 2 ending=2027-02-22 recoveries=10 pace=1.20
       week 2 ending=2027-03-01 recoveries=10 pace=1.50

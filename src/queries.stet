@@ -173,6 +173,7 @@ fn list_worsening(state: State, last_day: Day) -> List<Text> {
 
 fn trend_line(compartment: Compartment, trend: Trend) -> Text {
   slowdown = trend.slowdown.map(ratio => "{(100.0 * (ratio - 1.0)).to_fixed(0)}%") else "-"
-  measures = "slowdown={slowdown} stalled_minutes={trend.stalled_minutes}"
+  latest = trend.weeks.last().map(week => minutes.format_day(week.last_day)) else "-"
+  measures = "slowdown={slowdown} stalled_minutes={trend.stalled_minutes} latest={latest}"
   "cooling {compartment.trailer} {compartment.number} {trend.status.name} {measures}"
 }

@@ -277,9 +277,9 @@ test "every failing compartment in the fleet is listed, worst first" {
   }
 
   expect run(state, :worsening(0), now) == [
-    "cooling a 2 failing slowdown=- stalled_minutes=270",
-    "cooling a1 8 failing slowdown=- stalled_minutes=170",
-    "cooling a 1 failing slowdown=- stalled_minutes=70",
+    "cooling a 2 failing slowdown=- stalled_minutes=270 latest=-",
+    "cooling a1 8 failing slowdown=- stalled_minutes=170 latest=-",
+    "cooling a 1 failing slowdown=- stalled_minutes=70 latest=-",
   ]
 }
 
@@ -340,7 +340,7 @@ test "a unit isn't listed because its defrosts get longer" {
     ramp(edit history, 3, 9, compressor: :idle)
     ramp(edit history, 12 + 4 * week, 9, compressor: :idle)
     ramp(edit history, 10, 4)
-  }) == "cooling t1 1 steady slowdown=0% stalled_minutes=0"
+  }) == "cooling t1 1 steady slowdown=0% stalled_minutes=0 latest=1970-01-21"
 }
 
 test "nor because its defrosts begin to fall in its recoveries" {
@@ -349,7 +349,7 @@ test "nor because its defrosts begin to fall in its recoveries" {
     ramp(edit history, 8, 10)
     if week >= 2 { ramp(edit history, 20, 10, compressor: :idle) }
     ramp(edit history, 12, 4)
-  }) == "cooling t1 1 steady slowdown=0% stalled_minutes=0"
+  }) == "cooling t1 1 steady slowdown=0% stalled_minutes=0 latest=1970-02-04"
 }
 
 // A delivery, after which the air falls steadily, and is cold again in this many minutes.
@@ -363,14 +363,14 @@ fn cool_slowly(edit history: History, time: Int) {
 test "a unit isn't lost from sight once its recoveries take over six hours" {
   times = [300, 300, 300, 340, 380, 420, 450, 480]
   expect trend_for(8, (history, week) => cool_slowly(edit history, times[week]))
-    == "cooling t1 1 slower slowdown=60% stalled_minutes=0"
+    == "cooling t1 1 slower slowdown=60% stalled_minutes=0 latest=1970-02-25"
 }
 
 // Ten of the longest all but fill a week.
 test "a slowing unit is noticed, however long it takes, while it recovers ten times a week" {
   step = 3 * each(1..=55)
   expect trend_for(3, (history, week) => cool_slowly(edit history, (4 + week) * step))
-    == "cooling t1 1 slower slowdown=50% stalled_minutes=0"
+    == "cooling t1 1 slower slowdown=50% stalled_minutes=0 latest=1970-01-21"
 }
 
 // The unit never changes. Its recoveries take 27, 21 and then 15 minutes.
@@ -416,12 +416,12 @@ fn cooling_after(times: [Int], mild_weeks: Int = 0) -> Text {
 
 test "one very slow week doesn't hide a worn unit" {
   expect cooling_after([50, 55, 60, 65, 70, 100, 80, 85])
-    == "cooling t1 1 slower slowdown=55% stalled_minutes=0"
+    == "cooling t1 1 slower slowdown=55% stalled_minutes=0 latest=2026-04-26"
 }
 
 test "one fast week doesn't list a sound unit" {
   expect cooling_after([60, 60, 60, 50, 60, 60])
-    == "cooling t1 1 steady slowdown=0% stalled_minutes=0"
+    == "cooling t1 1 steady slowdown=0% stalled_minutes=0 latest=2026-04-12"
 }
 
 test "a unit is measured against two of its weeks if it has five, and otherwise against one" {
@@ -435,7 +435,7 @@ test "a unit is measured against two of its weeks if it has five, and otherwise 
 test "a unit that hasn't recovered for a fortnight isn't steady" {
   expect cooling_after([50, 50, 50], mild_weeks: 1).starts_with("cooling t1 1 steady ")
   expect cooling_after([50, 50, 50], mild_weeks: 2)
-    == "cooling t1 1 unknown slowdown=0% stalled_minutes=0"
+    == "cooling t1 1 unknown slowdown=0% stalled_minutes=0 latest=2026-03-22"
   expect cooling_after([40, 44, 50], mild_weeks: 2)
-    == "cooling t1 1 slower slowdown=25% stalled_minutes=0"
+    == "cooling t1 1 slower slowdown=25% stalled_minutes=0 latest=2026-03-22"
 }

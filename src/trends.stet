@@ -26,6 +26,9 @@ const max_drift: Drift = 2
 // Fewer comparable weeks than this show no trend.
 const min_weeks = 3
 
+// A unit is steady only if a compared week ended at most this many days ago, as the last two did.
+const max_age = 7
+
 // A unit is getting slower if there are `baselines` earlier weeks against which its latest week
 // took `slow_now` times as long, and the week before already took `slow_before` times as long. So
 // one slow week isn't a trend, and in a long trend nor is one fast week.
@@ -84,7 +87,7 @@ pub fn assess(summaries: [(Day, DaySummary)], today: Day) -> Trend {
   status: Status = if stalled_minutes >= min_stalled_minutes {
     :failing
   } else {
-    status_by_slowdown(weeks)
+    status_by_slowdown(weeks, today)
   }
 
   Trend { status, slowdown: latest_slowdown(weeks), stalled_minutes, weeks }
@@ -96,14 +99,15 @@ spec fn stay_in_like_weather(weeks: [Week]) -> Bool {
   }
 }
 
-fn status_by_slowdown(weeks: [Week]) -> Status {
+fn status_by_slowdown(weeks: [Week], today: Day) -> Status {
   if weeks.size < min_weeks { return :unknown }
   length = length_of(weeks)
   (before, latest) = (weeks[weeks.size - 2], weeks[weeks.size - 1])
   exceeded = weeks[..weeks.size - 2].count(
     week => latest.exceeds(week, length.slow_now) and before.exceeds(week, length.slow_before)
   )
-  if exceeded >= length.baselines { :slower } else { :steady }
+  if exceeded >= length.baselines { return :slower }
+  if today - latest.last_day <= max_age { :steady } else { :unknown }
 }
 
 // The greatest slowdown that the latest week shows against as many earlier ones as its status
