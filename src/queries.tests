@@ -267,6 +267,44 @@ test "every line of a report agrees with a count of its minutes" (
     == [first_line] + tracks.flat_map(track => plain_lines(track.load, track.history, span))
 }
 
+// Ten cold minutes, and then each reading for so many minutes.
+fn after_cold(story: [(Int, Reading)]) -> List<Reading?> {
+  samples.settled().readings + story.flat_map(((count, line)) => List.filled(count, some(line)))
+}
+
+fn listed_episodes(lines: [Reading?]) -> List<Text> {
+  var state = State.new()
+  upload(edit state, 0, lines)
+  run(state, :episodes(fridge, Span { from: 0, to: lines.size }), now)
+}
+
+// The causes in the report of a trip that began with the readings.
+fn reported_causes(lines: [Reading?], end: Minute?) -> List<Text> {
+  loads: List<Load> = [Load { compartment: 1, low: 2, high: 8 }]
+  var state = State.new()
+  upload(edit state, 0, lines)
+  state.begin_trip("t1", "run", Trip { start: 0, end, loads }, now)
+  run(state, :report("t1", "run"), now: lines.size).filter(line => line.starts_with("cause "))
+}
+
+test "a unit that's switched off after its trip isn't blamed for the unloading" {
+  lines = after_cold([(20, reading(9, :open)), (60, reading(15, :shut, :off))])
+  expect reported_causes(lines, end: 30) == ["cause 1 door minutes=20"]
+  expect reported_causes(lines, end: 31) == ["cause 1 switched_off minutes=21"]
+  expect reported_causes(lines, end: none) == ["cause 1 switched_off minutes=80"]
+  expect listed_episodes(lines) is [line] and line.starts_with("episode switched_off minutes=80 ")
+}
+
+test "a door that opens after a trip isn't blamed for its defrost" {
+  lines = after_cold([(12, reading(9, :shut, :idle)), (10, reading(12, :open)), (1, reading(4))])
+  expect reported_causes(lines, end: 22) == ["cause 1 defrost minutes=12"]
+}
+
+test "a stall counts even if it only shows after the trip" {
+  lines = after_cold([(60, reading(9, :shut, :idle)), (1, reading(4))])
+  expect reported_causes(lines, end: 30) == ["cause 1 failing_cooling minutes=20"]
+}
+
 // ## Trends
 
 test "every failing compartment in the fleet is listed, worst first" {
