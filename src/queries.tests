@@ -1,3 +1,4 @@
+import ./readings { Celsius }
 import ./recoveries { DaySummary }
 import ./samples { Stretch, ramp, reading }
 import ./totals { Track }
@@ -179,10 +180,23 @@ test "so does the first minute of a defrost, long before the air warms" {
 
 // ## Reports
 
-// Works out a load's lines a minute at a time. Only an episode's cause comes from the real code.
-fn plain_lines(load: Load, history: History, span: Span) -> List<Text> {
+// The real code looks for the trigger, but isn't shown any reading from after the trip.
+fn plain_cause(history: History, episode: Episode, end: Minute?) -> Cause {
+  if causes.stalled_minutes(history, episode.span) > 0 { return :failing_cooling }
+  span = Span { ..episode.span, to: min(episode.span.to, end else episode.span.to) }
+  seen = History { start: 0, readings: copy history.readings[..span.to] }
+  rises = seen.readings[span.from..].filter_map(line => line?.rise())
+  highest = rises.find_where(rise => rise == rises.max()) else panic("it began in time")
+  causes.trigger_of(seen, Episode { ..episode, span, peak: span.from + highest })
+}
+
+// Works out a load's lines a minute at a time.
+fn plain_lines(load: Load, history: History, span: Span, has_ended: Bool) -> List<Text> {
   number = load.compartment
-  found = episodes.cut(history).map(episode => (episode.span, causes.cause_of(history, episode)))
+  end = if has_ended { some(span.to) } else { none }
+  found = episodes.cut(history)
+    .filter(episode => episode.span.from < span.to)
+    .map(episode => (episode.span, plain_cause(history, episode, end)))
   var statuses = List<Text>(), reasons = List<Text>(), gaps = List<Span>()
   for minute in span.from..span.to {
     status = plain_status(load, history, minute)
@@ -264,7 +278,8 @@ test "every line of a report agrees with a count of its minutes" (
   first_line = plain_first_line(tracks, span, has_ended)
   expect run(state, :trips("t1", none), now: span.to) == [first_line]
   expect run(state, :report("t1", "run"), now: span.to)
-    == [first_line] + tracks.flat_map(track => plain_lines(track.load, track.history, span))
+    == [first_line]
+      + tracks.flat_map(track => plain_lines(track.load, track.history, span, has_ended))
 }
 
 // Ten cold minutes, and then each reading for so many minutes.
@@ -279,8 +294,8 @@ fn listed_episodes(lines: [Reading?]) -> List<Text> {
 }
 
 // The causes in the report of a trip that began with the readings.
-fn reported_causes(lines: [Reading?], end: Minute?) -> List<Text> {
-  loads: List<Load> = [Load { compartment: 1, low: 2, high: 8 }]
+fn reported_causes(lines: [Reading?], end: Minute?, high: Celsius = 8) -> List<Text> {
+  loads: List<Load> = [Load { compartment: 1, low: 2, high }]
   var state = State.new()
   upload(edit state, 0, lines)
   state.begin_trip("t1", "run", Trip { start: 0, end, loads }, now)
@@ -303,6 +318,39 @@ test "a door that opens after a trip isn't blamed for its defrost" {
 test "a stall counts even if it only shows after the trip" {
   lines = after_cold([(60, reading(9, :shut, :idle)), (1, reading(4))])
   expect reported_causes(lines, end: 30) == ["cause 1 failing_cooling minutes=20"]
+}
+
+test "a report's causes agree with a plain count, wherever in an episode the trip ends" (
+  stretches: [Stretch; 4],
+) {
+  history = History { start: 0, readings: samples.settled().readings + samples.lines_of(stretches) }
+  load = Load { compartment: 1, low: 2, high: 5 }
+  for end in 1..history.readings.size by 3 {
+    expected = plain_lines(load, history, Span { from: 0, to: end }, has_ended: true)
+    expect reported_causes(history.readings, end, load.high)
+      == expected.filter(line => line.starts_with("cause "))
+  }
+}
+
+// A stall or a gap may change them, so these stories are too short to stall, and end with cold air.
+test "nothing that's done after a trip changes its causes" {
+  (first, last) = (each(samples.Activity.all), each(samples.Activity.all))
+  trip = samples.settled().readings + samples.lines_of([first, last].map(activity => Stretch {
+    activity,
+    length: 7,
+    is_frozen: false,
+    outdoor: 20,
+  }))
+
+  expected = reported_causes(trip + [reading(4)], trip.size)
+  for door in readings.Door.all {
+    for compressor in readings.Compressor.all {
+      for (air, setpoint) in [(Celsius(7), Celsius(4)), (15, 4), (7, -20)] {
+        later = List.filled(10, some(Reading { air, setpoint, outdoor: 20, door, compressor }))
+        expect reported_causes(trip + later + [reading(4)], trip.size) == expected
+      }
+    }
+  }
 }
 
 // ## Trends
