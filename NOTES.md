@@ -1,9 +1,6 @@
 # Notes
 
 ## Open questions
-- **May an episode have several causes?** It has one, which may come from outside the trip. If a trailer
-  is unloaded and then switched off while still warm, the trip's last minutes are `switched_off` and not
-  `door`. A report could instead go by the trip's own minutes.
 - **Is a defrost that undoes two hours of cooling a stall?** It is now, so a sound unit that defrosts
   late in a long pull-down can get `failing_cooling`. Excusing it would miss a weak unit that never
   gets cold between its defrosts.
@@ -38,6 +35,8 @@
 6. A truck can only add readings for its own trailer, and only staff can read them or record trips.
 7. Among five or more compared weeks that are otherwise equal, one odd week never makes a unit `slower`.
 8. A unit is never called `steady` without a compared week in the last fourteen days.
+9. A door, setpoint or switching off after a trip's end is never a cause in its report, and the search
+   for causes never changes its minutes out of range.
 
 ## Other rules
 - A batch that contradicts a stored reading is rejected whole, and the reply names the first such
@@ -56,7 +55,8 @@
 - A range includes both of its ends. A minute counts once in a trip's total, however many compartments
   were out of range in it.
 - A report gives causes only for minutes that were too warm. Those outside any episode are
-  `no_episode`.
+  `no_episode`. Warm air that only goes past 2° after the trip's end is still in an episode, whose cause
+  may be `unclear`.
 - A gap ends an episode, and filling it joins the two parts. An episode is followed for about 90 days
   beyond the period that was asked for, and is `whole=no` if it goes further.
 - A recovery is timed from the latest of these: when the air was furthest above the setpoint, when the

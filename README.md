@@ -98,6 +98,10 @@ more than 2° above. Its cause is the first of these that fits:
 | `defrost` | The air warmed during a compressor pause of 10 minutes or more, and the episode is whole |
 | `unclear` | None of those |
 
+In the report of an ended trip, an episode's door, setpoint, switching off, pause and highest rise are
+taken only from minutes before the trip's end. Stalls, and being whole, go by the full episode, as all of
+it does in `EPISODES` and in trends.
+
 **A recovery** is the time that the air takes to get cold again after a door or a defrost. Each of the
 last eight weeks is compared with an earlier one, using only recoveries with the same trigger, and with
 the outdoor temperature, the setpoint and the rise each in the same 2° band. A week is passed over if
@@ -122,7 +126,7 @@ request and save nothing of a change that it interrupts. Parsing, passing a quer
 the code that answers it, picking a page of trips, and the text of replies are only tested. The rule
 numbers are those in NOTES.md.
 
-**Trips (rules 1 and 2).** Proved, against the stored readings:
+**Trips (rules 1, 2 and 9).** Proved, against the stored readings:
 - A trip's total is exactly the number of its minutes in which some load is out of range, whatever the
   cause. Its `missing` is exactly the number in which some load has no reading.
 - Its verdict is the one described above. So it's `stayed_cold` exactly when it has ended, and every
@@ -147,11 +151,13 @@ Which cause a minute gets is only tested. Whole reports are tested against a pla
 It's only tested that the same readings then give the same replies, and that a cause or a summary is
 worked out from enough history.
 
-**Causes.** Proved of an episode's trigger, which is its cause unless the cooling stalled:
+**Causes (rule 9).** Proved of an episode's trigger, which is its cause unless the cooling stalled:
 - It's never `defrost` or `unclear` if the door was open or the unit off, from 5 minutes before the
   episode until the air was furthest above the setpoint.
 - A whole episode is never `unclear` if the air warmed while a pause had lasted 10 minutes.
 - Any trigger but `unclear` has its evidence in the readings of the episode, or of just before it.
+- Each cause in a report is looked for with that trip's end, and is `door`, `setpoint_lowered` or
+  `switched_off` only if it has such evidence from before then.
 
 Finding stalls, and choosing between a door, a setpoint and a unit that was off, are only tested.
 

@@ -1,7 +1,7 @@
 // Breaks down one load's minutes on a trip, for a report.
 import ./causes { Cause }
 import ./episodes
-import ./minutes { Span }
+import ./minutes { Minute, Span }
 import ./totals { Status, Track }
 
 pub data Breakdown {
@@ -40,13 +40,13 @@ pub spec fn Breakdown.adds_up(self, span: Span) -> Bool {
     and every share in @by_cause { share >= 0 }
 }
 
-pub fn of(track: Track, span: Span) -> Breakdown {
+pub fn of(track: Track, span: Span, trip_end: Minute?) -> Breakdown {
   claim result.is_true_to(span, minute => track.status_at(minute))
   claim result.adds_up(span)
 
   proof each_minute_has_one_status(track, span.from, span.to)
   too_warm = track.minutes_with(:too_warm, span)
-  by_cause = share_out(track, span)
+  by_cause = share_out(track, span, trip_end)
   Breakdown {
     in_range: track.minutes_with(:in_range, span),
     too_warm,
@@ -70,7 +70,7 @@ proof fn each_minute_has_one_status(track: Track, from: Int, to: Int) {
   if from < to { each_minute_has_one_status(track, from, to - 1) }
 }
 
-fn share_out(track: Track, span: Span) -> List<Int> {
+fn share_out(track: Track, span: Span, trip_end: Minute?) -> List<Int> {
   claim every share in result { share >= 0 }
 
   // A minute that's too warm is counted once if it's in an episode, and otherwise not at all.
@@ -98,8 +98,10 @@ fn share_out(track: Track, span: Span) -> List<Int> {
       == explained(track, found, span.from, from) + explained(track, found, from, to)
     spec reached = to
 
-    cause = causes.cause_of(track.history, episode)
-    shares[Int(cause)] += track.minutes_with(:too_warm, episode.span.overlap(span))
+    during = episode.span.overlap(span)
+    if during.size() == 0 { continue }
+    cause = causes.cause_of(track.history, episode, trip_end)
+    shares[Int(cause)] += track.minutes_with(:too_warm, during)
   }
 
   prove explained(track, found, reached, span.to) == 0

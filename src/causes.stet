@@ -28,10 +28,31 @@ table Stall       | patience: Int | compressor: Compressor? {
   cutting_out     | 120           | none
 }
 
-// Failing cooling comes first, so that a door or a defrost can't hide it.
-pub fn cause_of(history: History, episode: Episode) -> Cause {
+// Failing cooling comes first, so that a door or a defrost can't hide it. A stall takes time to
+// show, so it counts even after `trip_end`. The trigger is looked for only before then.
+pub fn cause_of(history: History, episode: Episode, trip_end: Minute? = none) -> Cause {
+  require if trip_end is some(end) { episode.span.from < end }
+
+  // A door, a setpoint or a unit that was off is blamed only on evidence from before that end.
+  claim if trip_end is some(end) and result is :door | :switched_off | :setpoint_lowered {
+    has_evidence(history, result, episode.span.from - 5, min(episode.span.to, end))
+  }
+
   if stalled_minutes(history, episode.span) > 0 { return :failing_cooling }
-  trigger_of(history, episode)
+  trigger_of(history, episode.before(history, trip_end else episode.span.to))
+}
+
+spec fn has_evidence(history: History, cause: Cause, from: Int, to: Int) -> Bool {
+  any minute in from..to {
+    history.reading_at(minute) is some(it) and match cause {
+      :door => it.door is :open
+      :switched_off => it.compressor is :off
+      :setpoint_lowered => any other in from..to {
+        history.reading_at(other) is some(lowered) and it.setpoint >= lowered.setpoint + 1
+      }
+      else => false
+    }
+  }
 }
 
 // What made the air warm up, however well it was cooled afterward.

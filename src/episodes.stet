@@ -18,6 +18,15 @@ pub data Episode {
 
 pub fn Episode.is_whole(self) -> Bool { @is_start_seen and @is_end_seen }
 
+// The part of the episode that comes before `end`, with its own peak. It's whole if the episode is.
+pub fn Episode.before(self, history: History, end: Minute) -> Episode {
+  require @span.from < end
+
+  if @span.to <= end { return self }
+  span = Span { from: @span.from, to: end }
+  Episode { ..self, span, peak: peak_in(history, span) }
+}
+
 // If the setpoint changed, this needn't be the air at `peak`.
 pub fn Episode.warmest_air(self, history: History) -> Celsius {
   require @span.from < @span.to
@@ -87,11 +96,7 @@ fn episode_in(history: History, spell: Span) -> Episode? {
     every minute in spell.from..spell.to { not is_above(history.reading_at(minute), 2) }
   }
 
-  var peak = spell.from
-  for minute in spell.from..spell.to {
-    if history.known(minute).rise() > history.known(peak).rise() { peak = minute }
-  }
-
+  peak = peak_in(history, spell)
   if history.known(peak).rise() <= episode_margin { return none }
   Episode {
     span: spell,
@@ -99,4 +104,13 @@ fn episode_in(history: History, spell: Span) -> Episode? {
     is_start_seen: history.at(spell.from - 1) is not none,
     is_end_seen: history.at(spell.to) is not none,
   }
+}
+
+fn peak_in(history: History, span: Span) -> Minute {
+  var peak = span.from
+  for minute in span.from..span.to {
+    if history.known(minute).rise() > history.known(peak).rise() { peak = minute }
+  }
+
+  peak
 }

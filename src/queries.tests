@@ -315,6 +315,11 @@ test "a door that opens after a trip isn't blamed for its defrost" {
   expect reported_causes(lines, end: 22) == ["cause 1 defrost minutes=12"]
 }
 
+test "air that only goes past two degrees after a trip is in an episode that nothing explains" {
+  lines = after_cold([(10, reading(5.5)), (5, reading(9, :open)), (1, reading(4))])
+  expect reported_causes(lines, end: 20, high: 5) == ["cause 1 unclear minutes=10"]
+}
+
 test "a stall counts even if it only shows after the trip" {
   lines = after_cold([(60, reading(9, :shut, :idle)), (1, reading(4))])
   expect reported_causes(lines, end: 30) == ["cause 1 failing_cooling minutes=20"]

@@ -1,6 +1,7 @@
 // The numbers in a trip's report. Its totals and its breakdowns are worked out separately, and the
 // claims here tie both to the stored readings, and to each other.
 import ./breakdowns { Breakdown }
+import ./causes
 import ./minutes { Minute, Span }
 import ./readings { Compartment, Name }
 import ./state { State }
@@ -26,8 +27,14 @@ pub fn of(state: State, trailer: Name, trip: Trip, now: Minute) -> Report {
     every part in result.parts { part.gaps.is_empty() }
   }
 
+  // Each cause is found with the trip's own end, so that nothing after it is blamed.
+  claim before causes.cause_of(_, _, end) { end == trip.end }
+  claim never uses causes.trigger_of except [causes.cause_of]
+
   var parts = List<Breakdown>()
-  for load in trip.loads { parts.push(break_down(state, trailer, load, trip.span(now))) }
+  for load in trip.loads {
+    parts.push(break_down(state, trailer, load, trip.span(now), trip.end))
+  }
 
   prove every i, part in parts { agrees_with_totals(part, state, trailer, trip, covered) } by {
     a_right_part_agrees(part, state, trailer, trip, trip.loads[i], covered)
@@ -41,13 +48,13 @@ spec fn is_right(part: Breakdown, state: State, trailer: Name, load: Load, span:
   part.is_true_to(span, minute => state.status_at(trailer, load, minute)) and part.adds_up(span)
 }
 
-fn break_down(state: State, trailer: Name, load: Load, span: Span) -> Breakdown {
+fn break_down(state: State, trailer: Name, load: Load, span: Span, trip_end: Minute?) -> Breakdown {
   claim is_right(result, state, trailer, load, span)
 
   history = state.history_around(Compartment { trailer, number: load.compartment }, span)
   track = Track { load, history }
 
-  part = breakdowns.of(track, span)
+  part = breakdowns.of(track, span, trip_end)
   proof same_statuses(
     part,
     span,
