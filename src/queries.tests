@@ -358,6 +358,39 @@ test "nothing that's done after a trip changes its causes" {
   }
 }
 
+// ## Forgotten trips
+
+// The trip's line, which TRIPS and REPORT have to agree on.
+fn line_at(state: State, time: Minute) -> Text {
+  listed = run(state, :trips("t1", none), time)
+  expect listed == [run(state, :report("t1", "run"), time)[0]]
+  listed[0]
+}
+
+fn with_open_trip(start: Minute) -> State {
+  loads: List<Load> = [Load { compartment: 1, low: 2, high: 8 }]
+  var state = State.new()
+  state.begin_trip("t1", "run", Trip { start, loads }, now)
+  state
+}
+
+test "a trip that hasn't ended after 90 days is overdue, and can still be ended" {
+  limit = 90 * minutes.day
+  var state = with_open_trip(0)
+  upload(edit state, 0, List.filled(limit, some(reading(4))))
+  upload(edit state, 95 * minutes.day, [reading(20)])
+
+  counts = "out_of_range=0 missing=0 from=1970-01-01T00:00:00Z to=1970-04-01T00:00:00Z"
+  expect line_at(state, limit) == "trip run in_progress {counts} ended=no"
+  for time in [limit + 1, 96 * minutes.day] {
+    expect line_at(state, time) == "trip run in_progress {counts} ended=overdue"
+  }
+
+  expect state.end_trip("t1", "run", limit + 1, now) fails :bad("period")
+  state.end_trip("t1", "run", limit, now)
+  expect line_at(state, now) == "trip run stayed_cold {counts} ended=yes"
+}
+
 // ## Trends
 
 test "every failing compartment in the fleet is listed, worst first" {
