@@ -367,16 +367,11 @@ fn line_at(state: State, time: Minute) -> Text {
   listed[0]
 }
 
-fn with_open_trip(start: Minute) -> State {
-  loads: List<Load> = [Load { compartment: 1, low: 2, high: 8 }]
-  var state = State.new()
-  state.begin_trip("t1", "run", Trip { start, loads }, now)
-  state
-}
-
 test "a trip that hasn't ended after 90 days is overdue, and can still be ended" {
   limit = 90 * minutes.day
-  var state = with_open_trip(0)
+  loads: List<Load> = [Load { compartment: 1, low: 2, high: 8 }]
+  var state = State.new()
+  state.begin_trip("t1", "run", Trip { start: 0, loads }, now)
   upload(edit state, 0, List.filled(limit, some(reading(4))))
   upload(edit state, 95 * minutes.day, [reading(20)])
 
@@ -389,6 +384,17 @@ test "a trip that hasn't ended after 90 days is overdue, and can still be ended"
   expect state.end_trip("t1", "run", limit + 1, now) fails :bad("period")
   state.end_trip("t1", "run", limit, now)
   expect line_at(state, now) == "trip run stayed_cold {counts} ended=yes"
+}
+
+test "a trip says ended=no exactly while it's counted up to now" (start: u16, days: u8) {
+  trip = Trip { start, loads: [Load { compartment: 1, low: 2, high: 8 }] }
+  counted = Totals { verdict: :in_progress, out_of_range: 0, missing: 0 }
+  for age in [-1, 0, 1].map(extra => Int(days) * minutes.day + extra) {
+    time = trip.start + age
+    expected = if trip.span(time).to >= time { "no" } else { "overdue" }
+    expect trip_line("run", trip, counted, time).ends_with(" ended={expected}")
+    expect trip_line("run", Trip { ..trip, end: trip.start + 1 }, counted, time).ends_with("=yes")
+  }
 }
 
 // ## Trends
