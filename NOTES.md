@@ -19,8 +19,6 @@
 - **May a truck learn about its own trailer's readings?** It can't list them, but `OK 0` and
   `ERR conflict` tell it whether a reading that it sends is the one that's stored, at thousands of
   guesses a second. A plain `OK` for both would hide that, but a truck would never hear of a conflict.
-- **Can a trip last over 90 days?** Here it can't be ended any later, and its later minutes aren't
-  counted, so a trailer that's used as a store needs a new trip every 90 days.
 - **How long should readings be kept?** Nothing is removed now. They take about 4 MB a year for each
   compartment.
 

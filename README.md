@@ -84,7 +84,8 @@ reply, a write may have been saved, and it's always safe to send it again.
 
 **A trip** is `out_of_range` if any load was too warm or too cold in any minute, whatever the cause.
 Otherwise it's `incomplete` if any load's reading is missing, `in_progress` until it has ended, and
-only then `stayed_cold`.
+only then `stayed_cold`. Its line ends with `ended=yes` or `ended=no`, or with `ended=overdue` if it
+began more than 90 days ago and hasn't ended. An overdue trip can be ended at a time within its 90 days.
 
 **An episode** is an unbroken run of minutes more than 1° above the setpoint, which at some point is
 more than 2° above. Its cause is the first of these that fits:
@@ -135,6 +136,8 @@ numbers are those in NOTES.md.
 - Its causes and `no_episode` add up to its `too_warm`, and none of them is below zero.
 - The first line never shows fewer minutes out of range or missing than a compartment does, and a
   report with a gap never says `stayed_cold`.
+- A trip that hasn't ended is counted until now or for its first 90 days, and is overdue exactly when
+  that leaves some minutes out. Showing that in its line is only tested.
 
 Which cause a minute gets is only tested. Whole reports are tested against a plain count of minutes.
 

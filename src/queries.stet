@@ -103,7 +103,7 @@ fn episode_line(history: History, episode: Episode) -> Text {
 
 fn trip_line(name: Name, trip: Trip, totals: Totals, now: Minute) -> Text {
   counts = "out_of_range={totals.out_of_range} missing={totals.missing}"
-  ended = yes_or_no(trip.end is not none)
+  ended = if trip.is_overdue(now) { "overdue" } else { yes_or_no(trip.end is not none) }
   "trip {name} {totals.verdict.name} {counts} {span_text(trip.span(now))} ended={ended}"
 }
 

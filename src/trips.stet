@@ -22,6 +22,13 @@ pub fn Trip.span(self, now: Minute) -> Span {
   Span { from: @start, to: @end else now.clamp(@start, @start + minutes.max_period) }
 }
 
+pub fn Trip.is_overdue(self, now: Minute) -> Bool {
+  // A trip that hasn't ended is overdue exactly when some of its minutes are no longer counted.
+  claim result == (@end is none and @span(now).to < now)
+
+  @end is none and now - @start > minutes.max_period
+}
+
 // Ending it again at the same time is allowed, so that a request can be retried.
 pub fn Trip.finish(edit self, end: Minute) {
   if @end is some(recorded) and recorded != end { fail Rejection.ended }
