@@ -89,6 +89,27 @@ test "a compressor that keeps cutting out is failing" {
   }) == [:failing_cooling]
 }
 
+test "a unit may idle for 45 minutes, and no longer" {
+  for (count, expected) in [(45, Cause.defrost), (46, Cause.failing_cooling)] {
+    expect causes_in(history => {
+      for _ in 0..count { ramp(edit history, 1, 9, compressor: :idle) }
+      ramp(edit history, 1, 4)
+    }) == [expected]
+  }
+}
+
+test "it may run and idle by turns for 120 minutes, and no longer" {
+  for (count, expected) in [(120, Cause.unclear), (121, Cause.failing_cooling)] {
+    expect causes_in(history => {
+      for minute in 0..count {
+        ramp(edit history, 1, 9, compressor: if minute % 10 < 5 { :running } else { :idle })
+      }
+
+      ramp(edit history, 1, 4)
+    }) == [expected]
+  }
+}
+
 test "a door or a defrost doesn't hide cooling that fails after it" {
   expect causes_in(history => {
     ramp(edit history, 15, 12, each(:open, :shut), :idle)
