@@ -569,3 +569,20 @@ test "a unit that hasn't recovered for a fortnight isn't steady" {
   expect cooling_after([40, 44, 50], mild_weeks: 2)
     == "cooling t1 1 slower slowdown=25% stalled_minutes=0 latest=2026-03-22"
 }
+
+test "WORSENING runs to today, with failing units first and then the most slowed" {
+  today = first_day + 27
+  var state = State.new()
+  upload_from(edit state, "t1", first_day + 7, [40, 44, 50].flat_map(week_of))
+  upload_from(edit state, "t2", first_day, [50, 50, 70, 70].flat_map(week_of))
+  upload_from(edit state, "t3", today, List.filled(90, some(reading(9))))
+
+  last_minute = minutes.whole_day(today).to - 1
+  expected: List<Text> = [
+    "cooling t3 1 failing slowdown=- stalled_minutes=60 latest=-",
+    "cooling t2 1 slower slowdown=40% stalled_minutes=0 latest=2026-03-29",
+    "cooling t1 1 slower slowdown=25% stalled_minutes=0 latest=2026-03-29",
+  ]
+  expect run(state, :worsening(none), now: last_minute) == expected
+  expect run(state, :trend("t3", none), now: last_minute) == expected[..1]
+}
