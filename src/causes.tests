@@ -133,6 +133,27 @@ test "cooling down to a new setpoint isn't failing" {
   }) == [:setpoint_lowered]
 }
 
+test "an open door doesn't hide a unit that's switched off" {
+  expect causes_in(history => {
+    for _ in 0..5 { ramp(edit history, 1, 9, :open, :off) }
+    ramp(edit history, 1, 4)
+  }) == [:switched_off]
+}
+
+test "whatever evidence an episode has, its cause is the first that fits" {
+  order: List<Cause> = [:failing_cooling, :switched_off, :setpoint_lowered, :door, :defrost]
+  fitting = order.filter(_ => each(false, true))
+  expect causes_in(history => {
+    edit last_cold = history.readings[9] else panic("it has a reading")
+    if fitting.has(:switched_off) { last_cold.compressor = :off }
+    if fitting.has(:setpoint_lowered) { last_cold.setpoint = 5 }
+    if fitting.has(:door) { last_cold.door = :open }
+    ramp(edit history, 10, 9, compressor: if fitting.has(:defrost) { :idle } else { :running })
+    if fitting.has(:failing_cooling) { ramp(edit history, 31, 9) }
+    ramp(edit history, 1, 4)
+  }) == [fitting.first() else :unclear]
+}
+
 test "warming that nothing explains is unclear" {
   expect causes_in(history => {
     ramp(edit history, 10, 8)
