@@ -1,26 +1,8 @@
 # Notes
 
 ## Open questions
-- **Is a defrost that undoes two hours of cooling a stall?** It is now, so a sound unit that defrosts
-  late in a long pull-down can get `failing_cooling`. Excusing it would miss a weak unit that never
-  gets cold between its defrosts.
-- **Do the units report a setpoint?** SPEC.md doesn't list one, but a compartment can be frozen one
-  day and chilled the next, so "warm" needs a reference. Each reading carries the setpoint, and the
-  outdoor temperature is taken to be one of the "air temperatures".
 - **Do the units log every minute?** This assumes so, and a single missing minute is a gap. A slower
   logger would never get a trip reported as having stayed cold.
-- **Who says what a trip is?** Here staff do, with an allowed range for each loaded compartment.
-- **Does too cold count as out of range?** Here it does, since freezing spoils chilled loads.
-- **Are the thresholds right for this fleet?** SPEC.md gives none, so those in README.md are guesses.
-  Each day's recoveries are stored, so changed thresholds won't redo the days before the change.
-- **Is 2° "similar" enough?** The weather may drift by up to 2° across a trend, so a sound unit that
-  slows by 6% for each degree outdoors could still be listed. And where the weather drifts too
-  fast for three weeks to be compared, a worn unit is `unknown`, and isn't listed unless it stalls.
-- **May a truck learn about its own trailer's readings?** It can't list them, but `OK 0` and
-  `ERR conflict` tell it whether a reading that it sends is the one that's stored, at thousands of
-  guesses a second. A plain `OK` for both would hide that, but a truck would never hear of a conflict.
-- **How long should readings be kept?** Nothing is removed now. They take about 4 MB a year for each
-  compartment.
 
 ## What must always hold
 1. Every minute out of range counts toward the trip's total, even when its cause is harmless.
@@ -33,10 +15,12 @@
 6. A truck can only add readings for its own trailer, and only staff can read them or record trips.
 7. Among five or more compared weeks that are otherwise equal, one odd week never makes a unit `slower`.
 8. A unit is never called `steady` without a compared week in the last fourteen days.
-9. A door, setpoint or switching off after a trip's end is never a cause in its report, and the search
-   for causes never changes its minutes out of range.
+9. A door, setpoint or switching off after a trip's end is never a cause in its report.
 
 ## Other rules
+- Readings are kept for good. They take about 4 MB a year for each compartment.
+- A truck can't list its own trailer's readings, but may learn from `OK 0` and `ERR conflict` whether one
+  that it sends is the one that's stored.
 - A batch that contradicts a stored reading is rejected whole, and the reply names the first such
   minute. The truck has to resend it with `-` for that minute.
 - A batch with a line that can't be read is rejected whole. Temperatures are from -100 to 100, and are
@@ -62,6 +46,8 @@
 - It isn't timed if its episode borders on a gap or lasts over 24 hours, if the air was no more than 2°
   above the setpoint by then, if the unit was switched off or its setpoint changed while it cooled, or
   if there's no outdoor temperature.
+- Each day's recoveries and stalls are stored, so a change to the rules that find them doesn't redo the
+  days before it.
 - `TREND` leaves out a compartment that has no timed recovery and no stall on any day.
 - A week is seven UTC days, and the latest ends on the date that's asked about, or today. Two weeks are
   compared only if they have ten pairs of alike recoveries, and a week that can't be is passed over.

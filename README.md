@@ -100,8 +100,8 @@ more than 2° above. Its cause is the first of these that fits:
 | `unclear` | None of those |
 
 In the report of an ended trip, an episode's door, setpoint, switching off, pause and highest rise are
-taken only from minutes before the trip's end. Stalls, and being whole, go by the full episode, as all of
-it does in `EPISODES` and in trends.
+taken only from minutes before the trip's end. Stalls, and being whole, go by the full episode. `EPISODES`,
+trends and the report of a trip that hasn't ended use the full episode throughout.
 
 **A recovery** is the time that the air takes to get cold again after a door or a defrost. Each of the
 last eight weeks is compared with an earlier one, using only recoveries with the same trigger, and with
@@ -109,16 +109,26 @@ the outdoor temperature, the setpoint and the rise each in the same 2° band. A 
 the small differences outdoors, or in how far that is above the setpoint, add up to 2° between it and a
 later one.
 
-**A compartment** is `slower` if there are two earlier weeks that the latest compared week exceeds by at
-least 12%, and that the week before it exceeds by at least 5%, both in minutes and in minutes per degree.
-With only three or four compared weeks, one such week is enough, at 15% and 5%. So a partly repaired unit
-may stay listed. It's `failing` if it has been stalled for 60 minutes of the last seven days. Otherwise
-it's `steady`, or `unknown` if fewer than three weeks can be compared or neither of the last two is
-among them.
+**A compartment** is `failing` if it has been stalled for 60 minutes of the last seven days. If not, it's
+`slower` if there are two earlier weeks that the latest compared week exceeds by at least 12%, and that
+the week before it exceeds by at least 5%, both in minutes and in minutes per degree. With only three or
+four compared weeks, one such week is enough, at 15% and 5%. So a partly repaired unit may stay listed.
+Otherwise it's `steady`, or `unknown` if fewer than three weeks can be compared or neither of the last
+two is among them.
 
 `slowdown` is the second largest of the latest week's slowdowns against the earlier ones, or the largest
-with under five weeks, and is never below 0%. Each `cooling` line ends with `latest=`, which is that week's
-`ending`, or `-` if no week is shown.
+with under five weeks, and is never below 0%. Each `cooling` line ends with `latest=`, which is that
+week's `ending`, or `-` if no week is shown.
+
+## Limits
+
+- A defrost late in a long pull-down can count as a stall.
+- A unit that settles up to 2° above its setpoint isn't listed for that.
+- One odd week can list a unit that has under five compared weeks.
+- A trip's minutes after day 90 aren't counted.
+- The weather may drift by just under 2° across a trend, so a sound unit that slows by about 6% or more
+  for each degree outdoors can be listed. Where it drifts too fast for three weeks to be compared, a worn
+  unit is `unknown`, and isn't listed unless it stalls.
 
 ## What's proved, and what isn't
 
@@ -127,7 +137,7 @@ request and save nothing of a change that it interrupts. Parsing, passing a quer
 the code that answers it, picking a page of trips, and the text of replies are only tested. The rule
 numbers are those in NOTES.md.
 
-**Trips (rules 1, 2 and 9).** Proved, against the stored readings:
+**Trips (rules 1 and 2).** Proved, against the stored readings:
 - A trip's total is exactly the number of its minutes in which some load is out of range, whatever the
   cause. Its `missing` is exactly the number in which some load has no reading.
 - Its verdict is the one described above. So it's `stayed_cold` exactly when it has ended, and every
