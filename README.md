@@ -164,7 +164,8 @@ Which cause a minute gets is only tested. Whole reports are tested against a pla
 It's only tested that the same readings then give the same replies, and that a cause or a summary is
 worked out from enough history.
 
-**Causes (rule 9).** Proved of an episode's trigger, which is its cause unless the cooling stalled:
+**Causes (rule 9).** Proved of an episode's trigger, which is its cause unless the cooling stalled. In
+the report of an ended trip, "the episode" here is the part of it before the trip's end.
 - It's never `defrost` or `unclear` if the door was open or the unit off, from 5 minutes before the
   episode until the air was furthest above the setpoint.
 - A whole episode is never `unclear` if the air warmed while a pause had lasted 10 minutes.
@@ -183,7 +184,7 @@ Finding stalls, and choosing between a door, a setpoint and a unit that was off,
 
 It's only tested that a refused batch leaves nothing behind, and that a confirmed one survives a crash.
 
-**Weather and trends (rules 5, 7 and 8).** Proved:
+**Weather and trends (rules 5 and 8).** Proved:
 - A recovery's outdoor temperature is the mean, to a tenth, of those logged while it was timed.
 - While it was timed, the door was shut, the unit was on, and no pause of 10 minutes or more went on
   past its first minute.
@@ -197,7 +198,7 @@ It's only tested that a refused batch leaves nothing behind, and that a confirme
 Those would hold if nothing were ever timed or listed, so it's only tested that a worn unit is noticed.
 So are the drift, the paces, the rest of the status, and putting days into weeks. In those tests, a sound
 unit that takes 5.8% longer for each degree between its setpoint and the outdoors is never listed, and
-nor is one whose five or more weeks are equal but for one.
+nor is one whose five or more weeks are equal but for one (rule 7).
 
 **Access (rule 6).** Proved:
 - Each request is made under the name and role that the token check gave its connection. That check is
