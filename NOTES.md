@@ -1,8 +1,7 @@
 # Notes
 
 ## Open questions
-- **Do the units log every minute?** This assumes so, and a single missing minute is a gap. A slower
-  logger would never get a trip reported as having stayed cold.
+None.
 
 ## What must always hold
 1. Every minute out of range counts toward the trip's total, even when its cause is harmless.
@@ -12,10 +11,15 @@
 4. A reading that the server has confirmed is never lost or changed.
 5. A trailer isn't blamed for the weather: recoveries are compared only under similar outdoor
    temperatures, and small differences aren't allowed to add up over the weeks.
-6. A truck can only add readings for its own trailer, and only staff can read them or record trips.
+6. A truck can only add readings for its own trailer, and only staff can read them, record trips or
+   sign them off.
 7. Among five or more compared weeks that are otherwise equal, one odd week never makes a unit `slower`.
 8. A unit is never called `steady` without a compared week in the last fourteen days.
 9. A door, setpoint or switching off after a trip's end is never a cause in its report.
+10. A trip with a load out of range in any minute is always on the `ATTENTION` list, unless someone
+    signed it off with that very reading already counted.
+11. A confirmed sign-off is never lost or changed, and bears the name of whoever sent it.
+12. A sign-off never changes a trip's verdict or minutes.
 
 ## Other rules
 - Readings are kept for good. They take about 4 MB a year for each compartment.
@@ -36,6 +40,10 @@
   until now, or for its first 90 days. Minutes that haven't been uploaded yet count as missing.
 - A range includes both of its ends. A minute counts once in a trip's total, however many compartments
   were out of range in it.
+- `ATTENTION` looks at the same minutes as `TRIPS`. So a reading for the current minute or a later one
+  doesn't count yet for a trip that hasn't ended.
+- A trip stays listed, and can be signed off, after its trailer's token has been taken away.
+- A sign-off bears the name that the sender's token had in `STAFF_TOKENS` at the time.
 - A report gives causes only for minutes that were too warm. Those outside any episode are
   `no_episode`. Warm air that only goes past 2° after the trip's end is still in an episode, whose cause
   may be `unclear`.

@@ -122,6 +122,8 @@ week's `ending`, or `-` if no week is shown.
 
 ## Limits
 
+- Units must log every minute. A single missing minute is a gap, so a slower logger's trips are never
+  `stayed_cold`.
 - A defrost late in a long pull-down can count as a stall.
 - A unit that settles up to 2° above its setpoint isn't listed for that.
 - One odd week can list a unit that has under five compared weeks.
