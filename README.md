@@ -110,7 +110,7 @@ the small differences outdoors, or in how far that is above the setpoint, add up
 later one.
 
 **A compartment** is `failing` if it has been stalled for 60 minutes of the last seven days. If not, it's
-`slower` if there are two earlier weeks that the latest compared week exceeds by at least 12%, and that
+`slower` if there are two earlier weeks that the latest compared week exceeds by at least 13%, and that
 the week before it exceeds by at least 5%, both in minutes and in minutes per degree. With only three or
 four compared weeks, one such week is enough, at 15% and 5%. So a partly repaired unit may stay listed.
 Otherwise it's `steady`, or `unknown` if fewer than three weeks can be compared or neither of the last
@@ -128,9 +128,9 @@ week's `ending`, or `-` if no week is shown.
 - A unit that settles up to 2° above its setpoint isn't listed for that.
 - One odd week can list a unit that has under five compared weeks.
 - A trip's minutes after day 90 aren't counted.
-- The weather may drift by just under 2° across a trend, so a sound unit that slows by about 6% or more
-  for each degree outdoors can be listed. Where it drifts too fast for three weeks to be compared, a worn
-  unit is `unknown`, and isn't listed unless it stalls.
+- The weather may drift by just under 2° across a trend, so a sound unit that slows by more than 6.3%
+  for each degree outdoors can be listed. One that slows by 6% isn't. Where it drifts too fast for three
+  weeks to be compared, a worn unit is `unknown`, and isn't listed unless it stalls.
 
 ## What's proved, and what isn't
 
@@ -199,7 +199,7 @@ It's only tested that a refused batch leaves nothing behind, and that a confirme
 
 Those would hold if nothing were ever timed or listed, so it's only tested that a worn unit is noticed.
 So are the drift, the paces, the rest of the status, and putting days into weeks. In those tests, a sound
-unit that takes 5.8% longer for each degree between its setpoint and the outdoors is never listed, and
+unit that takes 6% longer for each degree between its setpoint and the outdoors is never listed, and
 nor is one whose five or more weeks are equal but for one (rule 7).
 
 **Access (rule 6).** Proved:

@@ -562,6 +562,11 @@ test "a unit is measured against two of its weeks if it has five, and otherwise 
   expect cooling_after([50, 65, 80, 50]).contains(" steady slowdown=0% ")
 }
 
+test "with five weeks, a unit is slower at 13%, and not at 12%" {
+  expect cooling_after([100, 100, 100, 105, 112]).contains(" steady slowdown=12% ")
+  expect cooling_after([100, 100, 100, 105, 113]).contains(" slower slowdown=13% ")
+}
+
 test "a unit that hasn't recovered for a fortnight isn't steady" {
   expect cooling_after([50, 50, 50], mild_weeks: 1).starts_with("cooling t1 1 steady ")
   expect cooling_after([50, 50, 50], mild_weeks: 2)

@@ -34,14 +34,14 @@ const max_age = 7
 // one slow week isn't a trend, and in a long trend nor is one fast week.
 table Length | baselines: Int | slow_now: F64 | slow_before: F64 {
   short      | 1              | 1.15          | 1.05
-  long       | 2              | 1.12          | 1.05
+  long       | 2              | 1.13          | 1.05
 }
 
 fn length_of(weeks: [Week]) -> Length {
   if weeks.size < 5 { :short } else { :long }
 }
 
-// Times are compared through logarithms, which can leave an exact 12% this far short.
+// Times are compared through logarithms, which can leave an exact 13% this far short.
 const rounding_error = 1e-9
 
 // A unit is failing if it stalled for this many minutes in the latest week.

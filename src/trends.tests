@@ -23,9 +23,14 @@ test "a unit that recovers more slowly each week is noticed" {
   expect trend.weeks.map(week => (week.last_day, week.pace.to_fixed(2)))
     == [(986, "1.00"), (993, "1.10"), (1_000, "1.25")]
 
-  expect status_of([100, 103, 106, 109, 112, 116]) == :slower
-  expect status_of([100, 110, 108, 125, 122]) == :slower
+  expect status_of([100, 103, 106, 109, 112, 117]) == :slower
+  expect status_of([100, 110, 108, 125, 123]) == :slower
   expect status_of([100, 100, 140, 140]) == :slower
+}
+
+test "one that's just under 13% slower than its second best week is steady" {
+  expect status_of([100, 103, 106, 109, 112, 116]) == :steady
+  expect status_of([100, 110, 108, 125, 122]) == :steady
 }
 
 test "noise, one bad week and a repaired unit are steady" {
@@ -71,7 +76,7 @@ type Times = List<Time> where 3 <= it.size <= 8
 // The rule in whole numbers, for weeks that differ only in how long their recoveries took.
 fn expect_plain_trend(times: [Int]) {
   (before, latest) = (times[times.size - 2], times[times.size - 1])
-  (needed, percent) = if times.size >= 5 { (2, 112) } else { (1, 115) }
+  (needed, percent) = if times.size >= 5 { (2, 113) } else { (1, 115) }
   earlier = times[..times.size - 1].sorted()
   exceeded = earlier.count(time => 100 * latest >= percent * time and 100 * before >= 105 * time)
 
@@ -86,7 +91,7 @@ test "a status and a slowdown agree with a plain count of weeks" (times: Times) 
 }
 
 test "so do those of a unit that's exactly at a threshold, or just under it" {
-  (count, before, latest) = (each(3..=8), each(104, 105), each(111, 112, 114, 115))
+  (count, before, latest) = (each(3..=8), each(104, 105), each(111..=115))
   for scale in 1..=10 {
     times = List.filled(count - 2, 100) + [before, latest]
     expect_plain_trend(times.map(time => scale * time))
@@ -149,16 +154,13 @@ fn wandering(changes: [[u8; 3]; 8], per_degree: F64) -> Trend {
   trend_of(weeks)
 }
 
-// Two degrees of drift come to 11.9% at 5.8% a degree, and to 12.4% at 6%.
+// Two degrees of drift come to 12.4% at 6% a degree.
 test "nor for weather that wanders" (changes: [[u8; 3]; 8]) {
   expect wandering(changes, 1.058).status is :steady | :unknown
-
-  trend = wandering(changes, 1.06)
-  expect trend.status is :steady | :unknown
-    or (trend.weeks.size >= 5 and trend.slowdown?.to_fixed(2) == "1.12")
+  expect wandering(changes, 1.06).status is :steady | :unknown
 }
 
-test "at 6% a degree, nearly two degrees of drift are just enough to list a sound unit" {
+test "nearly two degrees of drift don't list a sound unit at 6% a degree, but do at 6.5%" {
   changes: [[u8; 3]; 8] = [
     [23, 6, 21],
     [22, 22, 22],
@@ -170,8 +172,9 @@ test "at 6% a degree, nearly two degrees of drift are just enough to list a soun
     [4, 4, 4],
   ]
   expect wandering(changes, 1.058).status == :steady
+  expect wandering(changes, 1.06).status == :steady
 
-  trend = wandering(changes, 1.06)
+  trend = wandering(changes, 1.065)
   expect trend.status == :slower
   expect trend.weeks.count(week => 1.94 < week.drift < 2) == 2
 }
