@@ -70,6 +70,7 @@ Staff send these. The first two reply `OK`, and the others `OK n` followed by n 
 | `END trailer trip time` | Ends it |
 | `TRIPS trailer [after-trip]` | Lists up to 50 trips by name, each with its verdict and minutes out of range |
 | `REPORT trailer trip` | Shows one trip by compartment, with its causes and gaps |
+| `ATTENTION` | Lists every trip in the fleet that needs attention, most urgent first |
 | `EPISODES trailer compartment from to` | Lists the episodes that overlap a period, each in full. `peak` is its warmest air, and `whole=no` means that one borders on a missing reading |
 | `READINGS trailer compartment from to` | Lists the stored readings |
 | `WORSENING [date]` | Lists the compartments that are `failing` or `slower`, worst first |
@@ -86,6 +87,23 @@ reply, a write may have been saved, and it's always safe to send it again.
 Otherwise it's `incomplete` if any load's reading is missing, `in_progress` until it has ended, and
 only then `stayed_cold`. Its line ends with `ended=yes` or `ended=no`, or with `ended=overdue` if it
 began more than 90 days ago and hasn't ended. An overdue trip can be ended at a time within its 90 days.
+
+**A trip needs attention** for the first of these reasons that fits, however old it is:
+
+| Reason | The trip |
+|-|-|
+| `overdue` | Has `ended=overdue` |
+| `still_out` | Hasn't ended, and some load's latest reading within it is out of range |
+| `silent` | Hasn't ended, is at least 60 minutes old, and some load has no reading in its last 60 |
+| `out_of_range` | Has that verdict, ended or not |
+| `incomplete` | Has that verdict, and has ended |
+
+    attention t1 dairy out_of_range longest=2 breaches=2 out_of_range=2 missing=1 ended=yes
+
+`breaches` is the sum of `too_warm` and `too_cold` over its loads. `longest` is the most minutes out of
+range that one load had with no reading in range between them, so a missing minute neither counts nor
+ends a run. Lines come in that order of reasons, then by greatest `longest`, greatest `missing`, and
+trailer and trip in ASCII order.
 
 **An episode** is an unbroken run of minutes more than 1° above the setpoint, which at some point is
 more than 2° above. Its cause is the first of these that fits:

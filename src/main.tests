@@ -107,6 +107,7 @@ fn staff_requests() -> List<Text> {
     "BEGIN t1 run {at("09:00")} 1:2:8",
     "END t1 run {at("10:00")}",
     "TRIPS t1",
+    "ATTENTION",
     "TREND t1",
     "WORSENING",
     "REPORT t1 run",

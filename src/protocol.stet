@@ -20,6 +20,7 @@ pub type Query =
   | episodes(Compartment, Span)
   | report(trailer: Name, name: Name)
   | trips(trailer: Name, after: Name?)
+  | attention
   | trend(trailer: Name, last_day: Day?)
   | worsening(last_day: Day?)
 
@@ -48,6 +49,7 @@ pub fn parse_request(line: [u8]) -> Request {
     ["REPORT", trailer, name] => :query(:report(parse_name(trailer), parse_name(name)))
     ["TRIPS", trailer] => :query(:trips(parse_name(trailer), none))
     ["TRIPS", trailer, after] => :query(:trips(parse_name(trailer), parse_name(after)))
+    ["ATTENTION"] => :query(:attention)
     ["TREND", trailer] => :query(:trend(parse_name(trailer), none))
     ["TREND", trailer, date] => :query(:trend(parse_name(trailer), parse_day(date)))
     ["WORSENING"] => :query(:worsening(none))

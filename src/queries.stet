@@ -1,4 +1,5 @@
 // Answers the staff's questions. Nothing here changes the State.
+import ./attention { Notice }
 import ./breakdowns { Breakdown }
 import ./causes { Cause }
 import ./episodes { Episode }
@@ -21,6 +22,7 @@ pub fn run(state: State, query: Query, now: Minute) -> List<Text> {
     :trend(trailer, last_day) => list_trends(state, trailer, last_day else minutes.day_of(now))
     :worsening(last_day) => list_worsening(state, last_day else minutes.day_of(now))
     :report(trailer, name) => report(state, trailer, name, now)
+    :attention => attention.list(state, now).map(notice => attention_line(notice, now))
     :trips(trailer, after) => {
       page = state.trips_of(trailer, after, trips_per_page)
       page.map(((name, trip)) => trip_line(name, trip, state.trip_totals(trailer, trip, now), now))
@@ -103,8 +105,19 @@ fn episode_line(history: History, episode: Episode) -> Text {
 
 fn trip_line(name: Name, trip: Trip, totals: Totals, now: Minute) -> Text {
   counts = "out_of_range={totals.out_of_range} missing={totals.missing}"
+  "trip {name} {totals.verdict.name} {counts} {span_text(trip.span(now))} {ended_text(trip, now)}"
+}
+
+fn ended_text(trip: Trip, now: Minute) -> Text {
   ended = if trip.is_overdue(now) { "overdue" } else { yes_or_no(trip.end is not none) }
-  "trip {name} {totals.verdict.name} {counts} {span_text(trip.span(now))} ended={ended}"
+  "ended={ended}"
+}
+
+fn attention_line(notice: Notice, now: Minute) -> Text {
+  Notice { trailer, name, trip, reason, tally } = notice
+  runs = "longest={tally.longest()} breaches={tally.breaches()}"
+  counts = "out_of_range={tally.out_of_range} missing={tally.missing}"
+  "attention {trailer} {name} {reason.name} {runs} {counts} {ended_text(trip, now)}"
 }
 
 fn report(state: State, trailer: Name, name: Name, now: Minute) -> List<Text> {

@@ -8,6 +8,7 @@ import ./minutes { Day, Minute, Span }
 import ./readings { Compartment, CompartmentNumber, History, Name, Reading }
 import ./recoveries { DaySummary }
 import ./rejection { Rejection }
+import ./tallies { Tally }
 import ./totals { Totals, Track }
 import ./trips { Load, Trip }
 
@@ -163,6 +164,9 @@ pub fn State.trips_of(self, trailer: Name, after: Name?, limit: Int) -> List<(Na
   rows.limit(limit).map(row => (row.key().1, row.value()))
 }
 
+// Lists the whole fleet's trips, each after its trailer and its name.
+pub fn State.all_trips(self) -> List<((Name, Name), Trip)> { @trips.all().to_list() }
+
 pub fn State.trip_totals(self, trailer: Name, trip: Trip, now: Minute) -> Totals {
   // **Time out of range.** Every minute counts in which any load's stored reading is out of range.
   claim result.out_of_range == @minutes_out(trailer, trip, trip.span(now).to)
@@ -180,16 +184,7 @@ pub fn State.trip_totals(self, trailer: Name, trip: Trip, now: Minute) -> Totals
       }
     })
 
-  var tracks = List<Track>()
-  for done, load in trip.loads {
-    invariant tracks.size == done
-    invariant every i in 0..done {
-      tracks[i].load == trip.loads[i] and @is_stored(trailer, tracks[i], trip.span(now))
-    }
-
-    history = @history(Compartment { trailer, number: load.compartment }, trip.span(now))
-    tracks.push(Track { load, history })
-  }
+  tracks = @tracks(trailer, trip.loads, trip.span(now))
 
   // The tracks and the store agree about each minute, and so about each count.
   spec all = range_list(trip.start, trip.span(now).to)
@@ -208,6 +203,29 @@ pub fn State.trip_totals(self, trailer: Name, trip: Trip, now: Minute) -> Totals
   )
 
   totals.count(trip, tracks, now)
+}
+
+pub fn State.trip_tally(self, trailer: Name, trip: Trip, now: Minute) -> Tally {
+  span = trip.span(now)
+  tallies.count(@tracks(trailer, trip.loads, span), span)
+}
+
+pub fn State.tracks(self, trailer: Name, loads: [Load], span: Span) -> List<Track> {
+  claim result.size == loads.size
+  claim every i, track in result { track.load == loads[i] and @is_stored(trailer, track, span) }
+
+  var tracks = List<Track>()
+  for done, load in loads {
+    invariant tracks.size == done
+    invariant every i in 0..done {
+      tracks[i].load == loads[i] and @is_stored(trailer, tracks[i], span)
+    }
+
+    history = @history(Compartment { trailer, number: load.compartment }, span)
+    tracks.push(Track { load, history })
+  }
+
+  tracks
 }
 
 spec fn State.is_stored(self, trailer: Name, track: Track, span: Span) -> Bool {

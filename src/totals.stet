@@ -65,14 +65,21 @@ pub fn count(trip: Trip, tracks: [Track], now: Minute) -> Totals {
     })
 
   span = trip.span(now)
-  out_of_range =
-    span.count_where(minute => tracks.any(track => track.status(minute) is :too_warm | :too_cold))
-  missing = span.count_where(minute => tracks.any(track => track.status(minute) is :missing))
+  out_of_range = count_out(tracks, span)
+  missing = count_missing(tracks, span)
   prove (out_of_range == 0) == every minute in span.from..span.to {
     every track in tracks { not is_out(track, minute) }
   }
 
-  Totals { verdict: verdict(out_of_range, missing, trip.end is not none), out_of_range, missing }
+  Totals { verdict: verdict_of(out_of_range, missing, trip.end is not none), out_of_range, missing }
+}
+
+pub fn count_out(tracks: [Track], span: Span) -> Int {
+  span.count_where(minute => tracks.any(track => track.status(minute) is :too_warm | :too_cold))
+}
+
+pub fn count_missing(tracks: [Track], span: Span) -> Int {
+  span.count_where(minute => tracks.any(track => track.status(minute) is :missing))
 }
 
 pub spec fn is_out(track: Track, minute: Int) -> Bool {
@@ -80,7 +87,7 @@ pub spec fn is_out(track: Track, minute: Int) -> Bool {
     and (reading.air < track.load.low or reading.air > track.load.high)
 }
 
-table verdict(out_of_range: Int, missing: Int, has_ended: Bool) -> Verdict {
+pub table verdict_of(out_of_range: Int, missing: Int, has_ended: Bool) -> Verdict {
   0 | 0 | true  => :stayed_cold
   0 | 0 | false => :in_progress
   0 | _ | _     => :incomplete

@@ -1,0 +1,124 @@
+import ./queries
+import ./readings { Compartment, CompartmentNumber, History, Reading }
+import ./samples
+import ./trips { Load }
+
+// The stories begin shortly before a midnight, so that most of them span two days.
+const start = 100 * minutes.day - 8
+const later = 200 * minutes.day
+
+fn cold(count: Int) -> List<Reading?> { List.filled(count, some(samples.reading(4))) }
+
+fn warm(count: Int) -> List<Reading?> { List.filled(count, some(samples.reading(9))) }
+
+fn frosty(count: Int) -> List<Reading?> { List.filled(count, some(samples.reading(1))) }
+
+fn absent(count: Int) -> List<Reading?> { List.filled(count, none) }
+
+fn upload(edit state: State, trailer: Name, lines: [Reading?], number: CompartmentNumber = 1) {
+  batch = History { start, readings: copy lines }
+  _ = state.add_batch(Compartment { trailer, number }, batch, later)
+}
+
+// Each of the trip's loads has to stay from 2 to 8 degrees.
+fn begin(edit state: State, trailer: Name, name: Name, offset: Int = 0, load_count: Int = 1) {
+  loads = List.filled_by(load_count, i => Load { compartment: i + 1, low: 2, high: 8 })
+  state.begin_trip(trailer, name, Trip { start: start + offset, loads }, later)
+}
+
+// Uploads the readings, and enters a trip that covers just those.
+fn drive(edit state: State, trailer: Name, name: Name, lines: [Reading?], load_count: Int = 1) {
+  upload(edit state, trailer, lines)
+  begin(edit state, trailer, name, load_count: load_count)
+  state.end_trip(trailer, name, start + lines.size, later)
+}
+
+fn listed(state: State, now: Minute = later) -> List<Text> { queries.run(state, :attention, now) }
+
+fn small_fleet() -> State {
+  var state = State.new()
+  drive(edit state, "t1", "a", cold(5) + warm(10) + cold(5) + warm(10) + cold(5))
+  drive(edit state, "t2", "b", cold(5) + warm(8) + absent(2) + frosty(4) + cold(5))
+  drive(edit state, "t3", "c", cold(5) + absent(3) + cold(5))
+  drive(edit state, "t3", "d", cold(5))
+  state
+}
+
+// ## The list
+
+test "the longest run comes first, and a missing minute neither counts nor ends one" {
+  expect listed(small_fleet()) == [
+    "attention t2 b out_of_range longest=12 breaches=12 out_of_range=12 missing=2 ended=yes",
+    "attention t1 a out_of_range longest=10 breaches=20 out_of_range=20 missing=0 ended=yes",
+    "attention t3 c incomplete longest=0 breaches=0 out_of_range=0 missing=3 ended=yes",
+  ]
+}
+
+test "an incomplete trip leaves the list once its gap is filled with cold readings" {
+  var state = small_fleet()
+  upload(edit state, "t3", cold(13))
+  expect listed(state) == listed(small_fleet())[..2]
+}
+
+test "a trip that hasn't ended is judged by its latest readings" {
+  cases: List<(List<Reading?>, Text?)> = [
+    (cold(41), none),
+    (cold(40), "silent longest=0 breaches=0 out_of_range=0 missing=60"),
+    (cold(39) + warm(1), "still_out longest=1 breaches=1 out_of_range=1 missing=60"),
+    (cold(39) + warm(1) + cold(1), "out_of_range longest=1 breaches=1 out_of_range=1 missing=59"),
+    (cold(100) + warm(5), none),  // The truck's clock is fast.
+    (absent(100) + cold(5), "silent longest=0 breaches=0 out_of_range=0 missing=100"),
+  ]
+  for (lines, expected) in cases {
+    var state = State.new()
+    begin(edit state, "t1", "run")
+    upload(edit state, "t1", lines)
+    expect listed(state, start + 100)
+      == [expected].filter_map(rest => some("attention t1 run {try rest} ended=no"))
+  }
+}
+
+test "a trip with no readings is silent at 60 minutes, and overdue after 90 days" {
+  var state = State.new()
+  begin(edit state, "t1", "run")
+  for age in [-5, 0, 59] { expect listed(state, start + age) == [] }
+
+  counts = "longest=0 breaches=0 out_of_range=0"
+  expect listed(state, start + 60) == ["attention t1 run silent {counts} missing=60 ended=no"]
+  expect listed(state, start + 90 * minutes.day)
+    == ["attention t1 run silent {counts} missing=129600 ended=no"]
+  expect listed(state, start + 91 * minutes.day)
+    == ["attention t1 run overdue {counts} missing=129600 ended=overdue"]
+}
+
+// The trailer, trip and reason of each line.
+fn order_of(lines: [Text]) -> List<Text> { lines.map(line => line.words().list()[1..4].join(" ")) }
+
+test "the reason counts for more than the length of a run" {
+  var state = State.new()
+  drive(edit state, "t1", "a", absent(100))
+  drive(edit state, "t2", "b", warm(50))
+  upload(edit state, "t3", warm(20) + cold(1))
+  begin(edit state, "t3", "c")
+  upload(edit state, "t4", cold(100))
+  upload(edit state, "t4", warm(10), number: 2)
+  begin(edit state, "t4", "d", load_count: 2)
+  begin(edit state, "t5", "e", offset: -90 * minutes.day)
+  expect order_of(listed(state, start + 100))
+    == ["t5 e overdue", "t4 d still_out", "t3 c silent", "t2 b out_of_range", "t1 a incomplete"]
+}
+
+test "ties go by missing minutes, and then by trailer and trip in ASCII order" {
+  var state = State.new()
+  upload(edit state, "t2", warm(30))
+  for name in ["x", "Y"] {
+    begin(edit state, "t2", name, offset: 10)
+    state.end_trip("t2", name, start + 20, later)
+  }
+
+  drive(edit state, "t10", "z", warm(10))
+  drive(edit state, "t3", "w", warm(10) + absent(1))
+  expect listed(state).all(line => line.contains(" longest=10 "))
+  expect order_of(listed(state))
+    == ["t3 w", "t10 z", "t2 Y", "t2 x"].map(trip => "{trip} out_of_range")
+}

@@ -1,0 +1,48 @@
+// Counts what `ATTENTION` needs to know about some loads, over some minutes.
+import ./minutes { Span }
+import ./totals { Track }
+
+// One load's minutes out of range. Only a reading in range ends a run of them, so a missing minute
+// neither counts nor ends one.
+pub data Runs {
+  breaches: Int = 0,
+  last: Int = 0,  // How many came after the latest reading in range.
+  longest: Int = 0,
+}
+
+// `out_of_range` and `missing` are as in a trip's totals, and `runs` has an item for each load.
+pub data Tally { out_of_range: Int, missing: Int, runs: List<Runs> }
+
+pub fn count(tracks: [Track], span: Span) -> Tally {
+  Tally {
+    out_of_range: totals.count_out(tracks, span),
+    missing: totals.count_missing(tracks, span),
+    runs: tracks.map(track => runs_of(track, span)),
+  }
+}
+
+fn runs_of(track: Track, span: Span) -> Runs {
+  var runs = Runs {}
+  for minute in span.from..span.to {
+    match track.status(minute) {
+      :missing => {}
+      :in_range => runs.last = 0
+      :too_warm | :too_cold => {
+        runs.breaches += 1
+        runs.last += 1
+        runs.longest = max(runs.longest, runs.last)
+      }
+    }
+  }
+
+  runs
+}
+
+pub fn Tally.breaches(self) -> Int { @runs.sum(runs => runs.breaches) }
+
+pub fn Tally.longest(self) -> Int {
+  @runs.map(runs => runs.longest).max() else panic("a trip has a load")
+}
+
+// Whether some load's latest reading is out of range.
+pub fn Tally.ends_out_of_range(self) -> Bool { @runs.any(runs => runs.last > 0) }
