@@ -62,14 +62,15 @@ time in the minute. `idle` is a unit that's on but not cooling, and `off` is one
 The reply, `OK n`, counts the new readings, and comes once they're on disk. Batches may come in any
 order, and a truck resends any that wasn't confirmed.
 
-Staff send these. The first two reply `OK`, and the others `OK n` followed by n lines.
+Staff send these. The first three reply `OK`, and the others `OK n` followed by n lines.
 
 | Request | What it does |
 |-|-|
 | `BEGIN trailer trip time compartment:low:high …` | Begins a trip, with a range for each loaded compartment |
 | `END trailer trip time` | Ends it |
+| `SIGNOFF trailer trip accepted\|rejected\|mistake breaches` | Records a decision on an ended trip |
 | `TRIPS trailer [after-trip]` | Lists up to 50 trips by name, each with its verdict and minutes out of range |
-| `REPORT trailer trip` | Shows one trip by compartment, with its causes and gaps |
+| `REPORT trailer trip` | Shows one trip by compartment, with its causes and gaps, and then its sign-offs |
 | `ATTENTION` | Lists every trip in the fleet that needs attention, most urgent first |
 | `EPISODES trailer compartment from to` | Lists the episodes that overlap a period, each in full. `peak` is its warmest air, and `whole=no` means that one borders on a missing reading |
 | `READINGS trailer compartment from to` | Lists the stored readings |
@@ -77,9 +78,9 @@ Staff send these. The first two reply `OK`, and the others `OK n` followed by n 
 | `TREND trailer [date]` | Shows each compartment's status, and its weeks |
 
 A rejected request changes nothing. After `ERR future`, `ERR conflict time`, `ERR missing`,
-`ERR exists` or `ERR ended`, the connection stays open. It's closed after `ERR denied`, `ERR busy`,
-`ERR unknown`, `ERR bad part` and `ERR down`, and after a minute of silence. After `ERR down` or no
-reply, a write may have been saved, and it's always safe to send it again.
+`ERR exists`, `ERR ended`, `ERR open` or `ERR changed`, the connection stays open. It's closed after
+`ERR denied`, `ERR busy`, `ERR unknown`, `ERR bad part` and `ERR down`, and after a minute of silence.
+After `ERR down` or no reply, a write may have been saved, and it's always safe to send it again.
 
 ## What the answers mean
 
@@ -95,8 +96,9 @@ began more than 90 days ago and hasn't ended. An overdue trip can be ended at a 
 | `overdue` | Has `ended=overdue` |
 | `still_out` | Hasn't ended, and some load's latest reading within it is out of range |
 | `silent` | Hasn't ended, is at least 60 minutes old, and some load has no reading in its last 60 |
-| `out_of_range` | Has that verdict, ended or not |
-| `incomplete` | Has that verdict, and has ended |
+| `reopened` | Has more breaches than at its latest sign-off |
+| `out_of_range` | Has that verdict, ended or not, and no sign-off |
+| `incomplete` | Has that verdict, has ended, and has no sign-off |
 
     attention t1 dairy out_of_range longest=2 breaches=2 out_of_range=2 missing=1 ended=yes
 
@@ -104,6 +106,14 @@ began more than 90 days ago and hasn't ended. An overdue trip can be ended at a 
 range that one load had with no reading in range between them, so a missing minute neither counts nor
 ends a run. Lines come in that order of reasons, then by greatest `longest`, greatest `missing`, and
 trailer and trip in ASCII order.
+
+**A sign-off** takes a trip off that list, whatever the decision. Its number is the breaches that the
+person saw, since a truck may have uploaded more meanwhile. It gets `ERR missing` for an unknown trip,
+`ERR open` for one that hasn't ended, and `ERR changed` if the number isn't the trip's present one. Anyone
+on the staff may sign a trip off again, but a repeat of their own latest decision and number records
+nothing. `REPORT` ends with a line for each sign-off, oldest first:
+
+    signoff accepted by=ann at=2027-01-04T12:00:00Z breaches=2
 
 **An episode** is an unbroken run of minutes more than 1° above the setpoint, which at some point is
 more than 2° above. Its cause is the first of these that fits:

@@ -4,10 +4,10 @@ import ./readings { Name }
 import ./state { State }
 import ./tallies { Tally }
 import ./totals
-import ./trips { Trip }
+import ./trips { Signoff, Trip }
 
 // A trip has the first of these that fits, and they're listed in this order.
-pub type Reason = overdue | still_out | silent | out_of_range | incomplete
+pub type Reason = overdue | still_out | silent | reopened | out_of_range | incomplete
 
 pub data Notice { trailer: Name, name: Name, trip: Trip, reason: Reason, tally: Tally }
 
@@ -19,7 +19,9 @@ pub fn list(state: State, now: Minute) -> List<Notice> {
   var notices = List<Notice>()
   for ((trailer, name), trip) in state.all_trips() {
     tally = state.trip_tally(trailer, trip, now)
-    reason = reason_for(trip, tally, is_silent(state, trailer, trip, now), now) else continue
+    has_gone_silent = is_silent(state, trailer, trip, now)
+    signoffs = state.signoffs_of(trailer, name)
+    reason = reason_for(trip, tally, has_gone_silent, signoffs, now) else continue
     notices.push(Notice { trailer, name, trip, reason, tally })
   }
 
@@ -29,11 +31,21 @@ pub fn list(state: State, now: Minute) -> List<Notice> {
   notices
 }
 
-fn reason_for(trip: Trip, tally: Tally, has_gone_silent: Bool, now: Minute) -> Reason? {
+fn reason_for(
+  trip: Trip,
+  tally: Tally,
+  has_gone_silent: Bool,
+  signoffs: [Signoff],
+  now: Minute,
+) -> Reason? {
   has_ended = trip.end is not none
   if trip.is_overdue(now) { return :overdue }
   if not has_ended and tally.ends_out_of_range() { return :still_out }
   if has_gone_silent { return :silent }
+  if signoffs.last() is some(latest) {
+    return if tally.breaches() > latest.breaches { :reopened } else { none }
+  }
+
   match totals.verdict_of(tally.out_of_range, tally.missing, has_ended) {
     :out_of_range => :out_of_range
     :incomplete if has_ended => :incomplete

@@ -1,7 +1,7 @@
 import ./queries
 import ./readings { Compartment, CompartmentNumber, History, Reading }
 import ./samples
-import ./trips { Load }
+import ./trips { Decision, Load }
 
 // The stories begin shortly before a midnight, so that most of them span two days.
 const start = 100 * minutes.day - 8
@@ -31,6 +31,16 @@ fn drive(edit state: State, trailer: Name, name: Name, lines: [Reading?], load_c
   upload(edit state, trailer, lines)
   begin(edit state, trailer, name, load_count: load_count)
   state.end_trip(trailer, name, start + lines.size, later)
+}
+
+fn sign(
+  edit state: State,
+  trailer: Name,
+  name: Name,
+  breaches: Int,
+  decision: Decision = :accepted,
+) {
+  state.sign_off(trailer, name, Signoff { decision, member: "ann", at: later, breaches })
 }
 
 fn listed(state: State, now: Minute = later) -> List<Text> { queries.run(state, :attention, now) }
@@ -104,8 +114,13 @@ test "the reason counts for more than the length of a run" {
   upload(edit state, "t4", warm(10), number: 2)
   begin(edit state, "t4", "d", load_count: 2)
   begin(edit state, "t5", "e", offset: -90 * minutes.day)
-  expect order_of(listed(state, start + 100))
-    == ["t5 e overdue", "t4 d still_out", "t3 c silent", "t2 b out_of_range", "t1 a incomplete"]
+  drive(edit state, "t6", "f", absent(1))
+  sign(edit state, "t6", "f", 0)
+  upload(edit state, "t6", warm(1))
+  expect order_of(listed(state, start + 100)) == [
+    "t5 e overdue", "t4 d still_out", "t3 c silent", "t6 f reopened", "t2 b out_of_range",
+    "t1 a incomplete",
+  ]
 }
 
 test "ties go by missing minutes, and then by trailer and trip in ASCII order" {
@@ -121,4 +136,49 @@ test "ties go by missing minutes, and then by trailer and trip in ASCII order" {
   expect listed(state).all(line => line.contains(" longest=10 "))
   expect order_of(listed(state))
     == ["t3 w", "t10 z", "t2 Y", "t2 x"].map(trip => "{trip} out_of_range")
+}
+
+// ## Signing off
+
+test "any decision takes a trip off the list, until it has another breach" {
+  decision = each(Decision.all)
+  var state = small_fleet()
+  for (trailer, name, breaches) in [("t1", "a", 20), ("t2", "b", 12), ("t3", "c", 0)] {
+    sign(edit state, trailer, name, breaches, decision)
+  }
+
+  expect listed(state) == []
+  upload(edit state, "t2", absent(13) + cold(2))
+  expect listed(state) == []
+
+  upload(edit state, "t3", absent(5) + cold(1) + warm(1) + cold(1))
+  expect listed(state)
+    == ["attention t3 c reopened longest=1 breaches=1 out_of_range=1 missing=0 ended=yes"]
+  expect sign(edit state, "t3", "c", 0, decision) fails :changed
+  sign(edit state, "t3", "c", 1, decision)
+  expect listed(state) == []
+}
+
+test "another load's breach reopens a trip, even in a minute that was already out of range" {
+  (second, counts) = each(
+    (warm(4) + cold(6), "breaches=8 out_of_range=4"),
+    (cold(4) + warm(3) + cold(3), "breaches=7 out_of_range=7"),
+  )
+  var state = State.new()
+  drive(edit state, "t1", "a", warm(4) + cold(6), load_count: 2)
+  expect listed(state)
+    == ["attention t1 a out_of_range longest=4 breaches=4 out_of_range=4 missing=10 ended=yes"]
+  sign(edit state, "t1", "a", 4)
+  expect listed(state) == []
+
+  upload(edit state, "t1", second, number: 2)
+  expect listed(state) == ["attention t1 a reopened longest=4 {counts} missing=0 ended=yes"]
+}
+
+test "a trip that stayed cold can be signed off, and one that's overdue can't" {
+  var state = small_fleet()
+  sign(edit state, "t3", "d", 0)
+  expect listed(state) == listed(small_fleet())
+  begin(edit state, "t4", "e")
+  expect sign(edit state, "t4", "e", 0) fails :open
 }

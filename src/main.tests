@@ -13,11 +13,12 @@ fn at(clock: Str) -> Text { "2027-03-01T{clock}:00Z" }
 const truck_token = "t1-0123456789abcdef"
 const other_truck_token = "t2-0123456789abcdef"
 const staff_token = "ann-0123456789abcdef"
+const other_staff_token = "bob-0123456789abcdef"
 
 fn with_server(scenario: fn()) {
   settings: List<Text> = [
     "TRUCK_TOKENS=t1:{truck_token},t2:{other_truck_token}",
-    "STAFF_TOKENS=ann:{staff_token}",
+    "STAFF_TOKENS=ann:{staff_token},bob:{other_staff_token}",
     "--listen",
     "127.0.0.1:8090",
   ]
@@ -108,6 +109,7 @@ fn staff_requests() -> List<Text> {
     "END t1 run {at("10:00")}",
     "TRIPS t1",
     "ATTENTION",
+    "SIGNOFF t1 run accepted 0",
     "TREND t1",
     "WORSENING",
     "REPORT t1 run",
@@ -409,6 +411,132 @@ test "a report counts harmless warming, explains it and lists the gaps" {
       compartment 2 low=-25.0 high=-18.0 in_range=0 too_warm=0 too_cold=0 missing=21
       gap 2 from={at("09:00")} to={at("09:21")}
       """
+  })
+}
+
+// ## Sign-offs
+
+fn as_bob(request: Str) -> Text { visit("bob", "STAFF {other_staff_token}", request) }
+
+// Enters t1's trip `a`, which has two warm spells of ten minutes.
+fn drive_warm_trip() {
+  lines = List.filled_by(35, i => if i % 15 < 5 { cold } else { warm })
+  expect as_truck(batch("09:00", lines)) == "OK 35"
+  expect as_staff("BEGIN t1 a {at("09:00")} 1:2:8") == "OK"
+  expect as_staff("END t1 a {at("09:35")}") == "OK"
+}
+
+fn signoff_lines() -> List<Text> {
+  as_staff("REPORT t1 a").lines().filter(line => line.starts_with("signoff ")).map(line => "{line}")
+}
+
+test "sign-offs end a trip's report, change nothing else in it, and outlast a restart" {
+  with_server(() => {
+    drive_warm_trip()
+    (trips, report) = (as_staff("TRIPS t1"), as_staff("REPORT t1 a"))
+    expect report.starts_with("OK 3\ntrip a out_of_range out_of_range=20 ")
+    expect as_staff("SIGNOFF t1 a accepted 19") == "ERR changed"
+    expect as_staff("ATTENTION")
+      == "OK 1\nattention t1 a out_of_range longest=10 breaches=20 out_of_range=20 missing=0 ended=yes"
+
+    expect as_staff("SIGNOFF t1 a accepted 20") == "OK"
+    expect as_staff("ATTENTION") == "OK 0"
+    move_clock(1h)
+    expect as_bob("SIGNOFF t1 a rejected 20") == "OK"
+    expect as_staff("SIGNOFF t1 a accepted 20") == "OK"
+
+    for _ in 0..2 {
+      expect as_staff("REPORT t1 a") == """
+        {report.replace("OK 3", "OK 5")}
+        signoff accepted by=ann at={at("12:00")} breaches=20
+        signoff rejected by=bob at={at("13:00")} breaches=20
+        """
+      expect as_staff("TRIPS t1") == trips
+      expect as_staff("ATTENTION") == "OK 0"
+      power_loss()
+      start([])
+    }
+  })
+}
+
+test "only a repeat of the same person's latest sign-off goes unrecorded" {
+  with_server(() => {
+    drive_warm_trip()
+    for decision in ["accepted", "accepted", "mistake", "accepted"] {
+      expect as_staff("SIGNOFF t1 a {decision} 20") == "OK"
+    }
+
+    expect as_bob("SIGNOFF t1 a accepted 20") == "OK"
+    expect signoff_lines()
+      == ["accepted by=ann", "mistake by=ann", "accepted by=ann", "accepted by=bob"].map(
+        words => "signoff {words} at={at("12:00")} breaches=20"
+      )
+  })
+}
+
+test "a sign-off that's refused leaves the connection open, unless it can't be read" {
+  (unreadable, reply) = each(("maybe 20", "ERR bad decision\n"), ("accepted -1", "ERR bad count\n"))
+  with_server(() => {
+    drive_warm_trip()
+    expect send("ann", "STAFF {staff_token}") == "OK"
+    expect send("ann", "BEGIN t1 b {at("09:00")} 1:2:8") == "OK"
+    expect send("ann", "SIGNOFF t1 nothing accepted 0") == "ERR missing"
+    expect send("ann", "SIGNOFF t9 a accepted 20") == "ERR missing"
+    for breaches in [19, 20, 21] {
+      expect send("ann", "SIGNOFF t1 b accepted {breaches}") == "ERR open"
+    }
+
+    expect send("ann", "SIGNOFF t1 a accepted 21") == "ERR changed"
+    last = write_bytes("ann", "SIGNOFF t1 a {unreadable}\n", 1s)
+    expect last.bytes() == reply
+    expect last.is_closed()
+    expect signoff_lines() == []
+  })
+}
+
+test "when two people sign off at once, each decision is kept under its sender's name" {
+  with_server(() => {
+    drive_warm_trip()
+    replies = simulate(only: [], () => tasks.map_index(3, i => {
+      if i == 0 {
+        as_bob("SIGNOFF t1 a rejected 20")
+      } else {
+        as_staff("SIGNOFF t1 a accepted 20", "ann-{i}")
+      }
+    }))
+
+    expect replies == ["OK", "OK", "OK"]
+    expect signoff_lines().sorted() == ["accepted by=ann", "rejected by=bob"].map(
+      words => "signoff {words} at={at("12:00")} breaches=20"
+    )
+  })
+}
+
+test "a warm reading that races a sign-off is never hidden by it" {
+  with_server(() => {
+    expect as_staff("BEGIN t1 a {at("09:00")} 1:2:8") == "OK"
+    expect as_staff("END t1 a {at("09:01")}") == "OK"
+    replies = simulate(only: [], () => tasks.map_index(2, i => {
+      if i == 0 { as_truck(batch("09:00", [warm])) } else { as_staff("SIGNOFF t1 a accepted 0") }
+    }))
+
+    expect replies == ["OK 1", "OK"] or replies == ["OK 1", "ERR changed"]
+    reason = if replies[1] == "OK" { "reopened" } else { "out_of_range" }
+    expect as_staff("ATTENTION")
+      == "OK 1\nattention t1 a {reason} longest=1 breaches=1 out_of_range=1 missing=0 ended=yes"
+  })
+}
+
+test "whatever fails, a confirmed sign-off is kept, and a retry leaves just one" {
+  with_server(() => {
+    drive_warm_trip()
+    request = "SIGNOFF t1 a accepted 20"
+    reply = simulate(() => as_staff(request))
+    power_loss()
+    start([])
+    if reply == "OK" { expect signoff_lines().size == 1 }
+    expect as_staff(request) == "OK"
+    expect signoff_lines() is [line] and line.starts_with("signoff accepted by=ann ")
   })
 }
 

@@ -5,7 +5,7 @@ import ./readings {
   Celsius, Compartment, CompartmentNumber, Compressor, Door, Name, Reading, Temperature,
 }
 import ./rejection { Rejection }
-import ./trips { Load, Trip }
+import ./trips { Decision, Load, Trip }
 
 // An earlier time comes from a clock that has been reset.
 const earliest_minute = minutes.parse("2020-01-01T00:00:00Z") else panic("that's a time")
@@ -28,6 +28,7 @@ pub type Request =
   | batch(BatchHeader)
   | begin_trip(trailer: Name, name: Name, trip: Trip)
   | end_trip(trailer: Name, name: Name, end: Minute)
+  | sign_off(trailer: Name, name: Name, decision: Decision, breaches: Int)
   | query(Query)
 
 pub fn parse_request(line: [u8]) -> Request {
@@ -42,6 +43,12 @@ pub fn parse_request(line: [u8]) -> Request {
     ["BEGIN", trailer, name, start, _, ..] =>
       :begin_trip(parse_name(trailer), parse_name(name), parse_trip(start, words[4..]))
     ["END", trailer, name, end] => :end_trip(parse_name(trailer), parse_name(name), parse_time(end))
+    ["SIGNOFF", trailer, name, decision, breaches] => :sign_off(
+      parse_name(trailer),
+      parse_name(name),
+      Decision.from_name(decision) else fail Rejection.bad("decision"),
+      parse_breaches(breaches),
+    )
     ["READINGS", trailer, number, from, to] =>
       :query(:readings(parse_compartment(trailer, number), parse_period(from, to)))
     ["EPISODES", trailer, number, from, to] =>
@@ -105,6 +112,12 @@ fn parse_compartment_number(word: Str) -> CompartmentNumber {
 fn parse_name(word: Str) -> Name { Name.of(word) else fail Rejection.bad("name") }
 
 fn parse_number(word: Str, part: Str) -> Int { word.to_int() else fail Rejection.bad(part) }
+
+fn parse_breaches(word: Str) -> Int {
+  breaches = parse_number(word, "count")
+  if breaches < 0 { fail Rejection.bad("count") }
+  breaches
+}
 
 fn parse_temperature(word: Str) -> Temperature {
   degrees = Celsius.read(word) else fail Rejection.bad("temperature")

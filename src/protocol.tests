@@ -48,3 +48,10 @@ test "a trip may have a load in all eight compartments" {
   expect parse_request("BEGIN t1 run 2026-01-01T00:00:00Z {ranges}") is :begin_trip(_, _, trip)
     and trip.loads.size == 8
 }
+
+test "a sign-off has one of three decisions, and a count" {
+  expect parse_request("SIGNOFF t1 a mistake 0") == :sign_off("t1", "a", :mistake, 0)
+  expect parse_request("SIGNOFF t1 a maybe -1") fails Rejection.bad("decision")
+  count = each("-1", "1.0", "many", "99999999999999999999")
+  expect parse_request("SIGNOFF t1 a accepted {count}") fails Rejection.bad("count")
+}

@@ -10,7 +10,7 @@ import ./reports { Report }
 import ./state { State }
 import ./totals { Totals }
 import ./trends { Trend }
-import ./trips { Load, Trip }
+import ./trips { Load, Signoff, Trip }
 
 const trips_per_page = 50
 
@@ -125,7 +125,12 @@ fn report(state: State, trailer: Name, name: Name, now: Minute) -> List<Text> {
   Report { totals, parts } = reports.of(state, trailer, trip, now)
   var lines: List<Text> = [trip_line(name, trip, totals, now)]
   for i, part in parts { lines.append(load_lines(trip.loads[i], part)) }
-  lines
+  lines + state.signoffs_of(trailer, name).map(signoff_line)
+}
+
+fn signoff_line(signoff: Signoff) -> Text {
+  Signoff { decision, member, at, breaches } = signoff
+  "signoff {decision.name} by={member} at={minutes.format(at)} breaches={breaches}"
 }
 
 fn load_lines(load: Load, breakdown: Breakdown) -> List<Text> {

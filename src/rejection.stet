@@ -11,6 +11,8 @@ pub type Rejection =
   | missing           // There's no such trailer or trip.
   | exists            // The trailer has a different trip by that name.
   | ended             // The trip has already ended, at another time.
+  | open              // The trip hasn't ended, so it can't be signed off.
+  | changed           // The trip doesn't have the number of breaches that the sender saw.
 
 pub fn Rejection.reply(self) -> Text {
   match self {
@@ -23,6 +25,8 @@ pub fn Rejection.reply(self) -> Text {
     :missing => "ERR missing"
     :exists => "ERR exists"
     :ended => "ERR ended"
+    :open => "ERR open"
+    :changed => "ERR changed"
   }
 }
 

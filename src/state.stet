@@ -1,5 +1,5 @@
 // The stored data, and the rules that every change to it has to follow.
-part days, uploads
+part days, signoffs, uploads
 
 import server/saved_state
 import server/store
@@ -10,7 +10,7 @@ import ./recoveries { DaySummary }
 import ./rejection { Rejection }
 import ./tallies { Tally }
 import ./totals { Totals, Track }
-import ./trips { Load, Trip }
+import ./trips { Load, Signoff, Trip }
 
 // How many minutes a client's clock may be ahead of ours. Beyond that, a reading would fill a
 // minute that hasn't happened, and keep the real one out.
@@ -25,6 +25,8 @@ pub type State {
   // listed without reading weeks of minutes. A day that has nothing to say may have no row.
   days: store.Table<(Name, CompartmentNumber, Day), DaySummary, store.OnDisk> = store.Table(),
   trips: store.Table<(Name, Name), Trip, store.OnDisk> = store.Table(),  // by trailer and name
+  // Each trip's sign-offs, oldest first.
+  signoffs: store.Table<(Name, Name), List<Signoff>, store.OnDisk> = store.Table(),
 }
 
 pub State is store.Tables
@@ -67,6 +69,16 @@ pub State is saved_state.Stored {
     kept_trips_are_kept =
       tx.keeps_rule("a trip's times and ranges are never rewritten", trips_are_kept)
     proved require kept_trips_are_kept
+
+    signoffs_are_kept = after.signoffs.all_changes(before.signoffs, (_, old_list, new_list) => {
+      earlier = old_list else return true
+      later = new_list else return false
+      earlier.size <= later.size and every i, signoff in earlier { later[i] == signoff }
+    })
+
+    kept_signoffs_are_kept =
+      tx.keeps_rule("a sign-off is never changed or removed", signoffs_are_kept)
+    proved require kept_signoffs_are_kept
   }
 }
 

@@ -1,17 +1,20 @@
 const fridge = Compartment { trailer: "t1", number: 1 }
 
+const first_signoff = Signoff { decision: :accepted, member: "ann", at: 2, breaches: 1 }
+
 fn reading(air: readings.Temperature) -> Reading {
   Reading { air, setpoint: 4, outdoor: 20, door: :shut, compressor: :running }
 }
 
 // Returns whether the rules allow this edit, starting from a State that has one reading and one
-// finished trip.
+// finished trip, which has been signed off.
 fn is_allowed(make_edit: fn(edit State) fails Rejection) -> Bool {
   var before = State.new()
   _ = before.add_batch(fridge, History { start: 0, readings: [reading(9)] }, now: 0)
   loads: List<trips.Load> = [trips.Load { compartment: 1, low: 2, high: 8 }]
   before.begin_trip("t1", "run", Trip { start: 0, loads }, now: 0)
   before.end_trip("t1", "run", 2, now: 2)
+  before.sign_off("t1", "run", first_signoff)
 
   var after = copy before, tx = saved_state.fake_tx("", Moment.epoch())
   make_edit(edit after)
@@ -59,6 +62,16 @@ test "the store refuses to rewrite a trip" {
   })
 
   expect not is_allowed(state => state.trips.remove(key))
+}
+
+test "the store refuses to change, move or remove a sign-off" {
+  key: (Name, Name) = ("t1", "run")
+  other = Signoff { ..first_signoff, member: "bob" }
+  expect is_allowed(state => state.signoffs.put(key, [first_signoff, other]))
+  expect not is_allowed(state => state.signoffs.put(key, [other]))
+  expect not is_allowed(state => state.signoffs.put(key, [other, first_signoff]))
+  expect not is_allowed(state => state.signoffs.put(key, []))
+  expect not is_allowed(state => state.signoffs.remove(key))
 }
 
 test "any span reads back what was stored in it" (start: u8, count: u8, from: u8, size: u8) {

@@ -14,6 +14,7 @@ import ./queries
 import ./readings { History, Reading }
 import ./rejection { Rejection }
 import ./state { database, State }
+import ./trips { Signoff }
 
 const max_line_size = 1_024
 
@@ -128,6 +129,14 @@ fn respond(edit connection: listener.Connection, caller: Caller, tokens: Tokens)
     }
     :end_trip(trailer, name, end) => {
       change((state, now) => state.end_trip(trailer, name, end, now))
+      "OK"
+    }
+    :sign_off(trailer, name, decision, breaches) => {
+      :staff(member) = caller else panic("only staff may sign off")
+      change((state, now) => {
+        state.sign_off(trailer, name, Signoff { decision, member, at: now, breaches })
+      })
+
       "OK"
     }
     :query(query) => {

@@ -11,6 +11,11 @@ pub data Load { compartment: CompartmentNumber, low: Temperature, high: Temperat
 pub data Trip { start: Minute, end: Minute? = none, loads: List<Load> }
   where not loads.is_empty() and (if end is some(last) { start < last })
 
+pub type Decision = accepted | rejected | mistake
+
+// What a staff member decided about an ended trip, which had this many breaches at the time.
+pub data Signoff { decision: Decision, member: Text, at: Minute, breaches: Int }
+
 // The minutes that a report covers. A trip that hasn't ended runs until now, but no further than it
 // could be ended.
 pub fn Trip.span(self, now: Minute) -> Span {
