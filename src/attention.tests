@@ -182,3 +182,139 @@ test "a trip that stayed cold can be signed off, and one that's overdue can't" {
   begin(edit state, "t4", "e")
   expect sign(edit state, "t4", "e", 0) fails :open
 }
+
+// ## Against a plain count
+
+type Air = absent | cold | warm | frosty
+
+// The steps' times are on this grid, which has minutes on both sides of three midnights.
+const grid = [-70, -2, -1, 0, 1, 3, 700, 1_439, 1_440, 1_441, 2_879, 2_880, 2_882, 2_900, 2_940]
+const midnight = 100 * minutes.day
+
+type Point = Int where 0 <= it < 15
+type Few = Int where 0 <= it <= 2
+
+// Every step is on one trailer, and a trip is known by its number.
+type Step =
+  | upload(is_back: Bool, from: Point, to: Point, air: Air)
+  | begin(trip: Few, at: Point, loads: Few)
+  | end(trip: Few, at: Point)
+  | sign(trip: Few)
+
+type Steps = List<Step> where it.size <= 24
+
+data PlainTrip { trip: Trip, signed: Set<(Int, Minute)>? = none }
+
+// The readings are by compartment and minute. A sign-off is the breaches that it counted.
+data Plain {
+  airs: Map<(Int, Minute), readings.Celsius> = Map(),
+  trips: Map<Int, PlainTrip> = Map(),
+}
+
+fn Plain.is_out(self, load: Load, minute: Minute) -> Bool {
+  @airs.get((load.compartment, minute)) is some(air) and not (load.low <= air <= load.high)
+}
+
+fn Plain.breaches(self, trip: Trip, end: Minute) -> Set<(Int, Minute)> {
+  var found = Set<(Int, Minute)>()
+  for load in trip.loads {
+    for minute in trip.start..end {
+      if @is_out(load, minute) { found.add((load.compartment, minute)) }
+    }
+  }
+
+  found
+}
+
+fn Plain.line(self, number: Int, entry: PlainTrip, now: Minute) -> Text? {
+  trip = entry.trip
+  end = trip.end else now
+  var longest = 0, is_still_out = false, has_gone_silent = false, gaps = Set<Minute>()
+  for load in trip.loads {
+    var run = 0, latest: Minute? = none
+    for minute in trip.start..end {
+      if not @airs.has((load.compartment, minute)) {
+        gaps.add(minute)
+        continue
+      }
+
+      run = if @is_out(load, minute) { run + 1 } else { 0 }
+      longest = max(longest, run)
+      latest = minute
+    }
+
+    if latest is some(minute) and @is_out(load, minute) { is_still_out = true }
+    if (latest else trip.start - 1) < now - 60 { has_gone_silent = true }
+  }
+
+  breaches = @breaches(trip, end)
+  reasons = [
+    ("still_out", trip.end is none and is_still_out),
+    ("silent", trip.end is none and has_gone_silent),
+    ("reopened", entry.signed is some(counted) and not counted.has_all(breaches)),
+    ("out_of_range", entry.signed is none and breaches.size > 0),
+    ("incomplete", entry.signed is none and trip.end is not none and gaps.size > 0),
+  ]
+  reason = try reasons.first_where(((_, fits)) => fits)
+  out = Set.of(breaches.map(((_, minute)) => minute)).size
+  counts = "longest={longest} breaches={breaches.size} out_of_range={out} missing={gaps.size}"
+  "attention t1 {number} {reason.0} {counts} ended={if trip.end is none { "no" } else { "yes" }}"
+}
+
+fn Step.apply(self, edit state: State, edit plain: Plain) {
+  match self {
+    :upload(is_back, from, to, kind) => {
+      number: CompartmentNumber = if is_back { 2 } else { 1 }
+      air: readings.Celsius = match kind {
+        :absent => return
+        :cold => 4
+        :warm => 9
+        :frosty => 1
+      }
+
+      var batch = History { start: midnight + grid[min(from, to)], readings: [] }
+      for minute in batch.start..=midnight + grid[max(from, to)] {
+        batch.readings.push(samples.reading(plain.airs.get_or_insert((number, minute), air)))
+      }
+
+      _ = state.add_batch(Compartment { trailer: "t1", number }, batch, later)
+    }
+    :begin(number, at, choice) => {
+      front = Load { compartment: 1, low: 2, high: 8 }
+      back = Load { compartment: 2, low: 0, high: 8 }
+      loads: List<List<Load>> = [[front], [Load { ..front, high: 9 }], [front, back]]
+      if plain.trips.has(number) { return }
+      plain.trips[number] = PlainTrip {
+        trip: Trip { start: midnight + grid[at], loads: loads[choice] },
+      }
+
+      state.begin_trip("t1", "{number}", plain.trips[number].trip, later)
+    }
+    :end(number, at) => {
+      edit entry = plain.trips.get(number) else return
+      end = midnight + grid[at]
+      if entry.trip.end is not none or end <= entry.trip.start { return }
+      entry.trip.end = end
+      state.end_trip("t1", "{number}", end, later)
+    }
+    :sign(number) => {
+      trip = plain.trips.get(number)?.trip else return
+      counted = plain.breaches(trip, trip.end else return)
+      sign(edit state, "t1", "{number}", counted.size)
+      plain.trips[number].signed = counted
+    }
+  }
+}
+
+test "the list agrees with a plain count, in any order of uploads, trips and sign-offs" (
+  steps: Steps,
+  asked_at: Point,
+) {
+  now = midnight + grid[asked_at]
+  var state = State.new(), plain = Plain {}
+  for step in steps {
+    step.apply(edit state, edit plain)
+    expected = plain.trips.filter_map((number, entry) => plain.line(number, entry, now))
+    expect listed(state, now).sorted() == expected.sorted()
+  }
+}

@@ -1,5 +1,5 @@
 // The stored data, and the rules that every change to it has to follow.
-part days, signoffs, uploads
+part days, legs, signoffs, uploads
 
 import server/saved_state
 import server/store
@@ -10,7 +10,7 @@ import ./recoveries { DaySummary }
 import ./rejection { Rejection }
 import ./tallies { Tally }
 import ./totals { Totals, Track }
-import ./trips { Load, Signoff, Trip }
+import ./trips { Leg, Load, Signoff, Trip }
 
 // How many minutes a client's clock may be ahead of ours. Beyond that, a reading would fill a
 // minute that hasn't happened, and keep the real one out.
@@ -27,6 +27,8 @@ pub type State {
   trips: store.Table<(Name, Name), Trip, store.OnDisk> = store.Table(),  // by trailer and name
   // Each trip's sign-offs, oldest first.
   signoffs: store.Table<(Name, Name), List<Signoff>, store.OnDisk> = store.Table(),
+  // These are worked out from `hours` too, and each upload keeps them up to date.
+  legs: store.Table<(Name, Day), List<SavedLeg>, store.OnDisk> = store.Table(),
 }
 
 pub State is store.Tables
@@ -217,11 +219,6 @@ pub fn State.trip_totals(self, trailer: Name, trip: Trip, now: Minute) -> Totals
   totals.count(trip, tracks, now)
 }
 
-pub fn State.trip_tally(self, trailer: Name, trip: Trip, now: Minute) -> Tally {
-  span = trip.span(now)
-  tallies.count(@tracks(trailer, trip.loads, span), span)
-}
-
 pub fn State.tracks(self, trailer: Name, loads: [Load], span: Span) -> List<Track> {
   claim result.size == loads.size
   claim every i, track in result { track.load == loads[i] and @is_stored(trailer, track, span) }
@@ -281,7 +278,7 @@ pub fn State.begin_trip(edit self, trailer: Name, name: Name, trip: Trip, now: M
 }
 
 pub fn State.end_trip(edit self, trailer: Name, name: Name, end: Minute, now: Minute) {
-  claim identical(self, State { ..old self, trips: @trips })
+  claim identical(self, State { ..old self, trips: @trips, legs: @legs })
   claim if succeeds {
     @trips.row((trailer, name)) is some(saved) and saved.end == end
   }
@@ -290,4 +287,5 @@ pub fn State.end_trip(edit self, trailer: Name, name: Name, end: Minute, now: Mi
   var trip = @trip(trailer, name)
   trip.finish(end)
   @trips.put((trailer, name), trip)
+  for leg in trip.legs(now) { @save_leg(trailer, leg) }
 }

@@ -92,3 +92,21 @@ test "a trailer's trips are listed in pages" {
   expect state.trips_of("t1", none, 2).map(row => row.0) == ["a", "b"]
   expect state.trips_of("t1", "b", 2).map(row => row.0) == ["c"]
 }
+
+test "a trip's legs are saved once it ends, and trips share those that are the same" {
+  var state = State.new()
+  for (name, start) in [("a", 1_000), ("b", 1_440)] {
+    state.begin_trip(
+      "t1",
+      name,
+      Trip { start, loads: [Load { compartment: 1, low: 2, high: 8 }] },
+      now: 3_000,
+    )
+    for _ in 0..2 { state.end_trip("t1", name, 3_000, now: 3_000) }
+  }
+
+  expect state.legs.all()
+      .values()
+      .flat_map(row => row.map(saved => (saved.leg.span.from, saved.leg.span.to)))
+    == [(1_000, 1_440), (1_440, 2_880), (2_880, 3_000)]
+}

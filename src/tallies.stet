@@ -6,7 +6,8 @@ import ./totals { Track }
 // neither counts nor ends one.
 pub data Runs {
   breaches: Int = 0,
-  last: Int = 0,  // How many came after the latest reading in range.
+  first: Int? = none,  // How many came before the first reading in range, if there's been one.
+  last: Int = 0,       // How many came after the latest reading in range.
   longest: Int = 0,
 }
 
@@ -26,7 +27,10 @@ fn runs_of(track: Track, span: Span) -> Runs {
   for minute in span.from..span.to {
     match track.status(minute) {
       :missing => {}
-      :in_range => runs.last = 0
+      :in_range => {
+        runs.first = runs.first else runs.breaches
+        runs.last = 0
+      }
       :too_warm | :too_cold => {
         runs.breaches += 1
         runs.last += 1
@@ -36,6 +40,30 @@ fn runs_of(track: Track, span: Span) -> Runs {
   }
 
   runs
+}
+
+// The tally of no minutes at all.
+pub fn Tally.empty(load_count: Size) -> Tally {
+  Tally { out_of_range: 0, missing: 0, runs: List.filled(load_count, Runs {}) }
+}
+
+// Adds the same loads' tally for the minutes that come next.
+pub fn Tally.then(self, next: Tally) -> Tally {
+  Tally {
+    out_of_range: @out_of_range + next.out_of_range,
+    missing: @missing + next.missing,
+    runs: List.filled_by(@runs.size, i => @runs[i].then(next.runs[i])),
+  }
+}
+
+fn Runs.then(self, next: Runs) -> Runs {
+  joined = @last + (next.first else next.breaches)  // The run that goes across the boundary.
+  Runs {
+    breaches: @breaches + next.breaches,
+    first: @first else next.first.map(count => @breaches + count),
+    last: if next.first is none { joined } else { next.last },
+    longest: max(joined, max(@longest, next.longest)),
+  }
 }
 
 pub fn Tally.breaches(self) -> Int { @runs.sum(runs => runs.breaches) }

@@ -1,5 +1,5 @@
 // A trip, and the temperatures that its loads have to be kept at.
-import ./minutes { Minute, Span }
+import ./minutes { Day, Minute, Span }
 import ./readings { CompartmentNumber, Temperature }
 import ./rejection { Rejection }
 
@@ -39,4 +39,25 @@ pub fn Trip.finish(edit self, end: Minute) {
   if @end is some(recorded) and recorded != end { fail Rejection.ended }
   if not (0 < end - @start <= minutes.max_period) { fail Rejection.bad("period") }
   @end = end
+}
+
+// The part of a trip that falls on one day.
+pub data Leg { span: Span, loads: List<Load> }
+
+// Cuts the minutes that a report covers at each midnight.
+pub fn Trip.legs(self, now: Minute) -> List<Leg> {
+  span = @span(now)
+  var legs = List<Leg>()
+  for number in minutes.day_of(span.from)..span.to.ceil_div(minutes.day) {
+    legs.push(Leg { span: span.overlap(minutes.whole_day(number)), loads: @loads })
+  }
+
+  legs
+}
+
+pub fn Leg.day(self) -> Day { minutes.day_of(@span.from) }
+
+// Whether it has a load in this compartment during any of these minutes.
+pub fn Leg.depends_on(self, number: CompartmentNumber, span: Span) -> Bool {
+  @span.overlap(span).size() > 0 and @loads.any(load => load.compartment == number)
 }

@@ -58,7 +58,11 @@ pub fn State.add_batch(edit self, compartment: Compartment, batch: History, now:
     added += filled
   }
 
-  if added > 0 { @summarize_days(compartment, span) }
+  if added > 0 {
+    @summarize_days(compartment, span)
+    @recount_legs(compartment, span)
+  }
+
   added
 }
 
