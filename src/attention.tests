@@ -200,6 +200,7 @@ type Step =
   | begin(trip: Few, at: Point, loads: Few)
   | end(trip: Few, at: Point)
   | sign(trip: Few)
+  | catch_up(now: Point)
 
 type Steps = List<Step> where it.size <= 24
 
@@ -302,6 +303,11 @@ fn Step.apply(self, edit state: State, edit plain: Plain) {
       counted = plain.breaches(trip, trip.end else return)
       sign(edit state, "t1", "{number}", counted.size)
       plain.trips[number].signed = counted
+    }
+    :catch_up(now) => {
+      for (trailer, leg) in state.unsaved_legs(_ => true, midnight + grid[now]) {
+        state.save_leg(trailer, leg)
+      }
     }
   }
 }

@@ -23,7 +23,25 @@ fn State.count_leg(self, trailer: Name, leg: Leg) -> Tally {
   tallies.count(@tracks(trailer, leg.loads, leg.span), leg.span)
 }
 
-fn State.save_leg(edit self, trailer: Name, leg: Leg) {
+// Returns each leg of the wanted trips that's over and isn't saved, after its trailer.
+pub fn State.unsaved_legs(
+  self,
+  is_wanted: pure fn(Trip) -> Bool,
+  now: Minute,
+) -> List<(Name, Leg)> {
+  var found = List<(Name, Leg)>()
+  for ((trailer, _), trip) in @all_trips() {
+    if not is_wanted(trip) { continue }
+    for leg in trip.legs(now) {
+      is_over = trip.end is not none or leg.span.to < now
+      if is_over and @saved_tally(trailer, leg) is none { found.push((trailer, leg)) }
+    }
+  }
+
+  found
+}
+
+pub fn State.save_leg(edit self, trailer: Name, leg: Leg) {
   key = (trailer, leg.day())
   row = @legs.get(key) else []
   if row.any(saved => saved.leg == leg) { return }

@@ -10,12 +10,14 @@ import server/listener
 import server/saved_state
 import server/saved_state_disk
 import ./access
+import ./catch_up
 import ./state { database }
 import ./talk
 
-// The claims on `respond` say who may do what, and there's no other way to the stored data.
-claim never uses saved_state.Database.change except [talk.respond]
-claim never uses saved_state.Database.state except [talk.respond]
+// The claims on `respond` say who may do what. The only other way to the stored data is
+// `save_legs`, which answers nobody.
+claim never uses saved_state.Database.change except [talk.respond, catch_up.save_legs]
+claim never uses saved_state.Database.state except [talk.respond, catch_up.save_legs]
 claim never uses talk.respond except [talk.handle_connection]
 
 data Options is cli.Cli {
@@ -31,6 +33,7 @@ fn run_listener(address: net.Address, tokens: access.Tokens) {
     port => Console.line("listening on {address.line_with_port(port)}"),
     connection => talk.handle_connection(edit connection, tokens),
     talk.send_goodbye,
+    background: catch_up.follow_open_trips,
   )
   if not has_listened { tasks.quit(1) }
 }
@@ -43,6 +46,9 @@ fn main() {
   tokens = access.read_tokens()
   data: Path = options.data?.path() else "data"
   with saved_state.Store = saved_state_disk.open_in(database, data) {
-    database.upkeep().run(() => run_listener(options.listen, tokens))
+    database.upkeep().run(() => {
+      catch_up.all_trips()
+      run_listener(options.listen, tokens)
+    })
   }
 }

@@ -1,7 +1,7 @@
 // These tests run the real main on a simulated network, disk and clock.
 import tasks
 import server/scenarios {
-  checkpoint, close, move_clock, power_loss, send_sigterm, set_disk_fault, start, write_bytes,
+  checkpoint, close, move_clock, power_loss, send_sigterm, set_disk_fault, start, wait, write_bytes,
 }
 import ./minutes
 
@@ -411,6 +411,26 @@ test "a report counts harmless warming, explains it and lists the gaps" {
       compartment 2 low=-25.0 high=-18.0 in_range=0 too_warm=0 too_cold=0 missing=21
       gap 2 from={at("09:00")} to={at("09:21")}
       """
+  })
+}
+
+test "an open trip's run goes across midnight, and a late reading ends it" {
+  has_restarted = each(false, true)
+  with_server(() => {
+    expect as_truck("BATCH t1 1 2027-02-28T23:57:00Z 5\n{[warm, "-", warm, warm, warm].join("\n")}")
+      == "OK 4"
+    expect as_staff("BEGIN t1 run 2027-02-28T23:57:00Z 1:2:8") == "OK"
+    if has_restarted {
+      power_loss()
+      start([])
+    }
+
+    wait(15s)  // Yesterday's tally is saved by now.
+    expect as_staff("ATTENTION")
+      == "OK 1\nattention t1 run still_out longest=4 breaches=4 out_of_range=4 missing=719 ended=no"
+    expect as_truck("BATCH t1 1 2027-02-28T23:58:00Z 1\n{cold}") == "OK 1"
+    expect as_staff("ATTENTION")
+      == "OK 1\nattention t1 run still_out longest=3 breaches=4 out_of_range=4 missing=718 ended=no"
   })
 }
 

@@ -44,6 +44,13 @@ def ask_for_the_most():
     assert sum(line.startswith("gap") for line in report) == PERIOD // 2
     assert len(timed(staff, "TRIPS big")) == 50
 
+    attention = timed(staff, "ATTENTION")
+    breaches = 6 * PERIOD + PERIOD // 2 + 2 * PERIOD // 3
+    assert len(attention) == 51
+    assert attention[-1].startswith(f"attention big run-00 out_of_range longest={PERIOD} breaches={breaches} ")
+    assert staff.send(f"SIGNOFF big run-00 rejected {breaches}") == "OK"
+    assert timed(staff, "ATTENTION") == attention[:-1]
+
     date = stamp(2 * PERIOD - 1)[:10]
     assert len(timed(staff, f"TREND big {date}")) == 7 + 8
     assert len(timed(staff, f"WORSENING {date}")) == 6
