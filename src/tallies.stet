@@ -15,6 +15,16 @@ pub data Runs {
 pub data Tally { out_of_range: Int, missing: Int, runs: List<Runs> }
 
 pub fn count(tracks: [Track], span: Span) -> Tally {
+  spec all = range_list(span.from, span.to)
+  claim result.out_of_range
+    == all.count(minute => any track in tracks { totals.is_out(track, minute) })
+  claim result.missing
+    == all.count(minute => any track in tracks { track.history.reading_at(minute) is none })
+  claim result.runs.size == tracks.size
+  claim every i, track in tracks {
+    result.runs[i].breaches == all.count(minute => totals.is_out(track, minute))
+  }
+
   Tally {
     out_of_range: totals.count_out(tracks, span),
     missing: totals.count_missing(tracks, span),
@@ -23,6 +33,9 @@ pub fn count(tracks: [Track], span: Span) -> Tally {
 }
 
 fn runs_of(track: Track, span: Span) -> Runs {
+  claim result.breaches
+    == range_list(span.from, span.to).count(minute => totals.is_out(track, minute))
+
   var runs = Runs {}
   for minute in span.from..span.to {
     match track.status(minute) {
@@ -49,6 +62,13 @@ pub fn Tally.empty(load_count: Size) -> Tally {
 
 // Adds the same loads' tally for the minutes that come next.
 pub fn Tally.then(self, next: Tally) -> Tally {
+  claim result.out_of_range == @out_of_range + next.out_of_range
+  claim result.missing == @missing + next.missing
+  claim result.runs.size == @runs.size
+  claim if next.runs.size == @runs.size {
+    every i, runs in result.runs { runs.breaches == @runs[i].breaches + next.runs[i].breaches }
+  }
+
   Tally {
     out_of_range: @out_of_range + next.out_of_range,
     missing: @missing + next.missing,

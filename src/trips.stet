@@ -46,6 +46,14 @@ pub data Leg { span: Span, loads: List<Load> }
 
 // Cuts the minutes that a report covers at each midnight.
 pub fn Trip.legs(self, now: Minute) -> List<Leg> {
+  spec covered = @span(now)
+  claim every leg in result { leg.loads == @loads }
+  claim every i, leg in result {
+    leg.span.from == if i == 0 { covered.from } else { result[i - 1].span.to }
+  }
+
+  claim (result.last()?.span.to else covered.from) == covered.to
+
   span = @span(now)
   var legs = List<Leg>()
   for number in minutes.day_of(span.from)..span.to.ceil_div(minutes.day) {
