@@ -81,6 +81,10 @@ pub State is saved_state.Stored {
     kept_signoffs_are_kept =
       tx.keeps_rule("a sign-off is never changed or removed", signoffs_are_kept)
     proved require kept_signoffs_are_kept
+
+    if not tx.skips_proof {
+      proved require if before.has_fresh_legs() { after.has_fresh_legs() }
+    }
   }
 }
 
@@ -92,8 +96,14 @@ fn check_not_future(minute: Minute, now: Minute) {
 
 // What the store holds for one minute. The claims in this module are written in these terms.
 spec fn State.reading_at(self, trailer: Name, number: CompartmentNumber, minute: Int) -> Reading? {
+  stored_at(@hours, trailer, number, minute)
+}
+
+type Hours = store.Table<(Name, CompartmentNumber, Int), Hour, store.OnDisk>
+
+spec fn stored_at(hours: Hours, trailer: Name, number: CompartmentNumber, minute: Int) -> Reading? {
   if not (Int.min_value() <= minute <= Int.max_value()) { return none }
-  hour = try @hours.row((trailer, number, minute.floor_div(60)))
+  hour = try hours.row((trailer, number, minute.floor_div(60)))
   hour.readings[minute.floor_mod(60)]
 }
 
@@ -279,6 +289,7 @@ pub fn State.begin_trip(edit self, trailer: Name, name: Name, trip: Trip, now: M
 
 pub fn State.end_trip(edit self, trailer: Name, name: Name, end: Minute, now: Minute) {
   claim identical(self, State { ..old self, trips: @trips, legs: @legs })
+  claim if (old self).has_fresh_legs() { @has_fresh_legs() }
   claim if succeeds {
     @trips.row((trailer, name)) is some(saved) and saved.end == end
   }
@@ -287,5 +298,9 @@ pub fn State.end_trip(edit self, trailer: Name, name: Name, end: Minute, now: Mi
   var trip = @trip(trailer, name)
   trip.finish(end)
   @trips.put((trailer, name), trip)
-  for leg in trip.legs(now) { @save_leg(trailer, leg) }
+  for leg in trip.legs(now) {
+    invariant if (old self).has_fresh_legs() { @has_fresh_legs() }
+
+    @save_leg(trailer, leg)
+  }
 }

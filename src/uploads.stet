@@ -29,6 +29,10 @@ pub fn State.add_batch(edit self, compartment: Compartment, batch: History, now:
   claim if succeeds and result > 0 { @is_refreshed(old self, compartment, batch.start, end) }
   claim if succeeds and result == 0 { identical(@days, old @days) }
 
+  // Nor is any trip's tally, and no sign-off changes.
+  claim if succeeds and (old self).has_fresh_legs() { @has_fresh_legs() }
+  claim identical(@signoffs, old @signoffs)
+
   // This is for the proof of `State.rules`, which goes by rows.
   claim if succeeds { @keeps_rows_of(old self) }
 
@@ -41,6 +45,7 @@ pub fn State.add_batch(edit self, compartment: Compartment, batch: History, now:
 
     invariant @is_filled_from(old self, compartment, batch, done)
     invariant @keeps_rows_of(old self)
+    invariant if added == 0 { identical(@hours, old @hours) }
     invariant (old self).agrees_until(compartment, batch, done)
     invariant added == (old self).count_new(compartment, batch, batch.start, done)
 
@@ -60,6 +65,12 @@ pub fn State.add_batch(edit self, compartment: Compartment, batch: History, now:
 
   if added > 0 {
     @summarize_days(compartment, span)
+    prove if (old self).has_fresh_legs() {
+      @is_stale_only_in(compartment, span, span.from.floor_div(1440))
+    } by {
+      an_upload_spoils_only_its_legs(old self, self, compartment, batch, span)
+    }
+
     @recount_legs(compartment, span)
   }
 
