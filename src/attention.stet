@@ -16,19 +16,84 @@ const max_silence = 60
 
 // Returns the whole fleet's trips that need attention, most urgent first.
 pub fn list(state: State, now: Minute) -> List<Notice> {
+  // **Attention.** No trip in the store is left out if it has a breach that nobody has signed for.
+  claim if state.has_fresh_legs() {
+    every trailer: Name {
+      every name: Name {
+        if state.trip_at(trailer, name) is some(trip)
+            and has_unsigned_breach(state, trailer, name, trip, now) {
+          any notice in result { notice.trailer == trailer and notice.name == name }
+        }
+      }
+    }
+  }
+
+  // Each notice is about a stored trip, and has its tally.
+  claim every notice in result { is_true_to(notice, state, now) }
+
   var notices = List<Notice>()
-  for ((trailer, name), trip) in state.all_trips() {
-    tally = state.trip_tally(trailer, trip, now)
-    has_gone_silent = is_silent(state, trailer, trip, now)
-    signoffs = state.signoffs_of(trailer, name)
-    reason = reason_for(trip, tally, has_gone_silent, signoffs, now) else continue
-    notices.push(Notice { trailer, name, trip, reason, tally })
+  all = state.all_trips()
+  for done, ((trailer, name), trip) in all {
+    invariant every notice in notices { is_true_to(notice, state, now) }
+    invariant every row in all[..done] {
+      if state.has_fresh_legs() and has_unsigned_breach(state, row.0.0, row.0.1, row.1, now) {
+        any notice in notices { notice.trailer == row.0.0 and notice.name == row.0.1 }
+      }
+    }
+
+    if notice_for(state, trailer, name, trip, now) is some(notice) { notices.push(notice) }
   }
 
   notices.sort_by(
     it => (Int(it.reason), -it.tally.longest(), -it.tally.missing, it.trailer[..], it.name[..])
   )
   notices
+}
+
+spec fn has_unsigned_breach(
+  state: State,
+  trailer: Name,
+  name: Name,
+  trip: Trip,
+  now: Minute,
+) -> Bool {
+  opaque
+  end = counted_until(trip, now)
+  latest =
+    state.signoffs_at(trailer, name).last() else return state.minutes_out(trailer, trip, end) > 0
+  state.breaches(trailer, trip, end) > latest.breaches
+}
+
+spec fn is_true_to(notice: Notice, state: State, now: Minute) -> Bool {
+  opaque
+  Notice { trailer, name, trip, tally, .. } = notice
+  end = counted_until(trip, now)
+  state.trip_at(trailer, name) == trip
+    and if state.has_fresh_legs() {
+      tally.out_of_range == state.minutes_out(trailer, trip, end)
+        and tally.missing == state.minutes_missing(trailer, trip, end)
+        and tally.runs.sum(runs => runs.breaches) == state.breaches(trailer, trip, end)
+    }
+}
+
+spec fn counted_until(trip: Trip, now: Minute) -> Int {
+  trip.end else max(trip.start, min(now, trip.start + 90 * 1440))
+}
+
+fn notice_for(state: State, trailer: Name, name: Name, trip: Trip, now: Minute) -> Notice? {
+  claim if state.has_fresh_legs() and has_unsigned_breach(state, trailer, name, trip, now) {
+    result is not none
+  }
+
+  claim if result is some(notice) { notice.trailer == trailer and notice.name == name }
+  claim if result is some(notice) and state.trip_at(trailer, name) == trip {
+    is_true_to(notice, state, now)
+  }
+
+  tally = state.trip_tally(trailer, trip, now)
+  has_gone_silent = is_silent(state, trailer, trip, now)
+  reason = try reason_for(trip, tally, has_gone_silent, state.signoffs_of(trailer, name), now)
+  Notice { trailer, name, trip, reason, tally }
 }
 
 fn reason_for(

@@ -174,6 +174,8 @@ fn State.is_warm_for_an_hour(self, compartment: Compartment, from: Minute) -> Bo
 
 // ## Trips
 
+pub spec fn State.trip_at(self, trailer: Name, name: Name) -> Trip? { @trips.row((trailer, name)) }
+
 pub fn State.trip(self, trailer: Name, name: Name) -> Trip {
   claim succeeds == (@trips.row((trailer, name)) is not none)
   claim if succeeds { @trips.row((trailer, name)) == result }
@@ -189,7 +191,18 @@ pub fn State.trips_of(self, trailer: Name, after: Name?, limit: Int) -> List<(Na
 }
 
 // Lists the whole fleet's trips, each after its trailer and its name.
-pub fn State.all_trips(self) -> List<((Name, Name), Trip)> { @trips.all().to_list() }
+pub fn State.all_trips(self) -> List<((Name, Name), Trip)> {
+  claim every row in result { @trip_at(row.0.0, row.0.1) == row.1 }
+  claim every trailer: Name {
+    every name: Name {
+      if @trip_at(trailer, name) is some(trip) {
+        any row in result { row == ((trailer, name), trip) }
+      }
+    }
+  }
+
+  @trips.all().to_list()
+}
 
 pub fn State.trip_totals(self, trailer: Name, trip: Trip, now: Minute) -> Totals {
   // **Time out of range.** Every minute counts in which any load's stored reading is out of range.

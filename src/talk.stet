@@ -89,6 +89,9 @@ fn respond(edit connection: listener.Connection, caller: Caller, tokens: Tokens)
   claim before State.begin_trip(_, _, _, _, _) { caller is :staff(_) }
   claim before State.end_trip(_, _, _, _, _) { caller is :staff(_) }
   claim before store.read_state(_, _) { caller is :staff(_) }
+  claim before State.sign_off(_, _, _, signoff) {
+    caller is :staff(member) and signoff.member == member
+  }
 
   // A batch is stored under the compartment and the time that its header gave.
   claim before State.add_batch(_, compartment, batch, _) {
@@ -99,13 +102,27 @@ fn respond(edit connection: listener.Connection, caller: Caller, tokens: Tokens)
     }
   }
 
-  // A trip is begun or ended just as the request said.
+  // A trip is begun, ended or signed off just as the request said.
   claim before State.begin_trip(_, trailer, name, trip, _) {
     any protocol.parse_request(_) returned request { request == :begin_trip(trailer, name, trip) }
   }
 
   claim before State.end_trip(_, trailer, name, end, _) {
     any protocol.parse_request(_) returned request { request == :end_trip(trailer, name, end) }
+  }
+
+  claim before State.sign_off(_, trailer, name, signoff) {
+    any protocol.parse_request(_) returned request {
+      request == :sign_off(trailer, name, signoff.decision, signoff.breaches)
+    }
+  }
+
+  // A sign-off's `OK` comes once the store has saved it.
+  claim if succeeds {
+    any protocol.parse_request(_) returned request {
+      request is not :sign_off(_, _, _, _)
+        or (change returned _ and any State.sign_off(_, _, _, _) returned _ { true })
+    }
   }
 
   // A truck's `OK` has the count of its new readings, and comes once the store has saved them.
