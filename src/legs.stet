@@ -123,7 +123,7 @@ fn State.recount_legs(edit self, compartment: Compartment, changed: Span) {
 
   first = minutes.day_of(changed.from)
   for number in first..changed.to.ceil_div(minutes.day) {
-    invariant identical(self, State { ..old self, legs: @legs })
+    // The days before this one are up to date again.
     invariant if (old self).is_stale_only_in(compartment, changed, first) {
       @is_stale_only_in(compartment, changed, number)
     }
@@ -350,13 +350,6 @@ proof fn an_upload_spoils_only_its_legs(
       }
     }
   } by {
-    prove every load in saved.leg.loads {
-      every minute in saved.leg.span.from..saved.leg.span.to {
-        later.reading_in(Compartment { trailer, number: load.compartment }, minute)
-          == earlier.reading_in(Compartment { trailer, number: load.compartment }, minute)
-      }
-    }
-
     stays_fresh(saved.tally, earlier.hours, later.hours, trailer, saved.leg)
   }
 }

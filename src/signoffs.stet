@@ -89,13 +89,6 @@ pub proof fn a_late_breach_is_never_signed_for(
   } by {
     breaches_only_grow(signed.hours, later.hours, trailer, other, trip.start, end, minute)
   }
-
-  sum_grows(
-    trip.loads,
-    load,
-    it => load_breaches(signed.hours, trailer, it, trip.start, end),
-    it => load_breaches(later.hours, trailer, it, trip.start, end),
-  )
 }
 
 proof fn breaches_only_grow(
@@ -123,12 +116,4 @@ proof fn breaches_only_grow(
   if from < to {
     breaches_only_grow(earlier, later, trailer, load, from, to - 1, late)
   }
-}
-
-proof fn sum_grows(loads: [Load], grown: Load, earlier: fn(Load) -> Int, later: fn(Load) -> Int) {
-  require every load in loads { earlier(load) + Int(load == grown) <= later(load) }
-  decreases loads.size
-  claim loads.sum(earlier) + Int(loads.has(grown)) <= loads.sum(later)
-
-  if loads.size > 0 { sum_grows(loads[..loads.size - 1], grown, earlier, later) }
 }

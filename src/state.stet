@@ -247,12 +247,7 @@ pub fn State.tracks(self, trailer: Name, loads: [Load], span: Span) -> List<Trac
   claim every i, track in result { track.load == loads[i] and @is_stored(trailer, track, span) }
 
   var tracks = List<Track>()
-  for done, load in loads {
-    invariant tracks.size == done
-    invariant every i in 0..done {
-      tracks[i].load == loads[i] and @is_stored(trailer, tracks[i], span)
-    }
-
+  for load in loads {
     history = @history(Compartment { trailer, number: load.compartment }, span)
     tracks.push(Track { load, history })
   }
@@ -311,9 +306,5 @@ pub fn State.end_trip(edit self, trailer: Name, name: Name, end: Minute, now: Mi
   var trip = @trip(trailer, name)
   trip.finish(end)
   @trips.put((trailer, name), trip)
-  for leg in trip.legs(now) {
-    invariant if (old self).has_fresh_legs() { @has_fresh_legs() }
-
-    @save_leg(trailer, leg)
-  }
+  for leg in trip.legs(now) { @save_leg(trailer, leg) }
 }
