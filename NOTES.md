@@ -22,7 +22,7 @@ None.
 12. A sign-off never changes a trip's verdict or minutes.
 
 ## Other rules
-- Readings are kept for good. They take about 4 MB a year for each compartment.
+- Readings and sign-offs are kept for good. Readings take about 4 MB a year for each compartment.
 - A truck can't list its own trailer's readings, but may learn from `OK 0` and `ERR conflict` whether one
   that it sends is the one that's stored.
 - A batch that contradicts a stored reading is rejected whole, and the reply names the first such
@@ -43,7 +43,8 @@ None.
 - `ATTENTION` looks at the same minutes as `TRIPS`. So a reading for the current minute or a later one
   doesn't count yet for a trip that hasn't ended.
 - A trip stays listed, and can be signed off, after its trailer's token has been taken away.
-- A sign-off bears the name that the sender's token had in `STAFF_TOKENS` at the time.
+- A sign-off bears the name that the sender's token had in `STAFF_TOKENS` at the time. It's shown as it
+  is there, even if it has a space in it.
 - A report gives causes only for minutes that were too warm. Those outside any episode are
   `no_episode`. Warm air that only goes past 2° after the trip's end is still in an episode, whose cause
   may be `unclear`.

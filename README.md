@@ -156,6 +156,13 @@ week's `ending`, or `-` if no week is shown.
 - A unit that settles up to 2° above its setpoint isn't listed for that.
 - One odd week can list a unit that has under five compared weeks.
 - A trip's minutes after day 90 aren't counted.
+- `ATTENTION` looks at every trip, by counts that are saved for each of its days. That takes about 0.4 s
+  for 100 trailers with a year of daily trips, and grows with both. A trip that's entered with an old
+  start and left open is counted from its readings, which is slower, until the server's next look for
+  such trips. It looks every 10 seconds.
+- The first start on data from before `ATTENTION` counts its trips before it listens. That takes about
+  15 s for 100 trailers with a year of unbroken trips of one load. Older builds can't open the data
+  afterward.
 - The weather may drift by just under 2° across a trend, so a sound unit that slows by more than 6.3%
   for each degree outdoors can be listed. One that slows by 6% isn't. Where it drifts too fast for three
   weeks to be compared, a worn unit is `unknown`, and isn't listed unless it stalls.
@@ -180,6 +187,23 @@ numbers are those in NOTES.md.
   that leaves some minutes out. Showing that in its line is only tested.
 
 Which cause a minute gets is only tested. Whole reports are tested against a plain count of minutes.
+
+**Attention and sign-offs (rules 10 to 12).** Proved, against the stored readings:
+- A trip with a load out of range in any minute that's counted is listed if it has no sign-off, and so is
+  one with more breaches than at its latest sign-off.
+- A sign-off is accepted exactly when the trip has ended and its number is the trip's breaches, and
+  otherwise has the refusal described above. Any reading out of range that arrives later for that trip
+  raises its breaches, and so lists it again.
+- A listed trip's breaches, `out_of_range` and `missing` are exact. No write leaves a day's saved counts
+  of those out of date.
+- A sign-off is added after the trip's others, with the request's decision and number and the sender's
+  name, unless it repeats that person's latest. `OK` is sent only once the store has confirmed the write.
+- No write changes or removes a sign-off. Signing off changes no reading or trip, and so no verdict or
+  count of minutes.
+
+`longest`, the reasons, the order of the list, which other trips are on it, and a sign-off's time are
+only tested, and so is that a confirmed sign-off survives a crash. The list's lines are tested against a
+plain count of minutes.
 
 **Episodes and the order of uploads (rule 3).** Proved:
 - `EPISODES` finds every episode that overlaps the period, once each and in order. Each is warm
@@ -233,15 +257,18 @@ nor is one whose five or more weeks are equal but for one (rule 7).
 **Access (rule 6).** Proved:
 - Each request is made under the name and role that the token check gave its connection. That check is
   Stet's own, and is only tested here.
-- A batch is stored only for a truck, and only under its own trailer. Only staff begin or end a trip
-  or run a query, and none of those changes a reading. A new kind of write needs a claim of its own.
-- Nothing but the handling of a signed-in request changes the data or takes a view of it to query.
+- A batch is stored only for a truck, and only under its own trailer. Only staff begin, end or sign
+  off a trip or run a query, and none of those changes a reading. A new kind of write needs a claim of
+  its own.
+- Nothing but the handling of a signed-in request makes one of those four writes. Only that, and the job
+  that saves trips' daily counts, changes the data or takes a view of it.
 
 It's only tested that staff's valid requests are accepted, that a truck's refusals say nothing of other
 trailers or of trips, and that one truck can't take every connection.
 
 **Checked on every write,** which is refused if it breaks them: it adds readings to only one
-compartment, it changes or removes no reading, and it rewrites no trip.
+compartment, it changes or removes no reading or sign-off, and it rewrites no trip.
 
 The thresholds for causes and trends have been tried on a simulated fleet (test/fleet.py), and not on
-real trailers. test/limits.py makes the largest request of each kind.
+real trailers. test/limits.py makes the largest request of each kind, and test/attention.py times
+`ATTENTION` on a year of a fleet's trips.
