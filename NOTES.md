@@ -11,8 +11,8 @@ None.
 4. A reading that the server has confirmed is never lost or changed.
 5. A trailer isn't blamed for the weather: recoveries are compared only under similar outdoor
    temperatures, and small differences aren't allowed to add up over the weeks.
-6. A truck can only add readings for its own trailer, and only staff can read them, record trips or
-   sign them off.
+6. A truck can only add readings for its own trailer, and only staff can read them, record or amend
+   trips, or sign them off.
 7. Among five or more compared weeks that are otherwise equal, one odd week never makes a unit `slower`.
 8. A unit is never called `steady` without a compared week in the last fourteen days.
 9. A door, setpoint or switching off after a trip's end is never a cause in its report.
@@ -20,9 +20,12 @@ None.
     signed it off with that very reading already counted.
 11. A confirmed sign-off is never lost or changed, and bears the name of whoever sent it.
 12. A sign-off never changes a trip's verdict or minutes.
+13. Every end that a trip has had can be read from its report, with who changed it.
+14. An amendment changes no reading, no other trip, and neither the start nor the ranges of its own trip.
 
 ## Other rules
-- Readings and sign-offs are kept for good. Readings take about 4 MB a year for each compartment.
+- Readings, amendments and sign-offs are kept for good. Readings take about 4 MB a year for each
+  compartment.
 - A truck can't list its own trailer's readings, but may learn from `OK 0` and `ERR conflict` whether one
   that it sends is the one that's stored.
 - A batch that contradicts a stored reading is rejected whole, and the reply names the first such
@@ -34,17 +37,20 @@ None.
 - Times are from 2020 on. A reading, or a trip's start or end, may be at most 5 minutes in the future.
 - Names of trailers and trips have 1 to 64 ASCII letters, digits, `-` or `_`, and case matters.
 - A trip can begin only on a trailer that has a token. Listings for an unknown trailer are empty.
-- A trip can't be edited or deleted, so a mistake is put right by a trip with a new name. Trips may
-  overlap, and may be entered after the fact.
+- A trip can't be deleted, and only its end can be amended, so any other mistake is put right by a trip
+  with a new name. Trips may overlap, and may be entered after the fact.
 - A trip, or a period that's asked about, lasts at most 90 days. A trip that hasn't ended is counted
   until now, or for its first 90 days. Minutes that haven't been uploaded yet count as missing.
 - A range includes both of its ends. A minute counts once in a trip's total, however many compartments
   were out of range in it.
 - `ATTENTION` looks at the same minutes as `TRIPS`. So a reading for the current minute or a later one
   doesn't count yet for a trip that hasn't ended.
-- A trip stays listed, and can be signed off, after its trailer's token has been taken away.
-- A sign-off bears the name that the sender's token had in `STAFF_TOKENS` at the time. It's shown as it
-  is there, even if it has a space in it.
+- A trip stays listed, and can be amended or signed off, after its trailer's token has been taken away.
+- A trip is `reopened` by any breach that its latest sign-off didn't count, even if an earlier end leaves
+  it with no more breaches than were signed for. Going by the number alone would break rule 10.
+- A sign-off of a `reopened` trip is always recorded, even if it repeats that person's decision and number.
+- A sign-off or an amendment bears the name that the sender's token had in `STAFF_TOKENS` at the time.
+  It's shown as it is there, even if it has a space in it.
 - A report gives causes only for minutes that were too warm. Those outside any episode are
   `no_episode`. Warm air that only goes past 2° after the trip's end is still in an episode, whose cause
   may be `unclear`.
