@@ -15,8 +15,14 @@ fn frosty(count: Int) -> List<Reading?> { List.filled(count, some(samples.readin
 
 fn absent(count: Int) -> List<Reading?> { List.filled(count, none) }
 
-fn upload(edit state: State, trailer: Name, lines: [Reading?], number: CompartmentNumber = 1) {
-  batch = History { start, readings: copy lines }
+fn upload(
+  edit state: State,
+  trailer: Name,
+  lines: [Reading?],
+  number: CompartmentNumber = 1,
+  offset: Int = 0,
+) {
+  batch = History { start: start + offset, readings: copy lines }
   _ = state.add_batch(Compartment { trailer, number }, batch, later)
 }
 
@@ -181,6 +187,40 @@ test "a trip that stayed cold can be signed off, and one that's overdue can't" {
   expect listed(state) == listed(small_fleet())
   begin(edit state, "t4", "e")
   expect sign(edit state, "t4", "e", 0) fails :open
+}
+
+// ## Amended ends
+
+fn amend(edit state: State, trailer: Name, name: Name, offset: Int) {
+  state.amend_trip(trailer, name, start + offset, "ann", later)
+}
+
+test "a trip that's extended past midnight counts the readings that then arrive" {
+  var state = State.new()
+  upload(edit state, "t3", cold(10), offset: -2)
+  begin(edit state, "t3", "c", offset: -2)  // That's 23:50.
+  state.end_trip("t3", "c", start + 3, later)
+  expect listed(state) == []
+
+  amend(edit state, "t3", "c", 18)
+  expect listed(state)
+    == ["attention t3 c incomplete longest=0 breaches=0 out_of_range=0 missing=10 ended=yes"]
+  upload(edit state, "t3", warm(4) + cold(6), offset: 8)
+  expect listed(state)
+    == ["attention t3 c out_of_range longest=4 breaches=4 out_of_range=4 missing=0 ended=yes"]
+}
+
+test "amending a trip leaves its twin as it was" {
+  var state = State.new()
+  for name in ["x", "y"] { drive(edit state, "t5", name, warm(10)) }
+  report = queries.run(state, :report("t5", "y"), later)
+
+  amend(edit state, "t5", "x", 1)
+  expect queries.run(state, :report("t5", "y"), later) == report
+  expect listed(state) == [
+    "attention t5 y out_of_range longest=10 breaches=10 out_of_range=10 missing=0 ended=yes",
+    "attention t5 x out_of_range longest=1 breaches=1 out_of_range=1 missing=0 ended=yes",
+  ]
 }
 
 // ## Against a plain count

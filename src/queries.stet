@@ -10,7 +10,7 @@ import ./reports { Report }
 import ./state { State }
 import ./totals { Totals }
 import ./trends { Trend }
-import ./trips { Load, Signoff, Trip }
+import ./trips { Amendment, Load, Signoff, Trip }
 
 const trips_per_page = 50
 
@@ -125,7 +125,12 @@ fn report(state: State, trailer: Name, name: Name, now: Minute) -> List<Text> {
   Report { totals, parts } = reports.of(state, trailer, trip, now)
   var lines: List<Text> = [trip_line(name, trip, totals, now)]
   for i, part in parts { lines.append(load_lines(trip.loads[i], part)) }
-  lines + state.signoffs_of(trailer, name).map(signoff_line)
+  lines + trip.amendments.map(amendment_line) + state.signoffs_of(trailer, name).map(signoff_line)
+}
+
+fn amendment_line(amendment: Amendment) -> Text {
+  Amendment { member, at, was } = amendment
+  "amended by={member} at={minutes.format(at)} was={minutes.format(was)}"
 }
 
 fn signoff_line(signoff: Signoff) -> Text {

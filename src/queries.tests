@@ -358,6 +358,55 @@ test "nothing that's done after a trip changes its causes" {
   }
 }
 
+// ## Amended trips
+
+fn with_ended_trip(lines: [Reading?], end: Minute) -> State {
+  var state = State.new()
+  upload(edit state, 0, lines)
+  state.begin_trip(
+    "t1",
+    "run",
+    Trip { start: 0, loads: [Load { compartment: 1, low: 2, high: 8 }] },
+    now,
+  )
+  state.end_trip("t1", "run", end, now)
+  state
+}
+
+fn causes_in(state: State) -> List<Text> {
+  run(state, :report("t1", "run"), now).filter(line => line.starts_with("cause "))
+}
+
+test "causes go by the amended end" {
+  var state =
+    with_ended_trip(after_cold([(20, reading(9, :open)), (10, reading(12, :shut, :off))]), 40)
+  expect causes_in(state) == ["cause 1 switched_off minutes=30"]
+  state.amend_trip("t1", "run", 30, "ann", now)
+  expect causes_in(state) == ["cause 1 door minutes=20"]
+}
+
+test "an amended trip reads as one that was ended there, followed by every end that it has had" (
+  stretches: [Stretch; 6],
+  sizes: [u8; 4],
+) {
+  lines = samples.lines_of(stretches)
+  ends = sizes.map(size => Int(size) + 1)
+  var state = with_ended_trip(lines, ends[0]), amended = List<Text>()
+  for i in 1..ends.size {
+    state.amend_trip("t1", "run", ends[i], "member-{i}", now + i)
+    if ends[i] != ends[i - 1] {
+      amended.push(
+        "amended by=member-{i} at={minutes.format(now + i)} was={minutes.format(ends[i - 1])}"
+      )
+    }
+
+    direct = with_ended_trip(lines, ends[i])
+    expect run(state, :report("t1", "run"), now) == run(direct, :report("t1", "run"), now) + amended
+    expect run(state, :trips("t1", none), now) == run(direct, :trips("t1", none), now)
+    expect run(state, :attention, now) == run(direct, :attention, now)
+  }
+}
+
 // ## Forgotten trips
 
 // The trip's line, which TRIPS and REPORT have to agree on.

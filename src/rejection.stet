@@ -11,7 +11,7 @@ pub type Rejection =
   | missing           // There's no such trailer or trip.
   | exists            // The trailer has a different trip by that name.
   | ended             // The trip has already ended, at another time.
-  | open              // The trip hasn't ended, so it can't be signed off.
+  | open              // The trip hasn't ended, so it can't be amended or signed off.
   | changed           // The trip doesn't have the number of breaches that the sender saw.
 
 pub fn Rejection.reply(self) -> Text {

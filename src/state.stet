@@ -63,14 +63,26 @@ pub State is saved_state.Stored {
     trips_are_kept = after.trips.all_changes(before.trips, (_, old_trip, new_trip) => {
       earlier = old_trip else return true
       later = new_trip else return false
-      later.start == earlier.start
-        and later.loads == earlier.loads
-        and (earlier.end is none or later.end == earlier.end)
+      later.start == earlier.start and later.loads == earlier.loads
     })
 
     kept_trips_are_kept =
-      tx.keeps_rule("a trip's times and ranges are never rewritten", trips_are_kept)
+      tx.keeps_rule("a trip's start and ranges are never rewritten", trips_are_kept)
     proved require kept_trips_are_kept
+
+    ends_are_kept = after.trips.all_changes(before.trips, (_, old_trip, new_trip) => {
+      earlier = old_trip else return true
+      later = new_trip else return false
+      if earlier.end is none or later.end == earlier.end {
+        return later.amendments == earlier.amendments
+      }
+
+      added = later.amendments.last() else return false
+      added.was == earlier.end and later.amendments == earlier.amendments + [added]
+    })
+
+    kept_ends_are_kept = tx.keeps_rule("every end that a trip has had is on record", ends_are_kept)
+    proved require kept_ends_are_kept
 
     signoffs_are_kept = after.signoffs.all_changes(before.signoffs, (_, old_list, new_list) => {
       earlier = old_list else return true
@@ -305,6 +317,25 @@ pub fn State.end_trip(edit self, trailer: Name, name: Name, end: Minute, now: Mi
   check_not_future(end, now)
   var trip = @trip(trailer, name)
   trip.finish(end)
+  @save_ended_trip(trailer, name, trip, now)
+}
+
+pub fn State.amend_trip(
+  edit self,
+  trailer: Name,
+  name: Name,
+  end: Minute,
+  member: Str,
+  now: Minute,
+) {
+  check_not_future(end, now)
+  var trip = @trip(trailer, name)
+  trip.amend(end, member, now)
+  @save_ended_trip(trailer, name, trip, now)
+}
+
+// The legs that it had with another end stay saved, since other trips may share them.
+fn State.save_ended_trip(edit self, trailer: Name, name: Name, trip: Trip, now: Minute) {
   @trips.put((trailer, name), trip)
   for leg in trip.legs(now) { @save_leg(trailer, leg) }
 }

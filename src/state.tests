@@ -1,5 +1,6 @@
 const fridge = Compartment { trailer: "t1", number: 1 }
 
+const first_amendment = trips.Amendment { member: "ann", at: 2, was: 3 }
 const first_signoff = Signoff { decision: :accepted, member: "ann", at: 2, breaches: 1 }
 
 fn reading(air: readings.Temperature) -> Reading {
@@ -7,13 +8,14 @@ fn reading(air: readings.Temperature) -> Reading {
 }
 
 // Returns whether the rules allow this edit, starting from a State that has one reading and one
-// finished trip, which has been signed off.
+// finished trip, which has been amended and signed off.
 fn is_allowed(make_edit: fn(edit State) fails Rejection) -> Bool {
   var before = State.new()
   _ = before.add_batch(fridge, History { start: 0, readings: [reading(9)] }, now: 0)
   loads: List<trips.Load> = [trips.Load { compartment: 1, low: 2, high: 8 }]
   before.begin_trip("t1", "run", Trip { start: 0, loads }, now: 0)
-  before.end_trip("t1", "run", 2, now: 2)
+  before.end_trip("t1", "run", 3, now: 2)
+  before.amend_trip("t1", "run", 2, "ann", now: 2)
   before.sign_off("t1", "run", first_signoff)
 
   var after = copy before, tx = saved_state.fake_tx("", Moment.epoch())
@@ -64,6 +66,25 @@ test "the store refuses to rewrite a trip" {
   expect not is_allowed(state => state.trips.remove(key))
 }
 
+test "the store lets an end move only with an amendment that records it" {
+  expect is_allowed(state => state.amend_trip("t1", "run", 1, "bob", now: 2))
+
+  second = trips.Amendment { member: "bob", at: 2, was: 2 }
+  cases: List<(Minute?, List<trips.Amendment>)> = [
+    (1, [first_amendment, first_amendment]),
+    (1, [second]),
+    (2, [first_amendment, second]),
+    (2, [trips.Amendment { ..first_amendment, member: "bob" }]),
+    (2, []),
+    (none, [first_amendment]),
+  ]
+  for (end, amendments) in cases {
+    expect not is_allowed(state => {
+      state.trips.put(("t1", "run"), Trip { ..state.trip("t1", "run"), end, amendments })
+    })
+  }
+}
+
 test "the store refuses to change, move or remove a sign-off" {
   key: (Name, Name) = ("t1", "run")
   other = Signoff { ..first_signoff, member: "bob" }
@@ -109,4 +130,13 @@ test "a trip's legs are saved once it ends, and trips share those that are the s
       .values()
       .flat_map(row => row.map(saved => (saved.leg.span.from, saved.leg.span.to)))
     == [(1_000, 1_440), (1_440, 2_880), (2_880, 3_000)]
+}
+
+test "an amended trip's legs are saved too" {
+  var state = State.new()
+  trip = Trip { start: 0, loads: [Load { compartment: 1, low: 2, high: 8 }] }
+  state.begin_trip("t1", "a", trip, now: 9_000)
+  state.end_trip("t1", "a", 3_000, now: 9_000)
+  state.amend_trip("t1", "a", each(1_000, 9_000), "ann", now: 9_000)
+  expect state.unsaved_legs(_ => true, 9_000) == []
 }

@@ -7,9 +7,16 @@ import ./rejection { Rejection }
 pub data Load { compartment: CompartmentNumber, low: Temperature, high: Temperature }
   where low <= high
 
-// `end` is the first minute after the trip.
-pub data Trip { start: Minute, end: Minute? = none, loads: List<Load> }
-  where not loads.is_empty() and (if end is some(last) { start < last })
+// A staff member moved a trip's end, which until then `was` this.
+pub data Amendment { member: Text, at: Minute, was: Minute }
+
+// `end` is the first minute after the trip. The oldest amendment comes first.
+pub data Trip {
+  start: Minute,
+  end: Minute? = none,
+  loads: List<Load>,
+  amendments: List<Amendment> = [],
+} where not loads.is_empty() and (if end is some(last) { start < last })
 
 pub type Decision = accepted | rejected | mistake
 
@@ -37,6 +44,17 @@ pub fn Trip.is_overdue(self, now: Minute) -> Bool {
 // Ending it again at the same time is allowed, so that a request can be retried.
 pub fn Trip.finish(edit self, end: Minute) {
   if @end is some(recorded) and recorded != end { fail Rejection.ended }
+  @set_end(end)
+}
+
+// Giving the end that it already has records nothing, so that a request can be retried.
+pub fn Trip.amend(edit self, end: Minute, member: Str, now: Minute) {
+  was = @end else fail Rejection.open
+  @set_end(end)
+  if end != was { @amendments.push(Amendment { member, at: now, was }) }
+}
+
+fn Trip.set_end(edit self, end: Minute) {
   if not (0 < end - @start <= minutes.max_period) { fail Rejection.bad("period") }
   @end = end
 }
