@@ -4,12 +4,15 @@ import ./readings { Name }
 import ./state { State }
 import ./tallies { Tally }
 import ./totals
-import ./trips { Signoff, Trip }
+import ./trips { Trip }
 
 // A trip has the first of these that fits, and they're listed in this order.
 pub type Reason = overdue | still_out | silent | reopened | out_of_range | incomplete
 
 pub data Notice { trailer: Name, name: Name, trip: Trip, reason: Reason, tally: Tally }
+
+// Where a trip stands with its sign-offs.
+type Review = unsigned | signed | reopened
 
 // A load is silent once it has had no reading for this many minutes of its trip.
 const max_silence = 60
@@ -92,7 +95,13 @@ fn notice_for(state: State, trailer: Name, name: Name, trip: Trip, now: Minute) 
 
   tally = state.trip_tally(trailer, trip, now)
   has_gone_silent = is_silent(state, trailer, trip, now)
-  reason = try reason_for(trip, tally, has_gone_silent, state.signoffs_of(trailer, name), now)
+  review: Review = match state.signoffs_of(trailer, name).last() {
+    none => :unsigned
+    some(latest) if state.is_reopened(trailer, name, trip, tally.breaches(), latest) => :reopened
+    some(_) => :signed
+  }
+
+  reason = try reason_for(trip, tally, has_gone_silent, review, now)
   Notice { trailer, name, trip, reason, tally }
 }
 
@@ -100,16 +109,15 @@ fn reason_for(
   trip: Trip,
   tally: Tally,
   has_gone_silent: Bool,
-  signoffs: [Signoff],
+  review: Review,
   now: Minute,
 ) -> Reason? {
   has_ended = trip.end is not none
   if trip.is_overdue(now) { return :overdue }
   if not has_ended and tally.ends_out_of_range() { return :still_out }
   if has_gone_silent { return :silent }
-  if signoffs.last() is some(latest) {
-    return if tally.breaches() > latest.breaches { :reopened } else { none }
-  }
+  if review is :reopened { return :reopened }
+  if review is :signed { return none }
 
   match totals.verdict_of(tally.out_of_range, tally.missing, has_ended) {
     :out_of_range => :out_of_range

@@ -1,7 +1,7 @@
 import ./queries
 import ./readings { Compartment, CompartmentNumber, History, Reading }
 import ./samples
-import ./trips { Decision, Load }
+import ./trips { Decision, Load, Signoff }
 
 // The stories begin shortly before a midnight, so that most of them span two days.
 const start = 100 * minutes.day - 8
@@ -223,6 +223,74 @@ test "amending a trip leaves its twin as it was" {
   ]
 }
 
+// The first word of each line of a trip's report.
+fn outline(state: State, trailer: Name, name: Name) -> Text {
+  queries.run(state, :report(trailer, name), later).map(line => "{line.cut(' ').0}").join(" ")
+}
+
+test "a later end reopens a trip only if it takes in another breach" {
+  var state = State.new()
+  upload(edit state, "t4", cold(5) + warm(4) + cold(11) + warm(3) + cold(7))
+  drive(edit state, "t4", "d", absent(10))
+  sign(edit state, "t4", "d", 4)
+  amend(edit state, "t4", "d", 20)
+  expect listed(state) == []
+
+  amend(edit state, "t4", "d", 30)
+  expect listed(state)
+    == ["attention t4 d reopened longest=4 breaches=7 out_of_range=7 missing=0 ended=yes"]
+  expect sign(edit state, "t4", "d", 4) fails :changed
+  sign(edit state, "t4", "d", 7)
+  expect listed(state) == []
+  expect outline(state, "t4", "d") == "trip compartment cause amended amended signoff signoff"
+}
+
+// Each half of this trip of 20 minutes begins with three missing, and then has two breaches.
+fn signed_with_gaps() -> State {
+  half = absent(3) + warm(2) + cold(5)
+  var state = State.new()
+  drive(edit state, "t1", "a", half + half)
+  sign(edit state, "t1", "a", 4)
+  state
+}
+
+test "breaches that were cut off don't hide a late one, whichever came first" {
+  (count, is_amended_first) = (each(1, 2, 3), each(false, true))
+  var state = signed_with_gaps()
+  if is_amended_first {
+    amend(edit state, "t1", "a", 10)
+    expect listed(state) == []
+  }
+
+  upload(edit state, "t1", warm(count))
+  amend(edit state, "t1", "a", 10)
+  expect order_of(listed(state)) == ["t1 a reopened"]
+
+  // With two late breaches, this has the decision and number of the first sign-off.
+  for _ in 0..2 { sign(edit state, "t1", "a", 2 + count) }
+  expect listed(state) == []
+  expect outline(state, "t1", "a").ends_with(" amended signoff signoff")
+}
+
+test "a late breach reopens a trip only while it's within it" {
+  var state = signed_with_gaps()
+  upload(edit state, "t1", warm(1), offset: 10)
+  for end in [10, 11, 4, 20, 10] {
+    amend(edit state, "t1", "a", end)
+    expect order_of(listed(state)) == if end > 10 { ["t1 a reopened"] } else { [] }
+  }
+}
+
+test "a trip that gets its old end back can be signed off as it was before" {
+  var state = signed_with_gaps()
+  amend(edit state, "t1", "a", 10)
+  state.sign_off("t1", "a", Signoff { decision: :accepted, member: "bob", at: later, breaches: 2 })
+  amend(edit state, "t1", "a", 20)
+  expect order_of(listed(state)) == ["t1 a reopened"]
+  sign(edit state, "t1", "a", 4)
+  expect listed(state) == []
+}
+
 // ## Against a plain count
 
 type Air = absent | cold | warm | frosty
@@ -239,6 +307,7 @@ type Step =
   | upload(is_back: Bool, from: Point, to: Point, air: Air)
   | begin(trip: Few, at: Point, loads: Few)
   | end(trip: Few, at: Point)
+  | amend(trip: Few, to: Point)
   | sign(trip: Few)
   | catch_up(now: Point)
 
@@ -338,6 +407,13 @@ fn Step.apply(self, edit state: State, edit plain: Plain) {
       entry.trip.end = end
       state.end_trip("t1", "{number}", end, later)
     }
+    :amend(number, to) => {
+      edit entry = plain.trips.get(number) else return
+      end = midnight + grid[to]
+      if entry.trip.end is none or end <= entry.trip.start { return }
+      entry.trip.end = end
+      state.amend_trip("t1", "{number}", end, "ann", later)
+    }
     :sign(number) => {
       trip = plain.trips.get(number)?.trip else return
       counted = plain.breaches(trip, trip.end else return)
@@ -352,15 +428,37 @@ fn Step.apply(self, edit state: State, edit plain: Plain) {
   }
 }
 
-test "the list agrees with a plain count, in any order of uploads, trips and sign-offs" (
-  steps: Steps,
-  asked_at: Point,
-) {
-  now = midnight + grid[asked_at]
+fn expect_plain_list(steps: [Step], now: Minute) {
   var state = State.new(), plain = Plain {}
   for step in steps {
     step.apply(edit state, edit plain)
     expected = plain.trips.filter_map((number, entry) => plain.line(number, entry, now))
     expect listed(state, now).sorted() == expected.sorted()
   }
+}
+
+test "the list agrees with a plain count, in any order of uploads, trips and sign-offs" (
+  steps: Steps,
+  asked_at: Point,
+) {
+  expect_plain_list(steps, midnight + grid[asked_at])
+}
+
+// Those steps seldom sign, amend and fill the same trip, so these do nothing else.
+type Near = Int where 1 <= it <= 5
+type Revision = breach(is_back: Bool, at: Near) | amend(to: Near) | sign
+
+test "so it does however one trip is amended, signed off and filled in" (
+  revisions: [Revision; 30],
+) {
+  var steps: List<Step> = [:begin(0, 0, 2), :end(0, 5)]
+  for revision in revisions {
+    steps.push(match revision {
+      :breach(is_back, at) => :upload(is_back, at, at, :warm)
+      :amend(to) => :amend(0, to)
+      :sign => :sign(0)
+    })
+  }
+
+  expect_plain_list(steps, midnight + grid[5])
 }

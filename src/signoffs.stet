@@ -12,7 +12,25 @@ pub fn State.signoffs_of(self, trailer: Name, name: Name) -> List<Signoff> {
   @signoffs.get((trailer, name)) else []
 }
 
-// Repeating one's own latest sign-off changes nothing, so that a request can be retried.
+// Whether some of the trip's breaches weren't counted by its latest sign-off. Once its end has
+// moved, their number can't settle that, since late ones may make up for those that were cut off.
+pub fn State.is_reopened(
+  self,
+  trailer: Name,
+  name: Name,
+  trip: Trip,
+  breaches: Int,
+  latest: Signoff,
+) -> Bool {
+  if breaches > latest.breaches { return true }
+  if trip.amendments.is_empty() { return false }
+  end = trip.end else panic("an amended trip has ended")
+  signed = @signed_minutes.get((trailer, name)) else []
+  breaches > signed.count(minute => minute < end)
+}
+
+// Repeating one's own latest sign-off changes nothing, so that a request can be retried. But if the
+// trip has been reopened, the same number stands for other breaches, so it isn't a repeat.
 pub fn State.sign_off(edit self, trailer: Name, name: Name, signoff: Signoff) {
   // **Refusals.** It's accepted exactly when the trip has ended, and has that many breaches.
   spec stored = (old self).trip_at(trailer, name)
@@ -46,7 +64,32 @@ pub fn State.sign_off(edit self, trailer: Name, name: Name, signoff: Signoff) {
   is_repeat = earlier.last_where(it => it.member == signoff.member) is some(own)
     and own.decision == signoff.decision
     and own.breaches == signoff.breaches
-  if not is_repeat { @signoffs.put((trailer, name), earlier + [signoff]) }
+  is_reopened =
+    earlier.last() is some(latest) and @is_reopened(trailer, name, trip, signoff.breaches, latest)
+  if is_repeat and not is_reopened { return }
+  @signoffs.put((trailer, name), earlier + [signoff])
+  @signed_minutes.put((trailer, name), @breach_minutes(trailer, trip.loads, trip.span(signoff.at)))
+}
+
+// Earlier builds saved only a sign-off's number. Until the trip's end first moves, the same number
+// means the same breaches. If it has more, any of them may be new, so none is taken as signed for.
+fn State.recover_signed_minutes(edit self, trailer: Name, name: Name, trip: Trip, now: Minute) {
+  latest = @signoffs_of(trailer, name).last() else return
+  if @signed_minutes.has((trailer, name)) { return }
+  found = @breach_minutes(trailer, trip.loads, trip.span(now))
+  if found.size == latest.breaches { @signed_minutes.put((trailer, name), found) }
+}
+
+// Returns each minute once for every load that was out of range in it.
+fn State.breach_minutes(self, trailer: Name, loads: [Load], span: Span) -> List<Minute> {
+  var found = List<Minute>()
+  for track in @tracks(trailer, loads, span) {
+    for minute in span.from..span.to {
+      if track.status(minute) is :too_warm | :too_cold { found.push(minute) }
+    }
+  }
+
+  found
 }
 
 spec fn repeats(signoff: Signoff, earlier: [Signoff]) -> Bool {

@@ -27,6 +27,9 @@ pub type State {
   trips: store.Table<(Name, Name), Trip, store.OnDisk> = store.Table(),  // by trailer and name
   // Each trip's sign-offs, oldest first.
   signoffs: store.Table<(Name, Name), List<Signoff>, store.OnDisk> = store.Table(),
+  // The minute of each breach that a trip's latest sign-off counted. There may be no row if that
+  // sign-off is older than this table.
+  signed_minutes: store.Table<(Name, Name), List<Minute>, store.OnDisk> = store.Table(),
   // These are worked out from `hours` too, and each upload keeps them up to date.
   legs: store.Table<(Name, Day), List<SavedLeg>, store.OnDisk> = store.Table(),
 }
@@ -329,8 +332,11 @@ pub fn State.amend_trip(
   now: Minute,
 ) {
   check_not_future(end, now)
-  var trip = @trip(trailer, name)
+  stored = @trip(trailer, name)
+  var trip = copy stored
   trip.amend(end, member, now)
+  if trip == stored { return }
+  if stored.amendments.is_empty() { @recover_signed_minutes(trailer, name, stored, now) }
   @save_ended_trip(trailer, name, trip, now)
 }
 

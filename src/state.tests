@@ -140,3 +140,28 @@ test "an amended trip's legs are saved too" {
   state.amend_trip("t1", "a", each(1_000, 9_000), "ann", now: 9_000)
   expect state.unsaved_legs(_ => true, 9_000) == []
 }
+
+test "a sign-off from before amendments covers a shortened trip, but never a late breach" {
+  late = each("never", "before", "after")
+  var state = State.new()
+  _ = state.add_batch(
+    fridge,
+    History { start: 1, readings: List.filled(9, some(reading(9))) },
+    now: 10,
+  )
+  loads: List<Load> = [Load { compartment: 1, low: 2, high: 8 }]
+  state.trips.put(("t1", "a"), Trip { start: 0, end: 10, loads })
+  signoff = Signoff { ..first_signoff, breaches: 9 }
+  state.signoffs.put(("t1", "a"), [signoff])
+
+  breach = History { start: 0, readings: [reading(9)] }
+  if late == "before" { _ = state.add_batch(fridge, breach, now: 10) }
+  state.amend_trip("t1", "a", 9, "ann", now: 10)
+  if late == "after" { _ = state.add_batch(fridge, breach, now: 10) }
+  for end in [9, 5, 10] {
+    state.amend_trip("t1", "a", end, "ann", now: 10)
+    trip = state.trip("t1", "a")
+    breaches = state.trip_tally("t1", trip, 10).breaches()
+    expect state.is_reopened("t1", "a", trip, breaches, signoff) == (late != "never")
+  }
+}
