@@ -62,15 +62,16 @@ time in the minute. `idle` is a unit that's on but not cooling, and `off` is one
 The reply, `OK n`, counts the new readings, and comes once they're on disk. Batches may come in any
 order, and a truck resends any that wasn't confirmed.
 
-Staff send these. The first three reply `OK`, and the others `OK n` followed by n lines.
+Staff send these. The first four reply `OK`, and the others `OK n` followed by n lines.
 
 | Request | What it does |
 |-|-|
 | `BEGIN trailer trip time compartment:low:high …` | Begins a trip, with a range for each loaded compartment |
 | `END trailer trip time` | Ends it |
+| `AMEND trailer trip time` | Moves an ended trip's end, earlier or later |
 | `SIGNOFF trailer trip accepted\|rejected\|mistake breaches` | Records a decision on an ended trip |
 | `TRIPS trailer [after-trip]` | Lists up to 50 trips by name, each with its verdict and minutes out of range |
-| `REPORT trailer trip` | Shows one trip by compartment, with its causes and gaps, and then its sign-offs |
+| `REPORT trailer trip` | Shows one trip by compartment, with its causes and gaps, and then its amendments and sign-offs |
 | `ATTENTION` | Lists every trip in the fleet that needs attention, most urgent first |
 | `EPISODES trailer compartment from to` | Lists the episodes that overlap a period, each in full. `peak` is its warmest air, and `whole=no` means that one borders on a missing reading |
 | `READINGS trailer compartment from to` | Lists the stored readings |
@@ -80,7 +81,8 @@ Staff send these. The first three reply `OK`, and the others `OK n` followed by 
 A rejected request changes nothing. After `ERR future`, `ERR conflict time`, `ERR missing`,
 `ERR exists`, `ERR ended`, `ERR open` or `ERR changed`, the connection stays open. It's closed after
 `ERR denied`, `ERR busy`, `ERR unknown`, `ERR bad part` and `ERR down`, and after a minute of silence.
-After `ERR down` or no reply, a write may have been saved, and it's always safe to send it again.
+After `ERR down` or no reply, a write may have been saved, and it's safe to send it again. But if someone
+has amended the trip meanwhile, a resent `AMEND` or `SIGNOFF` may be taken as a new one.
 
 ## What the answers mean
 
@@ -89,6 +91,14 @@ Otherwise it's `incomplete` if any load's reading is missing, `in_progress` unti
 only then `stayed_cold`. Its line ends with `ended=yes` or `ended=no`, or with `ended=overdue` if it
 began more than 90 days ago and hasn't ended. An overdue trip can be ended at a time within its 90 days.
 
+**An amendment** moves an ended trip's end, and every answer then goes by the new one. It gets `ERR future`
+for a time over 5 minutes ahead, `ERR missing` for an unknown trip, `ERR open` for one that hasn't ended, and
+`ERR bad period` unless the time is after the trip's start by at most 90 days, in that order. Giving the
+present end records nothing. `END` never moves an end, and gets `ERR ended` for any but the present one.
+Before its sign-offs, `REPORT` has a line for each amendment, oldest first, with the end that it replaced:
+
+    amended by=ann at=2027-01-04T11:00:00Z was=2027-01-04T09:30:00Z
+
 **A trip needs attention** for the first of these reasons that fits, however old it is:
 
 | Reason | The trip |
@@ -96,7 +106,7 @@ began more than 90 days ago and hasn't ended. An overdue trip can be ended at a 
 | `overdue` | Has `ended=overdue` |
 | `still_out` | Hasn't ended, and some load's latest reading within it is out of range |
 | `silent` | Hasn't ended, is at least 60 minutes old, and some load has no reading in its last 60 |
-| `reopened` | Has more breaches than at its latest sign-off |
+| `reopened` | Has a breach that its latest sign-off didn't count, from a late reading or a later end |
 | `out_of_range` | Has that verdict, ended or not, and no sign-off |
 | `incomplete` | Has that verdict, has ended, and has no sign-off |
 
@@ -111,7 +121,7 @@ trailer and trip in ASCII order.
 person saw, since a truck may have uploaded more meanwhile. It gets `ERR missing` for an unknown trip,
 `ERR open` for one that hasn't ended, and `ERR changed` if the number isn't the trip's present one. Anyone
 on the staff may sign a trip off again, but a repeat of their own latest decision and number records
-nothing. `REPORT` ends with a line for each sign-off, oldest first:
+nothing, unless the trip is `reopened`. `REPORT` ends with a line for each sign-off, oldest first:
 
     signoff accepted by=ann at=2027-01-04T12:00:00Z breaches=2
 

@@ -66,7 +66,10 @@ pub fn Caller.may_make(self, request: Request) -> Bool {
 
   match request {
     :batch(header) => self is :truck(trailer) and trailer == header.compartment.trailer
-    :begin_trip(_, _, _) | :end_trip(_, _, _) | :sign_off(_, _, _, _) | :query(_) =>
-      self is :staff(_)
+    :begin_trip(_, _, _)
+      | :end_trip(_, _, _)
+      | :amend_trip(_, _, _)
+      | :sign_off(_, _, _, _)
+      | :query(_) => self is :staff(_)
   }
 }

@@ -107,6 +107,7 @@ fn staff_requests() -> List<Text> {
   [
     "BEGIN t1 run {at("09:00")} 1:2:8",
     "END t1 run {at("10:00")}",
+    "AMEND t1 run {at("09:30")}",
     "TRIPS t1",
     "ATTENTION",
     "SIGNOFF t1 run accepted 0",
@@ -557,6 +558,148 @@ test "whatever fails, a confirmed sign-off is kept, and a retry leaves just one"
     if reply == "OK" { expect signoff_lines().size == 1 }
     expect as_staff(request) == "OK"
     expect signoff_lines() is [line] and line.starts_with("signoff accepted by=ann ")
+  })
+}
+
+// ## Amendments
+
+// That's long enough ago for a trip to have lasted 90 days.
+fn last_year(clock: Str) -> Text { "2026-03-02T{clock}:00Z" }
+
+// Enters t1's trip `a`, which arrived cold at 00:30 and was ended 20 warm minutes later.
+fn end_trip_late() {
+  lines = List.filled_by(50, i => if i < 30 { cold } else { "9.0 4.0 20.0 shut off" })
+  expect as_truck("BATCH t1 1 {last_year("00:00")} 50\n{lines.join("\n")}") == "OK 50"
+  expect as_staff("BEGIN t1 a {last_year("00:00")} 1:2:8") == "OK"
+  expect as_staff("END t1 a {last_year("00:50")}") == "OK"
+}
+
+fn amend_to(clock: Str) -> Text { "AMEND t1 a {last_year(clock)}" }
+
+// Each end that `a` has had, oldest first, as its report gives them.
+fn reported_ends() -> List<Text> {
+  report = as_staff("REPORT t1 a")
+  replaced = report.words().filter_map(word => word.strip_prefix("was="))
+  present = report.words().filter_map(word => word.strip_prefix("to="))[0]
+  (replaced + [present]).map(end => "{end}")
+}
+
+test "an amendment moves a trip's end either way, is reported once, and outlasts a restart" {
+  with_server(() => {
+    end_trip_late()
+    expect as_staff("ATTENTION").contains(" a out_of_range longest=20 breaches=20 ")
+    expect as_staff(amend_to("00:30")) == "OK"
+    expect as_staff("ATTENTION") == "OK 0"
+    from = "from={last_year("00:00")}"
+    line = "trip a stayed_cold out_of_range=0 missing=0 {from} to={last_year("00:30")} ended=yes"
+    expect as_staff("TRIPS t1") == "OK 1\n{line}"
+    expect as_staff("REPORT t1 a") == """
+      OK 3
+      {line}
+      compartment 1 low=2.0 high=8.0 in_range=30 too_warm=0 too_cold=0 missing=0
+      amended by=ann at={at("12:00")} was={last_year("00:50")}
+      """
+
+    move_clock(1h)
+    expect as_staff(amend_to("00:30")) == "OK"
+    expect as_bob(amend_to("00:30")) == "OK"
+    expect as_bob(amend_to("00:55")) == "OK"
+    expect as_staff("END t1 a {last_year("00:50")}") == "ERR ended"
+    expect as_staff("END t1 a {last_year("00:55")}") == "OK"
+    expect as_staff("BEGIN t1 a {last_year("00:00")} 1:2:8") == "OK"
+    for _ in 0..2 {
+      expect as_staff("REPORT t1 a") == """
+        OK 6
+        trip a out_of_range out_of_range=20 missing=5 {from} to={last_year("00:55")} ended=yes
+        compartment 1 low=2.0 high=8.0 in_range=30 too_warm=20 too_cold=0 missing=5
+        cause 1 switched_off minutes=20
+        gap 1 from={last_year("00:50")} to={last_year("00:55")}
+        amended by=ann at={at("12:00")} was={last_year("00:50")}
+        amended by=bob at={at("13:00")} was={last_year("00:30")}
+        """
+      power_loss()
+      start([])
+    }
+  })
+}
+
+test "a refused amendment changes no report, and only a bad one closes the connection" {
+  (bad_request, part) = each(
+    ("AMEND t1 a noon", "time"),
+    ("AMEND t1 a/b noon", "name"),
+    (amend_to("00:00"), "period"),
+    ("AMEND t1 a 2026-05-31T00:01:00Z", "period"),
+  )
+  with_server(() => {
+    end_trip_late()
+    expect send("ann", "STAFF {staff_token}") == "OK"
+    expect send("ann", "BEGIN t1 b {last_year("00:00")} 1:2:8") == "OK"
+    reports = (as_staff("REPORT t1 a"), as_staff("REPORT t1 b"))
+
+    expect as_truck(amend_to("00:30")) == "ERR denied"
+    expect send("ann", "AMEND t1 nothing {last_year("00:30")}") == "ERR missing"
+    for name in ["nothing", "a", "b"] {
+      expect send("ann", "AMEND t1 {name} {at("13:00")}") == "ERR future"
+    }
+
+    expect send("ann", "AMEND t1 b {last_year("00:00")}") == "ERR open"
+    last = write_bytes("ann", "{bad_request}\n", 1s)
+    expect last.bytes() == "ERR bad {part}\n"
+    expect last.is_closed()
+    expect (as_staff("REPORT t1 a"), as_staff("REPORT t1 b")) == reports
+    expect as_staff("AMEND t1 a 2026-05-31T00:00:00Z") == "OK"
+  })
+}
+
+test "an amended end may be five minutes ahead" {
+  with_server(() => {
+    drive_warm_trip()
+    expect as_staff("AMEND t1 a {at("12:06")}") == "ERR future"
+    expect as_staff("AMEND t1 a {at("12:05")}") == "OK"
+  })
+}
+
+test "when two people amend a trip at once, every end is reported with who changed it" {
+  with_server(() => {
+    end_trip_late()
+    replies = simulate(only: [], () => tasks.map_index(2, i => {
+      if i == 0 { as_staff(amend_to("00:30")) } else { as_bob(amend_to("00:40")) }
+    }))
+
+    expect replies == ["OK", "OK"]
+    report = as_staff("REPORT t1 a")
+    members = report.words().filter_map(word => word.strip_prefix("by="))
+    expect members.sorted() == ["ann", "bob"]
+    sent = members.map(member => last_year(if member == "ann" { "00:30" } else { "00:40" }))
+    expect reported_ends() == [last_year("00:50")] + sent
+  })
+}
+
+test "a later end that races a sign-off is never hidden by it" {
+  with_server(() => {
+    end_trip_late()
+    expect as_bob(amend_to("00:40")) == "OK"
+    replies = simulate(only: [], () => tasks.map_index(2, i => {
+      if i == 0 { as_bob(amend_to("00:50")) } else { as_staff("SIGNOFF t1 a accepted 10") }
+    }))
+
+    expect replies == ["OK", "OK"] or replies == ["OK", "ERR changed"]
+    reason = if replies[1] == "OK" { "reopened" } else { "out_of_range" }
+    expect as_staff("ATTENTION")
+      == "OK 1\nattention t1 a {reason} longest=20 breaches=20 out_of_range=20 missing=0 ended=yes"
+  })
+}
+
+test "whatever fails, a confirmed amendment is kept, and a retry leaves just one" {
+  with_server(() => {
+    end_trip_late()
+    reply = simulate(() => as_staff(amend_to("00:30")))
+    power_loss()
+    start([])
+    ends = ["00:50", "00:30"].map(last_year)
+    if reply == "OK" { expect reported_ends() == ends }
+    expect as_staff(amend_to("00:30")) == "OK"
+    expect reported_ends() == ends
   })
 }
 

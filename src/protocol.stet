@@ -28,6 +28,7 @@ pub type Request =
   | batch(BatchHeader)
   | begin_trip(trailer: Name, name: Name, trip: Trip)
   | end_trip(trailer: Name, name: Name, end: Minute)
+  | amend_trip(trailer: Name, name: Name, end: Minute)
   | sign_off(trailer: Name, name: Name, decision: Decision, breaches: Int)
   | query(Query)
 
@@ -43,6 +44,8 @@ pub fn parse_request(line: [u8]) -> Request {
     ["BEGIN", trailer, name, start, _, ..] =>
       :begin_trip(parse_name(trailer), parse_name(name), parse_trip(start, words[4..]))
     ["END", trailer, name, end] => :end_trip(parse_name(trailer), parse_name(name), parse_time(end))
+    ["AMEND", trailer, name, end] =>
+      :amend_trip(parse_name(trailer), parse_name(name), parse_time(end))
     ["SIGNOFF", trailer, name, decision, breaches] => :sign_off(
       parse_name(trailer),
       parse_name(name),

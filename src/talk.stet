@@ -148,6 +148,11 @@ fn respond(edit connection: listener.Connection, caller: Caller, tokens: Tokens)
       change((state, now) => state.end_trip(trailer, name, end, now))
       "OK"
     }
+    :amend_trip(trailer, name, end) => {
+      :staff(member) = caller else panic("only staff may amend a trip")
+      change((state, now) => state.amend_trip(trailer, name, end, member, now))
+      "OK"
+    }
     :sign_off(trailer, name, decision, breaches) => {
       :staff(member) = caller else panic("only staff may sign off")
       change((state, now) => {

@@ -1,6 +1,6 @@
 #!/usr/bin/env python3
 """Asks for ATTENTION with 100 trailers and a year of daily trips, of which 500 are listed. Most of
-the others were briefly warm, and have been signed off.
+the others were briefly warm, and have been signed off. Half of those were then amended.
 
 The arguments set a trip's minutes and its loads. A fleet that never rests is `1440 2`."""
 import concurrent.futures
@@ -32,6 +32,8 @@ def drive(trailer):
             assert truck.upload(number, start, lines) == f"OK {MINUTES}"
         if day not in FORGOTTEN + UNSIGNED:
             assert staff.send(f"SIGNOFF {trailer} day-{day} accepted {warm * LOADS}") == "OK"
+            if day % 2:
+                assert staff.send(f"AMEND {trailer} day-{day} {stamp(start + MINUTES - 15)}") == "OK"
 
 
 def ask():

@@ -26,6 +26,12 @@ def timed(staff, request):
     return lines
 
 
+def timed_write(staff, request):
+    began = time.monotonic()
+    assert staff.send(request) == "OK"
+    print(f"{request.split()[0]}: {time.monotonic() - began:.2f} s")
+
+
 def ask_for_the_most():
     staff = Client("STAFF", "ann")
     loads = " ".join(f"{number}:2:8" for number in PATTERNS)
@@ -49,6 +55,15 @@ def ask_for_the_most():
     assert len(attention) == 51
     assert attention[-1].startswith(f"attention big run-00 out_of_range longest={PERIOD} breaches={breaches} ")
     assert staff.send(f"SIGNOFF big run-00 rejected {breaches}") == "OK"
+    assert timed(staff, "ATTENTION") == attention[:-1]
+
+    # Every reading of this trip is a breach, and no other trip shares its days' counts.
+    frozen = " ".join(f"{number}:-25:-18" for number in PATTERNS)
+    assert staff.send(f"BEGIN big frozen {stamp(PERIOD)} {frozen}") == "OK"
+    assert staff.send(f"END big frozen {stamp(PERIOD + 1)}") == "OK"
+    timed_write(staff, f"AMEND big frozen {stamp(2 * PERIOD)}")
+    timed_write(staff, f"SIGNOFF big frozen rejected {7 * PERIOD + PERIOD // 2}")
+    timed_write(staff, f"AMEND big frozen {stamp(2 * PERIOD - 1)}")
     assert timed(staff, "ATTENTION") == attention[:-1]
 
     date = stamp(2 * PERIOD - 1)[:10]
