@@ -64,7 +64,9 @@ spec fn has_unsigned_breach(
   end = counted_until(trip, now)
   latest =
     state.signoffs_at(trailer, name).last() else return state.minutes_out(trailer, trip, end) > 0
-  state.breaches(trailer, trip, end) > latest.breaches
+  breaches = state.breaches(trailer, trip, end)
+  breaches > latest.breaches
+    or (trip.amendments.size > 0 and breaches > state.signed_before(trailer, name, end))
 }
 
 spec fn is_true_to(notice: Notice, state: State, now: Minute) -> Bool {

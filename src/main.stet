@@ -15,12 +15,13 @@ import ./state { database, State }
 import ./talk
 
 // The claims on `respond` say who may do what. The only other way to the stored data is
-// `save_legs`, which answers nobody, and makes none of the four writes that a request can.
+// `save_legs`, which answers nobody, and makes none of the five writes that a request can.
 claim never uses saved_state.Database.change except [talk.respond, catch_up.save_legs]
 claim never uses saved_state.Database.state except [talk.respond, catch_up.save_legs]
 claim never uses State.add_batch except [talk.respond]
 claim never uses State.begin_trip except [talk.respond]
 claim never uses State.end_trip except [talk.respond]
+claim never uses State.amend_trip except [talk.respond]
 claim never uses State.sign_off except [talk.respond]
 claim never uses talk.respond except [talk.handle_connection]
 

@@ -10,7 +10,7 @@ import ./recoveries { DaySummary }
 import ./rejection { Rejection }
 import ./tallies { Tally }
 import ./totals { Totals, Track }
-import ./trips { Leg, Load, Signoff, Trip }
+import ./trips { Amendment, Leg, Load, Signoff, Trip }
 
 // How many minutes a client's clock may be ahead of ours. Beyond that, a reading would fill a
 // minute that hasn't happened, and keep the real one out.
@@ -331,6 +331,47 @@ pub fn State.amend_trip(
   member: Str,
   now: Minute,
 ) {
+  // **Refusals,** in their order.
+  spec found = (old self).trip_at(trailer, name)
+  claim match found {
+    _ if end > now + 5 => fails :future
+    none => fails :missing
+    some(earlier) if earlier.end is none => fails :open
+    some(earlier) if earlier.start < end <= earlier.start + 90 * 1440 => succeeds
+    some(_) => fails :bad(part) and part == "period"
+  }
+
+  // **Ends.** The trip has the new end, and any that it replaced is added after the others.
+  claim if succeeds and found is some(earlier) and earlier.end is some(was) {
+    @trip_at(trailer, name) is some(later)
+      and later.start == earlier.start
+      and later.loads == earlier.loads
+      and later.end == end
+      and later.amendments
+        == if end == was {
+          earlier.amendments
+        } else {
+          earlier.amendments + [Amendment { member, at: now, was }]
+        }
+  }
+
+  // No reading, sign-off or other trip changes.
+  claim identical(self, State {
+    ..old self,
+    trips: @trips,
+    legs: @legs,
+    signed_minutes: @signed_minutes,
+  })
+
+  claim @trips.differs_only_at(old @trips, (trailer, name))
+  claim if (old self).has_fresh_legs() { @has_fresh_legs() }
+
+  // Nor do the minutes that were signed for, unless they're those of an older sign-off.
+  claim identical(@signed_minutes, old @signed_minutes)
+    or (found is some(earlier)
+      and earlier.amendments.is_empty()
+      and @has_recovered(old self, trailer, name, earlier, now))
+
   check_not_future(end, now)
   stored = @trip(trailer, name)
   var trip = copy stored

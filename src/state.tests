@@ -1,6 +1,6 @@
 const fridge = Compartment { trailer: "t1", number: 1 }
 
-const first_amendment = trips.Amendment { member: "ann", at: 2, was: 3 }
+const first_amendment = Amendment { member: "ann", at: 2, was: 3 }
 const first_signoff = Signoff { decision: :accepted, member: "ann", at: 2, breaches: 1 }
 
 fn reading(air: readings.Temperature) -> Reading {
@@ -69,12 +69,12 @@ test "the store refuses to rewrite a trip" {
 test "the store lets an end move only with an amendment that records it" {
   expect is_allowed(state => state.amend_trip("t1", "run", 1, "bob", now: 2))
 
-  second = trips.Amendment { member: "bob", at: 2, was: 2 }
-  cases: List<(Minute?, List<trips.Amendment>)> = [
+  second = Amendment { member: "bob", at: 2, was: 2 }
+  cases: List<(Minute?, List<Amendment>)> = [
     (1, [first_amendment, first_amendment]),
     (1, [second]),
     (2, [first_amendment, second]),
-    (2, [trips.Amendment { ..first_amendment, member: "bob" }]),
+    (2, [Amendment { ..first_amendment, member: "bob" }]),
     (2, []),
     (none, [first_amendment]),
   ]

@@ -93,6 +93,10 @@ fn respond(edit connection: listener.Connection, caller: Caller, tokens: Tokens)
     caller is :staff(member) and signoff.member == member
   }
 
+  claim before State.amend_trip(_, _, _, _, sender, _) {
+    caller is :staff(member) and sender == member
+  }
+
   // A batch is stored under the compartment and the time that its header gave.
   claim before State.add_batch(_, compartment, batch, _) {
     any protocol.parse_request(_) returned request {
@@ -102,13 +106,17 @@ fn respond(edit connection: listener.Connection, caller: Caller, tokens: Tokens)
     }
   }
 
-  // A trip is begun, ended or signed off just as the request said.
+  // A trip is begun, ended, amended or signed off just as the request said.
   claim before State.begin_trip(_, trailer, name, trip, _) {
     any protocol.parse_request(_) returned request { request == :begin_trip(trailer, name, trip) }
   }
 
   claim before State.end_trip(_, trailer, name, end, _) {
     any protocol.parse_request(_) returned request { request == :end_trip(trailer, name, end) }
+  }
+
+  claim before State.amend_trip(_, trailer, name, end, _, _) {
+    any protocol.parse_request(_) returned request { request == :amend_trip(trailer, name, end) }
   }
 
   claim before State.sign_off(_, trailer, name, signoff) {
@@ -122,6 +130,14 @@ fn respond(edit connection: listener.Connection, caller: Caller, tokens: Tokens)
     any protocol.parse_request(_) returned request {
       request is not :sign_off(_, _, _, _)
         or (change returned _ and any State.sign_off(_, _, _, _) returned _ { true })
+    }
+  }
+
+  // So does an amendment's.
+  claim if succeeds {
+    any protocol.parse_request(_) returned request {
+      request is not :amend_trip(_, _, _)
+        or (change returned _ and any State.amend_trip(_, _, _, _, _, _) returned _ { true })
     }
   }
 

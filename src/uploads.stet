@@ -32,6 +32,7 @@ pub fn State.add_batch(edit self, compartment: Compartment, batch: History, now:
   // Nor is any trip's tally, and no sign-off changes.
   claim if succeeds and (old self).has_fresh_legs() { @has_fresh_legs() }
   claim identical(@signoffs, old @signoffs)
+  claim identical(@signed_minutes, old @signed_minutes)
 
   // This is for the proof of `State.rules`, which goes by rows.
   claim if succeeds { @keeps_rows_of(old self) }
