@@ -94,6 +94,8 @@ fn share_out(track: Track, span: Span, trip_end: Minute?) -> List<Int> {
     prove explained(track, found, from, to) == track.count(:too_warm, from, to)
     prove explained(track, found, span.from, from)
       == explained(track, found, span.from, reached) + explained(track, found, reached, from)
+
+    // This episode's minutes then add to those before it.
     prove explained(track, found, span.from, to)
       == explained(track, found, span.from, from) + explained(track, found, from, to)
     spec reached = to

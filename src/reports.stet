@@ -80,6 +80,8 @@ proof fn same_statuses(
   all = range_list(span.from, span.to)
   count_same(all, minute => fetched(minute) == :in_range, minute => stored(minute) == :in_range)
   count_same(all, minute => fetched(minute) == :too_warm, minute => stored(minute) == :too_warm)
+
+  // The prover can do without this one, but it's one of the four.
   count_same(all, minute => fetched(minute) == :too_cold, minute => stored(minute) == :too_cold)
 
   // The gaps follow from the same minutes as this count.
