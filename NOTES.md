@@ -1,7 +1,9 @@
 # Notes
 
 ## Open questions
-None.
+- Should `SIGNOFF` also name the end that the person saw? Its number used to identify the breaches. Now, if
+  an earlier end and a late upload both come between reading a report and signing it off, and cancel out in
+  number, the sign-off is accepted and covers the late breaches. For now the request is as it was.
 
 ## What must always hold
 1. Every minute out of range counts toward the trip's total, even when its cause is harmless.

@@ -173,6 +173,11 @@ week's `ending`, or `-` if no week is shown.
 - The first start on data from before `ATTENTION` counts its trips before it listens. That takes about
   15 s for 100 trailers with a year of unbroken trips of one load. Older builds can't open the data
   afterward.
+- A sign-off from before `AMEND` didn't save which breaches it counted. If its trip is `reopened` when it's
+  first amended, it stays so while it has any breach, until it's signed off again. Builds from before `AMEND`
+  can't open this one's data.
+- A sign-off reads its trip's readings, and saves the minute of each breach. For 90 days with eight loads out
+  of range, that holds up other writes for about 0.1 s, and the store logs that the row is large.
 - The weather may drift by just under 2° across a trend, so a sound unit that slows by more than 6.3%
   for each degree outdoors can be listed. One that slows by 6% isn't. Where it drifts too fast for three
   weeks to be compared, a worn unit is `unknown`, and isn't listed unless it stalls.
@@ -204,16 +209,29 @@ Which cause a minute gets is only tested. Whole reports are tested against a pla
 - A sign-off is accepted exactly when the trip has ended and its number is the trip's breaches, and
   otherwise has the refusal described above. Any reading out of range that arrives later for that trip
   raises its breaches, and so lists it again.
+- Wherever a trip's end has moved since a sign-off, it's listed if it has a breach that arrived afterward,
+  or that lay beyond the end that was signed for. A sign-off from before `AMEND` is taken to have counted the
+  breaches that its trip has at its first amendment, but only if their number is still the same.
 - A listed trip's breaches, `out_of_range` and `missing` are exact. No write leaves a day's saved counts
   of those out of date.
 - A sign-off is added after the trip's others, with the request's decision and number and the sender's
-  name, unless it repeats that person's latest. `OK` is sent only once the store has confirmed the write.
+  name, unless it repeats that person's latest and the trip isn't reopened. `OK` is sent only once the store
+  has confirmed the write.
 - No write changes or removes a sign-off. Signing off changes no reading or trip, and so no verdict or
   count of minutes.
 
 `longest`, the reasons, the order of the list, which other trips are on it, and a sign-off's time are
 only tested, and so is that a confirmed sign-off survives a crash. The list's lines are tested against a
 plain count of minutes.
+
+**Amendments (rules 13 and 14).** Proved:
+- An amendment is accepted unless one of the four refusals above fits, and otherwise gets the first that does.
+- Its trip then has the request's end. If that's a new one, the old end is added after the trip's other
+  amendments, with the sender's name. `OK` is sent only once the store has confirmed the write.
+- It changes no reading, sign-off or other trip, and neither the start nor the ranges of its own.
+- No write moves an end without recording the old one, or changes or removes an amendment.
+
+The `amended` lines and their times are only tested, and so is that a confirmed amendment survives a crash.
 
 **Episodes and the order of uploads (rule 3).** Proved:
 - `EPISODES` finds every episode that overlaps the period, once each and in order. Each is warm
@@ -244,7 +262,7 @@ Finding stalls, and choosing between a door, a setpoint and a unit that was off,
   contradicts a stored reading, and a conflict names the first such minute. So a resend is no conflict.
 - It fills the gaps of its own compartment. It changes no other minute of any trailer, and no trip.
 - `OK n` counts the readings that were new, and is sent only once the store has confirmed the write.
-- No write changes or removes a reading, or rewrites a trip's times and ranges.
+- No write changes or removes a reading, or rewrites a trip's start and ranges.
 
 It's only tested that a refused batch leaves nothing behind, and that a confirmed one survives a crash.
 
@@ -267,17 +285,18 @@ nor is one whose five or more weeks are equal but for one (rule 7).
 **Access (rule 6).** Proved:
 - Each request is made under the name and role that the token check gave its connection. That check is
   Stet's own, and is only tested here.
-- A batch is stored only for a truck, and only under its own trailer. Only staff begin, end or sign
-  off a trip or run a query, and none of those changes a reading. A new kind of write needs a claim of
-  its own.
-- Nothing but the handling of a signed-in request makes one of those four writes. Only that, and the job
+- A batch is stored only for a truck, and only under its own trailer. Only staff begin, end, amend or
+  sign off a trip or run a query, and none of those changes a reading. A new kind of write needs a claim
+  of its own.
+- Nothing but the handling of a signed-in request makes one of those five writes. Only that, and the job
   that saves trips' daily counts, changes the data or takes a view of it.
 
 It's only tested that staff's valid requests are accepted, that a truck's refusals say nothing of other
 trailers or of trips, and that one truck can't take every connection.
 
 **Checked on every write,** which is refused if it breaks them: it adds readings to only one
-compartment, it changes or removes no reading or sign-off, and it rewrites no trip.
+compartment, it changes or removes no reading, amendment or sign-off, it rewrites no trip's start or
+ranges, and it moves no end without recording the old one.
 
 The thresholds for causes and trends have been tried on a simulated fleet (test/fleet.py), and not on
 real trailers. test/limits.py makes the largest request of each kind, and test/attention.py times
