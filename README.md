@@ -209,9 +209,10 @@ Which cause a minute gets is only tested. Whole reports are tested against a pla
 - A sign-off is accepted exactly when the trip has ended and its number is the trip's breaches, and
   otherwise has the refusal described above. Any reading out of range that arrives later for that trip
   raises its breaches, and so lists it again.
-- Wherever a trip's end has moved since a sign-off, it's listed if it has a breach that arrived afterward,
-  or that lay beyond the end that was signed for. A sign-off from before `AMEND` is taken to have counted the
-  breaches that its trip has at its first amendment, but only if their number is still the same.
+- An amended trip is listed if it has a breach that arrived after its latest sign-off, or that lies beyond
+  the end that it had then.
+- A sign-off from before `AMEND` saved only a number. If its trip still has that many breaches when it's
+  first amended, only those can count as signed for. Otherwise none does.
 - A listed trip's breaches, `out_of_range` and `missing` are exact. No write leaves a day's saved counts
   of those out of date.
 - A sign-off is added after the trip's others, with the request's decision and number and the sender's
@@ -219,6 +220,9 @@ Which cause a minute gets is only tested. Whole reports are tested against a pla
   has confirmed the write.
 - No write changes or removes a sign-off. Signing off changes no reading or trip, and so no verdict or
   count of minutes.
+
+A sign-off covers the breaches that the trip has when it arrives. After an amendment, those may not be the
+ones that the person saw, even though their number is the same.
 
 `longest`, the reasons, the order of the list, which other trips are on it, and a sign-off's time are
 only tested, and so is that a confirmed sign-off survives a crash. The list's lines are tested against a
@@ -231,7 +235,8 @@ plain count of minutes.
 - It changes no reading, sign-off or other trip, and neither the start nor the ranges of its own.
 - No write moves an end without recording the old one, or changes or removes an amendment.
 
-The `amended` lines and their times are only tested, and so is that a confirmed amendment survives a crash.
+The `amended` lines and their times are only tested. So is that `END` never moves an end, and that a
+confirmed amendment survives a crash.
 
 **Episodes and the order of uploads (rule 3).** Proved:
 - `EPISODES` finds every episode that overlaps the period, once each and in order. Each is warm
@@ -246,16 +251,20 @@ The `amended` lines and their times are only tested, and so is that a confirmed 
 It's only tested that the same readings then give the same replies, and that a cause or a summary is
 worked out from enough history.
 
-**Causes (rule 9).** Proved of an episode's trigger, which is its cause unless the cooling stalled. In
-the report of an ended trip, "the episode" here is the part of it before the trip's end.
-- It's never `defrost` or `unclear` if the door was open or the unit off, from 5 minutes before the
-  episode until the air was furthest above the setpoint.
-- A whole episode is never `unclear` if the air warmed while a pause had lasted 10 minutes.
-- Any trigger but `unclear` has its evidence in the readings of the episode, or of just before it.
-- Each cause in a report is looked for with that trip's end, and is `door`, `setpoint_lowered` or
-  `switched_off` only if it has such evidence from before then.
+**Causes (rule 9).** An episode's *trigger* is the cause that it gets unless the cooling stalled. Proved:
+- The trigger is never `defrost` or `unclear` if the door was open or the unit off, from 5 minutes before
+  the episode until the minute that was picked as its highest rise.
+- It's never `unclear` for a whole episode in which a pause had lasted 10 minutes by that minute.
+- Any trigger but `unclear` has some evidence, in the episode or the 5 minutes before it. That's an open
+  door, a unit that's off, a pause that has lasted 10 minutes, or two setpoints at least 1° apart.
+- In an ended trip's report, an episode's cause is `door`, `setpoint_lowered` or `switched_off` only if
+  it has such evidence from before the trip's end.
 
-Finding stalls, and choosing between a door, a setpoint and a unit that was off, are only tested.
+It isn't proved that the setpoint went down rather than up, or that the evidence came while the air was
+warming. Nor is it proved that a door or a unit that's off is noticed after the highest rise, or that a
+setpoint after a trip's end can't make its cause `failing_cooling`. REVIEWS.md has a wrong answer for each.
+Finding the highest rise, finding stalls, choosing between triggers that fit, and showing the trigger as
+the cause are only tested.
 
 **Uploads (rule 4).** Proved:
 - A batch that reaches the store is accepted unless it runs over 5 minutes into the future or
@@ -277,22 +286,21 @@ It's only tested that a refused batch leaves nothing behind, and that a confirme
 - A compartment is `steady` only if the latest week of its trend lies in the fourteen days that end on
   the date that's asked about.
 
-Those would hold if nothing were ever timed or listed, so it's only tested that a worn unit is noticed.
-So are the drift, the paces, the rest of the status, and putting days into weeks. In those tests, a sound
-unit that takes 6% longer for each degree between its setpoint and the outdoors is never listed, and
-nor is one whose five or more weeks are equal but for one (rule 7).
+It isn't proved that a worn unit is listed, or that a sound one is never listed for the weather (rule 5)
+or for one odd week (rule 7). Those are only tested, and REVIEWS.md has a case in which each fails. Working
+out the drift, the paces and the rest of the status, and putting days into weeks, are only tested too.
 
 **Access (rule 6).** Proved:
 - Each request is made under the name and role that the token check gave its connection. That check is
   Stet's own, and is only tested here.
 - A batch is stored only for a truck, and only under its own trailer. Only staff begin, end, amend or
-  sign off a trip or run a query, and none of those changes a reading. A new kind of write needs a claim
-  of its own.
-- Nothing but the handling of a signed-in request makes one of those five writes. Only that, and the job
-  that saves trips' daily counts, changes the data or takes a view of it.
+  sign off a trip or run a query, and none of those changes a reading.
+- Each of those is done only for a signed-in request. Nothing else reads or changes the data, apart from
+  the job that saves trips' daily counts.
 
 It's only tested that staff's valid requests are accepted, that a truck's refusals say nothing of other
-trailers or of trips, and that one truck can't take every connection.
+trailers or of trips, and that one truck can't take every connection. The proofs cover these five kinds
+of write, so a new kind needs a claim of its own.
 
 **Checked on every write,** which is refused if it breaks them: it adds readings to only one
 compartment, it changes or removes no reading, amendment or sign-off, it rewrites no trip's start or
