@@ -76,3 +76,66 @@ These follow the written rules, or are gaps that README.md or NOTES.md names. I 
 - **After a kill, the server starts on a data file that's been cut short.** With half the file gone, it had
   8,880 of 18,000 confirmed readings, and the store logged only that it removed 255 bytes. After a clean stop,
   it refuses such a file, with exit code 4.
+
+## 2027-01-08, again, at f9dab84
+
+Three more bugs. Two hide a worn unit, and one lists a sound one. The code hasn't changed since the review
+above, so its six still stand.
+
+**Tried on the built server, with no fault found:** paging 1,298 trips of trailers with look-alike names; 200
+pipelined batches, CRLF, wrong counts, and a bad line with more batches behind it; a batch that took 75 s to
+arrive; 32 connections that lost coverage; 200 wrong tokens, and bad token settings; 13 million readings from
+30 trucks at once, across two kills and a shutdown, all read back; a write that the disk refused; a table file
+that was damaged, cut short or removed, and the data folder removed while in use (each gave `ERR down` or exit
+code 4); 86,400 one-minute batches; twelve of the largest `TRIPS` at once (up to 41 s, while no upload waited
+over 0.02 s); shuffled and resent batches against ordered ones; `EPISODES` over 3,000 periods against one long
+one; data saved at d75c398 (only `TREND` differed, as NOTES.md allows); and 600 units that slowed by 10% a week
+in random weather, which were all listed.
+
+### Bugs, worst first
+
+The readings and "a day of N" are as above. For the first two, ask `TREND t1 2026-04-26`.
+
+1. **A warm spell hides a unit whose recoveries doubled.** Upload 35 days of 50, then 10 days of 100 at 26.0
+   outdoors, and then 11 days of 100 at 20.0.
+   - Right: `slower slowdown=100%`. The last two weeks have 16 and 28 pairs of alike recoveries with each of the
+     first five, in the same weather, and took twice as long. README.md and NOTES.md pass a week over only for
+     too few pairs or for drift.
+   - Got: `steady slowdown=0%`, with only the last three weeks shown. If the first seven warm days are never
+     uploaded, it's `slower slowdown=100%`.
+   - The latest week can be dropped too. 35 days of 50, 7 of 100, 10 of 100 at 26.0, and 4 of 100 at 20.0 give
+     `unknown` with `latest=2026-04-12`. And a repaired unit stays listed: 28 days of 50, 14 of 100, 10 of 50 at
+     26.0, and 4 of 50 at 20.0 give `slower`. Without the first seven warm days, those are `slower` and `steady`.
+2. **Three weeks at double the time are `steady`, if the last had other weather.** Upload five weeks that each
+   have 3 days of 50 at 26.0 outdoors and 4 days of 50 at 20.0. Then upload 14 days of 100 at 26.0, and 7 days of
+   100 at 20.0.
+   - Right: `slower`. Each of the last three weeks has 12 or 16 pairs with each of the first five, with no drift,
+     and README.md says that each week is compared with an earlier one.
+   - Got: `steady slowdown=100%`, without the sixth and seventh weeks. With all three weeks at 20.0, or all at
+     26.0, it's `slower slowdown=100%`.
+   - This and the first bug happen in ordinary weather. Of 200 units that went from 30 to 60 minutes for their
+     last three weeks, in randomly wandering weather, 3 weren't listed. Of 200 that also switched between chilled
+     and frozen about once a week, 15 weren't. In 13 of those 18, slow weeks that had enough pairs were left out.
+3. **Ordinary defrosts list a unit that settles 1.1° above its setpoint as `failing`.** Upload seven days of this
+   block of six hours: 300 minutes at 5.1, 20 `idle` at 9.0, one each at 8.0, 7.0 and 6.0, and 37 at 5.1. Ask
+   `WORSENING 2026-03-08`.
+   - Right: not listed. README.md's limits say that a unit that settles up to 2° above its setpoint isn't listed
+     for that, and SPEC.md asks that a defrost be told from failing cooling. The unit undid each defrost within
+     four minutes, and was never in a pull-down. README.md's stall after "120 of any mix" does fit the readings,
+     so it and that limit can't both hold.
+   - Got: `failing stalled_minutes=616`, and the week's trip has `cause 1 failing_cooling minutes=560`. With 5.0
+     in place of 5.1, it isn't listed, and has `cause 1 defrost minutes=560`. Nor is it listed at 5.1 with no
+     defrosts.
+
+### For the owner to decide
+
+These follow the written rules. I saw each, and each could hurt.
+
+- **A report can blame what happened before the trip.** An empty trailer was off for an hour, and was then cooled
+  to 5.5 and held there. Its trip began 100 minutes later, in range, and had 10 minutes at 12.0 with the door
+  open. The report says `cause 1 switched_off minutes=10`. Rule 9 covers only what comes after a trip.
+- **Frequent stops hide a dead unit.** After a week of running at 15.0, with the door open for 2 minutes in every
+  30, all 10,080 minutes are put down to `door`. Neither `WORSENING` nor `TREND` shows the unit.
+- **A defrost whose heat arrives as the compressor restarts is `unclear`.** The air rose from 4.0 to 5.0 in a pause
+  of 20 minutes, and was at 9.0 in the next. A door may come 5 minutes before its episode, but a pause may not, so
+  a unit that always defrosts that way gets no recovery timed from it.
