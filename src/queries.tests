@@ -325,6 +325,31 @@ test "a stall counts even if it only shows after the trip" {
   expect reported_causes(lines, end: 30) == ["cause 1 failing_cooling minutes=20"]
 }
 
+test "a setpoint that's lowered after a trip doesn't make its mild air a stall" {
+  pull_down =
+    List.filled_by(11, i => some(Reading { ..reading(Celsius.units(53 - 5 * i)), setpoint: 0 }))
+  lines = after_cold([(60, reading(5.5))]) + pull_down
+  expect reported_causes(lines, end: 60, high: 5) == ["cause 1 unclear minutes=50"]
+  expect listed_episodes(lines) is [line] and line.starts_with("episode setpoint_lowered ")
+}
+
+test "after an hour of mild air, a unit still has its 30 minutes of running, or 45 of idling" {
+  cases: List<(Int, readings.Compressor, Cause)> = [
+    (30, :running, :unclear),
+    (31, :running, :failing_cooling),
+    (45, :idle, :defrost),
+    (46, :idle, :failing_cooling),
+  ]
+  for (count, compressor, cause) in cases {
+    lines = after_cold([
+      (60, reading(5.5, :shut, compressor)),
+      (count, reading(9, :shut, compressor)),
+      (10, reading(4)),
+    ])
+    expect reported_causes(lines, lines.size) == ["cause 1 {cause.name} minutes={count}"]
+  }
+}
+
 test "a report's causes agree with a plain count, wherever in an episode the trip ends" (
   stretches: [Stretch; 4],
 ) {
@@ -460,6 +485,31 @@ test "every failing compartment in the fleet is listed, worst first" {
     "cooling a1 8 failing slowdown=- stalled_minutes=170 latest=-",
     "cooling a 1 failing slowdown=- stalled_minutes=70 latest=-",
   ]
+}
+
+test "ordinary defrosts don't list a unit that settles just over a degree above its setpoint" {
+  block = [
+    (300, reading(5.1)),
+    (20, reading(9, :shut, :idle)),
+    (1, reading(8)),
+    (1, reading(7)),
+    (1, reading(6)),
+    (37, reading(5.1)),
+  ]
+  lines =
+    after_cold(List.filled_by(27 * block.size, i => block[i % block.size]) + [(10, reading(4))])
+  expect run(with_ended_trip(lines, lines.size), :worsening(6), now) == []
+  expect reported_causes(lines, lines.size) == ["cause 1 defrost minutes=540"]
+}
+
+test "a unit's stalled minutes begin half an hour after the air goes past two degrees" {
+  (count, expected) = each(
+    (89, "unknown slowdown=- stalled_minutes=59"),
+    (90, "failing slowdown=- stalled_minutes=60"),
+  )
+  var state = State.new()
+  upload(edit state, 0, after_cold([(60, reading(5.5)), (count, reading(6.1)), (10, reading(4))]))
+  expect run(state, :trend("t1", 0), now) == ["cooling t1 1 {expected} latest=-"]
 }
 
 // Ten deliveries at one outdoor temperature, each followed by this many minutes of cooling.
