@@ -38,6 +38,12 @@ pub fn cause_of(history: History, episode: Episode, trip_end: Minute? = none) ->
     has_evidence(history, result, episode.span.from - 5, min(episode.span.to, end))
   }
 
+  // **Stalls.** The cooling is never blamed unless the air stayed over two degrees for half an
+  // hour.
+  claim if result is :failing_cooling {
+    any minute in episode.span.from..episode.span.to { stays_past_two_degrees(history, 30, minute) }
+  }
+
   if stalled_minutes(history, episode.span) > 0 { return :failing_cooling }
   trigger_of(history, episode.before(history, trip_end else episode.span.to))
 }
@@ -130,10 +136,15 @@ pub spec fn is_tenth_idle(history: History, minute: Int) -> Bool {
 
 // Counts the minutes by which the unit had had its time to cool the air, and hadn't.
 pub fn stalled_minutes(history: History, span: Span) -> Int {
+  claim result
+    <= range_list(span.from, span.to).count(minute => stays_past_two_degrees(history, 30, minute))
+
   span.count_where(minute => Stall.all.any(stall => stall.holds_at(history, minute)))
 }
 
 fn Stall.holds_at(self, history: History, minute: Minute) -> Bool {
+  claim if result { stays_past_two_degrees(history, @patience, minute) }
+
   latest = history.at(minute) else return false
   if latest.rise() <= episodes.episode_margin { return false }
   earliest = history.at(minute - @patience) else return false
@@ -144,6 +155,11 @@ fn Stall.holds_at(self, history: History, minute: Minute) -> Bool {
       and should_be_cooling(reading)
       and (@compressor is none or @compressor == reading.compressor)
   }
+}
+
+// The air was over two degrees above the setpoint in minute `last`, and in the `count` before it.
+spec fn stays_past_two_degrees(history: History, count: Int, last: Int) -> Bool {
+  every minute in last - count..=last { episodes.is_above(history.reading_at(minute), 2) }
 }
 
 fn should_be_cooling(reading: Reading) -> Bool {

@@ -110,6 +110,29 @@ test "it may run and idle by turns for 120 minutes, and no longer" {
   }
 }
 
+const rises: [Celsius] = [0, 1, 1.1, 2, 2.1, 5]
+
+// Each spell has one rise, and its compressor runs, idles, or does both by turns.
+test "air within two degrees of the setpoint counts toward a stall no more than a gap does" (
+  spells: [(u8, u8, u8); 6],
+) {
+  var history = settled()
+  for (level, length, pattern) in spells {
+    for minute in 0..length % 130 {
+      is_running = [true, false, minute % 2 == 0][pattern % 3]
+      compressor: Compressor = if is_running { :running } else { :idle }
+      history.readings.push(samples.reading(4 + rises[level % 6], :shut, compressor))
+    }
+  }
+
+  with_gaps = History {
+    ..history,
+    readings: history.readings.map(line => if (try line).air > 6 { line } else { none }),
+  }
+
+  expect stalled_minutes(history, history.span()) == stalled_minutes(with_gaps, history.span())
+}
+
 test "a door or a defrost doesn't hide cooling that fails after it" {
   expect causes_in(history => {
     ramp(edit history, 15, 12, each(:open, :shut), :idle)
