@@ -24,6 +24,7 @@
 12. A sign-off never changes a trip's verdict or minutes.
 13. Every end that a trip has had can be read from its report, with who changed it.
 14. An amendment changes no reading, no other trip, and neither the start nor the ranges of its own trip.
+15. A minute in which the air was no more than 2° above the setpoint never counts toward a stall.
 
 ## Other rules
 - Readings, amendments and sign-offs are kept for good. Readings take about 4 MB a year for each

@@ -130,7 +130,7 @@ more than 2° above. Its cause is the first of these that fits:
 
 | Cause | The evidence |
 |-|-|
-| `failing_cooling` | The cooling *stalled*. With the door shut and the unit on, the air fell less than 0.5° and was still over 2° above the setpoint after 30 minutes of running, 45 of idling, or 120 of any mix |
+| `failing_cooling` | The cooling *stalled*. With the door shut and the unit on, the air fell less than 0.5° in 30 minutes of running, 45 of idling, or 120 of any mix, and was over 2° above the setpoint in every reading of them, both ends included |
 | `switched_off` | The unit was off as the air warmed, or in the 5 minutes before |
 | `setpoint_lowered` | The setpoint dropped by 1° or more in that time |
 | `door` | The door was open in that time |
@@ -163,7 +163,8 @@ week's `ending`, or `-` if no week is shown.
 - Units must log every minute. A single missing minute is a gap, so a slower logger's trips are never
   `stayed_cold`.
 - A defrost late in a long pull-down can count as a stall.
-- A unit that settles up to 2° above its setpoint isn't listed for that.
+- A unit that settles up to 2° above its setpoint isn't listed for that, and a weak unit that keeps getting
+  back to within 2° may never stall.
 - One odd week can list a unit that has under five compared weeks.
 - A trip's minutes after day 90 aren't counted.
 - `ATTENTION` looks at every trip, by counts that are saved for each of its days. That takes about 0.4 s
@@ -251,7 +252,7 @@ confirmed amendment survives a crash.
 It's only tested that the same readings then give the same replies, and that a cause or a summary is
 worked out from enough history.
 
-**Causes (rule 9).** An episode's *trigger* is the cause that it gets unless the cooling stalled. Proved:
+**Causes (rules 9 and 15).** An episode's *trigger* is the cause that it gets unless the cooling stalled. Proved:
 - The trigger is never `defrost` or `unclear` if the door was open or the unit off, from 5 minutes before
   the episode until the minute that was picked as its highest rise.
 - It's never `unclear` for a whole episode in which a pause had lasted 10 minutes by that minute.
@@ -259,11 +260,14 @@ worked out from enough history.
   door, a unit that's off, a pause that has lasted 10 minutes, or two setpoints at least 1° apart.
 - In an ended trip's report, an episode's cause is `door`, `setpoint_lowered` or `switched_off` only if
   it has such evidence from before the trip's end.
+- The air was over 2° above the setpoint in every reading of a stall's 30, 45 or 120 minutes. An episode is
+  `failing_cooling` only if it had 31 such readings in a row, and a day has no more stalled minutes than it
+  has minutes that end such a run.
 
 It isn't proved that the setpoint went down rather than up, or that the evidence came while the air was
-warming. Nor is it proved that a door or a unit that's off is noticed after the highest rise, or that a
-setpoint after a trip's end can't make its cause `failing_cooling`. REVIEWS.md has a wrong answer for each.
-Finding the highest rise, finding stalls, choosing between triggers that fit, and showing the trigger as
+warming. Nor is it proved that a door or a unit that's off is noticed after the highest rise. REVIEWS.md has
+a wrong answer for each.
+Finding the highest rise, noticing every stall, choosing between triggers that fit, and showing the trigger as
 the cause are only tested.
 
 **Uploads (rule 4).** Proved:

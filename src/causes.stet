@@ -146,7 +146,7 @@ fn Stall.holds_at(self, history: History, minute: Minute) -> Bool {
   claim if result { stays_past_two_degrees(history, @patience, minute) }
 
   latest = history.at(minute) else return false
-  if latest.rise() <= episodes.episode_margin { return false }
+  if not should_be_cooling(latest) { return false }
   earliest = history.at(minute - @patience) else return false
   if earliest.air - latest.air >= min_progress { return false }
 
@@ -162,6 +162,9 @@ spec fn stays_past_two_degrees(history: History, count: Int, last: Int) -> Bool 
   every minute in last - count..=last { episodes.is_above(history.reading_at(minute), 2) }
 }
 
+// A sound unit may settle anywhere up to `episode_margin` above its setpoint.
 fn should_be_cooling(reading: Reading) -> Bool {
-  episodes.is_warm(reading) and reading.door is :shut and reading.compressor is not :off
+  reading.rise() > episodes.episode_margin
+    and reading.door is :shut
+    and reading.compressor is not :off
 }
