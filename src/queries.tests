@@ -690,3 +690,72 @@ test "WORSENING runs to today, with failing units first and then the most slowed
   expect run(state, :worsening(none), now: last_minute) == expected
   expect run(state, :trend("t3", none), now: last_minute) == expected[..1]
 }
+
+// ## Changes of weather
+
+// So many days at one outdoor temperature, each with four recoveries that take `time` minutes.
+fn days_of(count: Int, time: Int, outdoor: Celsius = 20) -> List<Reading?> {
+  cooling = List.filled_by(time, i => reading(10 - (Celsius(4.9) * i).div(time, :half_even)))
+  var block = List.filled(10, reading(4)) + [reading(10, :open)] + cooling
+  block.grow_to(6 * minutes.hour, reading(4))
+  List.filled(4 * count, block).flat_map(lines => lines.map(it => some(Reading { ..it, outdoor })))
+}
+
+// The readings are those of eight weeks, and TREND has to show them all.
+fn expect_trend(lines: [Reading?], summary: Str, paces: [Int]) {
+  var state = State.new()
+  upload_from(edit state, "t1", first_day, lines)
+  weeks = List.filled_by(8, week => {
+    ending = minutes.format_day(first_day + 7 * week + 6)
+    "week 1 ending={ending} recoveries=28 pace={paces[week]}.00"
+  })
+
+  expect run(state, :trend("t1", first_day + 55), now)
+    == ["cooling t1 1 {summary} stalled_minutes=0 latest=2026-04-26"] + weeks
+}
+
+test "a warm spell doesn't hide a unit whose recoveries doubled" {
+  before_spell = each(0, 7)
+  expect_trend(
+    days_of(35, 50)
+      + days_of(before_spell, 100)
+      + days_of(10, 100, 26)
+      + days_of(11 - before_spell, 100),
+    "slower slowdown=100%",
+    [1, 1, 1, 1, 1, 2, 2, 2],
+  )
+}
+
+test "nor does it keep a repaired unit on the list" {
+  expect_trend(
+    days_of(28, 50) + days_of(14, 100) + days_of(10, 50, 26) + days_of(4, 50),
+    "steady slowdown=0%",
+    [1, 1, 1, 1, 2, 2, 1, 1],
+  )
+}
+
+test "nor list one that's only slow while it lasts" {
+  expect_trend(days_of(35, 50) + days_of(10, 100, 26) + days_of(11, 50), "steady slowdown=0%", [
+    1, 1, 1, 1, 1, 1, 1, 1,
+  ])
+}
+
+fn five_mixed_weeks() -> List<Reading?> {
+  List.filled(5, days_of(3, 50, 26) + days_of(4, 50)).flat_map(lines => copy lines)
+}
+
+test "three weeks at double the time are slower, even if the last had other weather" {
+  expect_trend(
+    five_mixed_weeks() + days_of(14, 100, 26) + days_of(7, 100),
+    "slower slowdown=100%",
+    [1, 1, 1, 1, 1, 2, 2, 2],
+  )
+}
+
+test "one such week is shown, and doesn't list the unit" {
+  expect_trend(
+    five_mixed_weeks() + days_of(7, 50, 26) + days_of(7, 100, 26) + days_of(7, 50),
+    "steady slowdown=0%",
+    [1, 1, 1, 1, 1, 1, 2, 1],
+  )
+}
