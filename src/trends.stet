@@ -258,6 +258,11 @@ fn mean_degrees(group: [Recovery], value: pure fn(Recovery) -> Celsius) -> Drift
 fn comparable_weeks(samples: [Sample]) -> List<Week> {
   claim stay_in_like_weather(result)
 
+  // **Weeks.** One that can be compared with any in the trend is left out only for drift.
+  claim every sample in samples {
+    is_shown(sample, result) or is_barred(sample, samples, result)
+  }
+
   var longest = List<Week>()
   for newest in 0..samples.size {
     chain = chain_from(samples[newest..])
@@ -266,6 +271,24 @@ fn comparable_weeks(samples: [Sample]) -> List<Week> {
   }
 
   longest
+}
+
+spec fn is_shown(sample: Sample, weeks: [Week]) -> Bool {
+  any week in weeks { week.last_day == sample.last_day }
+}
+
+// Each link that it has with one of the weeks would put it two degrees from one of them.
+spec fn is_barred(sample: Sample, samples: [Sample], weeks: [Week]) -> Bool {
+  every other in samples {
+    every known in weeks {
+      if known.last_day == other.last_day and compare(matches(sample, other)) is some(link) {
+        any week in weeks {
+          not (-2 < known.drift + link.warming - week.drift < 2)
+            or not (-2 < known.lift_drift + link.added_lift - week.lift_drift < 2)
+        }
+      }
+    }
+  }
 }
 
 fn chain_from(samples: [Sample]) -> List<Week> {

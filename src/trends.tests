@@ -278,6 +278,58 @@ test "a week off the road or a heat wave doesn't hide a trend" {
   expect trend_of(weeks).status == :slower
 }
 
+// Part of a week, with 0, 4, 6 or 10 recoveries at the bottom or the top of one of four bands.
+data Spell { band: u8, is_at_top: Bool, size: u8 }
+
+fn Spell.recoveries(self, minutes: Int) -> List<Recovery> {
+  outdoor = Celsius.units(200 + 20 * Int(@band % 4) + 19 * Int(@is_at_top))
+  copy defrosts(minutes, outdoor)[..[10, 6, 4, 0][@size % 4]]
+}
+
+// How many degrees warmer the second week's pairs were, if there are ten.
+fn plain_warming(first: [Recovery], second: [Recovery]) -> F64? {
+  var pairs = 0, tenths = 0.0
+  for low in 200..280 by 20 {
+    [before, after] = [first, second].map(week => {
+      week.map(it => it.outdoor.units).filter(outdoor => low <= outdoor < low + 20)
+    }) else panic("there are two")
+
+    count = min(before.size, after.size)
+    if count == 0 { continue }
+    pairs += count
+    tenths += F64(count)
+      * (F64(after.sum()) / F64(after.size) - F64(before.sum()) / F64(before.size))
+  }
+
+  if pairs < 10 { none } else { tenths / F64(10 * pairs) }
+}
+
+// A recovery's time depends only on its week, so each pace has just one right value.
+test "a week with ten pairs against any that's shown is left out only for drift" (
+  weather: [[Spell; 2]; 8],
+  times: [Time; 8],
+) {
+  weeks = List.filled_by(8, i => weather[i].flat_map(spell => spell.recoveries(times[i])))
+  shown = trend_of(weeks).weeks
+  numbers = shown.map(week => 7 - (today - week.last_day) / 7)
+  drifts = shown.map(week => F64(week.drift.units) / 1_000.0)
+  expect every i in 1..numbers.size { numbers[i - 1] < numbers[i] }
+
+  for i, number in numbers {
+    expect (shown[i].pace - F64(times[number]) / F64(times[numbers[0]])).abs() < 1e-9
+    expect numbers.any(
+      other => other != number and plain_warming(weeks[other], weeks[number]) is not none
+    )
+    for other in 0..8 {
+      if numbers.has(other) { continue }
+      warming = plain_warming(weeks[other], weeks[number]) else continue
+
+      // The real drifts are rounded to a thousandth.
+      expect drifts.any(drift => (drifts[i] + warming - drift).abs() > 1.998)
+    }
+  }
+}
+
 // The weeks that follow are off the road, or each in weather like no other's.
 test "only a steady unit becomes unknown, once two weeks can't be compared" {
   (count, is_worn, is_parked) = (each(3..=8), each(false, true), each(false, true))
