@@ -4,6 +4,13 @@
 - Should `SIGNOFF` also name the end that the person saw? Its number used to identify the breaches. Now, if
   an earlier end and a late upload both come between reading a report and signing it off, and cancel out in
   number, the sign-off is accepted and covers the late breaches. For now the request is as it was.
+- Should a week count toward `slower` if its only link is with one other week? Rule 16 says so, and the
+  ticket's warm spells need it. But if that other week was odd in only some of its weather, both look slow,
+  against rule 7. Six weeks of 50 minutes, ten days of 50 in other weather, and four days of 100 are `slower`.
+  No alike recoveries tell that from a unit that slowed ten days sooner, so for now it's a limit in README.md.
+- When a recent week has drifted 2° from an old one in the trend, which should give way? For now a week that
+  has joined stays, so that an answer changes only by gaining weeks. After a warm spell, that can leave out
+  the latest week.
 
 ## What must always hold
 1. Every minute out of range counts toward the trip's total, even when its cause is harmless.
@@ -25,6 +32,7 @@
 13. Every end that a trip has had can be read from its report, with who changed it.
 14. An amendment changes no reading, no other trip, and neither the start nor the ranges of its own trip.
 15. A minute in which the air was no more than 2° above the setpoint never counts toward a stall.
+16. A week that can be compared with one in the trend is left out only for drift.
 
 ## Other rules
 - Readings, amendments and sign-offs are kept for good. Readings take about 4 MB a year for each
@@ -69,8 +77,12 @@
 - `TREND` leaves out a compartment that has no timed recovery and no stall on any day.
 - A week is seven UTC days, and the latest ends on the date that's asked about, or today. Two weeks are
   compared only if they have ten pairs of alike recoveries, and a week that can't be is passed over.
-- Alike recoveries still differ a little outdoors. A week is also passed over if those differences,
-  added up along the weeks between it and any later one in the trend, come to 2° or more. The same
-  goes for how far the outdoors is above the setpoint.
+- A trend grows from a chain, in which each week is linked to the nearest earlier one that it can be. That's
+  the latest chain of three or more weeks, or failing that, of two. Other weeks then join, newest first.
+- Alike recoveries still differ a little outdoors. A week can't join by a link if those differences, added
+  up along the links between it and any week that has joined, come to 2° or more. The same goes for how far
+  the outdoors is above the setpoint.
+- A week may be able to join by several links that give it different paces. For rule 7's sake, it gets the
+  quickest if it's then one of the trend's last two weeks, and otherwise the slowest.
 - A week counts as slower or faster than another only as far as its minutes and its minutes per degree
   both say so. `pace` shows just the second, so `slowdown` may be less than the paces suggest.

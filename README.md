@@ -141,11 +141,11 @@ In the report of an ended trip, an episode's door, setpoint, switching off, paus
 taken only from minutes before the trip's end. Stalls, and being whole, go by the full episode. `EPISODES`,
 trends and the report of a trip that hasn't ended use the full episode throughout.
 
-**A recovery** is the time that the air takes to get cold again after a door or a defrost. Each of the
-last eight weeks is compared with an earlier one, using only recoveries with the same trigger, and with
-the outdoor temperature, the setpoint and the rise each in the same 2° band. A week is passed over if
-the small differences outdoors, or in how far that is above the setpoint, add up to 2° between it and a
-later one.
+**A recovery** is the time that the air takes to get cold again after a door or a defrost. The last eight
+weeks are compared using only recoveries that are alike, with the same trigger, and with the outdoor
+temperature, the setpoint and the rise each in the same 2° band. A week is shown and counted if it has ten
+pairs of those with any week that's shown, earlier or later. But it's passed over if the small differences
+outdoors, or in how far that is above the setpoint, would add up to 2° between it and one that's shown.
 
 **A compartment** is `failing` if it has been stalled for 60 minutes of the last seven days. If not, it's
 `slower` if there are two earlier weeks that the latest compared week exceeds by at least 13%, and that
@@ -279,7 +279,7 @@ the cause are only tested.
 
 It's only tested that a refused batch leaves nothing behind, and that a confirmed one survives a crash.
 
-**Weather and trends (rules 5 and 8).** Proved:
+**Weather and trends (rules 5, 8 and 16).** Proved:
 - A recovery's outdoor temperature is the mean, to a tenth, of those logged while it was timed.
 - While it was timed, the door was shut, the unit was on, and no pause of 10 minutes or more went on
   past its first minute.
@@ -287,12 +287,15 @@ It's only tested that a refused batch leaves nothing behind, and that a confirme
   setpoints and rises less than 2° apart. Two weeks are linked only by ten or more such pairs.
 - The drift that's recorded between any two weeks of a trend is under 2°, both outdoors and in how far
   that is above the setpoint.
+- If a week is linked to one in the trend and is left out, each such link would put its drift 2° or more from
+  that of a week in the trend. Finding all of two weeks' alike recoveries is only tested.
 - A compartment is `steady` only if the latest week of its trend lies in the fourteen days that end on
   the date that's asked about.
 
 It isn't proved that a worn unit is listed, or that a sound one is never listed for the weather (rule 5)
 or for one odd week (rule 7). Those are only tested, and REVIEWS.md has a case in which each fails. Working
-out the drift, the paces and the rest of the status, and putting days into weeks, are only tested too.
+out the drift, the paces and the rest of the status, picking the weeks that a trend grows from, and putting
+days into weeks, are only tested too.
 
 **Access (rule 6).** Proved:
 - Each request is made under the name and role that the token check gave its connection. That check is

@@ -54,7 +54,8 @@ pub data Week {
   recoveries: Int,
   pace: F64,  // How long its recoveries took per degree, where the first week in the list is 1.
   time: F64,  // How long they took in all, on the same scale.
-  drift: Drift,  // How much warmer it got outdoors, over the links from this week to the latest.
+  // How much warmer it got outdoors, over the links from this week to the trend's root.
+  drift: Drift,
   lift_drift: Drift,  // How much the lift grew over those links.
 }
 
@@ -180,13 +181,14 @@ fn sample(summaries: [(Day, DaySummary)], last_day: Day) -> Sample {
   Sample { last_day, groups }
 }
 
-// The week, for when it's the latest in a trend.
+// The week, for when it's the root of a trend, which the others are linked to.
 fn Sample.week(self) -> Week {
   recoveries = @groups.values().sum(group => group.size)
   Week { last_day: @last_day, recoveries, pace: 1.0, time: 1.0, drift: 0, lift_drift: 0 }
 }
 
-// How many times as long a later week's recoveries took, and how much harder their work was.
+// How many times as long a later week's recoveries took, and how much harder their work was. It
+// works backward too, since swapping the weeks just inverts it.
 data Link { pace_ratio: F64, time_ratio: F64, warming: Drift, added_lift: Drift }
 
 // Recoveries from an earlier and a later week, whose times may be compared.
@@ -252,9 +254,9 @@ fn mean_degrees(group: [Recovery], value: pure fn(Recovery) -> Celsius) -> Drift
   Drift.units(100 * group.sum(recovery => value(recovery).units)).div(group.size, :half_even)
 }
 
-// Links each week to the nearest earlier one that it can be compared with, so that a trend can be
-// followed through a change of season. The samples are newest first. Recent weeks whose weather was
-// like no other's are passed over, so that a heat wave doesn't hide a trend.
+// ## Choosing the weeks
+
+// The samples are newest first, and the result is oldest first.
 fn comparable_weeks(samples: [Sample]) -> List<Week> {
   claim stay_in_like_weather(result)
 
@@ -263,14 +265,37 @@ fn comparable_weeks(samples: [Sample]) -> List<Week> {
     is_shown(sample, result) or is_barred(sample, samples, result)
   }
 
-  var longest = List<Week>()
-  for newest in 0..samples.size {
-    chain = chain_from(samples[newest..])
-    if chain.size >= min_weeks { return chain }
-    if chain.size > max(longest.size, 1) { longest = chain }
+  var weeks = latest_chain(samples)
+  while next_week(samples, weeks) is some(week) {
+    invariant stay_in_like_weather(weeks)
+
+    weeks.push(week)
   }
 
-  longest
+  from_oldest(weeks)
+}
+
+// Puts the weeks in order, and on the scale of the first.
+fn from_oldest(weeks: [Week]) -> List<Week> {
+  claim are_among(result, weeks) and are_among(weeks, result)
+
+  sorted = weeks.sorted_by(week => week.last_day)
+  first = sorted.first() else return []
+  sorted.map(it => Week { ..it, pace: it.pace / first.pace, time: it.time / first.time })
+}
+
+spec fn are_among(weeks: [Week], others: [Week]) -> Bool {
+  every a in weeks {
+    any b in others {
+      a.last_day == b.last_day and a.drift == b.drift and a.lift_drift == b.lift_drift
+    }
+  }
+}
+
+spec fn is_in_like_weather(week: Week, others: [Week]) -> Bool {
+  every other in others {
+    -2 < week.drift - other.drift < 2 and -2 < week.lift_drift - other.lift_drift < 2
+  }
 }
 
 spec fn is_shown(sample: Sample, weeks: [Week]) -> Bool {
@@ -291,6 +316,23 @@ spec fn is_barred(sample: Sample, samples: [Sample], weeks: [Week]) -> Bool {
   }
 }
 
+// A trend grows from this. Recent weeks whose weather was like no other's are passed over, so that
+// a heat wave doesn't hide a trend.
+fn latest_chain(samples: [Sample]) -> List<Week> {
+  claim stay_in_like_weather(result)
+
+  var longest = List<Week>()
+  for newest in 0..samples.size {
+    chain = chain_from(samples[newest..])
+    if chain.size >= min_weeks { return chain }
+    if chain.size > max(longest.size, 1) { longest = chain }
+  }
+
+  longest
+}
+
+// Links each week to the nearest earlier one that it can be compared with, so that a trend can be
+// followed through a change of season.
 fn chain_from(samples: [Sample]) -> List<Week> {
   claim stay_in_like_weather(result)
 
@@ -299,24 +341,66 @@ fn chain_from(samples: [Sample]) -> List<Week> {
     invariant stay_in_like_weather(weeks)
 
     link = compare(matches(samples[age], samples[linked])) else continue
-    later = weeks[weeks.size - 1]
-    week = Week {
-      ..samples[age].week(),
-      pace: later.pace / link.pace_ratio,
-      time: later.time / link.time_ratio,
-      drift: later.drift + link.warming,
-      lift_drift: later.lift_drift + link.added_lift,
-    }
-
-    if weeks.any(other => week.has_drifted_from(other)) { continue }
+    week = samples[age].linked_to(weeks[weeks.size - 1], link)
+    if week.has_drifted_from(weeks) { continue }
     weeks.push(week)
     linked = age
   }
 
-  first = weeks[weeks.size - 1]
-  weeks.reversed().map(it => Week { ..it, pace: it.pace / first.pace, time: it.time / first.time })
+  weeks
 }
 
-fn Week.has_drifted_from(self, other: Week) -> Bool {
-  (@drift - other.drift).abs() >= max_drift or (@lift_drift - other.lift_drift).abs() >= max_drift
+// The newest week that can still join these.
+fn next_week(samples: [Sample], weeks: [Week]) -> Week? {
+  claim if result is some(week) { is_in_like_weather(week, weeks) }
+  claim if result is none {
+    every sample in samples { is_shown(sample, weeks) or is_barred(sample, samples, weeks) }
+  }
+
+  for sample in samples {
+    if weeks.any(week => week.last_day == sample.last_day) { continue }
+    ways = sample.ways_to_join(samples, weeks)
+    if ways.is_empty() { continue }
+
+    // The links disagree if one is with a week that was odd in only some of its weather. That
+    // mustn't list a unit, so the last two weeks get their quickest pace, and others their slowest.
+    is_recent = weeks.count(week => week.last_day > sample.last_day) < 2
+    return if is_recent { ways.min_by(way => way.pace) } else { ways.max_by(way => way.pace) }
+  }
+
+  none
+}
+
+// The sample's week, by each link with one of these weeks that doesn't drift too far.
+fn Sample.ways_to_join(self, samples: [Sample], weeks: [Week]) -> List<Week> {
+  claim every way in result { is_in_like_weather(way, weeks) }
+  claim if result.is_empty() { is_barred(self, samples, weeks) }
+
+  var ways = List<Week>()
+  for other in samples {
+    for known in weeks {
+      if known.last_day != other.last_day { continue }
+      way = @linked_to(known, compare(matches(self, other)) else continue)
+      if not way.has_drifted_from(weeks) { ways.push(way) }
+    }
+  }
+
+  ways
+}
+
+// The sample's week, on the scale of the `known` one that its link leads to.
+fn Sample.linked_to(self, known: Week, link: Link) -> Week {
+  Week {
+    ..@week(),
+    pace: known.pace / link.pace_ratio,
+    time: known.time / link.time_ratio,
+    drift: known.drift + link.warming,
+    lift_drift: known.lift_drift + link.added_lift,
+  }
+}
+
+fn Week.has_drifted_from(self, others: [Week]) -> Bool {
+  others.any(other => {
+    (@drift - other.drift).abs() >= max_drift or (@lift_drift - other.lift_drift).abs() >= max_drift
+  })
 }

@@ -330,6 +330,36 @@ test "a week with ten pairs against any that's shown is left out only for drift"
   }
 }
 
+// The first five weeks can be linked through either of the last two, which may disagree.
+test "a week that's odd in only some of its weather doesn't list a unit after a warm spell" (
+  mild: u8,
+  warm: u8,
+) {
+  mixed = defrosts(50) + defrosts(50, 26)
+  for at in [6, 7] {
+    var weeks = List.filled(5, defrosts(50)) + [defrosts(50, 26), mixed, mixed]
+    weeks[at] = defrosts(Int(mild) + 1) + defrosts(Int(warm) + 1, 26)
+    expect trend_of(weeks).weeks.size == 8
+    expect trend_of(weeks).status == :steady
+  }
+}
+
+test "nor does it when the last two weeks can't be compared with each other" {
+  usual = defrosts(50, 14) + defrosts(50) + defrosts(50, 26)
+  odd = defrosts(50, 14) + defrosts(25) + defrosts(25, 26)
+  trend = trend_of(List.filled(5, usual) + [odd, defrosts(50, 26), defrosts(50)])
+  expect trend.weeks.size == 8
+  expect trend.status == :steady
+}
+
+test "a week that's linked from outside the chain is still passed over for drift" {
+  (outdoor, count) = each((Celsius(21.4), 8), (21.5, 7))
+  turning = defrosts(20, 19.4) + defrosts(20, 20.5)
+  var weeks = List.filled(5, defrosts(20, 18.4)) + [turning, defrosts(20, 18.4)]
+  weeks.insert(each(0..=5), defrosts(20, outdoor))
+  expect trend_of(weeks).weeks.size == count
+}
+
 // The weeks that follow are off the road, or each in weather like no other's.
 test "only a steady unit becomes unknown, once two weeks can't be compared" {
   (count, is_worn, is_parked) = (each(3..=8), each(false, true), each(false, true))
