@@ -310,6 +310,31 @@ test "a unit that's switched off after its trip isn't blamed for the unloading" 
   expect listed_episodes(lines) is [line] and line.starts_with("episode switched_off minutes=80 ")
 }
 
+// A delivery that's all but undone, and then the rest of the story.
+fn after_delivery(story: [(Int, Reading)]) -> List<Reading?> {
+  after_cold([(5, reading(12, :open, :idle)), (1, reading(9)), (1, reading(6))] + story)
+}
+
+test "five hours with the unit off aren't blamed on a door" {
+  warming = List.filled_by(5, i => (1, reading(Celsius.units(70 + 10 * i), :shut, :off)))
+  lines = after_delivery(warming + [(300, reading(12, :shut, :off)), (1, reading(4))])
+  expect reported_causes(lines, lines.size) == ["cause 1 switched_off minutes=309"]
+  expect listed_episodes(lines) is [line] and line.starts_with("episode switched_off ")
+}
+
+fn off_twice(second: Int) -> List<Reading?> {
+  off = reading(9, :shut, :off)
+  after_delivery([(5, off), (1, reading(9)), (second, off), (10, reading(4))])
+}
+
+test "ten minutes off count in all, and in a report only if they're before the trip's end" {
+  expect reported_causes(off_twice(5), end: 38) == ["cause 1 switched_off minutes=17"]
+  expect reported_causes(off_twice(4), end: 37) == ["cause 1 door minutes=16"]
+  expect reported_causes(off_twice(5), end: 28) == ["cause 1 switched_off minutes=17"]
+  expect reported_causes(off_twice(5), end: 27) == ["cause 1 door minutes=16"]
+  expect listed_episodes(off_twice(5)) is [line] and line.starts_with("episode switched_off ")
+}
+
 test "a door that opens after a trip isn't blamed for its defrost" {
   lines = after_cold([(12, reading(9, :shut, :idle)), (10, reading(12, :open)), (1, reading(4))])
   expect reported_causes(lines, end: 22) == ["cause 1 defrost minutes=12"]

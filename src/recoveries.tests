@@ -67,6 +67,18 @@ test "a recovery that was interrupted or only partly seen isn't timed" {
   expect summary_of(history).recoveries == []
 }
 
+test "nor is one whose unit was off for ten minutes before the door last shut" {
+  for (off, expected) in [(9, 1), (10, 0)] {
+    var history = settled()
+    ramp(edit history, 5, 15, :open)
+    ramp(edit history, 5, 10)
+    ramp(edit history, off, 10, compressor: :off)
+    ramp(edit history, 1, 10, :open)
+    ramp(edit history, 12, 4)
+    expect summary_of(history).recoveries.size == expected
+  }
+}
+
 test "a recovery at midnight belongs to one day" {
   midnight = each(9..27)
   before = summarize(delivery(), Span { from: 0, to: midnight })
