@@ -38,6 +38,15 @@ pub fn cause_of(history: History, episode: Episode, trip_end: Minute? = none) ->
     has_evidence(history, result, episode.span.from - 5, min(episode.span.to, end))
   }
 
+  // Ten minutes with the unit off before that end are never put down to anything but a stall.
+  claim if minutes_off(
+    history,
+    episode.span.from,
+    min(episode.span.to, trip_end else episode.span.to),
+  ) >= 10 {
+    result is :switched_off | :failing_cooling
+  }
+
   // **Stalls.** The cooling is never blamed unless the air stayed over two degrees for half an
   // hour.
   claim if result is :failing_cooling {
@@ -61,9 +70,20 @@ spec fn has_evidence(history: History, cause: Cause, from: Int, to: Int) -> Bool
   }
 }
 
+pub spec fn minutes_off(history: History, from: Int, to: Int) -> Int {
+  range_list(from, to).count(minute => history.reading_at(minute)?.compressor == :off)
+}
+
 // What made the air warm up, however well it was cooled afterward.
 pub fn trigger_of(history: History, episode: Episode) -> Cause {
   require episode.span.from <= episode.peak < episode.span.to
+
+  // It's `switched_off` exactly if the unit was off by the highest rise, or for ten minutes in all.
+  claim (result is :switched_off)
+    == (minutes_off(history, episode.span.from, episode.span.to) >= 10
+      or any minute in episode.span.from - 5..=episode.peak {
+        history.reading_at(minute) is some(it) and it.compressor is :off
+      })
 
   // An open door, a unit that was off and a long pause are never overlooked.
   claim every minute in episode.span.from - 5..=episode.peak {

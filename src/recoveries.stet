@@ -81,6 +81,7 @@ spec fn outdoor_tenths(history: History, from: Int, to: Int) -> Int {
 fn measure(history: History, episode: Episode) -> Recovery? {
   proved require episode.is_true_to(minute => history.reading_at(minute))
   claim if result is some(recovery) { recovery.is_true_to(history, episode.span.to) }
+  claim if causes.minutes_off(history, episode.span.from, episode.span.to) >= 10 { result is none }
 
   if not episode.is_whole() or episode.span.size() > max_timed_episode { return none }
   trigger = causes.trigger_of(history, episode)
