@@ -131,8 +131,8 @@ more than 2° above. Its cause is the first of these that fits:
 | Cause | The evidence |
 |-|-|
 | `failing_cooling` | The cooling *stalled*. With the door shut and the unit on, the air fell less than 0.5° in 30 minutes of running, 45 of idling, or 120 of any mix, and was over 2° above the setpoint in every reading of them, both ends included |
-| `switched_off` | The unit was off as the air warmed, or in the 5 minutes before |
-| `setpoint_lowered` | The setpoint dropped by 1° or more in that time |
+| `switched_off` | The unit was off for 10 or more of the episode's minutes in all, wherever they come. Fewer than 10 count only until the episode's highest rise, and from 5 minutes before it began |
+| `setpoint_lowered` | The setpoint dropped by 1° or more as the air warmed, or in the 5 minutes before |
 | `door` | The door was open in that time |
 | `defrost` | The air warmed during a compressor pause of 10 minutes or more, and the episode is whole |
 | `unclear` | None of those |
@@ -141,8 +141,8 @@ In the report of an ended trip, an episode's door, setpoint, switching off, paus
 taken only from minutes before the trip's end. Stalls, and being whole, go by the full episode. `EPISODES`,
 trends and the report of a trip that hasn't ended use the full episode throughout.
 
-**A recovery** is the time that the air takes to get cold again after a door or a defrost. The last eight
-weeks are compared using only recoveries that are alike, with the same trigger, and with the outdoor
+**A recovery** is the time that the air takes to get cold again after a door or a defrost, so an episode
+that's `switched_off` has none. The last eight weeks are compared using only recoveries that are alike, with the same trigger, and with the outdoor
 temperature, the setpoint and the rise each in the same 2° band. A week is shown and counted if it has ten
 pairs of those with any week that's shown, earlier or later. But it's passed over if the small differences
 outdoors, or in how far that is above the setpoint, would add up to 2° between it and one that's shown.
@@ -255,6 +255,8 @@ worked out from enough history.
 **Causes (rules 9 and 15).** An episode's *trigger* is the cause that it gets unless the cooling stalled. Proved:
 - The trigger is never `defrost` or `unclear` if the door was open or the unit off, from 5 minutes before
   the episode until the minute that was picked as its highest rise.
+- It's `switched_off` exactly if the unit was off in that time, or for 10 of the episode's minutes. With 10,
+  its recovery isn't timed. With 10 before a trip's end, its cause there is `switched_off` or `failing_cooling`.
 - It's never `unclear` for a whole episode in which a pause had lasted 10 minutes by that minute.
 - Any trigger but `unclear` has some evidence, in the episode or the 5 minutes before it. That's an open
   door, a unit that's off, a pause that has lasted 10 minutes, or two setpoints at least 1° apart.
@@ -265,10 +267,8 @@ worked out from enough history.
   has minutes that end such a run.
 
 It isn't proved that the setpoint went down rather than up, or that the evidence came while the air was
-warming. Nor is it proved that a door or a unit that's off is noticed after the highest rise. REVIEWS.md has
-a wrong answer for each.
-Finding the highest rise, noticing every stall, choosing between triggers that fit, and showing the trigger as
-the cause are only tested.
+warming. REVIEWS.md has a wrong answer for each. Finding the highest rise, noticing every stall, choosing
+between the other triggers that fit, and showing the trigger as the cause are only tested.
 
 **Uploads (rule 4).** Proved:
 - A batch that reaches the store is accepted unless it runs over 5 minutes into the future or

@@ -11,6 +11,9 @@ const lead = 5
 // A defrost stops the compressor for at least this many minutes.
 const min_defrost = 10
 
+// A unit that's off for this many of an episode's minutes explains it, wherever they come.
+const min_off = 10
+
 // An episode's cause depends on the episode itself, and on this many minutes before it.
 pub const look_back = max(lead, min_defrost - 1)
 
@@ -39,16 +42,12 @@ pub fn cause_of(history: History, episode: Episode, trip_end: Minute? = none) ->
   }
 
   // Ten minutes with the unit off before that end are never put down to anything but a stall.
-  claim if minutes_off(
-    history,
-    episode.span.from,
-    min(episode.span.to, trip_end else episode.span.to),
-  ) >= 10 {
+  spec until = min(episode.span.to, trip_end else episode.span.to)
+  claim if minutes_off(history, episode.span.from, until) >= 10 {
     result is :switched_off | :failing_cooling
   }
 
-  // **Stalls.** The cooling is never blamed unless the air stayed over two degrees for half an
-  // hour.
+  // **Stalls.** The cooling is blamed only if the air stayed over two degrees for half an hour.
   claim if result is :failing_cooling {
     any minute in episode.span.from..episode.span.to { stays_past_two_degrees(history, 30, minute) }
   }
@@ -74,7 +73,7 @@ pub spec fn minutes_off(history: History, from: Int, to: Int) -> Int {
   range_list(from, to).count(minute => history.reading_at(minute)?.compressor == :off)
 }
 
-// What made the air warm up, however well it was cooled afterward.
+// What made the air warm up or kept it warm, however well it was cooled afterward.
 pub fn trigger_of(history: History, episode: Episode) -> Cause {
   require episode.span.from <= episode.peak < episode.span.to
 
@@ -114,9 +113,19 @@ pub fn trigger_of(history: History, episode: Episode) -> Cause {
       and any minute in episode.span.from..episode.span.to { is_tenth_idle(history, minute) }
   }
 
+  off = episode.span.count_where(minute => history.at(minute)?.compressor == :off)
+  if off >= min_off { return :switched_off }
+
   // The air may level off before a pause is over, as it does while ice melts.
   var to = episode.peak + 1
-  while to < episode.span.to and history.known(to).compressor is :idle { to += 1 }
+  while to < episode.span.to and history.known(to).compressor is :idle {
+    invariant every minute in episode.peak + 1..to {
+      history.reading_at(minute)?.compressor == :idle
+    }
+
+    to += 1
+  }
+
   rising = Span { from: episode.span.from - lead, to }
 
   setpoint = history.known(episode.peak).setpoint
