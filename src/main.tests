@@ -703,6 +703,60 @@ test "whatever fails, a confirmed amendment is kept, and a retry leaves just one
   })
 }
 
+// ## Signing off an amended trip
+
+fn upload_last_year(clock: Str, lines: [Str]) {
+  request = "BATCH t1 1 {last_year(clock)} {lines.size}\n{lines.join("\n")}"
+  expect as_truck(request).starts_with("OK ")
+}
+
+fn accept(breaches: Int, end: Str? = none) -> Text {
+  seen = end.map(clock => " {last_year(clock)}") else ""
+  as_staff("SIGNOFF t1 a accepted {breaches}{seen}")
+}
+
+test "a sign-off doesn't cover other breaches that happen to be as many" {
+  with_server(() => {
+    upload_last_year("00:00", List.filled(10, cold) + List.filled(20, "-") + List.filled(20, warm))
+    expect as_staff("BEGIN t1 a {last_year("00:00")} 1:2:8") == "OK"
+    expect as_staff("END t1 a {last_year("00:50")}") == "OK"
+    expect as_staff(amend_to("00:30")) == "OK"
+    upload_last_year("00:10", List.filled(20, "25.0 4.0 20.0 shut running"))
+
+    expect accept(20) == "ERR changed"
+    expect accept(20, "00:50") == "ERR changed"
+    expect accept(19, "00:30") == "ERR changed"
+    expect as_staff("ATTENTION").contains(" a out_of_range longest=20 breaches=20 ")
+
+    for _ in 0..2 { expect accept(20, "00:30") == "OK" }
+    expect as_staff("ATTENTION") == "OK 0"
+    expect signoff_lines() == ["signoff accepted by=ann at={at("12:00")} breaches=20"]
+  })
+}
+
+test "a sign-off may name its trip's end, and has to once that has been amended" {
+  with_server(() => {
+    upload_last_year("00:00", List.filled(10, warm))
+    expect accept(10, "00:10") == "ERR missing"
+    expect as_staff("BEGIN t1 a {last_year("00:00")} 1:2:8") == "OK"
+    expect accept(10, "00:10") == "ERR open"
+    expect as_staff("END t1 a {last_year("00:10")}") == "OK"
+    expect as_staff(amend_to("00:10")) == "OK"
+
+    expect accept(10, "00:11") == "ERR changed"
+    expect as_staff("SIGNOFF t1 a accepted 10 {at("13:00")}") == "ERR changed"
+    expect as_staff("SIGNOFF t1 a accepted 10 noon") == "ERR bad time"
+    expect accept(10) == "OK"
+    expect accept(10, "00:10") == "OK"
+    expect signoff_lines().size == 1
+
+    for clock in ["00:05", "00:10"] { expect as_staff(amend_to(clock)) == "OK" }
+    expect accept(10) == "ERR changed"
+    expect accept(10, "00:10") == "OK"
+    expect signoff_lines().size == 1
+  })
+}
+
 // ## Trends
 
 // Ten deliveries on a day in February, each followed by this many minutes of cooling.
