@@ -757,6 +757,43 @@ test "a sign-off may name its trip's end, and has to once that has been amended"
   })
 }
 
+// Each is about one of a trip's first four minutes, which a truck or Bob deals with while Ann
+// reads.
+type Meanwhile = breach(Offset) | end_after(Offset)
+
+fn breaches_within(size: Int, uploaded: Set<Int>) -> List<Int> {
+  uploaded.keys().filter(minute => minute < size).sorted()
+}
+
+test "a sign-off that's accepted covers just the breaches that its sender read" (
+  rounds: [([Meanwhile; 2], Bool); 6],
+) {
+  with_server(() => {
+    upload_last_year("00:03", [warm])
+    expect as_staff("BEGIN t1 a {last_year("00:00")} 1:2:8") == "OK"
+    expect as_staff("END t1 a {last_year("00:04")}") == "OK"
+    var uploaded = Set.of([3]), size = 4
+    for (events, names_end) in rounds {
+      (seen_size, seen) = (size, breaches_within(size, uploaded))
+      for event in events {
+        match event {
+          :breach(minute) => {
+            upload_last_year("00:0{minute}", [warm])
+            uploaded.add(minute)
+          }
+          :end_after(minute) => {
+            size = minute + 1
+            expect as_bob(amend_to("00:0{size}")) == "OK"
+          }
+        }
+      }
+
+      reply = if names_end { accept(seen.size, "00:0{seen_size}") } else { accept(seen.size) }
+      if reply == "OK" { expect breaches_within(size, uploaded) == seen }
+    }
+  })
+}
+
 // ## Trends
 
 // Ten deliveries on a day in February, each followed by this many minutes of cooling.
