@@ -1,9 +1,6 @@
 # Notes
 
 ## Open questions
-- Should `SIGNOFF` also name the end that the person saw? Its number used to identify the breaches. Now, if
-  an earlier end and a late upload both come between reading a report and signing it off, and cancel out in
-  number, the sign-off is accepted and covers the late breaches. For now the request is as it was.
 - Should a week count toward `slower` if its only link is with one other week? Rule 16 says so, and the
   ticket's warm spells need it. But if that other week was odd in only some of its weather, both look slow,
   against rule 7. Six weeks of 50 minutes, ten days of 50 in other weather, and four days of 100 are `slower`.
@@ -11,6 +8,9 @@
 - When a recent week has drifted 2° from an old one in the trend, which should give way? For now a week that
   has joined stays, so that an answer changes only by gaining weeks. After a warm spell, that can leave out
   the latest week.
+- Should every `SIGNOFF` name its end? Someone may read an open trip, which is then ended at an earlier time
+  while as many other breaches arrive. Their sign-off with no end is accepted, as the ticket asks for a trip
+  that was never amended.
 
 ## What must always hold
 1. Every minute out of range counts toward the trip's total, even when its cause is harmless.
@@ -33,6 +33,7 @@
 14. An amendment changes no reading, no other trip, and neither the start nor the ranges of its own trip.
 15. A minute in which the air was no more than 2° above the setpoint never counts toward a stall.
 16. A week that can be compared with one in the trend is left out only for drift.
+17. A sign-off covers only the breaches that the trip had when it showed that end and that number.
 
 ## Other rules
 - Readings, amendments and sign-offs are kept for good. Readings take about 4 MB a year for each
@@ -59,6 +60,7 @@
 - A trip stays listed, and can be amended or signed off, after its trailer's token has been taken away.
 - A trip is `reopened` by any breach that its latest sign-off didn't count, even if an earlier end leaves
   it with no more breaches than were signed for. Going by the number alone would break rule 10.
+- A sign-off whose end is in the future gets `ERR changed`, like any other wrong end, and not `ERR future`.
 - A sign-off of a `reopened` trip is always recorded, even if it repeats that person's decision and number.
 - A sign-off or an amendment bears the name that the sender's token had in `STAFF_TOKENS` at the time.
   It's shown as it is there, even if it has a space in it.

@@ -69,7 +69,7 @@ Staff send these. The first four reply `OK`, and the others `OK n` followed by n
 | `BEGIN trailer trip time compartment:low:high …` | Begins a trip, with a range for each loaded compartment |
 | `END trailer trip time` | Ends it |
 | `AMEND trailer trip time` | Moves an ended trip's end, earlier or later |
-| `SIGNOFF trailer trip accepted\|rejected\|mistake breaches` | Records a decision on an ended trip |
+| `SIGNOFF trailer trip accepted\|rejected\|mistake breaches [end]` | Records a decision on an ended trip |
 | `TRIPS trailer [after-trip]` | Lists up to 50 trips by name, each with its verdict and minutes out of range |
 | `REPORT trailer trip` | Shows one trip by compartment, with its causes and gaps, and then its amendments and sign-offs |
 | `ATTENTION` | Lists every trip in the fleet that needs attention, most urgent first |
@@ -82,7 +82,8 @@ A rejected request changes nothing. After `ERR future`, `ERR conflict time`, `ER
 `ERR exists`, `ERR ended`, `ERR open` or `ERR changed`, the connection stays open. It's closed after
 `ERR denied`, `ERR busy`, `ERR unknown`, `ERR bad part` and `ERR down`, and after a minute of silence.
 After `ERR down` or no reply, a write may have been saved, and it's safe to send it again. But if someone
-has amended the trip meanwhile, a resent `AMEND` or `SIGNOFF` may be taken as a new one.
+has amended the trip meanwhile, a resent `AMEND` may be taken as a new one, and a resent `SIGNOFF` may get
+`ERR changed`, or be taken as a new one if the trip has its end back.
 
 ## What the answers mean
 
@@ -117,9 +118,10 @@ range that one load had with no reading in range between them, so a missing minu
 ends a run. Lines come in that order of reasons, then by greatest `longest`, greatest `missing`, and
 trailer and trip in ASCII order.
 
-**A sign-off** takes a trip off that list, whatever the decision. Its number is the breaches that the
-person saw, since a truck may have uploaded more meanwhile. It gets `ERR missing` for an unknown trip,
-`ERR open` for one that hasn't ended, and `ERR changed` if the number isn't the trip's present one. Anyone
+**A sign-off** takes a trip off that list, whatever the decision. Its number and its end are the breaches
+and the `to=` that the person saw, since a truck may have uploaded more meanwhile, or someone may have amended
+the trip. It gets `ERR missing` for an unknown trip, `ERR open` for one that hasn't ended, and `ERR changed` if
+either isn't the trip's present one, or if the end is left out and the report has an `amended` line. Anyone
 on the staff may sign a trip off again, but a repeat of their own latest decision and number records
 nothing, unless the trip is `reopened`. `REPORT` ends with a line for each sign-off, oldest first:
 
@@ -177,6 +179,8 @@ week's `ending`, or `-` if no week is shown.
 - A sign-off from before `AMEND` didn't save which breaches it counted. If its trip is `reopened` when it's
   first amended, it stays so while it has any breach, until it's signed off again. Builds from before `AMEND`
   can't open this one's data.
+- A sign-off that names no end is taken to be for the trip as it was ended. If its number was read before
+  `END`, the breaches may be others, so name the end.
 - A sign-off reads its trip's readings, and saves the minute of each breach. For 90 days with eight loads out
   of range, that holds up other writes for about 0.1 s, and the store logs that the row is large.
 - The weather may drift by just under 2° across a trend, so a sound unit that slows by more than 6.3%
@@ -204,12 +208,13 @@ numbers are those in NOTES.md.
 
 Which cause a minute gets is only tested. Whole reports are tested against a plain count of minutes.
 
-**Attention and sign-offs (rules 10 to 12).** Proved, against the stored readings:
+**Attention and sign-offs (rules 10 to 12, and 17).** Proved, against the stored readings:
 - A trip with a load out of range in any minute that's counted is listed if it has no sign-off, and so is
   one with more breaches than at its latest sign-off.
-- A sign-off is accepted exactly when the trip has ended and its number is the trip's breaches, and
-  otherwise has the refusal described above. Any reading out of range that arrives later for that trip
-  raises its breaches, and so lists it again.
+- A sign-off is accepted exactly when the trip has ended, its number is the trip's breaches, and it names the
+  trip's end, or names none and the trip was never amended. Otherwise it has the refusal described above.
+- With the same end, any reading out of range that arrives for a trip raises its breaches. So one that comes
+  after the person read that end and number refuses their sign-off, or lists the trip again.
 - An amended trip is listed if it has a breach that arrived after its latest sign-off, or that lies beyond
   the end that it had then.
 - A sign-off from before `AMEND` saved only a number. If its trip still has that many breaches when it's
@@ -221,9 +226,6 @@ Which cause a minute gets is only tested. Whole reports are tested against a pla
   has confirmed the write.
 - No write changes or removes a sign-off. Signing off changes no reading or trip, and so no verdict or
   count of minutes.
-
-A sign-off covers the breaches that the trip has when it arrives. After an amendment, those may not be the
-ones that the person saw, even though their number is the same.
 
 `longest`, the reasons, the order of the list, which other trips are on it, and a sign-off's time are
 only tested, and so is that a confirmed sign-off survives a crash. The list's lines are tested against a

@@ -69,7 +69,7 @@ pub fn Caller.may_make(self, request: Request) -> Bool {
     :begin_trip(_, _, _)
       | :end_trip(_, _, _)
       | :amend_trip(_, _, _)
-      | :sign_off(_, _, _, _)
+      | :sign_off(_, _, _, _, _)
       | :query(_) => self is :staff(_)
   }
 }

@@ -46,7 +46,8 @@ fn sign(
   breaches: Int,
   decision: Decision = :accepted,
 ) {
-  state.sign_off(trailer, name, Signoff { decision, member: "ann", at: later, breaches })
+  signoff = Signoff { decision, member: "ann", at: later, breaches }
+  state.sign_off(trailer, name, signoff, state.trip(trailer, name).end)
 }
 
 fn listed(state: State, now: Minute = later) -> List<Text> { queries.run(state, :attention, now) }
@@ -284,7 +285,8 @@ test "a late breach reopens a trip only while it's within it" {
 test "a trip that gets its old end back can be signed off as it was before" {
   var state = signed_with_gaps()
   amend(edit state, "t1", "a", 10)
-  state.sign_off("t1", "a", Signoff { decision: :accepted, member: "bob", at: later, breaches: 2 })
+  signoff = Signoff { decision: :accepted, member: "bob", at: later, breaches: 2 }
+  state.sign_off("t1", "a", signoff, start + 10)
   amend(edit state, "t1", "a", 20)
   expect order_of(listed(state)) == ["t1 a reopened"]
   sign(edit state, "t1", "a", 4)

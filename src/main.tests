@@ -680,7 +680,7 @@ test "a later end that races a sign-off is never hidden by it" {
     end_trip_late()
     expect as_bob(amend_to("00:40")) == "OK"
     replies = simulate(only: [], () => tasks.map_index(2, i => {
-      if i == 0 { as_bob(amend_to("00:50")) } else { as_staff("SIGNOFF t1 a accepted 10") }
+      if i == 0 { as_bob(amend_to("00:50")) } else { accept(10, "00:40") }
     }))
 
     expect replies == ["OK", "OK"] or replies == ["OK", "ERR changed"]
@@ -772,7 +772,7 @@ test "a sign-off that's accepted covers just the breaches that its sender read" 
     upload_last_year("00:03", [warm])
     expect as_staff("BEGIN t1 a {last_year("00:00")} 1:2:8") == "OK"
     expect as_staff("END t1 a {last_year("00:04")}") == "OK"
-    var uploaded = Set.of([3]), size = 4
+    var uploaded = Set.of([3]), size = 4, is_amended = false
     for (events, names_end) in rounds {
       (seen_size, seen) = (size, breaches_within(size, uploaded))
       for event in events {
@@ -782,6 +782,7 @@ test "a sign-off that's accepted covers just the breaches that its sender read" 
             uploaded.add(minute)
           }
           :end_after(minute) => {
+            if size != minute + 1 { is_amended = true }
             size = minute + 1
             expect as_bob(amend_to("00:0{size}")) == "OK"
           }
@@ -789,7 +790,9 @@ test "a sign-off that's accepted covers just the breaches that its sender read" 
       }
 
       reply = if names_end { accept(seen.size, "00:0{seen_size}") } else { accept(seen.size) }
-      if reply == "OK" { expect breaches_within(size, uploaded) == seen }
+      is_same = breaches_within(size, uploaded) == seen
+        and if names_end { size == seen_size } else { not is_amended }
+      expect reply == if is_same { "OK" } else { "ERR changed" }
     }
   })
 }

@@ -29,7 +29,7 @@ pub type Request =
   | begin_trip(trailer: Name, name: Name, trip: Trip)
   | end_trip(trailer: Name, name: Name, end: Minute)
   | amend_trip(trailer: Name, name: Name, end: Minute)
-  | sign_off(trailer: Name, name: Name, decision: Decision, breaches: Int)
+  | sign_off(trailer: Name, name: Name, decision: Decision, breaches: Int, end: Minute?)
   | query(Query)
 
 pub fn parse_request(line: [u8]) -> Request {
@@ -46,11 +46,12 @@ pub fn parse_request(line: [u8]) -> Request {
     ["END", trailer, name, end] => :end_trip(parse_name(trailer), parse_name(name), parse_time(end))
     ["AMEND", trailer, name, end] =>
       :amend_trip(parse_name(trailer), parse_name(name), parse_time(end))
-    ["SIGNOFF", trailer, name, decision, breaches] => :sign_off(
+    ["SIGNOFF", trailer, name, decision, breaches, ..] if words.size <= 6 => :sign_off(
       parse_name(trailer),
       parse_name(name),
       Decision.from_name(decision) else fail Rejection.bad("decision"),
       parse_breaches(breaches),
+      if words.get(5) is some(end) { parse_time(end) } else { none },
     )
     ["READINGS", trailer, number, from, to] =>
       :query(:readings(parse_compartment(trailer, number), parse_period(from, to)))

@@ -50,8 +50,17 @@ test "a trip may have a load in all eight compartments" {
 }
 
 test "a sign-off has one of three decisions, and a count" {
-  expect parse_request("SIGNOFF t1 a mistake 0") == :sign_off("t1", "a", :mistake, 0)
+  expect parse_request("SIGNOFF t1 a mistake 0") == :sign_off("t1", "a", :mistake, 0, none)
   expect parse_request("SIGNOFF t1 a maybe -1") fails Rejection.bad("decision")
   count = each("-1", "1.0", "many", "99999999999999999999")
   expect parse_request("SIGNOFF t1 a accepted {count}") fails Rejection.bad("count")
+}
+
+test "a sign-off may also have an end, which is read as END's is" {
+  end = "2026-01-01T00:00:00Z"
+  expect parse_request("SIGNOFF t1 a mistake 0 {end}")
+    == :sign_off("t1", "a", :mistake, 0, minutes.parse(end))
+  expect parse_request("SIGNOFF t1 a mistake 0 {end} {end}") fails Rejection.unknown
+  unreadable = each("noon", "2026-01-01T00:00:30Z", "2019-12-31T23:59:00Z")
+  expect parse_request("SIGNOFF t1 a mistake 0 {unreadable}") fails Rejection.bad("time")
 }

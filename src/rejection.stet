@@ -12,7 +12,7 @@ pub type Rejection =
   | exists            // The trailer has a different trip by that name.
   | ended             // The trip has already ended, at another time.
   | open              // The trip hasn't ended, so it can't be amended or signed off.
-  | changed           // The trip doesn't have the number of breaches that the sender saw.
+  | changed           // The trip may not have the end or the breaches that the sender saw.
 
 pub fn Rejection.reply(self) -> Text {
   match self {

@@ -69,13 +69,15 @@ spec fn State.is_beyond(
 
 // Repeating one's own latest sign-off changes nothing, so that a request can be retried. But if the
 // trip has been reopened, the same number stands for other breaches, so it isn't a repeat.
-pub fn State.sign_off(edit self, trailer: Name, name: Name, signoff: Signoff) {
-  // **Refusals.** It's accepted exactly when the trip has ended, and has that many breaches.
+pub fn State.sign_off(edit self, trailer: Name, name: Name, signoff: Signoff, seen_end: Minute?) {
+  // **Refusals.** It's accepted exactly when the trip has ended, and has that end and that many
+  // breaches. The end may be left out only if the trip has never had another.
   spec stored = (old self).trip_at(trailer, name)
   claim if stored is none { fails :missing }
   claim if stored is some(trip) and trip.end is none { fails :open }
   claim if (old self).has_fresh_legs() and stored is some(trip) and trip.end is some(end) {
-    if signoff.breaches == (old self).breaches(trailer, trip, end) {
+    if (seen_end == end or (seen_end is none and trip.amendments.size == 0))
+        and signoff.breaches == (old self).breaches(trailer, trip, end) {
       succeeds
     } else {
       fails :changed
@@ -105,6 +107,10 @@ pub fn State.sign_off(edit self, trailer: Name, name: Name, signoff: Signoff) {
 
   trip = @trip(trailer, name)
   if trip.end is none { fail Rejection.open }
+
+  // With one end, breaches can only be added, so the same number means the same breaches.
+  has_same_end = if seen_end is none { trip.amendments.is_empty() } else { seen_end == trip.end }
+  if not has_same_end { fail Rejection.changed }
   if signoff.breaches != @trip_tally(trailer, trip, signoff.at).breaches() {
     fail Rejection.changed
   }

@@ -16,7 +16,7 @@ fn is_allowed(make_edit: fn(edit State) fails Rejection) -> Bool {
   before.begin_trip("t1", "run", Trip { start: 0, loads }, now: 0)
   before.end_trip("t1", "run", 3, now: 2)
   before.amend_trip("t1", "run", 2, "ann", now: 2)
-  before.sign_off("t1", "run", first_signoff)
+  before.sign_off("t1", "run", first_signoff, seen_end: 2)
 
   var after = copy before, tx = saved_state.fake_tx("", Moment.epoch())
   make_edit(edit after)

@@ -89,7 +89,7 @@ fn respond(edit connection: listener.Connection, caller: Caller, tokens: Tokens)
   claim before State.begin_trip(_, _, _, _, _) { caller is :staff(_) }
   claim before State.end_trip(_, _, _, _, _) { caller is :staff(_) }
   claim before store.read_state(_, _) { caller is :staff(_) }
-  claim before State.sign_off(_, _, _, signoff) {
+  claim before State.sign_off(_, _, _, signoff, _) {
     caller is :staff(member) and signoff.member == member
   }
 
@@ -119,17 +119,17 @@ fn respond(edit connection: listener.Connection, caller: Caller, tokens: Tokens)
     any protocol.parse_request(_) returned request { request == :amend_trip(trailer, name, end) }
   }
 
-  claim before State.sign_off(_, trailer, name, signoff) {
+  claim before State.sign_off(_, trailer, name, signoff, end) {
     any protocol.parse_request(_) returned request {
-      request == :sign_off(trailer, name, signoff.decision, signoff.breaches)
+      request == :sign_off(trailer, name, signoff.decision, signoff.breaches, end)
     }
   }
 
   // A sign-off's `OK` comes once the store has saved it.
   claim if succeeds {
     any protocol.parse_request(_) returned request {
-      request is not :sign_off(_, _, _, _)
-        or (change returned _ and any State.sign_off(_, _, _, _) returned _ { true })
+      request is not :sign_off(_, _, _, _, _)
+        or (change returned _ and any State.sign_off(_, _, _, _, _) returned _ { true })
     }
   }
 
@@ -169,10 +169,10 @@ fn respond(edit connection: listener.Connection, caller: Caller, tokens: Tokens)
       change((state, now) => state.amend_trip(trailer, name, end, member, now))
       "OK"
     }
-    :sign_off(trailer, name, decision, breaches) => {
+    :sign_off(trailer, name, decision, breaches, end) => {
       :staff(member) = caller else panic("only staff may sign off")
       change((state, now) => {
-        state.sign_off(trailer, name, Signoff { decision, member, at: now, breaches })
+        state.sign_off(trailer, name, Signoff { decision, member, at: now, breaches }, end)
       })
 
       "OK"

@@ -62,7 +62,7 @@ def ask_for_the_most():
     assert staff.send(f"BEGIN big frozen {stamp(PERIOD)} {frozen}") == "OK"
     assert staff.send(f"END big frozen {stamp(PERIOD + 1)}") == "OK"
     timed_write(staff, f"AMEND big frozen {stamp(2 * PERIOD)}")
-    timed_write(staff, f"SIGNOFF big frozen rejected {7 * PERIOD + PERIOD // 2}")
+    timed_write(staff, f"SIGNOFF big frozen rejected {7 * PERIOD + PERIOD // 2} {stamp(2 * PERIOD)}")
     timed_write(staff, f"AMEND big frozen {stamp(2 * PERIOD - 1)}")
     assert timed(staff, "ATTENTION") == attention[:-1]
 
