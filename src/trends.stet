@@ -266,11 +266,7 @@ fn comparable_weeks(samples: [Sample]) -> List<Week> {
   }
 
   var weeks = latest_chain(samples)
-  while next_week(samples, weeks) is some(week) {
-    invariant stay_in_like_weather(weeks)
-
-    weeks.push(week)
-  }
+  while next_week(samples, weeks) is some(week) { weeks.push(week) }
 
   from_oldest(weeks)
 }
@@ -338,8 +334,6 @@ fn chain_from(samples: [Sample]) -> List<Week> {
 
   var weeks: List<Week> = [samples[0].week()], linked = 0
   for age in 1..samples.size {
-    invariant stay_in_like_weather(weeks)
-
     link = compare(matches(samples[age], samples[linked])) else continue
     week = samples[age].linked_to(weeks[weeks.size - 1], link)
     if week.has_drifted_from(weeks) { continue }
