@@ -144,10 +144,11 @@ taken only from minutes before the trip's end. Stalls, and being whole, go by th
 trends and the report of a trip that hasn't ended use the full episode throughout.
 
 **A recovery** is the time that the air takes to get cold again after a door or a defrost, so an episode
-that's `switched_off` has none. The last eight weeks are compared using only recoveries that are alike, with the same trigger, and with the outdoor
-temperature, the setpoint and the rise each in the same 2° band. A week is shown and counted if it has ten
-pairs of those with any week that's shown, earlier or later. But it's passed over if the small differences
-outdoors, or in how far that is above the setpoint, would add up to 2° between it and one that's shown.
+that's `switched_off` has none. The last eight weeks are compared using only recoveries that are alike, with
+the same trigger, and with the outdoor temperature, the setpoint and the rise each in the same 2° band. A week
+is shown and counted if it has ten pairs of those with any week that's shown, earlier or later. But it's
+passed over if the small differences outdoors, or in how far that is above the setpoint, would add up to 2°
+between it and one that's shown.
 
 **A compartment** is `failing` if it has been stalled for 60 minutes of the last seven days. If not, it's
 `slower` if there are two earlier weeks that the latest compared week exceeds by at least 13%, and that
@@ -168,6 +169,25 @@ week's `ending`, or `-` if no week is shown.
 - A unit that settles up to 2° above its setpoint isn't listed for that, and a weak unit that keeps getting
   back to within 2° may never stall.
 - One odd week can list a unit that has under five compared weeks.
+- If the links between two kinds of weather pass through a week whose times changed along with the weather,
+  the change is put down to the wrong weeks, which can list a sound unit for that one week, or hide a worn one.
+- Recoveries are timed in whole minutes, so rounding can list a sound unit, most of all a quick one.
+- A dead unit isn't listed if it misses a reading or has its door opened every half hour.
+- `TREND` doesn't show a unit that has never had a timed recovery or a stall, such as one that always runs 2°
+  above its setpoint.
+- Days that an earlier build stored keep its stalls and recoveries, until a late reading has them redone.
+- A setpoint that's raised after an episode's highest rise can be reported as `setpoint_lowered`, if the
+  compressor has been idle since.
+- A pause that begins just after the highest rise, or a door that opens in one, can be given as the cause
+  though the air only fell.
+- A defrost whose heat arrives only as the compressor restarts is `unclear`, and its recovery isn't timed.
+- A report can blame what happened before its trip began, such as a unit that was off, if the episode is still
+  going on.
+- A stall long after a trip's end becomes the cause in its report, if it's in the same episode.
+- A later end doesn't reopen a signed-off trip for the missing minutes that it adds.
+- A person can't restate their decision after someone else's, since that's taken as a repeat, whereas a resent
+  `AMEND` undoes anyone else's since.
+- After a kill, the server starts on a data file that has been cut short, without the readings that were lost.
 - A trip's minutes after day 90 aren't counted.
 - `ATTENTION` looks at every trip, by counts that are saved for each of its days. That takes about 0.4 s
   for 100 trailers with a year of daily trips, and grows with both. A trip that's entered with an old
@@ -184,8 +204,8 @@ week's `ending`, or `-` if no week is shown.
 - A sign-off reads its trip's readings, and saves the minute of each breach. For 90 days with eight loads out
   of range, that holds up other writes for about 0.1 s, and the store logs that the row is large.
 - The weather may drift by just under 2° across a trend, so a sound unit that slows by more than 6.3%
-  for each degree outdoors can be listed. One that slows by 6% isn't. Where it drifts too fast for three
-  weeks to be compared, a worn unit is `unknown`, and isn't listed unless it stalls.
+  for each degree outdoors can be listed. One that slows by 6% isn't, but for rounding. Where it drifts too
+  fast for three weeks to be compared, a worn unit is `unknown`, and isn't listed unless it stalls.
 
 ## What's proved, and what isn't
 
@@ -264,9 +284,9 @@ worked out from enough history.
   door, a unit that's off, a pause that has lasted 10 minutes, or two setpoints at least 1° apart.
 - In an ended trip's report, an episode's cause is `door`, `setpoint_lowered` or `switched_off` only if
   it has such evidence from before the trip's end.
-- The air was over 2° above the setpoint in every reading of a stall's 30, 45 or 120 minutes. An episode is
-  `failing_cooling` only if it had 31 such readings in a row, and a day has no more stalled minutes than it
-  has minutes that end such a run.
+- The air was over 2° above the setpoint in every reading of a stall. An episode is `failing_cooling` only if
+  it had 31 such readings in a row, and a day has no more stalled minutes than it has minutes that end such a
+  run. That idling takes 45 minutes, and a mix 120, is only tested.
 
 It isn't proved that the setpoint went down rather than up, or that the evidence came while the air was
 warming. REVIEWS.md has a wrong answer for each. Finding the highest rise, noticing every stall, choosing

@@ -1,5 +1,8 @@
 # Reviews
 
+Fixed since: bugs 2 and 5 of the first review, its sign-off of an amended trip, and all three bugs of the
+second. README.md's limits give the findings that remain.
+
 ## 2027-01-08, at ad03be5
 
 Six bugs, all in trends and causes. I found none in `AMEND`, sign-offs, trips' totals or access.
