@@ -228,7 +228,7 @@ numbers are those in NOTES.md.
 
 Which cause a minute gets is only tested. Whole reports are tested against a plain count of minutes.
 
-**Attention and sign-offs (rules 10 to 12, and 17).** Proved, against the stored readings:
+**Attention and sign-offs (rules 10 to 12).** Proved, against the stored readings:
 - A trip with a load out of range in any minute that's counted is listed if it has no sign-off, and so is
   one with more breaches than at its latest sign-off.
 - A sign-off is accepted exactly when the trip has ended, its number is the trip's breaches, and it names the
