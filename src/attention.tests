@@ -450,7 +450,7 @@ test "the list agrees with a plain count, in any order of uploads, trips and sig
 type Near = Int where 1 <= it <= 5
 type Revision = breach(is_back: Bool, at: Near) | amend(to: Near) | sign
 
-test "so it does however one trip is amended, signed off and filled in" (
+test "the list agrees with a plain count, however a trip is amended, signed off and filled in" (
   revisions: [Revision; 30],
 ) {
   var steps: List<Step> = [:begin(0, 0, 2), :end(0, 5)]

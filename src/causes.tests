@@ -98,7 +98,7 @@ test "a unit may idle for 45 minutes, and no longer" {
   }
 }
 
-test "it may run and idle by turns for 120 minutes, and no longer" {
+test "a unit may run and idle by turns for 120 minutes, and no longer" {
   for (count, expected) in [(120, Cause.unclear), (121, Cause.failing_cooling)] {
     expect causes_in(history => {
       for minute in 0..count {

@@ -148,7 +148,7 @@ test "a truck has 32 connections, whatever it does with them, and gets back each
   })
 }
 
-test "nor does it get more by opening them all at once" {
+test "a truck gets only 32 connections, even if it opens more all at once" {
   with_server(() => {
     replies = tasks.map_index(40, i => join_as_truck("truck-{i}"))
     expect replies.count(reply => reply == "OK") == 32

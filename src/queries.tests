@@ -162,7 +162,7 @@ test "a late reading from one day completes a recovery on a later one" {
   expect_fresh_summaries(state)
 }
 
-test "so does the first minute of a defrost, long before the air warms" {
+test "a defrost's first minute, sent late, completes a recovery on a later day" {
   size = each(360, 1_440)
   start = 2 * minutes.day - size - 9
   idle = reading(4, :shut, :idle)
@@ -597,7 +597,7 @@ test "a unit isn't listed because its defrosts get longer" {
   }) == "cooling t1 1 steady slowdown=0% stalled_minutes=0 latest=1970-01-21"
 }
 
-test "nor because its defrosts begin to fall in its recoveries" {
+test "a unit isn't listed because its defrosts begin to fall in its recoveries" {
   expect trend_for(5, (history, week) => {
     ramp(edit history, 5, 14, :open)
     ramp(edit history, 8, 10)
@@ -751,7 +751,7 @@ test "a warm spell doesn't hide a unit whose recoveries doubled" {
   )
 }
 
-test "nor does it keep a repaired unit on the list" {
+test "a warm spell doesn't keep a repaired unit on the list" {
   expect_trend(
     days_of(28, 50) + days_of(14, 100) + days_of(10, 50, 26) + days_of(4, 50),
     "steady slowdown=0%",
@@ -759,7 +759,7 @@ test "nor does it keep a repaired unit on the list" {
   )
 }
 
-test "nor list one that's only slow while it lasts" {
+test "a warm spell doesn't list a unit that's only slow while it lasts" {
   expect_trend(days_of(35, 50) + days_of(10, 100, 26) + days_of(11, 50), "steady slowdown=0%", [
     1, 1, 1, 1, 1, 1, 1, 1,
   ])
@@ -777,7 +777,7 @@ test "three weeks at double the time are slower, even if the last had other weat
   )
 }
 
-test "one such week is shown, and doesn't list the unit" {
+test "one week at double the time in other weather is shown, and doesn't list the unit" {
   expect_trend(
     five_mixed_weeks() + days_of(7, 50, 26) + days_of(7, 100, 26) + days_of(7, 50),
     "steady slowdown=0%",

@@ -67,7 +67,7 @@ test "a recovery that was interrupted or only partly seen isn't timed" {
   expect summary_of(history).recoveries == []
 }
 
-test "nor is one whose unit was off for ten minutes before the door last shut" {
+test "a recovery isn't timed if its unit was off for ten minutes before the door last shut" {
   for (off, expected) in [(9, 1), (10, 0)] {
     var history = settled()
     ramp(edit history, 5, 15, :open)

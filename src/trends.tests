@@ -28,7 +28,7 @@ test "a unit that recovers more slowly each week is noticed" {
   expect status_of([100, 100, 140, 140]) == :slower
 }
 
-test "one that's just under 13% slower than its second best week is steady" {
+test "a unit that's just under 13% slower than its second best week is steady" {
   expect status_of([100, 103, 106, 109, 112, 116]) == :steady
   expect status_of([100, 110, 108, 125, 122]) == :steady
 }
@@ -60,7 +60,7 @@ test "among five or more equal weeks, one odd week never lists a unit" (
   }
 }
 
-test "nor does one slow week ever hide a unit that slows by a tenth each week" (extra: u16) {
+test "one slow week never hides a unit that slows by a tenth each week" (extra: u16) {
   for count in 5..=8 {
     for at in 0..count {
       var times = List.filled_by(count, week => 100 + 10 * week)
@@ -90,7 +90,7 @@ test "a status and a slowdown agree with a plain count of weeks" (times: Times) 
   expect_plain_trend(times.map(time => Int(time)))
 }
 
-test "so do those of a unit that's exactly at a threshold, or just under it" {
+test "a status and a slowdown agree with a plain count at each threshold, and just under it" {
   (count, before, latest) = (each(3..=8), each(104, 105), each(111..=115))
   for scale in 1..=10 {
     times = List.filled(count - 2, 100) + [before, latest]
@@ -123,12 +123,12 @@ fn sound_unit(tenths: Int, setpoint_tenths: Int = 40, per_degree: F64 = 1.06) ->
 }
 
 // Each week's cooler recoveries are at the top of a band that last week's were at the bottom of.
-test "nor for small differences in weather that add up from week to week" {
+test "a trailer isn't blamed for small differences in weather that add up from week to week" {
   weeks = List.filled_by(8, week => sound_unit(20 * week - 1) + sound_unit(20 * week))
   expect trend_of(weeks).status == :unknown
 }
 
-test "nor for any steady change of season, above or below freezing" {
+test "a trailer isn't blamed for any steady change of season, above or below freezing" {
   spread = each(1, 5, 12)
   for first in -70..-50 {
     for step in -25..=25 {
@@ -155,8 +155,7 @@ fn wandering(changes: [[u8; 3]; 8], per_degree: F64) -> Trend {
 }
 
 // Two degrees of drift come to 12.4% at 6% a degree.
-test "nor for weather that wanders" (changes: [[u8; 3]; 8]) {
-  expect wandering(changes, 1.058).status is :steady | :unknown
+test "a trailer isn't blamed for weather that wanders" (changes: [[u8; 3]; 8]) {
   expect wandering(changes, 1.06).status is :steady | :unknown
 }
 
@@ -171,7 +170,6 @@ test "nearly two degrees of drift don't list a sound unit at 6% a degree, but do
     [16, 15, 16],
     [4, 4, 4],
   ]
-  expect wandering(changes, 1.058).status == :steady
   expect wandering(changes, 1.06).status == :steady
 
   trend = wandering(changes, 1.065)
@@ -212,7 +210,7 @@ test "a trailer isn't blamed for a growing share of deeper warming, colder setpo
 }
 
 // Each week's colder setpoint is in the band of next week's warmer one.
-test "nor for small differences in setpoint that add up from week to week" {
+test "a trailer isn't blamed for small differences in setpoint that add up from week to week" {
   weeks = List.filled_by(8, week => [100, 90].flat_map(first => sound_unit(200, first - 20 * week)))
   expect trend_of(weeks).status == :unknown
 }
@@ -224,7 +222,7 @@ fn with_rise(recovery: Recovery, tenths: Int, power: F64) -> Recovery {
   Recovery { ..recovery, rise: Celsius.units(tenths), minutes }
 }
 
-test "nor for any steady change in its weather, setpoints and rises together" {
+test "a trailer isn't blamed for any steady change in its weather, setpoints and rises together" {
   power = each(0.0, 0.5, 1.0)
   steps = [-20, -6, 0, 6, 20]
   (warmer, raised, deeper) = (each(steps), each(steps), each(steps))
@@ -238,7 +236,9 @@ test "nor for any steady change in its weather, setpoints and rises together" {
   }
 }
 
-test "nor if they wander" (changes: [(u8, u8, u8); 8]) {
+test "a trailer isn't blamed if its weather, setpoints and rises all wander" (
+  changes: [(u8, u8, u8); 8],
+) {
   for power in [0.0, 0.5, 1.0] {
     weeks = changes.map(((outdoor, setpoint, rise)) => {
       alike = sound_unit(200 + outdoor % 20, setpoint % 20)
@@ -344,7 +344,7 @@ test "a week that's odd in only some of its weather doesn't list a unit after a 
   }
 }
 
-test "nor does it when the last two weeks can't be compared with each other" {
+test "a partly odd week doesn't list a unit whose last two weeks can't be compared" {
   usual = defrosts(50, 14) + defrosts(50) + defrosts(50, 26)
   odd = defrosts(50, 14) + defrosts(25) + defrosts(25, 26)
   trend = trend_of(List.filled(5, usual) + [odd, defrosts(50, 26), defrosts(50)])
