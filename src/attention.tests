@@ -1,42 +1,33 @@
 import ./queries
-import ./readings { Compartment, CompartmentNumber, History, Reading }
-import ./samples
+import ./readings { CompartmentNumber, History, Reading }
+import ./samples { chilled, reading, repeated }
+import ./stores { enter_trip, upload }
 import ./trips { Decision, Load, Signoff }
 
 // The stories begin shortly before a midnight, so that most of them span two days.
 const start = 100 * minutes.day - 8
 const later = 200 * minutes.day
 
-fn cold(count: Int) -> List<Reading?> { List.filled(count, some(samples.reading(4))) }
+fn cold(count: Int) -> List<Reading?> { repeated(count, reading(4)) }
 
-fn warm(count: Int) -> List<Reading?> { List.filled(count, some(samples.reading(9))) }
+fn warm(count: Int) -> List<Reading?> { repeated(count, reading(9)) }
 
-fn frosty(count: Int) -> List<Reading?> { List.filled(count, some(samples.reading(1))) }
+fn frosty(count: Int) -> List<Reading?> { repeated(count, reading(1)) }
 
-fn absent(count: Int) -> List<Reading?> { List.filled(count, none) }
+fn absent(count: Int) -> List<Reading?> { repeated(count, none) }
 
-fn upload(
-  edit state: State,
-  trailer: Name,
-  lines: [Reading?],
-  number: CompartmentNumber = 1,
-  offset: Int = 0,
-) {
-  batch = History { start: start + offset, readings: copy lines }
-  _ = state.add_batch(Compartment { trailer, number }, batch, later)
-}
-
-// Each of the trip's loads has to stay from 2 to 8 degrees.
-fn begin(edit state: State, trailer: Name, name: Name, offset: Int = 0, load_count: Int = 1) {
-  loads = List.filled_by(load_count, i => Load { compartment: i + 1, low: 2, high: 8 })
-  state.begin_trip(trailer, name, Trip { start: start + offset, loads }, later)
-}
+const two_loads = [chilled, Load { ..chilled, compartment: 2 }]
 
 // Uploads the readings, and enters a trip that covers just those.
-fn drive(edit state: State, trailer: Name, name: Name, lines: [Reading?], load_count: Int = 1) {
-  upload(edit state, trailer, lines)
-  begin(edit state, trailer, name, load_count: load_count)
-  state.end_trip(trailer, name, start + lines.size, later)
+fn drive(
+  edit state: State,
+  trailer: Name,
+  name: Name,
+  lines: [Reading?],
+  loads: [Load] = [chilled],
+) {
+  upload(edit state, start, lines, trailer)
+  enter_trip(edit state, trailer, name, start, start + lines.size, loads)
 }
 
 fn sign(
@@ -73,7 +64,7 @@ test "the longest run comes first, and a missing minute neither counts nor ends 
 
 test "an incomplete trip leaves the list once its gap is filled with cold readings" {
   var state = small_fleet()
-  upload(edit state, "t3", cold(13))
+  upload(edit state, start, cold(13), "t3")
   expect listed(state) == listed(small_fleet())[..2]
 }
 
@@ -88,8 +79,8 @@ test "a trip that hasn't ended is judged by its latest readings" {
   ]
   for (lines, expected) in cases {
     var state = State.new()
-    begin(edit state, "t1", "run")
-    upload(edit state, "t1", lines)
+    enter_trip(edit state, "t1", "run", start)
+    upload(edit state, start, lines)
     expect listed(state, start + 100)
       == [expected].filter_map(rest => some("attention t1 run {try rest} ended=no"))
   }
@@ -97,7 +88,7 @@ test "a trip that hasn't ended is judged by its latest readings" {
 
 test "a trip with no readings is silent at 60 minutes, and overdue after 90 days" {
   var state = State.new()
-  begin(edit state, "t1", "run")
+  enter_trip(edit state, "t1", "run", start)
   for age in [-5, 0, 59] { expect listed(state, start + age) == [] }
 
   counts = "longest=0 breaches=0 out_of_range=0"
@@ -115,15 +106,15 @@ test "the reason counts for more than the length of a run" {
   var state = State.new()
   drive(edit state, "t1", "a", absent(100))
   drive(edit state, "t2", "b", warm(50))
-  upload(edit state, "t3", warm(20) + cold(1))
-  begin(edit state, "t3", "c")
-  upload(edit state, "t4", cold(100))
-  upload(edit state, "t4", warm(10), number: 2)
-  begin(edit state, "t4", "d", load_count: 2)
-  begin(edit state, "t5", "e", offset: -90 * minutes.day)
+  upload(edit state, start, warm(20) + cold(1), "t3")
+  enter_trip(edit state, "t3", "c", start)
+  upload(edit state, start, cold(100), "t4")
+  upload(edit state, start, warm(10), "t4", number: 2)
+  enter_trip(edit state, "t4", "d", start, loads: two_loads)
+  enter_trip(edit state, "t5", "e", start - 90 * minutes.day)
   drive(edit state, "t6", "f", absent(1))
   sign(edit state, "t6", "f", 0)
-  upload(edit state, "t6", warm(1))
+  upload(edit state, start, warm(1), "t6")
   expect order_of(listed(state, start + 100)) == [
     "t5 e overdue", "t4 d still_out", "t3 c silent", "t6 f reopened", "t2 b out_of_range",
     "t1 a incomplete",
@@ -132,11 +123,8 @@ test "the reason counts for more than the length of a run" {
 
 test "ties go by missing minutes, and then by trailer and trip in ASCII order" {
   var state = State.new()
-  upload(edit state, "t2", warm(30))
-  for name in ["x", "Y"] {
-    begin(edit state, "t2", name, offset: 10)
-    state.end_trip("t2", name, start + 20, later)
-  }
+  upload(edit state, start, warm(30), "t2")
+  for name in ["x", "Y"] { enter_trip(edit state, "t2", name, start + 10, start + 20) }
 
   drive(edit state, "t10", "z", warm(10))
   drive(edit state, "t3", "w", warm(10) + absent(1))
@@ -155,10 +143,10 @@ test "any decision takes a trip off the list, until it has another breach" {
   }
 
   expect listed(state) == []
-  upload(edit state, "t2", absent(13) + cold(2))
+  upload(edit state, start, absent(13) + cold(2), "t2")
   expect listed(state) == []
 
-  upload(edit state, "t3", absent(5) + cold(1) + warm(1) + cold(1))
+  upload(edit state, start, absent(5) + cold(1) + warm(1) + cold(1), "t3")
   expect listed(state)
     == ["attention t3 c reopened longest=1 breaches=1 out_of_range=1 missing=0 ended=yes"]
   expect sign(edit state, "t3", "c", 0, decision) fails :changed
@@ -172,13 +160,13 @@ test "another load's breach reopens a trip, even in a minute that was already ou
     (cold(4) + warm(3) + cold(3), "breaches=7 out_of_range=7"),
   )
   var state = State.new()
-  drive(edit state, "t1", "a", warm(4) + cold(6), load_count: 2)
+  drive(edit state, "t1", "a", warm(4) + cold(6), two_loads)
   expect listed(state)
     == ["attention t1 a out_of_range longest=4 breaches=4 out_of_range=4 missing=10 ended=yes"]
   sign(edit state, "t1", "a", 4)
   expect listed(state) == []
 
-  upload(edit state, "t1", second, number: 2)
+  upload(edit state, start, second, number: 2)
   expect listed(state) == ["attention t1 a reopened longest=4 {counts} missing=0 ended=yes"]
 }
 
@@ -186,7 +174,7 @@ test "a trip that stayed cold can be signed off, and one that's overdue can't" {
   var state = small_fleet()
   sign(edit state, "t3", "d", 0)
   expect listed(state) == listed(small_fleet())
-  begin(edit state, "t4", "e")
+  enter_trip(edit state, "t4", "e", start)
   expect sign(edit state, "t4", "e", 0) fails :open
 }
 
@@ -198,15 +186,14 @@ fn amend(edit state: State, trailer: Name, name: Name, offset: Int) {
 
 test "a trip that's extended past midnight counts the readings that then arrive" {
   var state = State.new()
-  upload(edit state, "t3", cold(10), offset: -2)
-  begin(edit state, "t3", "c", offset: -2)  // That's 23:50.
-  state.end_trip("t3", "c", start + 3, later)
+  upload(edit state, start - 2, cold(10), "t3")
+  enter_trip(edit state, "t3", "c", start - 2, start + 3)  // It begins at 23:50.
   expect listed(state) == []
 
   amend(edit state, "t3", "c", 18)
   expect listed(state)
     == ["attention t3 c incomplete longest=0 breaches=0 out_of_range=0 missing=10 ended=yes"]
-  upload(edit state, "t3", warm(4) + cold(6), offset: 8)
+  upload(edit state, start + 8, warm(4) + cold(6), "t3")
   expect listed(state)
     == ["attention t3 c out_of_range longest=4 breaches=4 out_of_range=4 missing=0 ended=yes"]
 }
@@ -231,7 +218,7 @@ fn outline(state: State, trailer: Name, name: Name) -> Text {
 
 test "a later end reopens a trip only if it takes in another breach" {
   var state = State.new()
-  upload(edit state, "t4", cold(5) + warm(4) + cold(11) + warm(3) + cold(7))
+  upload(edit state, start, cold(5) + warm(4) + cold(11) + warm(3) + cold(7), "t4")
   drive(edit state, "t4", "d", absent(10))
   sign(edit state, "t4", "d", 4)
   amend(edit state, "t4", "d", 20)
@@ -263,7 +250,7 @@ test "breaches that were cut off don't hide a late one, whichever came first" {
     expect listed(state) == []
   }
 
-  upload(edit state, "t1", warm(count))
+  upload(edit state, start, warm(count))
   amend(edit state, "t1", "a", 10)
   expect order_of(listed(state)) == ["t1 a reopened"]
 
@@ -275,7 +262,7 @@ test "breaches that were cut off don't hide a late one, whichever came first" {
 
 test "a late breach reopens a trip only while it's within it" {
   var state = signed_with_gaps()
-  upload(edit state, "t1", warm(1), offset: 10)
+  upload(edit state, start + 10, warm(1))
   for end in [10, 11, 4, 20, 10] {
     amend(edit state, "t1", "a", end)
     expect order_of(listed(state)) == if end > 10 { ["t1 a reopened"] } else { [] }
@@ -386,15 +373,14 @@ fn Step.apply(self, edit state: State, edit plain: Plain) {
 
       var batch = History { start: midnight + grid[min(from, to)], readings: [] }
       for minute in batch.start..=midnight + grid[max(from, to)] {
-        batch.readings.push(samples.reading(plain.airs.get_or_insert((number, minute), air)))
+        batch.readings.push(reading(plain.airs.get_or_insert((number, minute), air)))
       }
 
-      _ = state.add_batch(Compartment { trailer: "t1", number }, batch, later)
+      upload(edit state, batch.start, batch.readings, number: number)
     }
     :begin(number, at, choice) => {
-      front = Load { compartment: 1, low: 2, high: 8 }
       back = Load { compartment: 2, low: 0, high: 8 }
-      loads: List<List<Load>> = [[front], [Load { ..front, high: 9 }], [front, back]]
+      loads: List<List<Load>> = [[chilled], [Load { ..chilled, high: 9 }], [chilled, back]]
       if plain.trips.has(number) { return }
       plain.trips[number] = PlainTrip {
         trip: Trip { start: midnight + grid[at], loads: loads[choice] },

@@ -2,13 +2,13 @@ import system { FakeDisk }
 import server/saved_state
 import server/saved_state_disk
 import ./minutes { Minute }
-import ./trips { Load }
+import ./samples { chilled }
 
 with Fs, Disk, FileInfo, FileControl = FakeDisk.new()
 
 // This saves no leg, even for a trip that has ended, and nor did earlier builds.
 fn enter(name: Str, start: Minute, end: Minute?) {
-  trip = Trip { start, end, loads: [Load { compartment: 1, low: 2, high: 8 }] }
+  trip = Trip { start, end, loads: [chilled] }
   database.change(rules.no_caller(), (state, _) => state.begin_trip("t1", name, trip, start))
 }
 

@@ -1,3 +1,5 @@
+import ./samples
+
 test "a reading has three temperatures, a door and a compressor" {
   expect parse_reading("-18.5 -20 31.2 open idle")
     == Reading { air: -18.5, setpoint: -20, outdoor: 31.2, door: :open, compressor: :idle }
@@ -37,8 +39,7 @@ test "a period runs forward, for at most 90 days" {
 test "a trip has one range for each loaded compartment" {
   begin = "BEGIN t1 run 2026-01-01T00:00:00Z"
   expect parse_request("{begin} 2:-25:-18 1:2:8") is :begin_trip(_, _, trip)
-    and trip.loads
-      == [Load { compartment: 1, low: 2, high: 8 }, Load { compartment: 2, low: -25, high: -18 }]
+    and trip.loads == [samples.chilled, Load { compartment: 2, low: -25, high: -18 }]
   expect parse_request(begin) fails Rejection.unknown
   expect parse_request("{begin} {each("1:8:2", "1:2", "1:2:8 1:0:9")}") fails Rejection.bad("load")
 }

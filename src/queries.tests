@@ -1,14 +1,10 @@
 import ./readings { Celsius }
 import ./recoveries { DaySummary }
-import ./samples { Stretch, ramp, reading }
+import ./samples { Stretch, chilled, ramp, reading, repeated }
+import ./stores { enter_trip, fridge, upload, with_trip }
 import ./totals { Track }
 
-const fridge = Compartment { trailer: "t1", number: 1 }
 const now = 1_000_000
-
-fn upload(edit state: State, start: Minute, lines: [Reading?]) {
-  _ = state.add_batch(fridge, History { start, readings: copy lines }, now)
-}
 
 // ## Episodes
 
@@ -16,7 +12,7 @@ test "an episode is shown whole, however little of it is asked for" {
   size = each(1, 59, 60, 61, 120, 3_000)
   var state = State.new()
   upload(edit state, 6, [reading(4)])
-  upload(edit state, 7, List.filled(size, some(reading(9, :open))))
+  upload(edit state, 7, repeated(size, reading(9, :open)))
   upload(edit state, 7 + size, [reading(4)])
 
   all = run(state, :episodes(fridge, Span { from: 0, to: 5_000 }), now)
@@ -30,7 +26,7 @@ test "a door that shut just before a long episode is its cause, whichever minute
   var state = State.new()
   upload(edit state, 0, [reading(4, :open), reading(4), reading(4), reading(4), reading(4)])
   upload(edit state, 5, [reading(9)])
-  upload(edit state, 6, List.filled(130, some(reading(5.5))))
+  upload(edit state, 6, repeated(130, reading(5.5)))
   for minute in 5..136 {
     found = run(state, :episodes(fridge, Span { from: minute, to: minute + 1 }), now)
     expect found is [line] and line.starts_with("episode door ")
@@ -41,7 +37,7 @@ test "an episode that goes on for over 90 days beyond the period isn't called wh
   size = 91 * minutes.day
   var state = State.new()
   upload(edit state, 0, [reading(4)])
-  upload(edit state, 1, List.filled(size, some(reading(5.5))))
+  upload(edit state, 1, repeated(size, reading(5.5)))
   upload(edit state, 1 + size, [reading(9), reading(4)])
 
   found = run(state, :episodes(fridge, Span { from: size, to: size + 2 }), now)
@@ -76,8 +72,7 @@ test "a short period gives each of its episodes the same line as a long one" (
 
 // Every answer that depends on the readings, with a trip over the span.
 fn answers(take state: State, span: Span) -> List<List<Text>> {
-  loads: List<trips.Load> = [trips.Load { compartment: 1, low: 2, high: 8 }]
-  state.begin_trip("t1", "run", Trip { start: span.from, end: span.to, loads }, now)
+  enter_trip(edit state, "t1", "run", span.from, span.to)
   asked: List<Query> = [
     :readings(fridge, span),
     :episodes(fridge, span),
@@ -153,9 +148,9 @@ test "a late reading from one day completes a recovery on a later one" {
   size = each(359, 360, 361, 1_439, 1_440, 1_441)
   start = 2 * minutes.day - size - 5
   var state = State.new()
-  upload(edit state, start + 1, List.filled(4, some(reading(4))))
+  upload(edit state, start + 1, repeated(4, reading(4)))
   upload(edit state, 2 * minutes.day, [reading(4)])
-  upload(edit state, start + 5, List.filled(size, some(reading(9))))
+  upload(edit state, start + 5, repeated(size, reading(9)))
   upload(edit state, start, [reading(4, :open)])
 
   expect state.summaries(fridge, 2, 2).size == if size <= 1_440 { 1 } else { 0 }
@@ -167,9 +162,9 @@ test "a defrost's first minute, sent late, completes a recovery on a later day" 
   start = 2 * minutes.day - size - 9
   idle = reading(4, :shut, :idle)
   var state = State.new()
-  upload(edit state, start + 1, List.filled(8, some(idle)))
+  upload(edit state, start + 1, repeated(8, idle))
   upload(edit state, start + 9, [reading(9, :shut, :idle)])
-  upload(edit state, start + 10, List.filled(size - 1, some(reading(8))))
+  upload(edit state, start + 10, repeated(size - 1, reading(8)))
   upload(edit state, 2 * minutes.day, [reading(4)])
   expect state.summaries(fridge, 2, 2) == []
 
@@ -179,6 +174,9 @@ test "a defrost's first minute, sent late, completes a recovery on a later day" 
 }
 
 // ## Reports
+
+// Even air that is warm, but not yet in an episode, is too warm for this.
+const strict = Load { ..chilled, high: 5 }
 
 // The real code looks for the trigger, but isn't shown any reading from after the trip.
 fn plain_cause(history: History, episode: Episode, end: Minute?) -> Cause {
@@ -264,16 +262,12 @@ test "every line of a report agrees with a count of its minutes" (
   ]
   var state = State.new()
   for track in tracks {
-    _ = state.add_batch(
-      Compartment { ..fridge, number: track.load.compartment },
-      track.history,
-      now,
-    )
+    upload(edit state, 0, track.history.readings, number: track.load.compartment)
   }
 
   span = Span { from: start, to: Int(start) + size + 1 }
-  state.begin_trip("t1", "run", Trip { start, loads: tracks.map(track => track.load) }, now)
-  if has_ended { state.end_trip("t1", "run", span.to, now) }
+  end = if has_ended { some(span.to) } else { none }
+  enter_trip(edit state, "t1", "run", start, end, tracks.map(track => track.load))
 
   first_line = plain_first_line(tracks, span, has_ended)
   expect run(state, :trips("t1", none), now: span.to) == [first_line]
@@ -284,7 +278,7 @@ test "every line of a report agrees with a count of its minutes" (
 
 // Ten cold minutes, and then each reading for so many minutes.
 fn after_cold(story: [(Int, Reading)]) -> List<Reading?> {
-  samples.settled().readings + story.flat_map(((count, line)) => List.filled(count, some(line)))
+  samples.settled().readings + story.flat_map(((count, line)) => repeated(count, line))
 }
 
 fn listed_episodes(lines: [Reading?]) -> List<Text> {
@@ -293,20 +287,15 @@ fn listed_episodes(lines: [Reading?]) -> List<Text> {
   run(state, :episodes(fridge, Span { from: 0, to: lines.size }), now)
 }
 
-// The causes in the report of a trip that began with the readings.
-fn reported_causes(lines: [Reading?], end: Minute?, high: Celsius = 8) -> List<Text> {
-  loads: List<Load> = [Load { compartment: 1, low: 2, high }]
-  var state = State.new()
-  upload(edit state, 0, lines)
-  state.begin_trip("t1", "run", Trip { start: 0, end, loads }, now)
-  run(state, :report("t1", "run"), now: lines.size).filter(line => line.starts_with("cause "))
+fn reported_causes(state: State) -> List<Text> {
+  run(state, :report("t1", "run"), now).filter(line => line.starts_with("cause "))
 }
 
 test "a unit that's switched off after its trip isn't blamed for the unloading" {
   lines = after_cold([(20, reading(9, :open)), (60, reading(15, :shut, :off))])
-  expect reported_causes(lines, end: 30) == ["cause 1 door minutes=20"]
-  expect reported_causes(lines, end: 31) == ["cause 1 switched_off minutes=21"]
-  expect reported_causes(lines, end: none) == ["cause 1 switched_off minutes=80"]
+  expect reported_causes(with_trip(lines, end: 30)) == ["cause 1 door minutes=20"]
+  expect reported_causes(with_trip(lines, end: 31)) == ["cause 1 switched_off minutes=21"]
+  expect reported_causes(with_trip(lines, end: none)) == ["cause 1 switched_off minutes=80"]
   expect listed_episodes(lines) is [line] and line.starts_with("episode switched_off minutes=80 ")
 }
 
@@ -318,7 +307,7 @@ fn after_delivery(story: [(Int, Reading)]) -> List<Reading?> {
 test "five hours with the unit off aren't blamed on a door" {
   warming = List.filled_by(5, i => (1, reading(Celsius.units(70 + 10 * i), :shut, :off)))
   lines = after_delivery(warming + [(300, reading(12, :shut, :off)), (1, reading(4))])
-  expect reported_causes(lines, lines.size) == ["cause 1 switched_off minutes=309"]
+  expect reported_causes(with_trip(lines, lines.size)) == ["cause 1 switched_off minutes=309"]
   expect listed_episodes(lines) is [line] and line.starts_with("episode switched_off ")
 }
 
@@ -328,33 +317,33 @@ fn off_twice(second: Int) -> List<Reading?> {
 }
 
 test "ten minutes off count in all, and in a report only if they're before the trip's end" {
-  expect reported_causes(off_twice(5), end: 38) == ["cause 1 switched_off minutes=17"]
-  expect reported_causes(off_twice(4), end: 37) == ["cause 1 door minutes=16"]
-  expect reported_causes(off_twice(5), end: 28) == ["cause 1 switched_off minutes=17"]
-  expect reported_causes(off_twice(5), end: 27) == ["cause 1 door minutes=16"]
+  expect reported_causes(with_trip(off_twice(5), end: 38)) == ["cause 1 switched_off minutes=17"]
+  expect reported_causes(with_trip(off_twice(4), end: 37)) == ["cause 1 door minutes=16"]
+  expect reported_causes(with_trip(off_twice(5), end: 28)) == ["cause 1 switched_off minutes=17"]
+  expect reported_causes(with_trip(off_twice(5), end: 27)) == ["cause 1 door minutes=16"]
   expect listed_episodes(off_twice(5)) is [line] and line.starts_with("episode switched_off ")
 }
 
 test "a door that opens after a trip isn't blamed for its defrost" {
   lines = after_cold([(12, reading(9, :shut, :idle)), (10, reading(12, :open)), (1, reading(4))])
-  expect reported_causes(lines, end: 22) == ["cause 1 defrost minutes=12"]
+  expect reported_causes(with_trip(lines, end: 22)) == ["cause 1 defrost minutes=12"]
 }
 
 test "air that only goes past two degrees after a trip is in an episode that nothing explains" {
   lines = after_cold([(10, reading(5.5)), (5, reading(9, :open)), (1, reading(4))])
-  expect reported_causes(lines, end: 20, high: 5) == ["cause 1 unclear minutes=10"]
+  expect reported_causes(with_trip(lines, end: 20, load: strict)) == ["cause 1 unclear minutes=10"]
 }
 
 test "a stall counts even if it only shows after the trip" {
   lines = after_cold([(60, reading(9, :shut, :idle)), (1, reading(4))])
-  expect reported_causes(lines, end: 30) == ["cause 1 failing_cooling minutes=20"]
+  expect reported_causes(with_trip(lines, end: 30)) == ["cause 1 failing_cooling minutes=20"]
 }
 
 test "a setpoint that's lowered after a trip doesn't make its mild air a stall" {
   pull_down =
     List.filled_by(11, i => some(Reading { ..reading(Celsius.units(53 - 5 * i)), setpoint: 0 }))
   lines = after_cold([(60, reading(5.5))]) + pull_down
-  expect reported_causes(lines, end: 60, high: 5) == ["cause 1 unclear minutes=50"]
+  expect reported_causes(with_trip(lines, end: 60, load: strict)) == ["cause 1 unclear minutes=50"]
   expect listed_episodes(lines) is [line] and line.starts_with("episode setpoint_lowered ")
 }
 
@@ -371,7 +360,7 @@ test "after an hour of mild air, a unit still has its 30 minutes of running, or 
       (count, reading(9, :shut, compressor)),
       (10, reading(4)),
     ])
-    expect reported_causes(lines, lines.size) == ["cause 1 {cause.name} minutes={count}"]
+    expect reported_causes(with_trip(lines, lines.size)) == ["cause 1 {cause.name} minutes={count}"]
   }
 }
 
@@ -379,10 +368,9 @@ test "a report's causes agree with a plain count, wherever in an episode the tri
   stretches: [Stretch; 4],
 ) {
   history = History { start: 0, readings: samples.settled().readings + samples.lines_of(stretches) }
-  load = Load { compartment: 1, low: 2, high: 5 }
   for end in 1..history.readings.size by 3 {
-    expected = plain_lines(load, history, Span { from: 0, to: end }, has_ended: true)
-    expect reported_causes(history.readings, end, load.high)
+    expected = plain_lines(strict, history, Span { from: 0, to: end }, has_ended: true)
+    expect reported_causes(with_trip(history.readings, end, strict))
       == expected.filter(line => line.starts_with("cause "))
   }
 }
@@ -397,12 +385,12 @@ test "nothing that's done after a trip changes its causes" {
     outdoor: 20,
   }))
 
-  expected = reported_causes(trip + [reading(4)], trip.size)
+  expected = reported_causes(with_trip(trip + [reading(4)], trip.size))
   for door in readings.Door.all {
     for compressor in readings.Compressor.all {
       for (air, setpoint) in [(Celsius(7), Celsius(4)), (15, 4), (7, -20)] {
-        later = List.filled(10, some(Reading { air, setpoint, outdoor: 20, door, compressor }))
-        expect reported_causes(trip + later + [reading(4)], trip.size) == expected
+        later = repeated(10, Reading { air, setpoint, outdoor: 20, door, compressor })
+        expect reported_causes(with_trip(trip + later + [reading(4)], trip.size)) == expected
       }
     }
   }
@@ -410,29 +398,11 @@ test "nothing that's done after a trip changes its causes" {
 
 // ## Amended trips
 
-fn with_ended_trip(lines: [Reading?], end: Minute) -> State {
-  var state = State.new()
-  upload(edit state, 0, lines)
-  state.begin_trip(
-    "t1",
-    "run",
-    Trip { start: 0, loads: [Load { compartment: 1, low: 2, high: 8 }] },
-    now,
-  )
-  state.end_trip("t1", "run", end, now)
-  state
-}
-
-fn causes_in(state: State) -> List<Text> {
-  run(state, :report("t1", "run"), now).filter(line => line.starts_with("cause "))
-}
-
 test "causes go by the amended end" {
-  var state =
-    with_ended_trip(after_cold([(20, reading(9, :open)), (10, reading(12, :shut, :off))]), 40)
-  expect causes_in(state) == ["cause 1 switched_off minutes=30"]
+  var state = with_trip(after_cold([(20, reading(9, :open)), (10, reading(12, :shut, :off))]), 40)
+  expect reported_causes(state) == ["cause 1 switched_off minutes=30"]
   state.amend_trip("t1", "run", 30, "ann", now)
-  expect causes_in(state) == ["cause 1 door minutes=20"]
+  expect reported_causes(state) == ["cause 1 door minutes=20"]
 }
 
 test "an amended trip reads as one that was ended there, followed by every end that it has had" (
@@ -441,7 +411,7 @@ test "an amended trip reads as one that was ended there, followed by every end t
 ) {
   lines = samples.lines_of(stretches)
   ends = sizes.map(size => Int(size) + 1)
-  var state = with_ended_trip(lines, ends[0]), amended = List<Text>()
+  var state = with_trip(lines, ends[0]), amended = List<Text>()
   for i in 1..ends.size {
     state.amend_trip("t1", "run", ends[i], "member-{i}", now + i)
     if ends[i] != ends[i - 1] {
@@ -450,7 +420,7 @@ test "an amended trip reads as one that was ended there, followed by every end t
       )
     }
 
-    direct = with_ended_trip(lines, ends[i])
+    direct = with_trip(lines, ends[i])
     expect run(state, :report("t1", "run"), now) == run(direct, :report("t1", "run"), now) + amended
     expect run(state, :trips("t1", none), now) == run(direct, :trips("t1", none), now)
     expect run(state, :attention, now) == run(direct, :attention, now)
@@ -468,10 +438,7 @@ fn line_at(state: State, time: Minute) -> Text {
 
 test "a trip that hasn't ended after 90 days is overdue, and can still be ended" {
   limit = 90 * minutes.day
-  loads: List<Load> = [Load { compartment: 1, low: 2, high: 8 }]
-  var state = State.new()
-  state.begin_trip("t1", "run", Trip { start: 0, loads }, now)
-  upload(edit state, 0, List.filled(limit, some(reading(4))))
+  var state = with_trip(repeated(limit, reading(4)), end: none)
   upload(edit state, 95 * minutes.day, [reading(20)])
 
   counts = "out_of_range=0 missing=0 from=1970-01-01T00:00:00Z to=1970-04-01T00:00:00Z"
@@ -486,7 +453,7 @@ test "a trip that hasn't ended after 90 days is overdue, and can still be ended"
 }
 
 test "a trip says ended=no exactly while it's counted up to now" (start: u16, days: u8) {
-  trip = Trip { start, loads: [Load { compartment: 1, low: 2, high: 8 }] }
+  trip = Trip { start, loads: [chilled] }
   counted = Totals { verdict: :in_progress, out_of_range: 0, missing: 0 }
   for age in [-1, 0, 1].map(extra => Int(days) * minutes.day + extra) {
     time = trip.start + age
@@ -501,8 +468,7 @@ test "a trip says ended=no exactly while it's counted up to now" (start: u16, da
 test "every failing compartment in the fleet is listed, worst first" {
   var state = State.new()
   for (trailer, number, size) in [("a", 1, 100), ("a", 2, 300), ("a1", 8, 200), ("b", 1, 89)] {
-    stalled = History { start: 0, readings: List.filled(size, some(reading(9))) }
-    _ = state.add_batch(Compartment { trailer, number }, stalled, now)
+    upload(edit state, 0, repeated(size, reading(9)), trailer, number)
   }
 
   expect run(state, :worsening(0), now) == [
@@ -523,8 +489,8 @@ test "ordinary defrosts don't list a unit that settles just over a degree above 
   ]
   lines =
     after_cold(List.filled_by(27 * block.size, i => block[i % block.size]) + [(10, reading(4))])
-  expect run(with_ended_trip(lines, lines.size), :worsening(6), now) == []
-  expect reported_causes(lines, lines.size) == ["cause 1 defrost minutes=540"]
+  expect run(with_trip(lines, lines.size), :worsening(6), now) == []
+  expect reported_causes(with_trip(lines, lines.size)) == ["cause 1 defrost minutes=540"]
 }
 
 test "a unit's stalled minutes begin half an hour after the air goes past two degrees" {
@@ -645,26 +611,22 @@ test "a unit isn't listed because the air warms less than it did" {
 
 const first_day = minutes.day_of(minutes.parse("2026-03-02T00:00:00Z") else panic("that's a time"))
 
-// Two deliveries a day, each followed by this many minutes of cooling.
-fn week_of(time: Int) -> List<Reading?> {
-  var half_day = samples.settled()
-  ramp(edit half_day, 1, 10, :open)
-  ramp(edit half_day, 1, 10)
-  ramp(edit half_day, time - 1, 5.1)
-  half_day.readings.grow_to(12 * minutes.hour, reading(4))
-  List.filled(14, half_day.readings).flat_map(lines => copy lines)
+// So many days at one outdoor temperature, each with four recoveries that take `time` minutes.
+fn days_of(count: Int, time: Int, outdoor: Celsius = 20) -> List<Reading?> {
+  cooling = List.filled_by(time, i => reading(10 - (Celsius(4.9) * i).div(time, :half_even)))
+  var block = List.filled(10, reading(4)) + [reading(10, :open)] + cooling
+  block.grow_to(6 * minutes.hour, reading(4))
+  List.filled(4 * count, block).flat_map(lines => lines.map(it => some(Reading { ..it, outdoor })))
 }
 
-fn upload_from(edit state: State, trailer: Name, day: Day, lines: [Reading?]) {
-  batch = History { start: day * minutes.day, readings: copy lines }
-  _ = state.add_batch(Compartment { trailer, number: 1 }, batch, now: batch.span().to)
-}
+// A week of such days for each time.
+fn weeks_of(times: [Int]) -> List<Reading?> { times.flat_map(time => days_of(7, time)) }
 
 // The first line of TREND, on the last day of these weeks and of some more at a constant 5.5.
 fn cooling_after(times: [Int], mild_weeks: Int = 0) -> Text {
-  mild = List.filled(7 * mild_weeks * minutes.day, some(reading(5.5)))
+  mild = repeated(7 * mild_weeks * minutes.day, reading(5.5))
   var state = State.new()
-  upload_from(edit state, "t1", first_day, times.flat_map(week_of) + mild)
+  upload(edit state, first_day * minutes.day, weeks_of(times) + mild)
   run(state, :trend("t1", first_day + 7 * (times.size + mild_weeks) - 1), now)[0]
 }
 
@@ -702,9 +664,9 @@ test "a unit that hasn't recovered for a fortnight isn't steady" {
 test "WORSENING runs to today, with failing units first and then the most slowed" {
   today = first_day + 27
   var state = State.new()
-  upload_from(edit state, "t1", first_day + 7, [40, 44, 50].flat_map(week_of))
-  upload_from(edit state, "t2", first_day, [50, 50, 70, 70].flat_map(week_of))
-  upload_from(edit state, "t3", today, List.filled(90, some(reading(9))))
+  upload(edit state, (first_day + 7) * minutes.day, weeks_of([40, 44, 50]))
+  upload(edit state, first_day * minutes.day, weeks_of([50, 50, 70, 70]), "t2")
+  upload(edit state, today * minutes.day, repeated(90, reading(9)), "t3")
 
   last_minute = minutes.whole_day(today).to - 1
   expected: List<Text> = [
@@ -718,18 +680,10 @@ test "WORSENING runs to today, with failing units first and then the most slowed
 
 // ## Changes of weather
 
-// So many days at one outdoor temperature, each with four recoveries that take `time` minutes.
-fn days_of(count: Int, time: Int, outdoor: Celsius = 20) -> List<Reading?> {
-  cooling = List.filled_by(time, i => reading(10 - (Celsius(4.9) * i).div(time, :half_even)))
-  var block = List.filled(10, reading(4)) + [reading(10, :open)] + cooling
-  block.grow_to(6 * minutes.hour, reading(4))
-  List.filled(4 * count, block).flat_map(lines => lines.map(it => some(Reading { ..it, outdoor })))
-}
-
 // The readings are those of eight weeks, and TREND has to show them all.
 fn expect_trend(lines: [Reading?], summary: Str, paces: [Int]) {
   var state = State.new()
-  upload_from(edit state, "t1", first_day, lines)
+  upload(edit state, first_day * minutes.day, lines)
   weeks = List.filled_by(8, week => {
     ending = minutes.format_day(first_day + 7 * week + 6)
     "week 1 ending={ending} recoveries=28 pace={paces[week]}.00"

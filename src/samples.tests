@@ -1,9 +1,14 @@
 // Helpers that write out a compartment's history for a test.
 import ./readings { Celsius, Compressor, Door, History, Reading, Temperature }
+import ./trips { Load }
+
+pub const chilled = Load { compartment: 1, low: 2, high: 8 }
 
 pub fn reading(air: Celsius, door: Door = :shut, compressor: Compressor = :running) -> Reading {
   Reading { air, setpoint: 4, outdoor: 20, door, compressor }
 }
+
+pub fn repeated(count: Int, line: Reading?) -> List<Reading?> { List.filled(count, line) }
 
 // A history that begins at minute 0, with a setpoint of 4 degrees.
 pub fn of_airs(airs: [Celsius?]) -> History {
@@ -50,7 +55,7 @@ pub fn lines_of(stretches: [Stretch]) -> List<Reading?> {
 }
 
 fn Stretch.line(self) -> Reading? {
-  chilled = match @activity {
+  line = match @activity {
     :absent => return none
     :cold => reading(4)
     :frosty => reading(1)
@@ -64,10 +69,5 @@ fn Stretch.line(self) -> Reading? {
   }
 
   drop: Celsius = if @is_frozen { 24 } else { 0 }
-  Reading {
-    ..chilled,
-    air: chilled.air - drop,
-    setpoint: chilled.setpoint - drop,
-    outdoor: @outdoor,
-  }
+  Reading { ..line, air: line.air - drop, setpoint: line.setpoint - drop, outdoor: @outdoor }
 }

@@ -1,20 +1,13 @@
-const fridge = Compartment { trailer: "t1", number: 1 }
+import ./samples { chilled, reading, repeated }
+import ./stores { enter_trip, fridge, upload, with_trip }
 
 const first_amendment = Amendment { member: "ann", at: 2, was: 3 }
 const first_signoff = Signoff { decision: :accepted, member: "ann", at: 2, breaches: 1 }
 
-fn reading(air: readings.Temperature) -> Reading {
-  Reading { air, setpoint: 4, outdoor: 20, door: :shut, compressor: :running }
-}
-
 // Returns whether the rules allow this edit, starting from a State that has one reading and one
 // finished trip, which has been amended and signed off.
 fn is_allowed(make_edit: fn(edit State) fails Rejection) -> Bool {
-  var before = State.new()
-  _ = before.add_batch(fridge, History { start: 0, readings: [reading(9)] }, now: 0)
-  loads: List<trips.Load> = [trips.Load { compartment: 1, low: 2, high: 8 }]
-  before.begin_trip("t1", "run", Trip { start: 0, loads }, now: 0)
-  before.end_trip("t1", "run", 3, now: 2)
+  var before = with_trip([reading(9)], end: 3)
   before.amend_trip("t1", "run", 2, "ann", now: 2)
   before.sign_off("t1", "run", first_signoff, seen_end: 2)
 
@@ -35,15 +28,11 @@ test "the store refuses to change or remove a reading" {
   expect not is_allowed(state => state.hours.remove(("t1", 1, 0)))
 }
 
-fn fill_gap(edit state: State, compartment: Compartment, start: Minute) {
-  _ = state.add_batch(compartment, History { start, readings: [reading(4)] }, now: start)
-}
-
 test "the store refuses a write that also fills a gap in another compartment or trailer" {
   second = Compartment { trailer: each("t1", "t2"), number: each(1, 2) }
   allowed = is_allowed(state => {
-    fill_gap(edit state, fridge, 1)
-    fill_gap(edit state, second, 100)
+    upload(edit state, 1, [reading(4)])
+    upload(edit state, 100, [reading(4)], second.trailer, second.number)
   })
 
   expect allowed == (second == fridge)
@@ -106,9 +95,8 @@ test "any span reads back what was stored in it" (start: u8, count: u8, from: u8
 
 test "a trailer's trips are listed in pages" {
   var state = State.new()
-  trip = Trip { start: 0, loads: [trips.Load { compartment: 1, low: 2, high: 8 }] }
-  for name in ["c", "a", "b"] { state.begin_trip("t1", name, trip, now: 0) }
-  state.begin_trip("t10", "d", trip, now: 0)
+  for name in ["c", "a", "b"] { enter_trip(edit state, "t1", name, 0) }
+  enter_trip(edit state, "t10", "d", 0)
 
   expect state.trips_of("t1", none, 2).map(row => row.0) == ["a", "b"]
   expect state.trips_of("t1", "b", 2).map(row => row.0) == ["c"]
@@ -117,12 +105,7 @@ test "a trailer's trips are listed in pages" {
 test "a trip's legs are saved once it ends, and trips share those that are the same" {
   var state = State.new()
   for (name, start) in [("a", 1_000), ("b", 1_440)] {
-    state.begin_trip(
-      "t1",
-      name,
-      Trip { start, loads: [Load { compartment: 1, low: 2, high: 8 }] },
-      now: 3_000,
-    )
+    enter_trip(edit state, "t1", name, start)
     for _ in 0..2 { state.end_trip("t1", name, 3_000, now: 3_000) }
   }
 
@@ -134,9 +117,7 @@ test "a trip's legs are saved once it ends, and trips share those that are the s
 
 test "an amended trip's legs are saved too" {
   var state = State.new()
-  trip = Trip { start: 0, loads: [Load { compartment: 1, low: 2, high: 8 }] }
-  state.begin_trip("t1", "a", trip, now: 9_000)
-  state.end_trip("t1", "a", 3_000, now: 9_000)
+  enter_trip(edit state, "t1", "a", 0, end: 3_000)
   state.amend_trip("t1", "a", each(1_000, 9_000), "ann", now: 9_000)
   expect state.unsaved_legs(_ => true, 9_000) == []
 }
@@ -144,20 +125,14 @@ test "an amended trip's legs are saved too" {
 test "a sign-off from before amendments covers a shortened trip, but never a late breach" {
   late = each("never", "before", "after")
   var state = State.new()
-  _ = state.add_batch(
-    fridge,
-    History { start: 1, readings: List.filled(9, some(reading(9))) },
-    now: 10,
-  )
-  loads: List<Load> = [Load { compartment: 1, low: 2, high: 8 }]
-  state.trips.put(("t1", "a"), Trip { start: 0, end: 10, loads })
+  upload(edit state, 1, repeated(9, reading(9)))
+  state.trips.put(("t1", "a"), Trip { start: 0, end: 10, loads: [chilled] })
   signoff = Signoff { ..first_signoff, breaches: 9 }
   state.signoffs.put(("t1", "a"), [signoff])
 
-  breach = History { start: 0, readings: [reading(9)] }
-  if late == "before" { _ = state.add_batch(fridge, breach, now: 10) }
+  if late == "before" { upload(edit state, 0, [reading(9)]) }
   state.amend_trip("t1", "a", 9, "ann", now: 10)
-  if late == "after" { _ = state.add_batch(fridge, breach, now: 10) }
+  if late == "after" { upload(edit state, 0, [reading(9)]) }
   for end in [9, 5, 10] {
     state.amend_trip("t1", "a", end, "ann", now: 10)
     trip = state.trip("t1", "a")

@@ -1,16 +1,7 @@
-import ./readings { Temperature }
+import ./readings { Celsius }
+import ./samples { chilled, of_airs }
 
-// A load that has to stay from 2 to 8 degrees.
-fn track(airs: [Temperature?]) -> Track {
-  lines = airs.map(air => {
-    some(Reading { air: try air, setpoint: 4, outdoor: 20, door: :shut, compressor: :running })
-  })
-
-  Track {
-    load: Load { compartment: 1, low: 2, high: 8 },
-    history: History { start: 0, readings: lines },
-  }
-}
+fn track(airs: [Celsius?]) -> Track { Track { load: chilled, history: of_airs(airs) } }
 
 fn count_until(end: Minute?, tracks: [Track], now: Minute = 100) -> Totals {
   count(Trip { start: 0, end, loads: tracks.map(each_track => each_track.load) }, tracks, now)
@@ -27,7 +18,7 @@ test "a minute counts once when two compartments are out of range" {
 }
 
 test "a gap at the start, in the middle or at the end of any compartment spoils the verdict" {
-  var airs: List<Temperature?> = [4, 4, 4]
+  var airs: List<Celsius?> = [4, 4, 4]
   airs[each(0..3)] = none
   expect count_until(3, [track([4, 4, 4]), track(airs)])
     == Totals { verdict: :incomplete, out_of_range: 0, missing: 1 }
