@@ -18,6 +18,11 @@ pub fn of_airs(airs: [Celsius?]) -> History {
 // Ten minutes at the setpoint.
 pub fn settled() -> History { of_airs(List.filled(10, some(Celsius(4)))) }
 
+// Ten cold minutes, and then each reading for so many minutes.
+pub fn after_cold(story: [(Int, Reading)]) -> List<Reading?> {
+  settled().readings + story.flat_map(((count, line)) => repeated(count, line))
+}
+
 // Adds `count` minutes, in which the air moves evenly to `air`.
 pub fn ramp(
   edit history: History,

@@ -8,6 +8,9 @@ import ./trips { Load, Trip }
 // Readings go here unless a test says otherwise.
 pub const fridge = Compartment { trailer: "t1", number: 1 }
 
+// When the tests ask their questions, unless the time matters.
+pub const now = 1_000_000
+
 // Sends the readings as one batch, just after the last of them.
 pub fn upload(
   edit state: State,
