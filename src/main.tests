@@ -10,6 +10,9 @@ with scenarios
 // The tests' readings are from the morning of 1 March 2027, and the server starts at noon.
 fn at(clock: Str) -> Text { "2027-03-01T{clock}:00Z" }
 
+// That's long enough ago for a trip to have lasted 90 days.
+fn last_year(clock: Str) -> Text { "2026-03-02T{clock}:00Z" }
+
 const truck_token = "t1-0123456789abcdef"
 const other_truck_token = "t2-0123456789abcdef"
 const staff_token = "ann-0123456789abcdef"
@@ -50,11 +53,26 @@ fn as_staff(request: Str, connection: Str = "staff") -> Text {
   visit(connection, "STAFF {staff_token}", request)
 }
 
+fn as_bob(request: Str) -> Text { visit("bob", "STAFF {other_staff_token}", request) }
+
 const cold = "4.0 4.0 20.0 shut running"
 const warm = "9.0 4.0 20.0 open idle"
 
-fn batch(clock: Str, lines: [Str]) -> Text {
-  "BATCH t1 1 {at(clock)} {lines.size}\n{lines.join("\n")}"
+fn batch(from: Str, lines: [Str], trailer: Str = "t1", number: Int = 1) -> Text {
+  "BATCH {trailer} {number} {from} {lines.size}\n{lines.join("\n")}"
+}
+
+// Enters t1's trip `a`, which is chilled.
+fn enter_trip(from: Str, to: Str) {
+  expect as_staff("BEGIN t1 a {from} 1:2:8") == "OK"
+  expect as_staff("END t1 a {to}") == "OK"
+}
+
+// Enters t1's trip `a`, which has two warm spells of ten minutes.
+fn drive_warm_trip() {
+  lines = List.filled_by(35, i => if i % 15 < 5 { cold } else { warm })
+  expect as_truck(batch(at("09:00"), lines)) == "OK 35"
+  enter_trip(at("09:00"), at("09:35"))
 }
 
 // ## Access
@@ -62,17 +80,17 @@ fn batch(clock: Str, lines: [Str]) -> Text {
 test "nothing is run before a valid token" {
   greeting = each("TRUCK wrong", "STAFF {truck_token}", "TRUCK {staff_token}", "TRUCK", "")
   with_server(() => {
-    reply = write_bytes("stranger", "{greeting}\n{batch("09:00", [cold])}\n", 1s)
+    reply = write_bytes("stranger", "{greeting}\n{batch(at("09:00"), [cold])}\n", 1s)
     expect reply.bytes() == "ERR denied\n"
     expect reply.is_closed()
-    expect as_truck(batch("09:00", [warm])) == "OK 1"
+    expect as_truck(batch(at("09:00"), [warm])) == "OK 1"
   })
 }
 
 test "only a trailer's own truck can add its readings" {
   with_server(() => {
-    expect as_truck("BATCH t2 1 {at("09:00")} 1\n{cold}") == "ERR denied"
-    expect as_staff("BATCH t2 1 {at("09:00")} 1\n{cold}") == "ERR denied"
+    expect as_truck(batch(at("09:00"), [cold], "t2")) == "ERR denied"
+    expect as_staff(batch(at("09:00"), [cold], "t2")) == "ERR denied"
     expect as_staff("READINGS t2 1 {at("09:00")} {at("10:00")}") == "OK 0"
   })
 }
@@ -87,19 +105,19 @@ test "a truck's replies say nothing of another trailer's readings, or of any tri
   has_secrets = each(false, true)
   with_server(() => {
     if has_secrets {
-      upload = "BATCH t2 1 {at("09:00")} 2\n{cold}\n{warm}"
+      upload = batch(at("09:00"), [cold, warm], "t2")
       expect visit("other", "TRUCK {other_truck_token}", upload) == "OK 2"
       expect as_staff("BEGIN t1 run {at("09:00")} 1:2:8") == "OK"
     }
 
     // These would repeat the other trailer's reading, contradict it, and name no trailer at all.
     for (trailer, line) in [("t2", cold), ("t2", warm), ("t9", cold)] {
-      expect as_truck("BATCH {trailer} 1 {at("09:00")} 1\n{line}") == "ERR denied"
+      expect as_truck(batch(at("09:00"), [line], trailer)) == "ERR denied"
     }
 
     for request in staff_requests() { expect as_truck(request) == "ERR denied" }
-    expect as_truck(batch("09:00", [cold, cold])) == "OK 2"
-    expect as_truck(batch("09:00", [cold, warm])) == "ERR conflict {at("09:01")}"
+    expect as_truck(batch(at("09:00"), [cold, cold])) == "OK 2"
+    expect as_truck(batch(at("09:00"), [cold, warm])) == "ERR conflict {at("09:01")}"
   })
 }
 
@@ -128,8 +146,8 @@ fn join_as_truck(connection: Str) -> Text {
 
 test "a truck has 32 connections, whatever it does with them, and gets back each one that ends" {
   unfinished = "BATCH t1 1 {at("09:00")} 2\n{cold}"
-  activity = each(batch("09:00", [cold]), batch("13:00", [cold]), unfinished)
-  last_words = each(batch("09:00", [cold]), unfinished, "HELLO", "WORSENING", "x".repeat(2_000))
+  activity = each(batch(at("09:00"), [cold]), batch(at("13:00"), [cold]), unfinished)
+  last_words = each(batch(at("09:00"), [cold]), unfinished, "HELLO", "WORSENING", "x".repeat(2_000))
   with_server(() => {
     for i in 0..31 {
       expect join_as_truck("held-{i}") == "OK"
@@ -139,7 +157,7 @@ test "a truck has 32 connections, whatever it does with them, and gets back each
     for _ in 0..3 {
       expect join_as_truck("last") == "OK"
       expect join_as_truck("extra") == "ERR busy"
-      expect visit("other", "TRUCK {other_truck_token}", "BATCH t2 1 {at("09:00")} 1\n-") == "OK 0"
+      expect visit("other", "TRUCK {other_truck_token}", batch(at("09:00"), ["-"], "t2")) == "OK 0"
       expect as_staff("WORSENING") == "OK 0"
 
       _ = write_bytes("last", "{last_words}\n", 100ms)
@@ -160,15 +178,15 @@ test "a truck gets only 32 connections, even if it opens more all at once" {
 
 test "a batch can be resent, and only its new readings count" {
   with_server(() => {
-    expect as_truck(batch("08:59", [cold, "-", warm])) == "OK 2"
-    expect as_truck(batch("08:59", [cold, "-", warm])) == "OK 0"
-    expect as_truck(batch("08:59", ["-", cold, warm, cold])) == "OK 2"
+    expect as_truck(batch(at("08:59"), [cold, "-", warm])) == "OK 2"
+    expect as_truck(batch(at("08:59"), [cold, "-", warm])) == "OK 0"
+    expect as_truck(batch(at("08:59"), ["-", cold, warm, cold])) == "OK 2"
   })
 }
 
 test "staff read back the stored readings of one compartment" {
   with_server(() => {
-    expect as_truck(batch("08:58", [cold, "-0.5 -20 - open off", "-", warm, cold])) == "OK 4"
+    expect as_truck(batch(at("08:58"), [cold, "-0.5 -20 - open off", "-", warm, cold])) == "OK 4"
     expect as_staff("READINGS t1 1 {at("08:59")} {at("09:02")}") == """
       OK 2
       {at("08:59")} -0.5 -20.0 - open off
@@ -180,45 +198,45 @@ test "staff read back the stored readings of one compartment" {
 
 test "a batch that contradicts a stored reading is rejected whole" {
   with_server(() => {
-    expect as_truck(batch("09:00", [warm])) == "OK 1"
-    expect as_truck(batch("08:59", [cold, cold])) == "ERR conflict {at("09:00")}"
-    expect as_truck(batch("08:59", [warm])) == "OK 1"
+    expect as_truck(batch(at("09:00"), [warm])) == "OK 1"
+    expect as_truck(batch(at("08:59"), [cold, cold])) == "ERR conflict {at("09:00")}"
+    expect as_truck(batch(at("08:59"), [warm])) == "OK 1"
   })
 }
 
 test "a truck's clock may be five minutes fast" {
   with_server(() => {
-    expect as_truck(batch("12:05", [cold, cold])) == "ERR future"
-    expect as_truck(batch("12:05", [cold])) == "OK 1"
+    expect as_truck(batch(at("12:05"), [cold, cold])) == "ERR future"
+    expect as_truck(batch(at("12:05"), [cold])) == "OK 1"
   })
 }
 
 test "a batch that's cut off by a loss of coverage stores nothing" {
   with_server(() => {
     expect as_truck("BATCH t1 1 {at("09:00")} 2\n{warm}") == ""
-    expect as_truck(batch("09:00", [cold, cold])) == "OK 2"
+    expect as_truck(batch(at("09:00"), [cold, cold])) == "OK 2"
   })
 }
 
 test "a line that can't be parsed closes the connection, and the lines after it aren't run" {
   (request, expected) = each(
     ("HELLO", "ERR unknown\n"),
-    (batch("09:00", [cold, "4.0 4.0 20.0 ajar idle"]), "ERR bad door\n"),
+    (batch(at("09:00"), [cold, "4.0 4.0 20.0 ajar idle"]), "ERR bad door\n"),
     ("x".repeat(2_000), "ERR bad line\n"),
   )
   with_server(() => {
     expect send("first", "TRUCK {truck_token}") == "OK"
-    reply = write_bytes("first", "{request}\n{batch("09:00", [cold])}\n", 1s)
+    reply = write_bytes("first", "{request}\n{batch(at("09:00"), [cold])}\n", 1s)
     expect reply.bytes() == expected
     expect reply.is_closed()
-    expect as_truck(batch("09:00", [warm])) == "OK 1"
+    expect as_truck(batch(at("09:00"), [warm])) == "OK 1"
   })
 }
 
 test "of two batches that race for one minute, only one is stored" {
   with_server(() => {
     replies = simulate(only: [], () => {
-      tasks.map_index(2, i => as_truck(batch("09:00", [[cold, warm][i]]), "truck-{i}"))
+      tasks.map_index(2, i => as_truck(batch(at("09:00"), [[cold, warm][i]]), "truck-{i}"))
     })
 
     expect replies.sorted() == ["ERR conflict {at("09:00")}", "OK 1"]
@@ -228,7 +246,7 @@ test "of two batches that race for one minute, only one is stored" {
 // This runs many times, each with a different crash or disk fault inside `simulate`.
 test "whatever fails, a batch is stored whole or not at all, and a confirmed one is kept" {
   with_server(() => {
-    request = batch("08:59", [cold, warm])
+    request = batch(at("08:59"), [cold, warm])
     reply = simulate(() => as_truck(request))
     power_loss()
     start([])
@@ -240,7 +258,7 @@ test "whatever fails, a batch is stored whole or not at all, and a confirmed one
 // The second copy changes nothing, but its reply still has to wait until the first is on disk.
 test "a batch is kept even if only its resend was confirmed" {
   with_server(() => {
-    request = batch("08:59", [cold, warm])
+    request = batch(at("08:59"), [cold, warm])
     set_disk_fault(:slow(3s))
     expect send("first", "TRUCK {truck_token}") == "OK"
     expect write_bytes("first", "{request}\n", 200ms).bytes() == ""
@@ -275,8 +293,8 @@ fn time_of(offset: Int) -> Text {
 
 fn Upload.make(self) -> Text {
   token = if (@trailer == 1) == @is_own { truck_token } else { other_truck_token }
-  header = "BATCH t{@trailer} {@number} {time_of(@offset)} {@lines.size}"
-  visit("truck", "TRUCK {token}", "{header}\n{@lines.map(line => line.sent()).join("\n")}")
+  request = batch(time_of(@offset), @lines.map(line => line.sent()), "t{@trailer}", @number)
+  visit("truck", "TRUCK {token}", request)
 }
 
 // Returns the reply that's due. The model's keys are a trailer, a compartment and an offset.
@@ -328,7 +346,7 @@ test "a shutdown doesn't wait for an idle client" {
 // ## Episodes
 
 test "an episode that spans two uploads is one episode, whichever arrives first" {
-  var uploads = [batch("08:57", [cold, warm, warm]), batch("09:00", [warm, cold])]
+  var uploads = [batch(at("08:57"), [cold, warm, warm]), batch(at("09:00"), [warm, cold])]
   if each(false, true) { uploads.reverse() }
   with_server(() => {
     query = "EPISODES t1 1 {at("08:00")} {at("10:00")}"
@@ -374,7 +392,7 @@ test "when two people end a trip at once, only one time is taken" {
 
 test "a trip has stayed cold only once its gap is filled" {
   with_server(() => {
-    expect as_truck(batch("09:00", [cold, "-", cold, warm])) == "OK 3"
+    expect as_truck(batch(at("09:00"), [cold, "-", cold, warm])) == "OK 3"
     expect as_staff("BEGIN t1 run {at("09:00")} 1:2:8") == "OK"
     expect as_staff("TRIPS t1")
       == "OK 1\ntrip run out_of_range out_of_range=1 missing=177 from={at("09:00")} to={at("12:00")} ended=no"
@@ -383,7 +401,7 @@ test "a trip has stayed cold only once its gap is filled" {
     times = "from={at("09:00")} to={at("09:03")} ended=yes"
     expect as_staff("TRIPS t1") == "OK 1\ntrip run incomplete out_of_range=0 missing=1 {times}"
 
-    expect as_truck(batch("09:01", [cold])) == "OK 1"
+    expect as_truck(batch(at("09:01"), [cold])) == "OK 1"
     expect as_staff("TRIPS t1") == "OK 1\ntrip run stayed_cold out_of_range=0 missing=0 {times}"
     expect as_staff("TRIPS t1 run") == "OK 0"
   })
@@ -393,9 +411,9 @@ test "a report counts harmless warming, explains it and lists the gaps" {
   with_server(() => {
     defrost = List.filled(12, "8.5 4.0 20.0 shut idle").map(line => line[..])
     shut = "9.0 4.0 20.0 shut running"
-    expect as_truck(batch("08:58", [cold, warm, warm, shut, cold, "-", "-"])) == "OK 5"
+    expect as_truck(batch(at("08:58"), [cold, warm, warm, shut, cold, "-", "-"])) == "OK 5"
     expect as_truck(
-      batch("09:05", [cold] + defrost + [cold, "9 9 20 shut idle", "1 4 20 shut idle"])
+      batch(at("09:05"), [cold] + defrost + [cold, "9 9 20 shut idle", "1 4 20 shut idle"])
     ) == "OK 16"
     expect as_staff("REPORT t1 run") == "ERR missing"
 
@@ -418,8 +436,7 @@ test "a report counts harmless warming, explains it and lists the gaps" {
 test "an open trip's run goes across midnight, and a late reading ends it" {
   has_restarted = each(false, true)
   with_server(() => {
-    expect as_truck("BATCH t1 1 2027-02-28T23:57:00Z 5\n{[warm, "-", warm, warm, warm].join("\n")}")
-      == "OK 4"
+    expect as_truck(batch("2027-02-28T23:57:00Z", [warm, "-", warm, warm, warm])) == "OK 4"
     expect as_staff("BEGIN t1 run 2027-02-28T23:57:00Z 1:2:8") == "OK"
     if has_restarted {
       power_loss()
@@ -429,149 +446,19 @@ test "an open trip's run goes across midnight, and a late reading ends it" {
     wait(15s)  // Yesterday's tally is saved by now.
     expect as_staff("ATTENTION")
       == "OK 1\nattention t1 run still_out longest=4 breaches=4 out_of_range=4 missing=719 ended=no"
-    expect as_truck("BATCH t1 1 2027-02-28T23:58:00Z 1\n{cold}") == "OK 1"
+    expect as_truck(batch("2027-02-28T23:58:00Z", [cold])) == "OK 1"
     expect as_staff("ATTENTION")
       == "OK 1\nattention t1 run still_out longest=3 breaches=4 out_of_range=4 missing=718 ended=no"
   })
 }
 
-// ## Sign-offs
-
-fn as_bob(request: Str) -> Text { visit("bob", "STAFF {other_staff_token}", request) }
-
-// Enters t1's trip `a`, which has two warm spells of ten minutes.
-fn drive_warm_trip() {
-  lines = List.filled_by(35, i => if i % 15 < 5 { cold } else { warm })
-  expect as_truck(batch("09:00", lines)) == "OK 35"
-  expect as_staff("BEGIN t1 a {at("09:00")} 1:2:8") == "OK"
-  expect as_staff("END t1 a {at("09:35")}") == "OK"
-}
-
-fn signoff_lines() -> List<Text> {
-  as_staff("REPORT t1 a").lines().filter(line => line.starts_with("signoff ")).map(line => "{line}")
-}
-
-test "sign-offs end a trip's report, change nothing else in it, and outlast a restart" {
-  with_server(() => {
-    drive_warm_trip()
-    (trips, report) = (as_staff("TRIPS t1"), as_staff("REPORT t1 a"))
-    expect report.starts_with("OK 3\ntrip a out_of_range out_of_range=20 ")
-    expect as_staff("SIGNOFF t1 a accepted 19") == "ERR changed"
-    expect as_staff("ATTENTION")
-      == "OK 1\nattention t1 a out_of_range longest=10 breaches=20 out_of_range=20 missing=0 ended=yes"
-
-    expect as_staff("SIGNOFF t1 a accepted 20") == "OK"
-    expect as_staff("ATTENTION") == "OK 0"
-    move_clock(1h)
-    expect as_bob("SIGNOFF t1 a rejected 20") == "OK"
-    expect as_staff("SIGNOFF t1 a accepted 20") == "OK"
-
-    for _ in 0..2 {
-      expect as_staff("REPORT t1 a") == """
-        {report.replace("OK 3", "OK 5")}
-        signoff accepted by=ann at={at("12:00")} breaches=20
-        signoff rejected by=bob at={at("13:00")} breaches=20
-        """
-      expect as_staff("TRIPS t1") == trips
-      expect as_staff("ATTENTION") == "OK 0"
-      power_loss()
-      start([])
-    }
-  })
-}
-
-test "only a repeat of the same person's latest sign-off goes unrecorded" {
-  with_server(() => {
-    drive_warm_trip()
-    for decision in ["accepted", "accepted", "mistake", "accepted"] {
-      expect as_staff("SIGNOFF t1 a {decision} 20") == "OK"
-    }
-
-    expect as_bob("SIGNOFF t1 a accepted 20") == "OK"
-    expect signoff_lines()
-      == ["accepted by=ann", "mistake by=ann", "accepted by=ann", "accepted by=bob"].map(
-        words => "signoff {words} at={at("12:00")} breaches=20"
-      )
-  })
-}
-
-test "a sign-off that's refused leaves the connection open, unless it can't be read" {
-  (unreadable, reply) = each(("maybe 20", "ERR bad decision\n"), ("accepted -1", "ERR bad count\n"))
-  with_server(() => {
-    drive_warm_trip()
-    expect send("ann", "STAFF {staff_token}") == "OK"
-    expect send("ann", "BEGIN t1 b {at("09:00")} 1:2:8") == "OK"
-    expect send("ann", "SIGNOFF t1 nothing accepted 0") == "ERR missing"
-    expect send("ann", "SIGNOFF t9 a accepted 20") == "ERR missing"
-    for breaches in [19, 20, 21] {
-      expect send("ann", "SIGNOFF t1 b accepted {breaches}") == "ERR open"
-    }
-
-    expect send("ann", "SIGNOFF t1 a accepted 21") == "ERR changed"
-    last = write_bytes("ann", "SIGNOFF t1 a {unreadable}\n", 1s)
-    expect last.bytes() == reply
-    expect last.is_closed()
-    expect signoff_lines() == []
-  })
-}
-
-test "when two people sign off at once, each decision is kept under its sender's name" {
-  with_server(() => {
-    drive_warm_trip()
-    replies = simulate(only: [], () => tasks.map_index(3, i => {
-      if i == 0 {
-        as_bob("SIGNOFF t1 a rejected 20")
-      } else {
-        as_staff("SIGNOFF t1 a accepted 20", "ann-{i}")
-      }
-    }))
-
-    expect replies == ["OK", "OK", "OK"]
-    expect signoff_lines().sorted() == ["accepted by=ann", "rejected by=bob"].map(
-      words => "signoff {words} at={at("12:00")} breaches=20"
-    )
-  })
-}
-
-test "a warm reading that races a sign-off is never hidden by it" {
-  with_server(() => {
-    expect as_staff("BEGIN t1 a {at("09:00")} 1:2:8") == "OK"
-    expect as_staff("END t1 a {at("09:01")}") == "OK"
-    replies = simulate(only: [], () => tasks.map_index(2, i => {
-      if i == 0 { as_truck(batch("09:00", [warm])) } else { as_staff("SIGNOFF t1 a accepted 0") }
-    }))
-
-    expect replies == ["OK 1", "OK"] or replies == ["OK 1", "ERR changed"]
-    reason = if replies[1] == "OK" { "reopened" } else { "out_of_range" }
-    expect as_staff("ATTENTION")
-      == "OK 1\nattention t1 a {reason} longest=1 breaches=1 out_of_range=1 missing=0 ended=yes"
-  })
-}
-
-test "whatever fails, a confirmed sign-off is kept, and a retry leaves just one" {
-  with_server(() => {
-    drive_warm_trip()
-    request = "SIGNOFF t1 a accepted 20"
-    reply = simulate(() => as_staff(request))
-    power_loss()
-    start([])
-    if reply == "OK" { expect signoff_lines().size == 1 }
-    expect as_staff(request) == "OK"
-    expect signoff_lines() is [line] and line.starts_with("signoff accepted by=ann ")
-  })
-}
-
 // ## Amendments
-
-// That's long enough ago for a trip to have lasted 90 days.
-fn last_year(clock: Str) -> Text { "2026-03-02T{clock}:00Z" }
 
 // Enters t1's trip `a`, which arrived cold at 00:30 and was ended 20 warm minutes later.
 fn end_trip_late() {
   lines = List.filled_by(50, i => if i < 30 { cold } else { "9.0 4.0 20.0 shut off" })
-  expect as_truck("BATCH t1 1 {last_year("00:00")} 50\n{lines.join("\n")}") == "OK 50"
-  expect as_staff("BEGIN t1 a {last_year("00:00")} 1:2:8") == "OK"
-  expect as_staff("END t1 a {last_year("00:50")}") == "OK"
+  expect as_truck(batch(last_year("00:00"), lines)) == "OK 50"
+  enter_trip(last_year("00:00"), last_year("00:50"))
 }
 
 fn amend_to(clock: Str) -> Text { "AMEND t1 a {last_year(clock)}" }
@@ -675,21 +562,6 @@ test "when two people amend a trip at once, every end is reported with who chang
   })
 }
 
-test "a later end that races a sign-off is never hidden by it" {
-  with_server(() => {
-    end_trip_late()
-    expect as_bob(amend_to("00:40")) == "OK"
-    replies = simulate(only: [], () => tasks.map_index(2, i => {
-      if i == 0 { as_bob(amend_to("00:50")) } else { accept(10, "00:40") }
-    }))
-
-    expect replies == ["OK", "OK"] or replies == ["OK", "ERR changed"]
-    reason = if replies[1] == "OK" { "reopened" } else { "out_of_range" }
-    expect as_staff("ATTENTION")
-      == "OK 1\nattention t1 a {reason} longest=20 breaches=20 out_of_range=20 missing=0 ended=yes"
-  })
-}
-
 test "whatever fails, a confirmed amendment is kept, and a retry leaves just one" {
   with_server(() => {
     end_trip_late()
@@ -703,11 +575,123 @@ test "whatever fails, a confirmed amendment is kept, and a retry leaves just one
   })
 }
 
-// ## Signing off an amended trip
+// ## Sign-offs
 
-fn upload_last_year(clock: Str, lines: [Str]) {
-  request = "BATCH t1 1 {last_year(clock)} {lines.size}\n{lines.join("\n")}"
-  expect as_truck(request).starts_with("OK ")
+fn signoff_lines() -> List<Text> {
+  as_staff("REPORT t1 a").lines().filter(line => line.starts_with("signoff ")).map(line => "{line}")
+}
+
+test "sign-offs end a trip's report, change nothing else in it, and outlast a restart" {
+  with_server(() => {
+    drive_warm_trip()
+    (trips, report) = (as_staff("TRIPS t1"), as_staff("REPORT t1 a"))
+    expect report.starts_with("OK 3\ntrip a out_of_range out_of_range=20 ")
+    expect as_staff("SIGNOFF t1 a accepted 19") == "ERR changed"
+    expect as_staff("ATTENTION")
+      == "OK 1\nattention t1 a out_of_range longest=10 breaches=20 out_of_range=20 missing=0 ended=yes"
+
+    expect as_staff("SIGNOFF t1 a accepted 20") == "OK"
+    expect as_staff("ATTENTION") == "OK 0"
+    move_clock(1h)
+    expect as_bob("SIGNOFF t1 a rejected 20") == "OK"
+    expect as_staff("SIGNOFF t1 a accepted 20") == "OK"
+
+    for _ in 0..2 {
+      expect as_staff("REPORT t1 a") == """
+        {report.replace("OK 3", "OK 5")}
+        signoff accepted by=ann at={at("12:00")} breaches=20
+        signoff rejected by=bob at={at("13:00")} breaches=20
+        """
+      expect as_staff("TRIPS t1") == trips
+      expect as_staff("ATTENTION") == "OK 0"
+      power_loss()
+      start([])
+    }
+  })
+}
+
+test "only a repeat of the same person's latest sign-off goes unrecorded" {
+  with_server(() => {
+    drive_warm_trip()
+    for decision in ["accepted", "accepted", "mistake", "accepted"] {
+      expect as_staff("SIGNOFF t1 a {decision} 20") == "OK"
+    }
+
+    expect as_bob("SIGNOFF t1 a accepted 20") == "OK"
+    expect signoff_lines()
+      == ["accepted by=ann", "mistake by=ann", "accepted by=ann", "accepted by=bob"].map(
+        words => "signoff {words} at={at("12:00")} breaches=20"
+      )
+  })
+}
+
+test "a sign-off that's refused leaves the connection open, unless it can't be read" {
+  (unreadable, reply) = each(("maybe 20", "ERR bad decision\n"), ("accepted -1", "ERR bad count\n"))
+  with_server(() => {
+    drive_warm_trip()
+    expect send("ann", "STAFF {staff_token}") == "OK"
+    expect send("ann", "BEGIN t1 b {at("09:00")} 1:2:8") == "OK"
+    expect send("ann", "SIGNOFF t1 nothing accepted 0") == "ERR missing"
+    expect send("ann", "SIGNOFF t9 a accepted 20") == "ERR missing"
+    for breaches in [19, 20, 21] {
+      expect send("ann", "SIGNOFF t1 b accepted {breaches}") == "ERR open"
+    }
+
+    expect send("ann", "SIGNOFF t1 a accepted 21") == "ERR changed"
+    last = write_bytes("ann", "SIGNOFF t1 a {unreadable}\n", 1s)
+    expect last.bytes() == reply
+    expect last.is_closed()
+    expect signoff_lines() == []
+  })
+}
+
+test "when two people sign off at once, each decision is kept under its sender's name" {
+  with_server(() => {
+    drive_warm_trip()
+    replies = simulate(only: [], () => tasks.map_index(3, i => {
+      if i == 0 {
+        as_bob("SIGNOFF t1 a rejected 20")
+      } else {
+        as_staff("SIGNOFF t1 a accepted 20", "ann-{i}")
+      }
+    }))
+
+    expect replies == ["OK", "OK", "OK"]
+    expect signoff_lines().sorted() == ["accepted by=ann", "rejected by=bob"].map(
+      words => "signoff {words} at={at("12:00")} breaches=20"
+    )
+  })
+}
+
+test "a warm reading that races a sign-off is never hidden by it" {
+  with_server(() => {
+    enter_trip(at("09:00"), at("09:01"))
+    replies = simulate(only: [], () => tasks.map_index(2, i => {
+      if i == 0 {
+        as_truck(batch(at("09:00"), [warm]))
+      } else {
+        as_staff("SIGNOFF t1 a accepted 0")
+      }
+    }))
+
+    expect replies == ["OK 1", "OK"] or replies == ["OK 1", "ERR changed"]
+    reason = if replies[1] == "OK" { "reopened" } else { "out_of_range" }
+    expect as_staff("ATTENTION")
+      == "OK 1\nattention t1 a {reason} longest=1 breaches=1 out_of_range=1 missing=0 ended=yes"
+  })
+}
+
+test "whatever fails, a confirmed sign-off is kept, and a retry leaves just one" {
+  with_server(() => {
+    drive_warm_trip()
+    request = "SIGNOFF t1 a accepted 20"
+    reply = simulate(() => as_staff(request))
+    power_loss()
+    start([])
+    if reply == "OK" { expect signoff_lines().size == 1 }
+    expect as_staff(request) == "OK"
+    expect signoff_lines() is [line] and line.starts_with("signoff accepted by=ann ")
+  })
 }
 
 fn accept(breaches: Int, end: Str? = none) -> Text {
@@ -717,11 +701,12 @@ fn accept(breaches: Int, end: Str? = none) -> Text {
 
 test "a sign-off doesn't cover other breaches that happen to be as many" {
   with_server(() => {
-    upload_last_year("00:00", List.filled(10, cold) + List.filled(20, "-") + List.filled(20, warm))
-    expect as_staff("BEGIN t1 a {last_year("00:00")} 1:2:8") == "OK"
-    expect as_staff("END t1 a {last_year("00:50")}") == "OK"
+    lines = List.filled(10, cold) + List.filled(20, "-") + List.filled(20, warm)
+    expect as_truck(batch(last_year("00:00"), lines)) == "OK 30"
+    enter_trip(last_year("00:00"), last_year("00:50"))
     expect as_staff(amend_to("00:30")) == "OK"
-    upload_last_year("00:10", List.filled(20, "25.0 4.0 20.0 shut running"))
+    late = List.filled(20, "25.0 4.0 20.0 shut running")
+    expect as_truck(batch(last_year("00:10"), late)) == "OK 20"
 
     expect accept(20) == "ERR changed"
     expect accept(20, "00:50") == "ERR changed"
@@ -736,7 +721,7 @@ test "a sign-off doesn't cover other breaches that happen to be as many" {
 
 test "a sign-off may name its trip's end, and has to once that has been amended" {
   with_server(() => {
-    upload_last_year("00:00", List.filled(10, warm))
+    expect as_truck(batch(last_year("00:00"), List.filled(10, warm))) == "OK 10"
     expect accept(10, "00:10") == "ERR missing"
     expect as_staff("BEGIN t1 a {last_year("00:00")} 1:2:8") == "OK"
     expect accept(10, "00:10") == "ERR open"
@@ -769,16 +754,15 @@ test "a sign-off that's accepted covers just the breaches that its sender read" 
   rounds: [([Meanwhile; 2], Bool); 6],
 ) {
   with_server(() => {
-    upload_last_year("00:03", [warm])
-    expect as_staff("BEGIN t1 a {last_year("00:00")} 1:2:8") == "OK"
-    expect as_staff("END t1 a {last_year("00:04")}") == "OK"
+    expect as_truck(batch(last_year("00:03"), [warm])) == "OK 1"
+    enter_trip(last_year("00:00"), last_year("00:04"))
     var uploaded = Set.of([3]), size = 4, is_amended = false
     for (events, names_end) in rounds {
       (seen_size, seen) = (size, breaches_within(size, uploaded))
       for event in events {
         match event {
           :breach(minute) => {
-            upload_last_year("00:0{minute}", [warm])
+            expect as_truck(batch(last_year("00:0{minute}"), [warm])).starts_with("OK ")
             uploaded.add(minute)
           }
           :end_after(minute) => {
@@ -797,14 +781,29 @@ test "a sign-off that's accepted covers just the breaches that its sender read" 
   })
 }
 
+test "a later end that races a sign-off is never hidden by it" {
+  with_server(() => {
+    end_trip_late()
+    expect as_bob(amend_to("00:40")) == "OK"
+    replies = simulate(only: [], () => tasks.map_index(2, i => {
+      if i == 0 { as_bob(amend_to("00:50")) } else { accept(10, "00:40") }
+    }))
+
+    expect replies == ["OK", "OK"] or replies == ["OK", "ERR changed"]
+    reason = if replies[1] == "OK" { "reopened" } else { "out_of_range" }
+    expect as_staff("ATTENTION")
+      == "OK 1\nattention t1 a {reason} longest=20 breaches=20 out_of_range=20 missing=0 ended=yes"
+  })
+}
+
 // ## Trends
 
 // Ten deliveries on a day in February, each followed by this many minutes of cooling.
 fn deliveries(day: Int, cooling: Int) -> Text {
   delivery =
     [cold, warm] + List.filled(cooling, "8.0 4.0 20.0 shut running").map(line => line[..]) + [cold]
-  lines = List.filled(10, delivery.join("\n")).join("\n")
-  "BATCH t1 2 2027-02-{day}T06:00:00Z {10 * delivery.size}\n{lines}"
+  lines = List.filled_by(10 * delivery.size, i => delivery[i % delivery.size])
+  batch("2027-02-{day}T06:00:00Z", lines, number: 2)
 }
 
 test "a trailer that recovers more slowly each week is listed, and still is after a restart" {
