@@ -1,7 +1,11 @@
-import ./samples { Stretch, chilled, reading, repeated }
-import ./stores { fridge, now, upload, with_trip }
+import ./samples { Stretch, after_cold, chilled, reading, repeated }
+import ./stores { enter_trip, fridge, now, upload, with_trip }
 
 // ## Episodes
+
+pub fn listed_episodes(lines: [Reading?]) -> List<Text> {
+  run(with_trip(lines, none), :episodes(fridge, Span { from: 0, to: lines.size }), now)
+}
 
 test "an episode is shown whole, however little of it is asked for" {
   size = each(1, 59, 60, 61, 120, 3_000)
@@ -63,7 +67,42 @@ test "a short period gives each of its episodes the same line as a long one" (
   }
 }
 
-// ## Forgotten trips
+test "cooling works if the air falls half a degree in half an hour, and not if it falls less" {
+  (air, cause) = each((readings.Celsius(8.5), "unclear"), (8.6, "failing_cooling"))
+  lines = after_cold([(30, reading(9)), (1, reading(air)), (10, reading(4))])
+  expect listed_episodes(lines) is [line] and line.starts_with("episode {cause} ")
+}
+
+test "a setpoint has to drop by a whole degree to explain an episode" {
+  (setpoint, cause) = each((readings.Celsius(5), "setpoint_lowered"), (4.9, "unclear"))
+  earlier = repeated(10, Reading { ..reading(4), setpoint })
+  lines = earlier + repeated(5, reading(9)) + repeated(10, reading(4))
+  expect listed_episodes(lines) is [line] and line.starts_with("episode {cause} ")
+}
+
+test "a door explains an episode that begins five minutes later, but not six" {
+  (minute, cause) = each((5, "door"), (4, "unclear"))
+  var lines = after_cold([(5, reading(9)), (10, reading(4))])
+  lines[minute] = reading(4, :open)
+  expect listed_episodes(lines) is [line] and line.starts_with("episode {cause} ")
+}
+
+// ## Trips
+
+fn trip_names(state: State, after: Name?) -> List<Text> {
+  run(state, :trips("t1", after), now).map(line => "{line.words().list()[1]}")
+}
+
+test "TRIPS lists 50 trips in ASCII order, after any name, even one that no trip has" {
+  numbered = List.filled_by(51, i => "r{i.zero_pad(2)}")
+  var state = State.new()
+  for name in numbered + ["Z"] { enter_trip(edit state, "t1", name, 0, end: 10) }
+
+  expect trip_names(state, none) == ["Z"] + numbered[..49]
+  expect trip_names(state, "r48") == ["r49", "r50"]
+  expect trip_names(state, "r48x") == ["r49", "r50"]
+  expect trip_names(state, "r50") == []
+}
 
 // The trip's line, which TRIPS and REPORT have to agree on.
 fn line_at(state: State, time: Minute) -> Text {

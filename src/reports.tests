@@ -1,17 +1,13 @@
 // These read a trip's report as the staff do, by its lines.
 import ./causes { Cause }
 import ./episodes { Episode }
-import ./queries { run }
+import ./queries { listed_episodes, run }
 import ./readings { Celsius, History, Reading }
 import ./samples { Stretch, after_cold, chilled, reading, repeated }
 import ./stores { enter_trip, fridge, now, upload, with_trip }
 
 // Even air that is warm, but not yet in an episode, is too warm for this.
 const strict = Load { ..chilled, high: 5 }
-
-fn listed_episodes(lines: [Reading?]) -> List<Text> {
-  run(with_trip(lines, none), :episodes(fridge, Span { from: 0, to: lines.size }), now)
-}
 
 pub fn reported_causes(state: State) -> List<Text> {
   run(state, :report("t1", "run"), now).filter(line => line.starts_with("cause "))

@@ -43,6 +43,17 @@ test "every failing compartment in the fleet is listed, worst first" {
   ]
 }
 
+test "units that have stalled equally are listed by trailer in ASCII order, and by compartment" {
+  var state = State.new()
+  for (trailer, number) in [("t2", 2), ("t2", 1), ("t10", 1)] {
+    upload(edit state, first_day * minutes.day, repeated(90, reading(9)), trailer, number)
+  }
+
+  expect run(state, :worsening(first_day), now) == ["t10 1", "t2 1", "t2 2"].map(
+    unit => "cooling {unit} failing slowdown=- stalled_minutes=60 latest=-"
+  )
+}
+
 test "ordinary defrosts don't list a unit that settles just over a degree above its setpoint" {
   block = [
     (300, reading(5.1)),
@@ -227,17 +238,18 @@ test "a warming spring doesn't put a sound unit on the list, or keep a worn one 
   expect spring([-13, 7, 27], wear: 1) is [line] and line.starts_with("cooling t1 1 slower ")
 }
 
-// The readings are those of eight weeks, and TREND has to show them all.
+// The readings are those of eight weeks. TREND has to show the first of them, one for each pace.
 fn expect_trend(lines: [Reading?], summary: Str, paces: [Int]) {
   var state = State.new()
   upload(edit state, first_day * minutes.day, lines)
-  weeks = List.filled_by(8, week => {
+  weeks = List.filled_by(paces.size, week => {
     ending = minutes.format_day(first_day + 7 * week + 6)
     "week 1 ending={ending} recoveries=28 pace={paces[week]}.00"
   })
 
+  latest = minutes.format_day(first_day + 7 * paces.size - 1)
   expect run(state, :trend("t1", first_day + 55), now)
-    == ["cooling t1 1 {summary} stalled_minutes=0 latest=2026-04-26"] + weeks
+    == ["cooling t1 1 {summary} stalled_minutes=0 latest={latest}"] + weeks
 }
 
 test "a warm spell doesn't hide a unit whose recoveries doubled" {
@@ -284,4 +296,11 @@ test "one week at double the time in other weather is shown, and doesn't list th
     "steady slowdown=0%",
     [1, 1, 1, 1, 1, 1, 2, 1],
   )
+}
+
+test "the latest week is left out if it has drifted two degrees from one that has joined" {
+  (outdoor, shown) = each((Celsius(21.5), 7), (21.4, 8))
+  lines =
+    days_of(42, 50, 18.4) + days_of(3, 50, 19.4) + days_of(4, 50, 20.5) + days_of(7, 50, outdoor)
+  expect_trend(lines, "steady slowdown=0%", List.filled(shown, 1))
 }

@@ -1,9 +1,9 @@
 // Who may connect, and what they may do.
 import tasks
-import server/scenarios { close, write_bytes }
+import server/scenarios { checkpoint, close, send_sigterm, start, write_bytes }
 import ../main {
-  as_staff, as_truck, at, batch, cold, other_truck_token, send, staff_token, truck_token, visit,
-  warm, with_server,
+  as_staff, as_truck, at, batch, cold, enter_trip, last_year, other_truck_token, send, staff_token,
+  truck_token, visit, warm, with_server,
 }
 
 with scenarios
@@ -66,6 +66,33 @@ fn staff_requests() -> List<Text> {
     "EPISODES t1 1 {at("09:00")} {at("10:00")}",
     "READINGS t1 1 {at("09:00")} {at("10:00")}",
   ]
+}
+
+test "a trip can still be listed, amended and signed off once its trailer has no token" {
+  with_server(() => {
+    lines = List.filled(10, "9.0 4.0 20.0 shut running")
+    expect as_truck(batch(last_year("00:00"), lines)) == "OK 10"
+    enter_trip(last_year("00:00"), last_year("00:10"))
+
+    start(["TRUCK_TOKENS=t2:{other_truck_token}"])
+    expect as_staff("ATTENTION")
+      == "OK 1\nattention t1 a out_of_range longest=10 breaches=10 out_of_range=10 missing=0 ended=yes"
+    expect as_staff("BEGIN t1 b {last_year("00:00")} 1:2:8") == "ERR missing"
+    expect as_staff("AMEND t1 a {last_year("00:05")}") == "OK"
+    expect as_staff("SIGNOFF t1 a accepted 5 {last_year("00:05")}") == "OK"
+    expect as_staff("ATTENTION") == "OK 0"
+  })
+}
+
+test "the server won't start if a truck has a staff token, or its trailer's name isn't valid" {
+  trucks = each("t1:{staff_token}", "t.1:{truck_token}")
+  with_server(() => {
+    send_sigterm()
+    since = checkpoint()
+    start(["TRUCK_TOKENS={trucks}"])
+    expect since.exit_codes() == [2]
+    expect not since.output().contains("listening")
+  })
 }
 
 // Signs in on the named connection, and leaves it open if that's allowed.

@@ -2,7 +2,7 @@
 import tasks
 import server/scenarios { power_loss, set_disk_fault, start, write_bytes }
 import ../main {
-  as_staff, as_truck, at, batch, cold, other_truck_token, send, truck_token, visit, warm,
+  as_staff, as_truck, at, batch, cold, last_year, other_truck_token, send, truck_token, visit, warm,
   with_server,
 }
 import ../minutes
@@ -26,6 +26,15 @@ test "staff read back the stored readings of one compartment" {
       {at("09:01")} {warm}
       """
     expect as_staff("READINGS t1 2 {at("08:59")} {at("09:02")}") == "OK 0"
+  })
+}
+
+test "a reading is the same one, however its time, temperatures and line ends are written" {
+  with_server(() => {
+    expect as_truck("BATCH t1 1 2026-03-02T01:00:00+01:00 1\r\n4 4 - shut idle\r") == "OK 1"
+    expect as_truck(batch(last_year("00:00"), ["4.0 4.0 - shut idle"])) == "OK 0"
+    expect as_staff("READINGS t1 1 {last_year("00:00")} {last_year("00:10")}")
+      == "OK 1\n2026-03-02T00:00:00Z 4.0 4.0 - shut idle"
   })
 }
 
