@@ -1,7 +1,7 @@
 // Finds the trips that the staff should look at.
 import ./minutes { Minute, Span }
 import ./readings { Name }
-import ./state { State }
+import ./state { State, minutes_missing, minutes_out }
 import ./tallies { Tally }
 import ./totals
 import ./trips { Trip }
@@ -62,8 +62,8 @@ spec fn has_unsigned_breach(
 ) -> Bool {
   opaque
   end = counted_until(trip, now)
-  latest =
-    state.signoffs_at(trailer, name).last() else return state.minutes_out(trailer, trip, end) > 0
+  latest = state.signoffs_at(trailer, name).last()
+    else return minutes_out(state.stored_hours(), trailer, trip.loads, trip.start, end) > 0
   breaches = state.breaches(trailer, trip, end)
   breaches > latest.breaches
     or (trip.amendments.size > 0 and breaches > state.signed_before(trailer, name, end))
@@ -75,8 +75,9 @@ spec fn is_true_to(notice: Notice, state: State, now: Minute) -> Bool {
   end = counted_until(trip, now)
   state.trip_at(trailer, name) == trip
     and if state.has_fresh_legs() {
-      tally.out_of_range == state.minutes_out(trailer, trip, end)
-        and tally.missing == state.minutes_missing(trailer, trip, end)
+      tally.out_of_range == minutes_out(state.stored_hours(), trailer, trip.loads, trip.start, end)
+        and tally.missing
+          == minutes_missing(state.stored_hours(), trailer, trip.loads, trip.start, end)
         and tally.runs.sum(runs => runs.breaches) == state.breaches(trailer, trip, end)
     }
 }

@@ -3,8 +3,10 @@ part of state
 
 pub fn State.trip_totals(self, trailer: Name, trip: Trip, now: Minute) -> Totals {
   // **Time out of range.** Every minute counts in which any load's stored reading is out of range.
-  claim result.out_of_range == @minutes_out(trailer, trip, trip.span(now).to)
-  claim result.missing == @minutes_missing(trailer, trip, trip.span(now).to)
+  claim result.out_of_range
+    == minutes_out(@hours, trailer, trip.loads, trip.start, trip.span(now).to)
+  claim result.missing
+    == minutes_missing(@hours, trailer, trip.loads, trip.start, trip.span(now).to)
   claim (result.verdict is :out_of_range) == (result.out_of_range > 0)
   claim (result.verdict is :incomplete) == (result.out_of_range == 0 and result.missing > 0)
 
@@ -13,7 +15,7 @@ pub fn State.trip_totals(self, trailer: Name, trip: Trip, now: Minute) -> Totals
   claim (result.verdict is :stayed_cold)
     == (trip.end is some(end) and every minute in trip.start..end {
       every load in trip.loads {
-        @reading_at(trailer, load.compartment, minute) is some(reading)
+        load_reading(@hours, trailer, load, minute) is some(reading)
           and load.low <= reading.air <= load.high
       }
     })
@@ -24,16 +26,13 @@ pub fn State.trip_totals(self, trailer: Name, trip: Trip, now: Minute) -> Totals
   spec all = range_list(trip.start, trip.span(now).to)
   proof count_same(
     all,
-    minute => any track in tracks { totals.is_out(track, minute) },
-    minute => any load in trip.loads {
-      @reading_at(trailer, load.compartment, minute) is some(reading)
-        and (reading.air < load.low or reading.air > load.high)
-    },
+    minute => any track in tracks { track.has_breach(minute) },
+    minute => any load in trip.loads { has_breach(@hours, trailer, load, minute) },
   )
   proof count_same(
     all,
     minute => any track in tracks { track.history.reading_at(minute) is none },
-    minute => any load in trip.loads { @reading_at(trailer, load.compartment, minute) is none },
+    minute => any load in trip.loads { load_reading(@hours, trailer, load, minute) is none },
   )
 
   totals.count(trip, tracks, now)
@@ -52,25 +51,57 @@ pub fn State.tracks(self, trailer: Name, loads: [Load], span: Span) -> List<Trac
   tracks
 }
 
+// ## What the claims mean
+
+spec fn load_reading(hours: Hours, trailer: Name, load: Load, minute: Int) -> Reading? {
+  stored_at(hours, Compartment { trailer, number: load.compartment }, minute)
+}
+
 spec fn State.is_stored(self, trailer: Name, track: Track, span: Span) -> Bool {
   every minute in span.from..span.to {
-    track.history.reading_at(minute) == @reading_at(trailer, track.load.compartment, minute)
+    track.history.reading_at(minute) == load_reading(@hours, trailer, track.load, minute)
   }
 }
 
 pub spec fn State.status_at(self, trailer: Name, load: Load, minute: Int) -> totals.Status {
-  totals.status_of(load, @reading_at(trailer, load.compartment, minute))
+  totals.status_of(load, load_reading(@hours, trailer, load, minute))
 }
 
-pub spec fn State.minutes_missing(self, trailer: Name, trip: Trip, until: Int) -> Int {
-  range_list(trip.start, until).count(minute => any load in trip.loads {
-    @reading_at(trailer, load.compartment, minute) is none
-  })
+spec fn has_breach(hours: Hours, trailer: Name, load: Load, minute: Int) -> Bool {
+  totals.is_breach(load, load_reading(hours, trailer, load, minute))
 }
 
-pub spec fn State.minutes_out(self, trailer: Name, trip: Trip, until: Int) -> Int {
-  range_list(trip.start, until).count(minute => any load in trip.loads {
-    @reading_at(trailer, load.compartment, minute) is some(reading)
-      and (reading.air < load.low or reading.air > load.high)
-  })
+pub spec fn minutes_out(hours: Hours, trailer: Name, loads: [Load], from: Int, to: Int) -> Int {
+  range_list(from, to)
+    .count(minute => any load in loads { has_breach(hours, trailer, load, minute) })
+}
+
+pub spec fn minutes_missing(hours: Hours, trailer: Name, loads: [Load], from: Int, to: Int) -> Int {
+  range_list(from, to)
+    .count(minute => any load in loads { load_reading(hours, trailer, load, minute) is none })
+}
+
+spec fn load_breaches(hours: Hours, trailer: Name, load: Load, from: Int, to: Int) -> Int {
+  range_list(from, to).count(minute => has_breach(hours, trailer, load, minute))
+}
+
+pub spec fn State.breaches(self, trailer: Name, trip: Trip, until: Int) -> Int {
+  trip.loads.sum(load => load_breaches(@hours, trailer, load, trip.start, until))
+}
+
+// The tally's counts are those of the stored readings. This says nothing of the lengths of runs.
+spec fn is_true(
+  tally: Tally,
+  hours: Hours,
+  trailer: Name,
+  loads: [Load],
+  from: Int,
+  to: Int,
+) -> Bool {
+  tally.out_of_range == minutes_out(hours, trailer, loads, from, to)
+    and tally.missing == minutes_missing(hours, trailer, loads, from, to)
+    and tally.runs.size == loads.size
+    and every i, load in loads {
+      tally.runs[i].breaches == load_breaches(hours, trailer, load, from, to)
+    }
 }

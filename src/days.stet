@@ -52,7 +52,9 @@ spec fn State.is_history_for(
 ) -> Bool {
   history.start == number * 1440 - recoveries.look_back
     and history.readings.size == recoveries.look_back + 1440
-    and every i, line in history.readings { line == @reading_in(compartment, history.start + i) }
+    and every i, line in history.readings {
+      line == stored_at(@hours, compartment, history.start + i)
+    }
 }
 
 // Whether the day's summary is made from any of these minutes.

@@ -1,35 +1,30 @@
 // Reads a compartment's minutes back from the stored hours.
 part of state
 
-// What the store holds for one minute. The claims in this module are written in these terms.
-spec fn State.reading_at(self, trailer: Name, number: CompartmentNumber, minute: Int) -> Reading? {
-  stored_at(@hours, trailer, number, minute)
-}
-
 type Hours = store.Table<(Name, CompartmentNumber, Int), Hour, store.OnDisk>
 
-spec fn stored_at(hours: Hours, trailer: Name, number: CompartmentNumber, minute: Int) -> Reading? {
+// What the store holds for one minute. Every claim about the stored readings is in these terms. It
+// takes the table and not the State, so that a proof sees that other tables' changes don't matter.
+pub spec fn stored_at(hours: Hours, compartment: Compartment, minute: Int) -> Reading? {
   if not (Int.min_value() <= minute <= Int.max_value()) { return none }
-  hour = try hours.row((trailer, number, minute.floor_div(60)))
+  hour = try hours.row((compartment.trailer, compartment.number, minute.floor_div(60)))
   hour.readings[minute.floor_mod(60)]
 }
 
-pub spec fn State.reading_in(self, compartment: Compartment, minute: Int) -> Reading? {
-  @reading_at(compartment.trailer, compartment.number, minute)
-}
+// For other modules' claims, since only this one's code may read the table.
+pub spec fn State.stored_hours(self) -> Hours { @hours }
 
 pub fn State.history(self, compartment: Compartment, span: Span) -> History {
   claim result.start == span.from and result.readings.size == span.to - span.from
   claim every minute in span.from..span.to {
-    result.readings[minute - span.from]
-      == @reading_at(compartment.trailer, compartment.number, minute)
+    result.readings[minute - span.from] == stored_at(@hours, compartment, minute)
   }
 
   var found = List<Reading?>()
   for number in span.from.floor_div(minutes.hour)..span.to.ceil_div(minutes.hour) {
     invariant found.size == min(max(number * 60, span.from), span.to) - span.from
     invariant every minute in span.from..span.from + found.size {
-      found[minute - span.from] == @reading_at(compartment.trailer, compartment.number, minute)
+      found[minute - span.from] == stored_at(@hours, compartment, minute)
     }
 
     start = number * minutes.hour
@@ -46,7 +41,7 @@ pub fn State.history_around(self, compartment: Compartment, span: Span) -> Histo
   spec end = result.start + result.readings.size
   claim result.start + 60 < span.from and span.to < end
   claim every minute in result.start..end {
-    result.reading_at(minute) == @reading_in(compartment, minute)
+    result.reading_at(minute) == stored_at(@hours, compartment, minute)
   }
 
   // On each side, it reaches a minute that isn't warm, unless there's none for 90 days.
@@ -70,7 +65,7 @@ pub fn State.history_around(self, compartment: Compartment, span: Span) -> Histo
 }
 
 pub spec fn State.is_warm_throughout(self, compartment: Compartment, from: Int, to: Int) -> Bool {
-  every minute in from..to { episodes.is_above(@reading_in(compartment, minute), 1) }
+  every minute in from..to { episodes.is_above(stored_at(@hours, compartment, minute), 1) }
 }
 
 fn State.is_warm_for_an_hour(self, compartment: Compartment, from: Minute) -> Bool {

@@ -8,8 +8,8 @@ data SavedLeg { leg: Leg, tally: Tally }
 pub fn State.trip_tally(self, trailer: Name, trip: Trip, now: Minute) -> Tally {
   spec end = trip.span(now).to
   claim if @has_fresh_legs() {
-    result.out_of_range == @minutes_out(trailer, trip, end)
-      and result.missing == @minutes_missing(trailer, trip, end)
+    result.out_of_range == minutes_out(@hours, trailer, trip.loads, trip.start, end)
+      and result.missing == minutes_missing(@hours, trailer, trip.loads, trip.start, end)
       and result.runs.sum(runs => runs.breaches) == @breaches(trailer, trip, end)
   }
 
@@ -60,24 +60,22 @@ fn State.count_leg(self, trailer: Name, leg: Leg) -> Tally {
   spec all = range_list(leg.span.from, leg.span.to)
   proof count_same(
     all,
-    minute => any track in tracks { totals.is_out(track, minute) },
-    minute => any load in leg.loads { is_breach(@hours, trailer, load, minute) },
+    minute => any track in tracks { track.has_breach(minute) },
+    minute => any load in leg.loads { has_breach(@hours, trailer, load, minute) },
   )
   proof count_same(
     all,
     minute => any track in tracks { track.history.reading_at(minute) is none },
-    minute => any load in leg.loads {
-      stored_at(@hours, trailer, load.compartment, minute) is none
-    },
+    minute => any load in leg.loads { load_reading(@hours, trailer, load, minute) is none },
   )
   prove every i, load in leg.loads {
-    all.count(minute => totals.is_out(tracks[i], minute))
+    all.count(minute => tracks[i].has_breach(minute))
       == load_breaches(@hours, trailer, load, leg.span.from, leg.span.to)
   } by {
     count_same(
       all,
-      minute => totals.is_out(tracks[i], minute),
-      minute => is_breach(@hours, trailer, load, minute),
+      minute => tracks[i].has_breach(minute),
+      minute => has_breach(@hours, trailer, load, minute),
     )
   }
 
@@ -206,40 +204,6 @@ spec fn is_fresh(tally: Tally, hours: Hours, trailer: Name, leg: Leg) -> Bool {
   is_true(tally, hours, trailer, leg.loads, leg.span.from, leg.span.to)
 }
 
-// The tally's counts are those of the stored readings. This says nothing of the lengths of runs.
-spec fn is_true(
-  tally: Tally,
-  hours: Hours,
-  trailer: Name,
-  loads: [Load],
-  from: Int,
-  to: Int,
-) -> Bool {
-  all = range_list(from, to)
-  tally.out_of_range
-      == all.count(minute => any load in loads { is_breach(hours, trailer, load, minute) })
-    and tally.missing == all.count(minute => any load in loads {
-      stored_at(hours, trailer, load.compartment, minute) is none
-    })
-    and tally.runs.size == loads.size
-    and every i, load in loads {
-      tally.runs[i].breaches == load_breaches(hours, trailer, load, from, to)
-    }
-}
-
-pub spec fn State.breaches(self, trailer: Name, trip: Trip, until: Int) -> Int {
-  trip.loads.sum(load => load_breaches(@hours, trailer, load, trip.start, until))
-}
-
-spec fn load_breaches(hours: Hours, trailer: Name, load: Load, from: Int, to: Int) -> Int {
-  range_list(from, to).count(minute => is_breach(hours, trailer, load, minute))
-}
-
-spec fn is_breach(hours: Hours, trailer: Name, load: Load, minute: Int) -> Bool {
-  stored_at(hours, trailer, load.compartment, minute) is some(reading)
-    and (reading.air < load.low or reading.air > load.high)
-}
-
 // ## Lemmas
 
 // That's so of a new store, and of one from before legs were saved.
@@ -294,8 +258,7 @@ proof fn breaches_add_up(
 spec fn agree_on(earlier: Hours, later: Hours, trailer: Name, leg: Leg) -> Bool {
   every load in leg.loads {
     every minute in leg.span.from..leg.span.to {
-      stored_at(later, trailer, load.compartment, minute)
-        == stored_at(earlier, trailer, load.compartment, minute)
+      load_reading(later, trailer, load, minute) == load_reading(earlier, trailer, load, minute)
     }
   }
 }
@@ -308,15 +271,13 @@ proof fn stays_fresh(tally: Tally, earlier: Hours, later: Hours, trailer: Name, 
   all = range_list(leg.span.from, leg.span.to)
   count_same(
     all,
-    minute => any load in leg.loads { is_breach(earlier, trailer, load, minute) },
-    minute => any load in leg.loads { is_breach(later, trailer, load, minute) },
+    minute => any load in leg.loads { has_breach(earlier, trailer, load, minute) },
+    minute => any load in leg.loads { has_breach(later, trailer, load, minute) },
   )
   count_same(
     all,
-    minute => any load in leg.loads {
-      stored_at(earlier, trailer, load.compartment, minute) is none
-    },
-    minute => any load in leg.loads { stored_at(later, trailer, load.compartment, minute) is none },
+    minute => any load in leg.loads { load_reading(earlier, trailer, load, minute) is none },
+    minute => any load in leg.loads { load_reading(later, trailer, load, minute) is none },
   )
   prove every load in leg.loads {
     load_breaches(earlier, trailer, load, leg.span.from, leg.span.to)
@@ -324,8 +285,8 @@ proof fn stays_fresh(tally: Tally, earlier: Hours, later: Hours, trailer: Name, 
   } by {
     count_same(
       all,
-      minute => is_breach(earlier, trailer, load, minute),
-      minute => is_breach(later, trailer, load, minute),
+      minute => has_breach(earlier, trailer, load, minute),
+      minute => has_breach(later, trailer, load, minute),
     )
   }
 }

@@ -7,7 +7,7 @@ import ./minutes { Day, Minute, Span }
 import ./protocol { Query }
 import ./readings { Compartment, History, Name, Reading }
 import ./reports { Report }
-import ./state { State }
+import ./state { State, stored_at }
 import ./totals { Totals }
 import ./trends { Trend }
 import ./trips { Amendment, Load, Signoff, Trip }
@@ -75,7 +75,7 @@ fn find_episodes(state: State, compartment: Compartment, span: Span) -> (History
     or state.is_warm_throughout(compartment, span.to, span.to + 90 * 1440)
   claim if not is_endless {
     every episode in listed {
-      episode.is_true_to(minute => state.reading_in(compartment, minute))
+      episode.is_true_to(minute => stored_at(state.stored_hours(), compartment, minute))
     }
   }
 
@@ -83,7 +83,7 @@ fn find_episodes(state: State, compartment: Compartment, span: Span) -> (History
   claim every minute in span.from..span.to {
     every peak: Int {
       if (peak == minute or not is_endless)
-          and episodes.is_above(state.reading_in(compartment, peak), 2)
+          and episodes.is_above(stored_at(state.stored_hours(), compartment, peak), 2)
           and state.is_warm_throughout(compartment, min(minute, peak), max(minute, peak) + 1) {
         any episode in listed { episode.span.from <= minute < episode.span.to }
       }

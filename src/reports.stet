@@ -4,7 +4,7 @@ import ./breakdowns { Breakdown }
 import ./causes
 import ./minutes { Minute, Span }
 import ./readings { Compartment, Name }
-import ./state { State }
+import ./state { State, minutes_missing, minutes_out }
 import ./totals { Status, Totals, Track }
 import ./trips { Load, Trip }
 
@@ -95,8 +95,10 @@ spec fn agrees_with_totals(
   trip: Trip,
   span: Span,
 ) -> Bool {
-  part.too_warm + part.too_cold <= state.minutes_out(trailer, trip, span.to)
-    and part.missing <= state.minutes_missing(trailer, trip, span.to)
+  part.too_warm + part.too_cold
+      <= minutes_out(state.stored_hours(), trailer, trip.loads, trip.start, span.to)
+    and part.missing
+      <= minutes_missing(state.stored_hours(), trailer, trip.loads, trip.start, span.to)
     and (part.gaps.is_empty() or part.missing > 0)
 }
 
@@ -125,8 +127,8 @@ spec fn is_within_totals(state: State, trailer: Name, trip: Trip, load: Load, un
   too_warm = all.count(minute => state.status_at(trailer, load, minute) == :too_warm)
   too_cold = all.count(minute => state.status_at(trailer, load, minute) == :too_cold)
   missing = all.count(minute => state.status_at(trailer, load, minute) == :missing)
-  too_warm + too_cold <= state.minutes_out(trailer, trip, until)
-    and missing <= state.minutes_missing(trailer, trip, until)
+  too_warm + too_cold <= minutes_out(state.stored_hours(), trailer, trip.loads, trip.start, until)
+    and missing <= minutes_missing(state.stored_hours(), trailer, trip.loads, trip.start, until)
 }
 
 proof fn load_is_within_totals(state: State, trailer: Name, trip: Trip, load: Load, until: Int) {

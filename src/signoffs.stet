@@ -209,8 +209,9 @@ pub proof fn a_late_breach_is_never_signed_for(
 ) {
   require every number: CompartmentNumber {
     every kept: Int {
-      signed.reading_at(trailer, number, kept) is none
-        or later.reading_at(trailer, number, kept) == signed.reading_at(trailer, number, kept)
+      stored_at(signed.hours, Compartment { trailer, number }, kept) is none
+        or stored_at(later.hours, Compartment { trailer, number }, kept)
+          == stored_at(signed.hours, Compartment { trailer, number }, kept)
     }
   }
 
@@ -244,8 +245,9 @@ pub proof fn no_amendment_hides_a_breach(
 ) {
   require every number: CompartmentNumber {
     every kept: Int {
-      signed.reading_at(trailer, number, kept) is none
-        or later.reading_at(trailer, number, kept) == signed.reading_at(trailer, number, kept)
+      stored_at(signed.hours, Compartment { trailer, number }, kept) is none
+        or stored_at(later.hours, Compartment { trailer, number }, kept)
+          == stored_at(signed.hours, Compartment { trailer, number }, kept)
     }
   }
 
@@ -278,7 +280,7 @@ proof fn a_later_end_adds_breaches(
   require from <= was <= end
   decreases end - was
 
-  spec is_added = was <= minute < end and is_breach(hours, trailer, load, minute)
+  spec is_added = was <= minute < end and has_breach(hours, trailer, load, minute)
   claim load_breaches(hours, trailer, load, from, was) + Int(is_added)
     <= load_breaches(hours, trailer, load, from, end)
 
@@ -298,14 +300,14 @@ proof fn breaches_only_grow(
 ) {
   require from <= to
   require every minute in from..to {
-    if is_breach(earlier, trailer, load, minute) { is_breach(later, trailer, load, minute) }
+    if has_breach(earlier, trailer, load, minute) { has_breach(later, trailer, load, minute) }
   }
 
   decreases to - from
 
   spec is_new = from <= late < to
-    and is_breach(later, trailer, load, late)
-    and not is_breach(earlier, trailer, load, late)
+    and has_breach(later, trailer, load, late)
+    and not has_breach(earlier, trailer, load, late)
   claim load_breaches(earlier, trailer, load, from, to) + Int(is_new)
     <= load_breaches(later, trailer, load, from, to)
 

@@ -16,13 +16,12 @@ pub data Tally { out_of_range: Int, missing: Int, runs: List<Runs> }
 
 pub fn count(tracks: [Track], span: Span) -> Tally {
   spec all = range_list(span.from, span.to)
-  claim result.out_of_range
-    == all.count(minute => any track in tracks { totals.is_out(track, minute) })
+  claim result.out_of_range == all.count(minute => any track in tracks { track.has_breach(minute) })
   claim result.missing
     == all.count(minute => any track in tracks { track.history.reading_at(minute) is none })
   claim result.runs.size == tracks.size
   claim every i, track in tracks {
-    result.runs[i].breaches == all.count(minute => totals.is_out(track, minute))
+    result.runs[i].breaches == all.count(minute => track.has_breach(minute))
   }
 
   Tally {
@@ -33,8 +32,7 @@ pub fn count(tracks: [Track], span: Span) -> Tally {
 }
 
 fn runs_of(track: Track, span: Span) -> Runs {
-  claim result.breaches
-    == range_list(span.from, span.to).count(minute => totals.is_out(track, minute))
+  claim result.breaches == range_list(span.from, span.to).count(minute => track.has_breach(minute))
 
   var runs = Runs {}
   for minute in span.from..span.to {

@@ -9,6 +9,11 @@ pub data Track { load: Load, history: History }
 
 pub type Status = in_range | too_warm | too_cold | missing
 
+// A breach is a reading that's outside its load's range.
+pub spec fn is_breach(load: Load, line: Reading?) -> Bool {
+  line is some(reading) and (reading.air < load.low or reading.air > load.high)
+}
+
 pub spec fn status_of(load: Load, line: Reading?) -> Status {
   reading = line else return :missing
   if load.low <= reading.air <= load.high { return :in_range }
@@ -19,6 +24,10 @@ pub spec fn Track.status_at(self, minute: Int) -> Status {
   status_of(@load, @history.reading_at(minute))
 }
 
+pub spec fn Track.has_breach(self, minute: Int) -> Bool {
+  is_breach(@load, @history.reading_at(minute))
+}
+
 pub spec fn Track.count(self, status: Status, from: Int, to: Int) -> Int {
   range_list(from, to).count(minute => @status_at(minute) == status)
 }
@@ -26,7 +35,7 @@ pub spec fn Track.count(self, status: Status, from: Int, to: Int) -> Int {
 pub fn Track.status(self, minute: Minute) -> Status {
   claim result == @status_at(minute)
   claim (result is :missing) == (@history.reading_at(minute) is none)
-  claim (result is :too_warm | :too_cold) == is_out(self, minute)
+  claim (result is :too_warm | :too_cold) == @has_breach(minute)
 
   reading = @history.at(minute) else return :missing
   if reading.air > @load.high { return :too_warm }
@@ -52,7 +61,7 @@ pub fn count(trip: Trip, tracks: [Track], now: Minute) -> Totals {
   spec covered = trip.span(now)
   claim result.out_of_range
     == range_list(covered.from, covered.to)
-      .count(minute => any track in tracks { is_out(track, minute) })
+      .count(minute => any track in tracks { track.has_breach(minute) })
   claim result.missing == range_list(covered.from, covered.to)
     .count(minute => any track in tracks { track.history.reading_at(minute) is none })
   claim (result.verdict is :out_of_range) == (result.out_of_range > 0)
@@ -60,7 +69,7 @@ pub fn count(trip: Trip, tracks: [Track], now: Minute) -> Totals {
   claim (result.verdict is :stayed_cold)
     == (trip.end is not none and every minute in covered.from..covered.to {
       every track in tracks {
-        track.history.reading_at(minute) is not none and not is_out(track, minute)
+        track.history.reading_at(minute) is not none and not track.has_breach(minute)
       }
     })
 
@@ -68,7 +77,7 @@ pub fn count(trip: Trip, tracks: [Track], now: Minute) -> Totals {
   out_of_range = count_out(tracks, span)
   missing = count_missing(tracks, span)
   prove (out_of_range == 0) == every minute in span.from..span.to {
-    every track in tracks { not is_out(track, minute) }
+    every track in tracks { not track.has_breach(minute) }
   }
 
   Totals { verdict: verdict_of(out_of_range, missing, trip.end is not none), out_of_range, missing }
@@ -80,11 +89,6 @@ pub fn count_out(tracks: [Track], span: Span) -> Int {
 
 pub fn count_missing(tracks: [Track], span: Span) -> Int {
   span.count_where(minute => tracks.any(track => track.status(minute) is :missing))
-}
-
-pub spec fn is_out(track: Track, minute: Int) -> Bool {
-  track.history.reading_at(minute) is some(reading)
-    and (reading.air < track.load.low or reading.air > track.load.high)
 }
 
 pub table verdict_of(out_of_range: Int, missing: Int, has_ended: Bool) -> Verdict {

@@ -79,7 +79,7 @@ pub fn State.add_batch(edit self, compartment: Compartment, batch: History, now:
 }
 
 spec fn State.is_new(self, compartment: Compartment, batch: History, minute: Int) -> Bool {
-  batch.reading_at(minute) is not none and @reading_in(compartment, minute) is none
+  batch.reading_at(minute) is not none and stored_at(@hours, compartment, minute) is none
 }
 
 spec fn State.count_new(self, compartment: Compartment, batch: History, from: Int, to: Int) -> Int {
@@ -101,7 +101,7 @@ proof fn new_counts_add_up(
 }
 
 spec fn State.contradicts(self, compartment: Compartment, batch: History, minute: Int) -> Bool {
-  differ(@reading_in(compartment, minute), batch.reading_at(minute))
+  differ(stored_at(@hours, compartment, minute), batch.reading_at(minute))
 }
 
 spec fn differ(stored: Reading?, sent: Reading?) -> Bool {
@@ -123,11 +123,11 @@ spec fn State.is_filled_from(
 ) -> Bool {
   every compartment: Compartment {
     every minute: Int {
-      @reading_in(compartment, minute)
+      stored_at(@hours, compartment, minute)
         == if compartment == filled and minute < until and earlier.is_new(filled, batch, minute) {
           batch.reading_at(minute)
         } else {
-          earlier.reading_in(compartment, minute)
+          stored_at(earlier.hours, compartment, minute)
         }
     }
   }
@@ -203,15 +203,16 @@ pub proof fn only_the_readings_matter(
   require are_uploads(compartment, states, batches),
     are_uploads(compartment, other_states, other_batches)
   require every minute: Int {
-    states[0].reading_in(compartment, minute) == other_states[0].reading_in(compartment, minute)
+    stored_at(states[0].hours, compartment, minute)
+        == stored_at(other_states[0].hours, compartment, minute)
       and every reading: Reading {
         was_sent(batches, minute, reading) == was_sent(other_batches, minute, reading)
       }
   }
 
   claim every minute: Int {
-    states[batches.size].reading_in(compartment, minute)
-      == other_states[other_batches.size].reading_in(compartment, minute)
+    stored_at(states[batches.size].hours, compartment, minute)
+      == stored_at(other_states[other_batches.size].hours, compartment, minute)
   } by {
     stores_what_was_sent(compartment, states, batches, minute)
     stores_what_was_sent(compartment, other_states, other_batches, minute)
@@ -244,8 +245,8 @@ proof fn stores_what_was_sent(
   require are_uploads(compartment, states, batches), Int.min_value() <= minute <= Int.max_value()
   decreases batches.size
   claim every reading: Reading {
-    (states[batches.size].reading_in(compartment, minute) == reading)
-      == (states[0].reading_in(compartment, minute) == reading
+    (stored_at(states[batches.size].hours, compartment, minute) == reading)
+      == (stored_at(states[0].hours, compartment, minute) == reading
         or was_sent(batches, minute, reading))
   }
 
