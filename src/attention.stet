@@ -3,7 +3,6 @@ import ./minutes { Minute, Span }
 import ./readings { Name }
 import ./state { State, minutes_missing, minutes_out }
 import ./tallies { Tally }
-import ./totals
 import ./trips { Trip }
 
 // A trip has the first of these that fits, and they're listed in this order.
@@ -96,7 +95,7 @@ fn notice_for(state: State, trailer: Name, name: Name, trip: Trip, now: Minute) 
     is_true_to(notice, state, now)
   }
 
-  tally = state.trip_tally(trailer, trip, now)
+  tally = state.tally_from_legs(trailer, trip, now)
   has_gone_silent = is_silent(state, trailer, trip, now)
   review: Review = match state.signoffs_of(trailer, name).last() {
     none => :unsigned
@@ -122,7 +121,7 @@ fn reason_for(
   if review is :reopened { return :reopened }
   if review is :signed { return none }
 
-  match totals.verdict_of(tally.out_of_range, tally.missing, has_ended) {
+  match tally.verdict(trip) {
     :out_of_range => :out_of_range
     :incomplete if has_ended => :incomplete
     :incomplete | :in_progress | :stayed_cold => none

@@ -2,7 +2,7 @@
 import ./causes { Cause }
 import ./episodes
 import ./minutes { Minute, Span }
-import ./totals { Status, Track }
+import ./tracks { Status, Track }
 
 pub data Breakdown {
   in_range: Int,

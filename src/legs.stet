@@ -5,7 +5,8 @@ part of state
 
 data SavedLeg { leg: Leg, tally: Tally }
 
-pub fn State.trip_tally(self, trailer: Name, trip: Trip, now: Minute) -> Tally {
+// Gives the same counts as `tally_from_readings`, but quickly, for `ATTENTION` and `SIGNOFF`.
+pub fn State.tally_from_legs(self, trailer: Name, trip: Trip, now: Minute) -> Tally {
   spec end = trip.span(now).to
   claim if @has_fresh_legs() {
     result.out_of_range == minutes_out(@hours, trailer, trip.loads, trip.start, end)
@@ -54,32 +55,7 @@ fn State.saved_tally(self, trailer: Name, leg: Leg) -> Tally? {
 fn State.count_leg(self, trailer: Name, leg: Leg) -> Tally {
   claim is_fresh(result, @hours, trailer, leg)
 
-  tracks = @tracks(trailer, leg.loads, leg.span)
-
-  // The tracks and the store agree about each minute, and so about each count.
-  spec all = range_list(leg.span.from, leg.span.to)
-  proof count_same(
-    all,
-    minute => any track in tracks { track.has_breach(minute) },
-    minute => any load in leg.loads { has_breach(@hours, trailer, load, minute) },
-  )
-  proof count_same(
-    all,
-    minute => any track in tracks { track.history.reading_at(minute) is none },
-    minute => any load in leg.loads { load_reading(@hours, trailer, load, minute) is none },
-  )
-  prove every i, load in leg.loads {
-    all.count(minute => tracks[i].has_breach(minute))
-      == load_breaches(@hours, trailer, load, leg.span.from, leg.span.to)
-  } by {
-    count_same(
-      all,
-      minute => tracks[i].has_breach(minute),
-      minute => has_breach(@hours, trailer, load, minute),
-    )
-  }
-
-  tallies.count(tracks, leg.span)
+  @count_span(trailer, leg.loads, leg.span)
 }
 
 // Returns each leg of the wanted trips that's over and isn't saved, after its trailer.

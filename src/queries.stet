@@ -8,7 +8,7 @@ import ./protocol { Query }
 import ./readings { Compartment, History, Name, Reading }
 import ./reports { Report }
 import ./state { State, stored_at }
-import ./totals { Totals }
+import ./tallies { Tally }
 import ./trends { Trend }
 import ./trips { Amendment, Load, Signoff, Trip }
 
@@ -25,7 +25,9 @@ pub fn run(state: State, query: Query, now: Minute) -> List<Text> {
     :attention => attention.list(state, now).map(notice => attention_line(notice, now))
     :trips(trailer, after) => {
       page = state.trips_of(trailer, after, trips_per_page)
-      page.map(((name, trip)) => trip_line(name, trip, state.trip_totals(trailer, trip, now), now))
+      page.map(
+        ((name, trip)) => trip_line(name, trip, state.tally_from_readings(trailer, trip, now), now)
+      )
     }
   }
 }
@@ -103,10 +105,12 @@ fn episode_line(history: History, episode: Episode) -> Text {
 
 // ## Trips
 
-fn trip_line(name: Name, trip: Trip, totals: Totals, now: Minute) -> Text {
-  counts = "out_of_range={totals.out_of_range} missing={totals.missing}"
-  "trip {name} {totals.verdict.name} {counts} {span_text(trip.span(now))} {ended_text(trip, now)}"
+fn trip_line(name: Name, trip: Trip, tally: Tally, now: Minute) -> Text {
+  times = "{span_text(trip.span(now))} {ended_text(trip, now)}"
+  "trip {name} {tally.verdict(trip).name} {counts_text(tally)} {times}"
 }
+
+fn counts_text(tally: Tally) -> Text { "out_of_range={tally.out_of_range} missing={tally.missing}" }
 
 fn ended_text(trip: Trip, now: Minute) -> Text {
   ended = if trip.is_overdue(now) { "overdue" } else { yes_or_no(trip.end is not none) }
@@ -116,14 +120,13 @@ fn ended_text(trip: Trip, now: Minute) -> Text {
 fn attention_line(notice: Notice, now: Minute) -> Text {
   Notice { trailer, name, trip, reason, tally } = notice
   runs = "longest={tally.longest()} breaches={tally.breaches()}"
-  counts = "out_of_range={tally.out_of_range} missing={tally.missing}"
-  "attention {trailer} {name} {reason.name} {runs} {counts} {ended_text(trip, now)}"
+  "attention {trailer} {name} {reason.name} {runs} {counts_text(tally)} {ended_text(trip, now)}"
 }
 
 fn report(state: State, trailer: Name, name: Name, now: Minute) -> List<Text> {
   trip = state.trip(trailer, name)
-  Report { totals, parts } = reports.of(state, trailer, trip, now)
-  var lines: List<Text> = [trip_line(name, trip, totals, now)]
+  Report { tally, parts } = reports.of(state, trailer, trip, now)
+  var lines: List<Text> = [trip_line(name, trip, tally, now)]
   for i, part in parts { lines.append(load_lines(trip.loads[i], part)) }
   lines + trip.amendments.map(amendment_line) + state.signoffs_of(trailer, name).map(signoff_line)
 }

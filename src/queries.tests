@@ -129,7 +129,7 @@ test "a trip that hasn't ended after 90 days is overdue, and can still be ended"
 
 test "a trip says ended=no exactly while it's counted up to now" (start: u16, days: u8) {
   trip = Trip { start, loads: [chilled] }
-  counted = Totals { verdict: :in_progress, out_of_range: 0, missing: 0 }
+  counted = Tally.empty(1)
   for age in [-1, 0, 1].map(extra => Int(days) * minutes.day + extra) {
     time = trip.start + age
     expected = if trip.span(time).to >= time { "no" } else { "overdue" }

@@ -1,15 +1,16 @@
-// The numbers in a trip's report. Its totals and its breakdowns are worked out separately, and the
+// The numbers in a trip's report. Its tally and its breakdowns are worked out separately, and the
 // claims here tie both to the stored readings, and to each other.
 import ./breakdowns { Breakdown }
 import ./causes
 import ./minutes { Minute, Span }
 import ./readings { Compartment, Name }
 import ./state { State, minutes_missing, minutes_out }
-import ./totals { Status, Totals, Track }
+import ./tallies { Tally }
+import ./tracks { Status, Track }
 import ./trips { Load, Trip }
 
 // There's a breakdown for each of the trip's loads, in their order.
-pub data Report { totals: Totals, parts: List<Breakdown> }
+pub data Report { tally: Tally, parts: List<Breakdown> }
 
 pub fn of(state: State, trailer: Name, trip: Trip, now: Minute) -> Report {
   spec covered = trip.span(now)
@@ -18,12 +19,12 @@ pub fn of(state: State, trailer: Name, trip: Trip, now: Minute) -> Report {
 
   // The first line never shows less than a compartment's does, whatever the causes.
   claim every part in result.parts {
-    part.too_warm + part.too_cold <= result.totals.out_of_range
-      and part.missing <= result.totals.missing
+    part.too_warm + part.too_cold <= result.tally.out_of_range
+      and part.missing <= result.tally.missing
   }
 
   // A report that lists a gap never says that the trip stayed cold.
-  claim if result.totals.verdict is :stayed_cold {
+  claim if result.tally.verdict(trip) is :stayed_cold {
     every part in result.parts { part.gaps.is_empty() }
   }
 
@@ -40,7 +41,7 @@ pub fn of(state: State, trailer: Name, trip: Trip, now: Minute) -> Report {
     a_right_part_agrees(part, state, trailer, trip, trip.loads[i], covered)
   }
 
-  Report { totals: state.trip_totals(trailer, trip, now), parts }
+  Report { tally: state.tally_from_readings(trailer, trip, now), parts }
 }
 
 spec fn is_right(part: Breakdown, state: State, trailer: Name, load: Load, span: Span) -> Bool {

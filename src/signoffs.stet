@@ -111,7 +111,7 @@ pub fn State.sign_off(edit self, trailer: Name, name: Name, signoff: Signoff, se
   // With one end, breaches can only be added, so the same number means the same breaches.
   has_same_end = if seen_end is none { trip.amendments.is_empty() } else { seen_end == trip.end }
   if not has_same_end { fail Rejection.changed }
-  if signoff.breaches != @trip_tally(trailer, trip, signoff.at).breaches() {
+  if signoff.breaches != @tally_from_legs(trailer, trip, signoff.at).breaches() {
     fail Rejection.changed
   }
 

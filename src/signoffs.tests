@@ -15,7 +15,7 @@ test "a sign-off from before amendments covers a shortened trip, but never a lat
   for end in [9, 5, 10] {
     state.amend_trip("t1", "a", end, "ann", now: 10)
     trip = state.trip("t1", "a")
-    breaches = state.trip_tally("t1", trip, 10).breaches()
+    breaches = state.tally_from_legs("t1", trip, 10).breaches()
     expect state.is_reopened("t1", "a", trip, breaches, signoff) == (late != "never")
   }
 }

@@ -9,7 +9,7 @@ import ./readings { Compartment, CompartmentNumber, History, Name, Reading }
 import ./recoveries { DaySummary }
 import ./rejection { Rejection }
 import ./tallies { Tally }
-import ./totals { Totals, Track }
+import ./tracks { Status, Track, is_breach, status_of }
 import ./trips { Amendment, Leg, Load, Signoff, Trip }
 
 // How many minutes a client's clock may be ahead of ours. Beyond that, a reading would fill a

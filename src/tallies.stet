@@ -1,6 +1,8 @@
-// Counts what `ATTENTION` needs to know about some loads, over some minutes.
-import ./minutes { Span }
-import ./totals { Track }
+// Counts some loads' minutes, for a trip or a part of one. This module knows nothing about causes,
+// so a harmless one can't excuse a minute.
+import ./minutes { Minute, Span }
+import ./tracks { Status, Track }
+import ./trips { Trip }
 
 // One load's minutes out of range. Only a reading in range ends a run of them, so a missing minute
 // neither counts nor ends one.
@@ -11,46 +13,70 @@ pub data Runs {
   longest: Int = 0,
 }
 
-// `out_of_range` and `missing` are as in a trip's totals, and `runs` has an item for each load.
+// A minute counts once in `out_of_range` or `missing`, however many loads were out of range or had
+// no reading in it. `runs` has an item for each load.
 pub data Tally { out_of_range: Int, missing: Int, runs: List<Runs> }
 
 pub fn count(tracks: [Track], span: Span) -> Tally {
-  spec all = range_list(span.from, span.to)
-  claim result.out_of_range == all.count(minute => any track in tracks { track.has_breach(minute) })
-  claim result.missing
-    == all.count(minute => any track in tracks { track.history.reading_at(minute) is none })
-  claim result.runs.size == tracks.size
-  claim every i, track in tracks {
-    result.runs[i].breaches == all.count(minute => track.has_breach(minute))
+  claim result.is_count_of(tracks, span.from, span.to)
+
+  var tally = Tally.empty(tracks.size)
+  for minute in span.from..span.to {
+    invariant tally.is_count_of(tracks, span.from, minute)
+
+    tally.add_minute(tracks, minute)
   }
 
-  Tally {
-    out_of_range: totals.count_out(tracks, span),
-    missing: totals.count_missing(tracks, span),
-    runs: tracks.map(track => runs_of(track, span)),
-  }
+  tally
 }
 
-fn runs_of(track: Track, span: Span) -> Runs {
-  claim result.breaches == range_list(span.from, span.to).count(minute => track.has_breach(minute))
-
-  var runs = Runs {}
-  for minute in span.from..span.to {
-    match track.status(minute) {
-      :missing => {}
-      :in_range => {
-        runs.first = runs.first else runs.breaches
-        runs.last = 0
-      }
-      :too_warm | :too_cold => {
-        runs.breaches += 1
-        runs.last += 1
-        runs.longest = max(runs.longest, runs.last)
-      }
+pub spec fn Tally.is_count_of(self, tracks: [Track], from: Int, to: Int) -> Bool {
+  all = range_list(from, to)
+  @out_of_range == all.count(minute => any track in tracks { track.has_breach(minute) })
+    and @missing
+      == all.count(minute => any track in tracks { track.history.reading_at(minute) is none })
+    and @runs.size == tracks.size
+    and every i, track in tracks {
+      @runs[i].breaches == all.count(minute => track.has_breach(minute))
     }
+}
+
+fn Tally.add_minute(edit self, tracks: [Track], minute: Minute) {
+  require @runs.size == tracks.size
+
+  claim @out_of_range == old @out_of_range + Int(any track in tracks { track.has_breach(minute) })
+  claim @missing
+    == old @missing + Int(any track in tracks { track.history.reading_at(minute) is none })
+  claim @runs.size == old @runs.size
+  claim every i, track in tracks {
+    @runs[i].breaches == (old @runs)[i].breaches + Int(track.has_breach(minute))
   }
 
-  runs
+  var is_out = false, is_missing = false
+  for i, track in tracks {
+    status = track.status(minute)
+    @runs[i].add(status)
+    if status is :too_warm | :too_cold { is_out = true }
+    if status is :missing { is_missing = true }
+  }
+
+  if is_out { @out_of_range += 1 }
+  if is_missing { @missing += 1 }
+}
+
+fn Runs.add(edit self, status: Status) {
+  match status {
+    :missing => {}
+    :in_range => {
+      @first = @first else @breaches
+      @last = 0
+    }
+    :too_warm | :too_cold => {
+      @breaches += 1
+      @last += 1
+      @longest = max(@longest, @last)
+    }
+  }
 }
 
 // The tally of no minutes at all.
@@ -92,3 +118,17 @@ pub fn Tally.longest(self) -> Int {
 
 // Whether some load's latest reading is out of range.
 pub fn Tally.ends_out_of_range(self) -> Bool { @runs.any(runs => runs.last > 0) }
+
+pub type Verdict = out_of_range | incomplete | in_progress | stayed_cold
+
+// The tally has to be of the whole trip.
+pub fn Tally.verdict(self, trip: Trip) -> Verdict {
+  verdict_of(@out_of_range, @missing, trip.end is not none)
+}
+
+table verdict_of(out_of_range: Int, missing: Int, has_ended: Bool) -> Verdict {
+  0 | 0 | true  => :stayed_cold
+  0 | 0 | false => :in_progress
+  0 | _ | _     => :incomplete
+  _ | _ | _     => :out_of_range
+}
