@@ -1,7 +1,7 @@
 // Finds the trips that the staff should look at.
 import ./minutes { Minute, Span }
 import ./readings { Name }
-import ./state { State, minutes_missing, minutes_out }
+import ./state { Review, State, minutes_missing, minutes_out }
 import ./tallies { Tally }
 import ./trips { Trip }
 
@@ -9,9 +9,6 @@ import ./trips { Trip }
 pub type Reason = overdue | still_out | silent | reopened | out_of_range | incomplete
 
 pub data Notice { trailer: Name, name: Name, trip: Trip, reason: Reason, tally: Tally }
-
-// Where a trip stands with its sign-offs.
-type Review = unsigned | signed | reopened
 
 // A load is silent once it has had no reading for this many minutes of its trip.
 const max_silence = 60
@@ -61,11 +58,11 @@ spec fn has_unsigned_breach(
 ) -> Bool {
   opaque
   end = counted_until(trip, now)
-  latest = state.signoffs_at(trailer, name).last()
-    else return minutes_out(state.stored_hours(), trailer, trip.loads, trip.start, end) > 0
-  breaches = state.breaches(trailer, trip, end)
-  breaches > latest.breaches
-    or (trip.amendments.size > 0 and breaches > state.signed_before(trailer, name, end))
+  if state.signoffs_at(trailer, name).is_empty() {
+    minutes_out(state.stored_hours(), trailer, trip.loads, trip.start, end) > 0
+  } else {
+    state.needs_new_signoff(trailer, name, trip, state.breaches(trailer, trip, end))
+  }
 }
 
 spec fn is_true_to(notice: Notice, state: State, now: Minute) -> Bool {
@@ -97,12 +94,7 @@ fn notice_for(state: State, trailer: Name, name: Name, trip: Trip, now: Minute) 
 
   tally = state.tally_from_legs(trailer, trip, now)
   has_gone_silent = is_silent(state, trailer, trip, now)
-  review: Review = match state.signoffs_of(trailer, name).last() {
-    none => :unsigned
-    some(latest) if state.is_reopened(trailer, name, trip, tally.breaches(), latest) => :reopened
-    some(_) => :signed
-  }
-
+  review = state.review(trailer, name, trip, tally.breaches())
   reason = try reason_for(trip, tally, has_gone_silent, review, now)
   Notice { trailer, name, trip, reason, tally }
 }

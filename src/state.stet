@@ -1,5 +1,5 @@
 // The stored tables. Each part of this module reads or changes them for one job.
-part counts, days, histories, legs, signoffs, store_rules, stored_trips, uploads
+part counts, days, histories, legs, reopening, signoffs, store_rules, stored_trips, uploads
 
 import server/saved_state
 import server/store

@@ -106,16 +106,18 @@ pub fn State.amend_trip(
 
   // Nor do the minutes that were signed for, unless they're those of an older sign-off.
   claim identical(@signed_minutes, old @signed_minutes)
-    or (found is some(earlier)
-      and earlier.amendments.is_empty()
-      and @has_recovered(old self, trailer, name, earlier, now))
+    or (found is some(earlier) and @has_recovered(old self, trailer, name, earlier, now))
 
   check_not_future(end, now)
   stored = @trip(trailer, name)
   var trip = copy stored
   trip.amend(end, member, now)
   if trip == stored { return }
-  if stored.amendments.is_empty() { @recover_signed_minutes(trailer, name, stored, now) }
+
+  // A sign-off from before `AMEND` didn't save which breaches it counted, and they can only be
+  // worked out while the trip still has its first end. Without them, this amendment would reopen
+  // the trip.
+  @recover_signed_minutes(trailer, name, stored, now)
   @save_ended_trip(trailer, name, trip, now)
 }
 

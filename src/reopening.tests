@@ -16,6 +16,7 @@ test "a sign-off from before amendments covers a shortened trip, but never a lat
     state.amend_trip("t1", "a", end, "ann", now: 10)
     trip = state.trip("t1", "a")
     breaches = state.tally_from_legs("t1", trip, 10).breaches()
-    expect state.is_reopened("t1", "a", trip, breaches, signoff) == (late != "never")
+    expect state.review("t1", "a", trip, breaches)
+      == if late == "never" { :signed } else { :reopened }
   }
 }
