@@ -75,61 +75,49 @@ pub spec fn minutes_off(history: History, from: Int, to: Int) -> Int {
 
 // What made the air warm up or kept it warm, however well it was cooled afterward.
 pub fn trigger_of(history: History, episode: Episode) -> Cause {
-  require episode.span.from <= episode.peak < episode.span.to
+  require episode.span.from <= episode.highest_rise_at < episode.span.to
 
   // It's `switched_off` exactly if the unit was off by the highest rise, or for ten minutes in all.
   claim (result is :switched_off)
     == (minutes_off(history, episode.span.from, episode.span.to) >= 10
-      or any minute in episode.span.from - 5..=episode.peak {
+      or any minute in episode.span.from - 5..=episode.highest_rise_at {
         history.reading_at(minute) is some(it) and it.compressor is :off
       })
 
   // An open door, a unit that was off and a long pause are never overlooked.
-  claim every minute in episode.span.from - 5..=episode.peak {
+  claim every minute in episode.span.from - 5..=episode.highest_rise_at {
     if history.reading_at(minute) is some(it) and (it.door is :open or it.compressor is :off) {
       result is not :defrost | :unclear
     }
   }
 
-  claim every minute in episode.span.from..=episode.peak {
-    if episode.is_whole() and is_tenth_idle(history, minute) { result is not :unclear }
+  claim every minute in episode.span.from..=episode.highest_rise_at {
+    if episode.is_whole() and has_idled_ten_minutes(history, minute) { result is not :unclear }
   }
 
   // Nor is a trigger made up.
   claim if result is not :defrost | :unclear {
-    any minute in episode.span.from - 5..episode.span.to {
-      history.reading_at(minute) is some(it) and match result {
-        :door => it.door is :open
-        :switched_off => it.compressor is :off
-        :setpoint_lowered =>
-          history.reading_at(episode.peak) is some(peak) and it.setpoint >= peak.setpoint + 1
-        else => false
+    has_evidence(history, result, episode.span.from - 5, episode.span.to)
+  }
+
+  // A setpoint counts as lowered only against the one at the highest rise.
+  claim if result is :setpoint_lowered {
+    history.reading_at(episode.highest_rise_at) is some(highest)
+      and any minute in episode.span.from - 5..episode.span.to {
+        history.reading_at(minute) is some(it) and it.setpoint >= highest.setpoint + 1
       }
-    }
   }
 
   claim if result is :defrost {
-    episode.is_whole()
-      and any minute in episode.span.from..episode.span.to { is_tenth_idle(history, minute) }
-  }
-
-  off = episode.span.count_where(minute => history.at(minute)?.compressor == :off)
-  if off >= min_off { return :switched_off }
-
-  // The air may level off before a pause is over, as it does while ice melts.
-  var to = episode.peak + 1
-  while to < episode.span.to and history.known(to).compressor is :idle {
-    invariant every minute in episode.peak + 1..to {
-      history.reading_at(minute)?.compressor == :idle
+    episode.is_whole() and any minute in episode.span.from..episode.span.to {
+      has_idled_ten_minutes(history, minute)
     }
-
-    to += 1
   }
 
-  rising = Span { from: episode.span.from - lead, to }
+  if was_switched_off(history, episode) { return :switched_off }
 
-  setpoint = history.known(episode.peak).setpoint
-  if any_reading(history, rising, it => it.compressor is :off) { return :switched_off }
+  rising = Span { from: episode.span.from - lead, to: end_of_rise(history, episode) }
+  setpoint = history.known(episode.highest_rise_at).setpoint
   if any_reading(history, rising, it => it.setpoint - setpoint >= min_setpoint_drop) {
     return :setpoint_lowered
   }
@@ -137,10 +125,25 @@ pub fn trigger_of(history: History, episode: Episode) -> Cause {
   if any_reading(history, rising, it => it.door is :open) { return :door }
 
   // A pause that's over before the air is warm may be the thermostat's.
-  has_paused = any minute in episode.span.from..to { is_in_long_pause(history, minute) }
+  has_paused = any minute in episode.span.from..rising.to { is_in_long_pause(history, minute) }
 
   // Until the air has been seen to recover, a stopped compressor may as well be a broken one.
   if has_paused and episode.is_whole() { :defrost } else { :unclear }
+}
+
+// Any minute off counts while the air is still rising. After that, it takes `min_off` of them.
+fn was_switched_off(history: History, episode: Episode) -> Bool {
+  until_highest = Span { from: episode.span.from - lead, to: episode.highest_rise_at + 1 }
+  episode.span.count_where(minute => history.at(minute)?.compressor == :off) >= min_off
+    or any_reading(history, until_highest, it => it.compressor is :off)
+}
+
+// The first minute after the highest rise, and after any pause that goes on from there. The air may
+// level off before a pause is over, as it does while ice melts.
+fn end_of_rise(history: History, episode: Episode) -> Minute {
+  var end = episode.highest_rise_at + 1
+  while end < episode.span.to and history.known(end).compressor is :idle { end += 1 }
+  end
 }
 
 fn any_reading(history: History, span: Span, passes: pure fn(Reading) -> Bool) -> Bool {
@@ -149,7 +152,7 @@ fn any_reading(history: History, span: Span, passes: pure fn(Reading) -> Bool) -
 
 // Whether the compressor has been idle for long enough, by this minute, to be defrosting.
 pub fn is_in_long_pause(history: History, minute: Minute) -> Bool {
-  claim result == is_tenth_idle(history, minute)
+  claim result == has_idled_ten_minutes(history, minute)
 
   every earlier in minute - min_defrost + 1..=minute {
     history.at(earlier) is some(reading) and reading.compressor is :idle
@@ -157,7 +160,7 @@ pub fn is_in_long_pause(history: History, minute: Minute) -> Bool {
 }
 
 // The compressor was idle in this minute, and in the nine before it.
-pub spec fn is_tenth_idle(history: History, minute: Int) -> Bool {
+pub spec fn has_idled_ten_minutes(history: History, minute: Int) -> Bool {
   every earlier in minute - 9..=minute {
     history.reading_at(earlier) is some(it) and it.compressor is :idle
   }

@@ -10,7 +10,7 @@ pub const episode_margin: Celsius = 2
 
 pub data Episode {
   span: Span,
-  peak: Minute,  // The first minute at which the air was furthest above the setpoint.
+  highest_rise_at: Minute,  // The first minute in which the air was furthest above the setpoint.
   // These are false if the minute before or after has no reading, so the episode may be longer.
   is_start_seen: Bool,
   is_end_seen: Bool,
@@ -18,16 +18,17 @@ pub data Episode {
 
 pub fn Episode.is_whole(self) -> Bool { @is_start_seen and @is_end_seen }
 
-// The part of the episode that comes before `end`, with its own peak. It's whole if the episode is.
+// The part of the episode that comes before `end`, with its own highest rise. It's whole if the
+// episode is.
 pub fn Episode.before(self, history: History, end: Minute) -> Episode {
   require @span.from < end
 
   if @span.to <= end { return self }
   span = Span { from: @span.from, to: end }
-  Episode { ..self, span, peak: peak_in(history, span) }
+  Episode { ..self, span, highest_rise_at: find_highest_rise(history, span) }
 }
 
-// If the setpoint changed, this needn't be the air at `peak`.
+// This is a reply's `peak`. If the setpoint changed, it needn't be the air at the highest rise.
 pub fn Episode.warmest_air(self, history: History) -> Celsius {
   require @span.from < @span.to
   claim any minute in @span.from..@span.to {
@@ -67,8 +68,8 @@ pub spec fn is_above(line: Reading?, degrees: Celsius) -> Bool {
 // An episode is warm throughout, goes past two degrees, and is never cut off while the air is still
 // warm. It's whole only if it has a reading on each side.
 pub spec fn Episode.is_true_to(self, reading_at: fn(Int) -> Reading?) -> Bool {
-  @span.from <= @peak < @span.to
-    and is_above(reading_at(@peak), 2)
+  @span.from <= @highest_rise_at < @span.to
+    and is_above(reading_at(@highest_rise_at), 2)
     and (every minute in @span.from..@span.to { is_above(reading_at(minute), 1) })
     and not is_above(reading_at(@span.from - 1), 1)
     and not is_above(reading_at(@span.to), 1)
@@ -86,8 +87,8 @@ pub spec fn are_in_order(found: [Episode]) -> Bool {
 fn episode_in(history: History, spell: Span) -> Episode? {
   claim if result is some(episode) { episode.span == spell }
   claim if result is some(episode) and spell.from < spell.to {
-    spell.from <= episode.peak < spell.to
-      and is_above(history.reading_at(episode.peak), 2)
+    spell.from <= episode.highest_rise_at < spell.to
+      and is_above(history.reading_at(episode.highest_rise_at), 2)
       and episode.is_start_seen == (history.reading_at(spell.from - 1) is not none)
       and episode.is_end_seen == (history.reading_at(spell.to) is not none)
   }
@@ -96,21 +97,21 @@ fn episode_in(history: History, spell: Span) -> Episode? {
     every minute in spell.from..spell.to { not is_above(history.reading_at(minute), 2) }
   }
 
-  peak = peak_in(history, spell)
-  if history.known(peak).rise() <= episode_margin { return none }
+  highest = find_highest_rise(history, spell)
+  if history.known(highest).rise() <= episode_margin { return none }
   Episode {
     span: spell,
-    peak,
+    highest_rise_at: highest,
     is_start_seen: history.at(spell.from - 1) is not none,
     is_end_seen: history.at(spell.to) is not none,
   }
 }
 
-fn peak_in(history: History, span: Span) -> Minute {
-  var peak = span.from
+fn find_highest_rise(history: History, span: Span) -> Minute {
+  var highest = span.from
   for minute in span.from..span.to {
-    if history.known(minute).rise() > history.known(peak).rise() { peak = minute }
+    if history.known(minute).rise() > history.known(highest).rise() { highest = minute }
   }
 
-  peak
+  highest
 }

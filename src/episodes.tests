@@ -6,8 +6,14 @@ fn spans(airs: [Celsius?]) -> List<(Int, Int)> {
 
 test "an episode is a warm spell that goes more than two degrees above the setpoint" {
   expect spans([4, 5, 6, 5, 4]) == []
-  expect cut(of_airs([4, 5, 5.1, 6.1, 6.1, 5.1, 5]))
-    == [Episode { span: Span { from: 2, to: 6 }, peak: 3, is_start_seen: true, is_end_seen: true }]
+  expect cut(of_airs([4, 5, 5.1, 6.1, 6.1, 5.1, 5])) == [
+    Episode {
+      span: Span { from: 2, to: 6 },
+      highest_rise_at: 3,
+      is_start_seen: true,
+      is_end_seen: true,
+    },
+  ]
 }
 
 test "an episode lasts until the air is back within a degree of the setpoint" {

@@ -83,10 +83,14 @@ fn find_episodes(state: State, compartment: Compartment, span: Span) -> (History
 
   // None is left out, even if it only goes past two degrees outside the span.
   claim every minute in span.from..span.to {
-    every peak: Int {
-      if (peak == minute or not is_endless)
-          and episodes.is_above(stored_at(state.stored_hours(), compartment, peak), 2)
-          and state.is_warm_throughout(compartment, min(minute, peak), max(minute, peak) + 1) {
+    every past_two: Int {
+      if (past_two == minute or not is_endless)
+          and episodes.is_above(stored_at(state.stored_hours(), compartment, past_two), 2)
+          and state.is_warm_throughout(
+            compartment,
+            min(minute, past_two),
+            max(minute, past_two) + 1,
+          ) {
         any episode in listed { episode.span.from <= minute < episode.span.to }
       }
     }

@@ -59,7 +59,7 @@ spec fn is_free_to_cool(history: History, start: Int, end: Int) -> Bool {
     history.reading_at(minute) is some(reading)
       and reading.door is :shut
       and reading.compressor is not :off
-      and (minute == start or not causes.is_tenth_idle(history, minute))
+      and (minute == start or not causes.has_idled_ten_minutes(history, minute))
   }
 }
 
@@ -88,7 +88,7 @@ fn measure(history: History, episode: Episode) -> Recovery? {
   if trigger is not :defrost | :door { return none }
 
   // The clock stops at the first cold minute.
-  from = start_of_cooling(history, Span { from: episode.peak, to: episode.span.to })
+  from = start_of_cooling(history, Span { from: episode.highest_rise_at, to: episode.span.to })
   cooling = List.filled_by(episode.span.to + 1 - from, offset => history.known(from + offset))
   first = cooling[0]
   if first.rise() <= episodes.episode_margin { return none }
@@ -103,18 +103,18 @@ fn measure(history: History, episode: Episode) -> Recovery? {
   }
 }
 
-// The clock starts at the peak, and starts again after each open door and at the end of each
-// defrost.
-fn start_of_cooling(history: History, from_peak: Span) -> Minute {
-  claim from_peak.from <= result <= from_peak.to
-  claim every minute in result..from_peak.to {
+// The clock starts at the highest rise, and starts again after each open door and at the end of
+// each defrost.
+fn start_of_cooling(history: History, falling: Span) -> Minute {
+  claim falling.from <= result <= falling.to
+  claim every minute in result..falling.to {
     history.reading_at(minute) is some(reading) and reading.door is :shut
   }
 
-  claim every minute in result + 1..from_peak.to { not causes.is_tenth_idle(history, minute) }
+  claim every minute in result + 1..falling.to { not causes.has_idled_ten_minutes(history, minute) }
 
-  var start = from_peak.from
-  for minute in from_peak.from..from_peak.to {
+  var start = falling.from
+  for minute in falling.from..falling.to {
     if causes.is_in_long_pause(history, minute) { start = minute }
     if history.known(minute).door is :open { start = minute + 1 }
   }

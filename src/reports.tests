@@ -149,7 +149,7 @@ fn plain_cause(history: History, episode: Episode, end: Minute?) -> Cause {
   seen = History { start: 0, readings: copy history.readings[..span.to] }
   rises = seen.readings[span.from..].filter_map(line => line?.rise())
   highest = rises.find_where(rise => rise == rises.max()) else panic("it began in time")
-  causes.trigger_of(seen, Episode { ..episode, span, peak: span.from + highest })
+  causes.trigger_of(seen, Episode { ..episode, span, highest_rise_at: span.from + highest })
 }
 
 // Works out a load's lines a minute at a time.
