@@ -58,28 +58,24 @@ fn sample(summaries: [(Day, DaySummary)], last_day: Day) -> Sample {
   Sample { last_day, groups }
 }
 
-// The week, for when it's the root of a trend, which the others are linked to.
-fn Sample.week(self) -> Week {
-  recoveries = @groups.values().sum(group => group.size)
-  Week { last_day: @last_day, recoveries, pace: 1.0, time: 1.0, drift: 0, lift_drift: 0 }
-}
+fn Sample.recovery_count(self) -> Int { @groups.values().sum(group => group.size) }
 
-// How many times as long a later week's recoveries took, and how much harder their work was. It
-// works backward too, since swapping the weeks just inverts it.
+// A link leads from one week to another, and either may be the from. It says how many times as
+// long the second's recoveries took, and how much harder their work was.
 data Link { pace_ratio: F64, time_ratio: F64, warming: Drift, added_lift: Drift }
 
-// Recoveries from an earlier and a later week, whose times may be compared.
-type Match { before: [Recovery], after: [Recovery] }
+// Recoveries from each of two weeks, whose times may be compared.
+type Match { first: [Recovery], second: [Recovery] }
   // **Weather.** They had the same trigger, and nearly the same temperatures.
-  claim every a in @before {
-    every b in @after { are_similar(a, b) }
+  claim every a in @first {
+    every b in @second { are_similar(a, b) }
   }
 
-fn matches(earlier: Sample, later: Sample) -> List<Match> {
+fn matches(from: Sample, to: Sample) -> List<Match> {
   var found = List<Match>()
-  for conditions, after in later.groups {
-    before = earlier.groups.get(conditions) else continue
-    found.push(Match { before, after })
+  for conditions, second in to.groups {
+    first = from.groups.get(conditions) else continue
+    found.push(Match { first, second })
   }
 
   found
@@ -88,17 +84,17 @@ fn matches(earlier: Sample, later: Sample) -> List<Match> {
 // Returns none if too few recoveries are alike. This is given nothing but matches, so no other
 // recovery can affect the link.
 fn compare(alike: [Match]) -> Link? {
-  claim (result is not none) == (alike.sum(it => min(it.before.size, it.after.size)) >= 10)
+  claim (result is not none) == (alike.sum(it => min(it.first.size, it.second.size)) >= 10)
 
   var pairs = 0, longer = 0.0, deeper = 0.0, warming: Drift = 0, raised: Drift = 0
-  for Match { before, after } in alike {
-    weight = min(before.size, after.size)
-    (earlier, later) = (means_of(before), means_of(after))
+  for Match { first, second } in alike {
+    weight = min(first.size, second.size)
+    (from, to) = (means_of(first), means_of(second))
     pairs += weight
-    longer += F64(weight) * (later.log_minutes - earlier.log_minutes)
-    deeper += F64(weight) * (later.log_degrees - earlier.log_degrees)
-    warming += (later.outdoor - earlier.outdoor) * weight
-    raised += (later.setpoint - earlier.setpoint) * weight
+    longer += F64(weight) * (to.log_minutes - from.log_minutes)
+    deeper += F64(weight) * (to.log_degrees - from.log_degrees)
+    warming += (to.outdoor - from.outdoor) * weight
+    raised += (to.setpoint - from.setpoint) * weight
   }
 
   if pairs < min_pairs { return none }

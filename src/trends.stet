@@ -37,14 +37,15 @@ const min_stalled_minutes = 60
 
 pub type Status = failing | slower | steady | unknown
 
+// One of the weeks that a trend shows.
 pub data Week {
   last_day: Day,
   recoveries: Int,
   pace: F64,  // How long its recoveries took per degree, where the first week in the list is 1.
   time: F64,  // How long they took in all, on the same scale.
-  // How much warmer it got outdoors, over the links from this week to the trend's root.
+  // These are as in its Place, for the claims about the weather.
   drift: Drift,
-  lift_drift: Drift,  // How much the lift grew over those links.
+  lift_drift: Drift,
 }
 
 pub data Trend {
