@@ -33,7 +33,7 @@
 - Readings, amendments and sign-offs are kept for good. Readings take about 4 MB a year for each
   compartment.
 - A truck may learn from `OK 0` and `ERR conflict` whether a reading that it sends is the one that's stored.
-  After a conflict, it has to resend the batch with `-` for that minute.
+  A conflict names the first minute that differs, and the truck has to resend the batch with `-` for it.
 - Temperatures are from -100 to 100, and are never rounded. One line that can't be read has its whole batch
   rejected, so a truck sends `-` for a faulty sensor's minute.
 - A truck may have 32 connections, and a further sign-in gets `ERR busy`. One that has lost coverage
@@ -41,7 +41,7 @@
 
 ### Times and names
 - Times are from 2020 on. A reading, or a trip's start or end, may be at most 5 minutes in the future.
-  A period that's asked about lasts at most 90 days.
+  A trip, or a period that's asked about, lasts at most 90 days.
 - Names of trailers and trips have 1 to 64 ASCII letters, digits, `-` or `_`, and case matters.
 - A sign-off or an amendment bears the name that the sender's token had in `STAFF_TOKENS` at the time.
   It's shown as it is there, even if it has a space in it.
