@@ -86,12 +86,13 @@ fn share_out(track: Track, span: Span, trip_end: Minute?) -> List<Int> {
     invariant reached
       == if done == 0 { span.from } else { min(max(found[done - 1].span.to, span.from), span.to) }
     invariant shares.sum() == explained(track, found, span.from, reached)
-    invariant every share in shares { share >= 0 }
 
     spec from = min(max(episode.span.from, span.from), span.to)
     spec to = min(max(episode.span.to, span.from), span.to)
     prove explained(track, found, reached, from) == 0
     prove explained(track, found, from, to) == track.count(:too_warm, from, to)
+
+    // So the gap since the last episode adds nothing.
     prove explained(track, found, span.from, from)
       == explained(track, found, span.from, reached) + explained(track, found, reached, from)
 

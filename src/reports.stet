@@ -80,9 +80,9 @@ proof fn same_statuses(
   // Each of the four counts is the same by either.
   all = range_list(span.from, span.to)
   count_same(all, minute => fetched(minute) == :in_range, minute => stored(minute) == :in_range)
-  count_same(all, minute => fetched(minute) == :too_warm, minute => stored(minute) == :too_warm)
 
-  // The prover can do without this one, but it's one of the four.
+  // The prover can do without this one or the next, but they're two of the four.
+  count_same(all, minute => fetched(minute) == :too_warm, minute => stored(minute) == :too_warm)
   count_same(all, minute => fetched(minute) == :too_cold, minute => stored(minute) == :too_cold)
 
   // The gaps follow from the same minutes as this count.

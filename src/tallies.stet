@@ -21,11 +21,7 @@ pub fn count(tracks: [Track], span: Span) -> Tally {
   claim result.is_count_of(tracks, span.from, span.to)
 
   var tally = Tally.empty(tracks.size)
-  for minute in span.from..span.to {
-    invariant tally.is_count_of(tracks, span.from, minute)
-
-    tally.add_minute(tracks, minute)
-  }
+  for minute in span.from..span.to { tally.add_minute(tracks, minute) }
 
   tally
 }

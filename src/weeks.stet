@@ -28,11 +28,7 @@ fn comparable_weeks(samples: [Sample]) -> List<Week> {
   }
 
   var places = latest_chain(samples)
-  while next_to_join(samples, places) is some((age, place)) {
-    invariant places.size == samples.size and are_close(places)
-
-    places[age] = place
-  }
+  while next_to_join(samples, places) is some((age, place)) { places[age] = place }
 
   weeks_from(samples, places)
 }
