@@ -21,6 +21,7 @@ pub fn State.history(self, compartment: Compartment, span: Span) -> History {
   }
 
   var found = List<Reading?>()
+  found.reserve(span.size())
   for number in span.from.floor_div(minutes.hour)..span.to.ceil_div(minutes.hour) {
     invariant found.size == min(max(number * 60, span.from), span.to) - span.from
     invariant every minute in span.from..span.from + found.size {

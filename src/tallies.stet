@@ -1,7 +1,7 @@
 // Counts some loads' minutes, for a trip or a part of one. This module knows nothing about causes,
 // so a harmless one can't excuse a minute.
 import ./minutes { Minute, Span }
-import ./tracks { Status, Track }
+import ./tracks { Track }
 import ./trips { Trip }
 
 // One load's minutes out of range. Only a reading in range ends a run of them, so a missing minute
@@ -38,7 +38,7 @@ pub spec fn Tally.is_count_of(self, tracks: [Track], from: Int, to: Int) -> Bool
 }
 
 fn Tally.add_minute(edit self, tracks: [Track], minute: Minute) {
-  require @runs.size == tracks.size
+  proved require @runs.size == tracks.size
 
   claim @out_of_range == old @out_of_range + Int(any track in tracks { track.has_breach(minute) })
   claim @missing
@@ -50,29 +50,30 @@ fn Tally.add_minute(edit self, tracks: [Track], minute: Minute) {
 
   var is_out = false, is_missing = false
   for i, track in tracks {
-    status = track.status(minute)
-    @runs[i].add(status)
-    if status is :too_warm | :too_cold { is_out = true }
-    if status is :missing { is_missing = true }
+    edit runs = @runs[i]
+    match track.status(minute) {
+      :missing => is_missing = true
+      :in_range => runs.add_in_range()
+      :too_warm | :too_cold => {
+        runs.add_breach()
+        is_out = true
+      }
+    }
   }
 
   if is_out { @out_of_range += 1 }
   if is_missing { @missing += 1 }
 }
 
-fn Runs.add(edit self, status: Status) {
-  match status {
-    :missing => {}
-    :in_range => {
-      @first = @first else @breaches
-      @last = 0
-    }
-    :too_warm | :too_cold => {
-      @breaches += 1
-      @last += 1
-      @longest = max(@longest, @last)
-    }
-  }
+fn Runs.add_in_range(edit self) {
+  @first = @first else @breaches
+  @last = 0
+}
+
+fn Runs.add_breach(edit self) {
+  @breaches += 1
+  @last += 1
+  if @last > @longest { @longest = @last }
 }
 
 // The tally of no minutes at all.
